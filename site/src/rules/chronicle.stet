@@ -1,0 +1,104 @@
+// What the king has done to his ministers, who saw it, and what they learned from it.
+import ./jaw { Jaw, Tooth }
+
+pub type Precaution = written_orders | copies | hiding
+
+// The ways in which a week can end for a minister. A deed that `is_loud` carries along the front
+// bench, and any other is seen only in the minister's own row.
+pub table Deed | lesson: Precaution? | is_dismissal: Bool | is_loud: Bool {
+  // The credit for their work went to them, to the king, or to a colleague.
+  decorated    | none                | false              | false
+  robbed       | :copies             | false              | false
+  passed_over  | :copies             | false              | false
+  // The king took the blame himself, or their written order turned it back on him.
+  spared       | none                | false              | false
+  shielded     | :written_orders     | false              | true
+  // They were spat out for an act that they carried out, or for one that a colleague did.
+  scapegoated  | :written_orders     | true               | false
+  framed       | :copies             | true               | false
+  swallowed    | :hiding             | true               | true
+  gilded       | none                | true               | false
+}
+
+// A temperament says how often a tooth has to see a lesson before acting on it.
+pub table Temperament | sightings_needed: Int {
+  nervous             | 1
+  steady              | 2
+  dim                 | 3
+}
+
+pub fn temperament(seed: u32, tooth: Tooth) -> Temperament {
+  match (Int(seed) + 3 * Int(tooth.post) + tooth.number.floor_mod(4)) % 4 {
+    0 => :nervous
+    2 => :dim
+    else => :steady
+  }
+}
+
+// `act` is the position, among the reign's acts, of the one that was being settled.
+pub data Event { week: Int, act: Int, deed: Deed, minister: Tooth, witnesses: List<Tooth> }
+
+pub fn Event.teaches(self, tooth: Tooth, precaution: Precaution) -> Bool {
+  @deed.lesson == precaution and @witnesses.has(tooth)
+}
+
+// Returns those who see a deed done to a minister. `jaw` is as it was before the deed, so the tooth
+// that grows in afterward knows nothing of it.
+pub fn witnesses(jaw: Jaw, minister: Tooth, deed: Deed) -> List<Tooth> {
+  claim every tooth in result { jaw.seats(tooth) }
+  claim every tooth in result {
+    tooth.post == minister.post or (deed.is_loud and tooth == jaw.minister(tooth.post))
+  }
+
+  claim every tooth in jaw.row(minister.post) { tooth == minister or result.has(tooth) }
+
+  row = jaw.row(minister.post).filter(tooth => tooth != minister or not deed.is_dismissal)
+  row + jaw.cabinet().filter(tooth => deed.is_loud and tooth.post != minister.post)
+}
+
+// Precautions are never stored. They're worked out from the events, so nothing else can cause one.
+pub type Chronicle { pub readonly seed: u32, pub readonly events: List<Event> }
+
+pub fn Chronicle.new(seed: u32) -> Chronicle { Chronicle { seed, events: [] } }
+
+pub fn Chronicle.sightings(self, tooth: Tooth, precaution: Precaution) -> Int {
+  @events.count(event => event.teaches(tooth, precaution))
+}
+
+pub fn Chronicle.has_adopted(self, tooth: Tooth, precaution: Precaution) -> Bool {
+  claim if result {
+    any event in @events {
+      event.witnesses.has(tooth) and event.deed.lesson == precaution
+    }
+  }
+
+  @sightings(tooth, precaution) >= temperament(@seed, tooth).sightings_needed
+}
+
+pub fn Chronicle.precautions(self, tooth: Tooth) -> List<Precaution> {
+  Precaution.all.filter(precaution => @has_adopted(tooth, precaution))
+}
+
+pub fn Chronicle.record(edit self, take event: Event) {
+  claim @events == old @events + [event] and @seed == old @seed
+
+  // An event changes nobody but its witnesses, and teaches them nothing but its lesson.
+  claim every tooth: Tooth {
+    every precaution: Precaution {
+      if @has_adopted(tooth, precaution) != (old self).has_adopted(tooth, precaution) {
+        event.witnesses.has(tooth) and event.deed.lesson == precaution
+      }
+    }
+  }
+
+  @events.push(event)
+}
+
+// Returns those for whom the latest event was the last straw.
+pub fn Chronicle.converts(self) -> List<Tooth> {
+  event = @events.last() else return []
+  lesson = event.deed.lesson else return []
+  event.witnesses.filter(
+    tooth => @sightings(tooth, lesson) == temperament(@seed, tooth).sightings_needed
+  )
+}
