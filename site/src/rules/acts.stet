@@ -1,0 +1,63 @@
+// The king's orders, the paper that they leave behind, and what it takes to prove one was his.
+import ./chronicle { Event }
+import ./jaw { Tooth }
+
+pub const evidence_for_proof = 3
+
+// `risk` is the usual number of chances in ten of a disaster. `credit` and `scandal` are in
+// Majesty.
+pub table Approach | risk: Int | credit: Int | scandal: Int {
+  timid            | 4         | 6           | 14
+  bold             | 5         | 12          | 20
+  sharkish         | 6         | 20          | 28
+}
+
+// A disaster that's `buried` has been passed off as a triumph, until it's `exposed`.
+pub type Outcome = triumph | disaster | buried | exposed
+
+// `copiers` are the ministers who were in office and keeping copies when the order was given.
+pub data Act {
+  week: Int,
+  approach: Approach,
+  handler: Tooth,
+  is_written: Bool,
+  copiers: List<Tooth>,
+  outcome: Outcome,
+}
+
+pub fn Act.is_known_disaster(self) -> Bool { @outcome is :disaster | :exposed }
+
+// A copy of a written order protects its holder as well as the original does.
+pub fn Act.order_is_held_by(self, tooth: Tooth) -> Bool {
+  @is_written and (tooth == @handler or @copiers.has(tooth))
+}
+
+pub table Exhibit | weight: Int {
+  // A former minister's note of an order that was only spoken.
+  minutes         | 1
+  signed_copy     | 2
+  // The king's own words, when he took the credit for what turned out to be a disaster.
+  boast           | 1
+}
+
+// Returns the evidence about an act that an event let out. `index` is the act's position. Originals
+// never leave the palace, and a swallowed minister's copies go down with them.
+pub fn Act.exhibit(self, index: Int, event: Event) -> Exhibit? {
+  claim if event.deed == :swallowed { result is none }
+  claim if result == :signed_copy { @order_is_held_by(event.minister) }
+
+  if event.deed == :robbed and event.act == index { return :boast }
+  is_at_large = event.deed.is_dismissal and event.deed != :swallowed
+  if not is_at_large or not @copiers.has(event.minister) { return none }
+  if @is_written { :signed_copy } else { :minutes }
+}
+
+pub fn Act.evidence(self, index: Int, events: [Event]) -> Int {
+  events.sum(event => @exhibit(index, event)?.weight else 0)
+}
+
+pub fn Act.is_proved(self, index: Int, events: [Event]) -> Bool {
+  claim if result { @outcome != :triumph and @outcome != :buried }
+
+  @is_known_disaster() and @evidence(index, events) >= evidence_for_proof
+}

@@ -1,0 +1,40 @@
+import ./chronicle { Deed }
+import ./jaw { Post }
+
+fn first(post: Post) -> Tooth { Tooth { post, number: 0 } }
+
+// Food carried this out, while the Treasury, Defense and Tides kept copies.
+fn act(is_written: Bool, outcome: Outcome = :disaster) -> Act {
+  copiers = [Post.treasury, Post.defense, Post.tides].map(first)
+  Act { week: 1, approach: :bold, handler: first(:food), is_written, copiers, outcome }
+}
+
+fn event(deed: Deed, post: Post) -> Event {
+  Event { week: 1, act: 0, deed, minister: first(post), witnesses: [] }
+}
+
+test "a written order is held by its handler and by everyone who copied it" {
+  holders = Post.all.filter(post => act(true).order_is_held_by(first(post)))
+  expect holders == [:treasury, :defense, :tides, :food]
+  expect not act(true).order_is_held_by(first(:food).next_in_row())
+  expect Post.all.all(post => not act(false).order_is_held_by(first(post)))
+}
+
+test "it takes three sets of minutes to prove a spoken order, but two copies of a signed one" {
+  events = [event(:framed, :treasury), event(:gilded, :defense), event(:scapegoated, :tides)]
+  expect not act(false).is_proved(0, events[..2]) and act(false).is_proved(0, events)
+  expect not act(true).is_proved(0, events[..1]) and act(true).is_proved(0, events[..2])
+}
+
+test "the swallowed, the serving and those with no copies prove nothing" {
+  events = [event(:swallowed, :treasury), event(:shielded, :defense), event(:framed, :food)]
+  expect act(true).evidence(0, events) == 0
+}
+
+test "a boast counts only against the act that it was about, once that's exposed" {
+  events = [event(:robbed, :food), event(:framed, :treasury)]
+  expect act(true, outcome: :exposed).is_proved(0, events)
+  expect not act(true, outcome: :exposed).is_proved(1, events)
+  expect not act(true, outcome: :buried).is_proved(0, events)
+  expect not act(true, outcome: :triumph).is_proved(0, events)
+}
