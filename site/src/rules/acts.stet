@@ -2,14 +2,14 @@
 import ./chronicle { Event }
 import ./jaw { Tooth }
 
-pub const evidence_for_proof = 3
+pub const evidence_for_proof = 2
 
 // `risk` is the usual number of chances in ten of a disaster. `credit` and `scandal` are in
 // Majesty.
 pub table Approach | risk: Int | credit: Int | scandal: Int {
-  timid            | 4         | 6           | 14
-  bold             | 5         | 12          | 20
-  sharkish         | 6         | 20          | 28
+  timid            | 5         | 4           | 14
+  bold             | 6         | 10          | 20
+  sharkish         | 7         | 20          | 26
 }
 
 // A disaster that's `buried` has been passed off as a triumph, until it's `exposed`.

@@ -20,10 +20,10 @@ test "a written order is held by its handler and by everyone who copied it" {
   expect Post.all.all(post => not act(false).order_is_held_by(first(post)))
 }
 
-test "it takes three sets of minutes to prove a spoken order, but two copies of a signed one" {
-  events = [event(:framed, :treasury), event(:gilded, :defense), event(:scapegoated, :tides)]
-  expect not act(false).is_proved(0, events[..2]) and act(false).is_proved(0, events)
-  expect not act(true).is_proved(0, events[..1]) and act(true).is_proved(0, events[..2])
+test "it takes two sets of minutes to prove a spoken order, but one copy of a signed one" {
+  events = [event(each(Deed.framed, Deed.scapegoated), :treasury), event(:gilded, :defense)]
+  expect not act(false).is_proved(0, events[..1]) and act(false).is_proved(0, events)
+  expect not act(true).is_proved(0, []) and act(true).is_proved(0, events[..1])
 }
 
 test "the swallowed, the serving and those with no copies prove nothing" {
@@ -33,8 +33,8 @@ test "the swallowed, the serving and those with no copies prove nothing" {
 
 test "a boast counts only against the act that it was about, once that's exposed" {
   events = [event(:robbed, :food), event(:framed, :treasury)]
-  expect act(true, outcome: :exposed).is_proved(0, events)
-  expect not act(true, outcome: :exposed).is_proved(1, events)
-  expect not act(true, outcome: :buried).is_proved(0, events)
-  expect not act(true, outcome: :triumph).is_proved(0, events)
+  expect act(false, outcome: :exposed).is_proved(0, events)
+  expect not act(false, outcome: :exposed).is_proved(1, events)
+  expect not act(false, outcome: :buried).is_proved(0, events)
+  expect not act(false, outcome: :triumph).is_proved(0, events)
 }

@@ -14,7 +14,7 @@ pub table Deed | lesson: Precaution? | is_dismissal: Bool | is_loud: Bool {
   spared       | none                | false              | false
   shielded     | :written_orders     | false              | true
   // They were spat out for an act that they carried out, or for one that a colleague did.
-  scapegoated  | :written_orders     | true               | false
+  scapegoated  | :written_orders     | true               | true
   framed       | :copies             | true               | false
   swallowed    | :hiding             | true               | true
   gilded       | none                | true               | false

@@ -8,15 +8,15 @@ fn done_to_treasurer(deed: Deed) -> Event {
 }
 
 test "a quiet dismissal is seen by the three deputies behind it" {
-  expect done_to_treasurer(:scapegoated).witnesses == [1, 2, 3].map(n => tooth(:treasury, n))
+  expect done_to_treasurer(:framed).witnesses == [1, 2, 3].map(n => tooth(:treasury, n))
 }
 
 test "a minister who keeps the post witnesses what was done to them" {
   expect done_to_treasurer(:robbed).witnesses == [0, 1, 2, 3].map(n => tooth(:treasury, n))
 }
 
-test "a swallowing is seen by the other ministers too, but not by their deputies" {
-  seen_by = done_to_treasurer(:swallowed).witnesses
+test "a loud dismissal is seen by the other ministers too, but not by their deputies" {
+  seen_by = done_to_treasurer(each(Deed.swallowed, Deed.scapegoated)).witnesses
   expect seen_by.size == 7 and seen_by.has(tooth(:food, 0)) and not seen_by.has(tooth(:food, 1))
 }
 

@@ -23,5 +23,5 @@ pub data Gamble { risk: Int, roll: Int }
 
 pub fn gamble(seed: u32, week: Int, approach: Approach) -> Gamble {
   var rng = random.stream(seed, week * Approach.all.size + Int(approach))
-  Gamble { risk: approach.risk + rng.between(-2, 2), roll: rng.below(10) }
+  Gamble { risk: approach.risk + rng.between(-2, 1), roll: rng.below(10) }
 }

@@ -5,7 +5,7 @@ test "each run of thirty weeks has thirty different crises" (seed: u32) {
 
 test "orders go wrong about as often as their risk says" {
   gambles = List.filled_by(5000, week => gamble(7, week + 1, :bold))
-  for risk in 3..=7 {
+  for risk in 4..=7 {
     alike = gambles.filter(it => it.risk == risk)
     percent = 100 * alike.count(it => it.roll < it.risk) / alike.size
     expect (percent - 10 * risk).abs() <= 4

@@ -1,0 +1,206 @@
+// A reign, week by week: give an order, and then say who gets the credit or the blame for it.
+import ./acts { Act, Approach, Outcome }
+import ./chronicle { Chronicle, Deed, Event, Precaution, witnesses }
+import ./fortune { Crisis }
+import ./jaw { Jaw, Post, Tooth }
+
+pub const max_majesty = 100
+pub const first_majesty = 60
+pub const gold_crowns = 3
+pub const weeks_to_digest = 6
+pub const weeks_buried = 3
+
+// These are the extra chances in ten of a disaster, when a minister takes on another post's crisis.
+pub const outsider_risk = 2
+
+// A dismissal soaks up this much of a scandal. The public likes its culprits guilty, or else grand.
+pub const handler_cover = 18
+pub const bystander_cover = 12
+pub const medal_cover = 8
+
+// A scandal grows by this much when it was buried, or when the blame for it fails to stick.
+pub const embarrassment = 6
+
+pub type Majesty = Int where 0 <= it <= max_majesty
+pub type Disposal = spit | gild | swallow
+
+pub type Move =
+  | order(Approach, Post)
+  | take_credit
+  | give_credit(Post)
+  | take_blame
+  | blame(Post, Disposal)
+  | carry_on
+
+pub type Stage = briefing | credit | blame | aftermath
+
+pub type Reign {
+  pub readonly week: Int = 1,
+  pub readonly stage: Stage = :briefing,
+  pub readonly majesty: Majesty = first_majesty,
+  pub readonly jaw: Jaw = Jaw(),
+  pub readonly chronicle: Chronicle,
+  // There's one act for each week, and `matter` is the position of the one that's in the news.
+  pub readonly acts: List<Act> = [],
+  pub readonly matter: Size = 0,
+  // A tooth is listed here once for each medal, in the order in which they were given.
+  pub readonly honors: List<Tooth> = [],
+}
+  claim @stage == :briefing or @matter < @acts.size
+
+pub fn Reign.new(seed: u32) -> Reign { Reign { chronicle: Chronicle(seed) } }
+
+pub fn Reign.seed(self) -> u32 { @chronicle.seed }
+
+pub fn Reign.crisis(self, week: Int) -> Crisis { fortune.crisis(@seed(), week) }
+
+// With no Majesty left, the king can't stop an inquiry from reading the record of the latest act.
+pub fn Reign.is_proved(self, index: Int) -> Bool {
+  @acts[index].is_proved(index, @chronicle.events) or (@majesty == 0 and index == @matter)
+}
+
+// Returns the position of the disaster that ended the reign, if one has.
+pub fn Reign.downfall(self) -> Int? {
+  for index in 0..@acts.size {
+    if @is_proved(index) { return index }
+  }
+
+  none
+}
+
+pub fn Reign.is_over(self) -> Bool { @downfall() is not none }
+
+pub fn Reign.medals(self, tooth: Tooth) -> Int { @honors.count(honored => honored == tooth) }
+
+pub fn Reign.crowns_left(self) -> Int {
+  gold_crowns - @chronicle.events.count(event => event.deed == :gilded)
+}
+
+pub fn Reign.weeks_until_hungry(self) -> Int {
+  meal = @chronicle.events.last_where(event => event.deed == :swallowed) else return 0
+  max(0, meal.week + weeks_to_digest - @week)
+}
+
+pub fn Reign.can_afford(self, disposal: Disposal) -> Bool {
+  match disposal {
+    :spit => true
+    :gild => @crowns_left() > 0
+    :swallow => @weeks_until_hungry() == 0
+  }
+}
+
+// Returns the chances in ten that this week's order goes wrong in the hands of a post's minister.
+pub fn Reign.risk(self, approach: Approach, post: Post) -> Int {
+  risk = fortune.gamble(@seed(), @week, approach).risk
+  if post == @crisis(@week).post { risk } else { risk + outsider_risk }
+}
+
+// Returns what the disaster in the news would cost in full. The press gets sharper as time goes by.
+pub fn Reign.scandal(self) -> Int {
+  act = @acts[@matter]
+  act.approach.scandal + @week + if act.outcome == :exposed { embarrassment } else { 0 }
+}
+
+pub fn Reign.holds_order(self, post: Post) -> Bool {
+  @acts[@matter].order_is_held_by(@jaw.minister(post))
+}
+
+pub fn Reign.allows(self, move: Move) -> Bool {
+  not @is_over() and match move {
+    :order(_, _) => @stage == :briefing
+    :take_credit | :give_credit(_) => @stage == :credit
+    :take_blame => @stage == :blame
+    :blame(_, disposal) => @stage == :blame and @can_afford(disposal)
+    :carry_on => @stage == :aftermath
+  }
+}
+
+// This is the only way to change a reign. It returns false if the move isn't allowed now.
+pub fn Reign.play(edit self, move: Move) -> Bool {
+  if not @allows(move) { return false }
+  match move {
+    :order(approach, post) => @order(approach, post)
+    :take_credit => @take_credit()
+    :give_credit(post) => @give_credit(post)
+    :take_blame => @take_blame()
+    :blame(post, disposal) => @blame(post, disposal)
+    :carry_on => @carry_on()
+  }
+
+  true
+}
+
+fn Reign.order(edit self, approach: Approach, post: Post) {
+  handler = @jaw.minister(post)
+  goes_wrong = fortune.gamble(@seed(), @week, approach).roll < @risk(approach, post)
+  outcome = reported(goes_wrong, @chronicle.has_adopted(handler, :hiding))
+  is_written = @chronicle.has_adopted(handler, :written_orders)
+  copiers = @jaw.cabinet().filter(minister => @chronicle.has_adopted(minister, :copies))
+
+  @matter = @acts.size
+  @acts.push(Act { week: @week, approach, handler, is_written, copiers, outcome })
+  @stage = if outcome == :disaster { :blame } else { :credit }
+}
+
+table reported(goes_wrong: Bool, is_hidden: Bool) -> Outcome {
+  false | _     => :triumph
+  true  | false => :disaster
+  true  | true  => :buried
+}
+
+fn Reign.take_credit(edit self) {
+  act = @acts[@matter]
+  @settle(:robbed, act.handler, act.approach.credit)
+}
+
+fn Reign.give_credit(edit self, post: Post) {
+  act = @acts[@matter]
+  favorite = @jaw.minister(post)
+  deed: Deed = if favorite == act.handler { :decorated } else { :passed_over }
+  @honors.push(favorite)
+  @settle(deed, act.handler, act.approach.credit / 2)
+}
+
+fn Reign.take_blame(edit self) { @settle(:spared, @acts[@matter].handler, -@scandal()) }
+
+fn Reign.blame(edit self, post: Post, disposal: Disposal) {
+  minister = @jaw.minister(post)
+  if @holds_order(post) {
+    return @settle(:shielded, minister, -(@scandal() + embarrassment))
+  }
+
+  is_handler = minister == @acts[@matter].handler
+  guilt = if is_handler { handler_cover } else { bystander_cover }
+  cover = guilt + medal_cover * @medals(minister)
+  cost = if disposal == :swallow { 0 } else { max(0, @scandal() - cover) }
+  @settle(dismissal(disposal, is_handler), minister, -cost)
+  @jaw.dismiss(post)
+}
+
+table dismissal(disposal: Disposal, is_handler: Bool) -> Deed {
+  :spit    | true  => :scapegoated
+  :spit    | false => :framed
+  :gild    | _     => :gilded
+  :swallow | _     => :swallowed
+}
+
+fn Reign.settle(edit self, deed: Deed, minister: Tooth, gain: Int) {
+  seen_by = witnesses(@jaw, minister, deed)
+  @chronicle.record(Event { week: @week, act: @matter, deed, minister, witnesses: seen_by })
+  @majesty = (@majesty + gain).clamp(0, max_majesty)
+  @stage = :aftermath
+}
+
+// A buried disaster floats up at the start of a week, and is settled before that week's crisis.
+fn Reign.carry_on(edit self) {
+  @stage = :briefing
+  if @acts.size < @week { return }
+
+  @week += 1
+  due = @acts.size - weeks_buried
+  if due >= 0 and @acts[due].outcome == :buried {
+    @acts[due].outcome = :exposed
+    @matter = due
+    @stage = :blame
+  }
+}
