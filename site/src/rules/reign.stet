@@ -47,6 +47,10 @@ pub type Reign {
   pub readonly honors: List<Tooth> = [],
 }
   claim @stage == :briefing or @matter < @acts.size
+  // Blame is only handed out for a disaster, and only a disaster can use up the king's Majesty.
+  claim if @stage == :blame or @majesty == 0 {
+    @matter < @acts.size and @acts[@matter].is_known_disaster()
+  }
 
 pub fn Reign.new(seed: u32) -> Reign { Reign { chronicle: Chronicle(seed) } }
 
@@ -61,6 +65,9 @@ pub fn Reign.is_proved(self, index: Int) -> Bool {
 
 // Returns the position of the disaster that ended the reign, if one has.
 pub fn Reign.downfall(self) -> Int? {
+  claim (result is none) == every index in 0..@acts.size { not @is_proved(index) }
+  claim if result is some(found) { @is_proved(found) and @acts[found].is_known_disaster() }
+
   for index in 0..@acts.size {
     if @is_proved(index) { return index }
   }
@@ -115,8 +122,50 @@ pub fn Reign.allows(self, move: Move) -> Bool {
   }
 }
 
+spec fn could_see(jaw: Jaw, tooth: Tooth, event: Event) -> Bool {
+  is_in_row = tooth.post == event.minister.post and jaw.seats(tooth)
+  is_in_row or (event.deed.is_loud and tooth == jaw.minister(tooth.post))
+}
+
 // This is the only way to change a reign. It returns false if the move isn't allowed now.
 pub fn Reign.play(edit self, move: Move) -> Bool {
+  spec before = old self
+  claim result == before.allows(move)
+  claim if not result or before.is_over() { identical(self, before) }
+
+  // A post changes hands only by a dismissal, and then it goes to the next deputy in its row.
+  claim every post: Post {
+    was = before.jaw.minister(post)
+    @jaw.minister(post) == if @jaw.shed.has(was) { was.next_in_row() } else { was }
+  }
+
+  // Dismissed ministers never return, even as deputies.
+  claim every tooth in before.jaw.shed { @jaw.shed.has(tooth) and not @jaw.seats(tooth) }
+
+  // A move changes someone's precautions only by an event with that lesson, which they witnessed
+  // from a seat in the row where it happened, or from the front bench if it was loud.
+  claim every tooth: Tooth {
+    every precaution: Precaution {
+      if @chronicle.has_adopted(tooth, precaution)
+          != before.chronicle.has_adopted(tooth, precaution) {
+        event = @chronicle.events[before.chronicle.events.size]
+        event.deed.lesson == precaution and could_see(before.jaw, tooth, event)
+      }
+    }
+  }
+
+  // Nobody who holds the king's written order for an act is dismissed over it.
+  claim every post: Post {
+    if @jaw.minister(post) != before.jaw.minister(post) {
+      move is :blame(blamed, _) and blamed == post and not before.holds_order(post)
+    }
+  }
+
+  // Blame does stick to anybody else.
+  claim if result and move is :blame(blamed, _) and not before.holds_order(blamed) {
+    @jaw.shed.has(before.jaw.minister(blamed))
+  }
+
   if not @allows(move) { return false }
   match move {
     :order(approach, post) => @order(approach, post)
@@ -131,6 +180,8 @@ pub fn Reign.play(edit self, move: Move) -> Bool {
 }
 
 fn Reign.order(edit self, approach: Approach, post: Post) {
+  proved require @majesty > 0
+
   handler = @jaw.minister(post)
   goes_wrong = fortune.gamble(@seed(), @week, approach).roll < @risk(approach, post)
   outcome = reported(goes_wrong, @chronicle.has_adopted(handler, :hiding))
@@ -149,11 +200,15 @@ table reported(goes_wrong: Bool, is_hidden: Bool) -> Outcome {
 }
 
 fn Reign.take_credit(edit self) {
+  proved require @stage == :credit
+
   act = @acts[@matter]
   @settle(:robbed, act.handler, act.approach.credit)
 }
 
 fn Reign.give_credit(edit self, post: Post) {
+  proved require @stage == :credit
+
   act = @acts[@matter]
   favorite = @jaw.minister(post)
   deed: Deed = if favorite == act.handler { :decorated } else { :passed_over }
@@ -161,9 +216,15 @@ fn Reign.give_credit(edit self, post: Post) {
   @settle(deed, act.handler, act.approach.credit / 2)
 }
 
-fn Reign.take_blame(edit self) { @settle(:spared, @acts[@matter].handler, -@scandal()) }
+fn Reign.take_blame(edit self) {
+  proved require @stage == :blame
+
+  @settle(:spared, @acts[@matter].handler, -@scandal())
+}
 
 fn Reign.blame(edit self, post: Post, disposal: Disposal) {
+  proved require @stage == :blame
+
   minister = @jaw.minister(post)
   if @holds_order(post) {
     return @settle(:shielded, minister, -(@scandal() + embarrassment))
@@ -185,6 +246,8 @@ table dismissal(disposal: Disposal, is_handler: Bool) -> Deed {
 }
 
 fn Reign.settle(edit self, deed: Deed, minister: Tooth, gain: Int) {
+  proved require @stage == :blame or (@stage == :credit and gain >= 0)
+
   seen_by = witnesses(@jaw, minister, deed)
   @chronicle.record(Event { week: @week, act: @matter, deed, minister, witnesses: seen_by })
   @majesty = (@majesty + gain).clamp(0, max_majesty)
