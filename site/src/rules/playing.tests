@@ -1,0 +1,27 @@
+// Whole reigns, played at random, for other tests to look at.
+import random
+import ./acts { Approach }
+import ./jaw { Post }
+import ./reign { Disposal, Move, Reign }
+
+pub fn allowed_moves(reign: Reign) -> List<Move> {
+  var moves: List<Move> = [:take_credit, :take_blame, :carry_on]
+  for post in Post.all {
+    moves.push(:give_credit(post))
+    for approach in Approach.all { moves.push(:order(approach, post)) }
+    for disposal in Disposal.all { moves.push(:blame(post, disposal)) }
+  }
+
+  moves.filter(move => reign.allows(move))
+}
+
+pub fn random_moves(seed: u32) -> List<Move> {
+  var reign = Reign(seed), rng = random.new(seed), moves = List<Move>()
+  while not reign.is_over() {
+    move = rng.choice(allowed_moves(reign)) else panic("a reigning king has no move")
+    _ = reign.play(move)
+    moves.push(move)
+  }
+
+  moves
+}
