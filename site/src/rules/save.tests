@@ -1,0 +1,18 @@
+import ./playing
+
+test "a move that's stale or out of turn isn't saved" {
+  var save = Save {}
+  save.add(:take_blame, 0)
+  save.add(:order(:bold, :surface), 0)
+  save.add(:take_blame, 0)
+  expect save.moves == [:order(:bold, :surface)]
+}
+
+test "only a finished reign can set the record" {
+  var save = Save { seed: 5, moves: playing.random_moves(5) }
+  weeks = save.reign().week
+  var abandoned = Save { seed: 5, moves: save.moves[..save.moves.size - 1] }
+  save.crown_successor(6)
+  abandoned.crown_successor(6)
+  expect save == Save { seed: 6, longest: weeks } and abandoned.longest == 0
+}
