@@ -102,3 +102,11 @@ pub fn Chronicle.converts(self) -> List<Tooth> {
     tooth => @sightings(tooth, lesson) == temperament(@seed, tooth).sightings_needed
   )
 }
+
+pub fn Chronicle.departures(self) -> List<Event> {
+  @events.filter(event => event.deed.is_dismissal)
+}
+
+pub fn Chronicle.departure(self, tooth: Tooth) -> Event? {
+  @events.first_where(event => event.deed.is_dismissal and event.minister == tooth)
+}

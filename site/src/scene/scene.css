@@ -1,0 +1,15 @@
+/* The sand runs out past the picture's edges, to the sides of the window. */
+.scene { display: block; width: 100%; overflow: visible; pointer-events: none }
+
+.nameplate rect { stroke: var(--ink); stroke-width: 3 }
+.nameplate text { fill: var(--ink); text-anchor: middle; font-weight: 700 }
+.post { font-size: 12px; letter-spacing: .1em; text-transform: uppercase }
+.holder { font-family: var(--font-heading); font-size: 18px }
+
+/* A row waits to watch its minister go before it moves up. */
+.member { transition: transform .7s .7s cubic-bezier(.3, 1.4, .6, 1) }
+.fallen { transition: transform 1.2s cubic-bezier(.5, -.5, .6, 1), visibility 1.2s }
+.swallowed { visibility: hidden }
+.growing { animation: grow .6s ease-out backwards }
+
+@keyframes grow { from { scale: .6 0 } }
