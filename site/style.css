@@ -46,6 +46,13 @@ body, main { background: var(--sand); color: var(--ink) }
 
 h1 { margin: 0 auto 0 0; font-size: 1.9rem; font-style: italic; color: inherit }
 
+h2 { margin: 0; font-size: 1.75rem; line-height: 1.15 }
+h2:focus-visible { outline: none }
+
+.kicker { margin: 0; color: var(--red); font-size: .75rem; font-weight: 700; letter-spacing: .12em; text-transform: uppercase }
+.remark { margin: 0; color: var(--faded-ink); font-size: .86rem; line-height: 1.35 }
+.choices { display: grid; gap: .5rem }
+
 @media (max-width: 56rem) {
   .court { grid-template-columns: minmax(0, 36rem); padding-inline: .6rem }
   .masthead { column-gap: .5rem }

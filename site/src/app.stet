@@ -1,3 +1,4 @@
+import ./desk/desk { Desk }
 import ./game
 import ./scene/scene { Scene }
 
@@ -7,6 +8,7 @@ view Page() {
       <div class="court">
         <header class="masthead"><h1>"The Shark’s Cabinet"</h1></header>
         <div class="picture"><Scene reign={game.reign}/></div>
+        <Desk reign={game.reign}/>
       </div>
     </div>
   </main>

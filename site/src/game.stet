@@ -1,7 +1,34 @@
 // The page's state, which is the saved game and the reign that it replays to.
 import storage
+import ./rules/jaw { Post }
+import ./rules/reign { Move }
 import ./rules/save { Save }
 
-live saved = storage.slot("reign", Save {})
+const pause_between_moves = 400ms
+
+var chosen: Post? = none
+
+live saved = storage.slot("reign", Save {}, on.outside_change: @chosen = none)
 
 pub live reign = @saved.value.reign()
+pub live turn = @saved.value.moves.size
+
+// The post that the next move is aimed at. Until the player picks one, it's the obvious one.
+pub live picked: Post = @chosen else match @reign.stage {
+  :briefing => @reign.crisis(@reign.week).post
+  else => @reign.acts[@reign.matter].handler.post
+}
+
+pub fn pick(post: Post) { @chosen = post }
+
+pub action play(move: Move) {
+  skip if running
+
+  seen = @turn
+  @saved.change(it => it.add(move, seen))
+  @chosen = none
+  Window.focus("desk-title")
+
+  // The pause keeps the second half of a double click from making the next decision too.
+  await sleep(pause_between_moves)
+}

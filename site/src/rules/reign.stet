@@ -102,10 +102,17 @@ pub fn Reign.risk(self, approach: Approach, post: Post) -> Int {
   if post == @crisis(@week).post { risk } else { risk + outsider_risk }
 }
 
-// Returns what the disaster in the news would cost in full. The press gets sharper as time goes by.
+// Returns what a disaster would cost this week. The press gets sharper as time goes by.
+pub fn Reign.stakes(self, approach: Approach) -> Int { approach.scandal + @week }
+
+pub fn Reign.copiers(self) -> List<Tooth> {
+  @jaw.cabinet().filter(minister => @chronicle.has_adopted(minister, :copies))
+}
+
+// Returns what the disaster in the news would cost in full.
 pub fn Reign.scandal(self) -> Int {
   act = @acts[@matter]
-  act.approach.scandal + @week + if act.outcome == :exposed { embarrassment } else { 0 }
+  @stakes(act.approach) + if act.outcome == :exposed { embarrassment } else { 0 }
 }
 
 pub fn Reign.holds_order(self, post: Post) -> Bool {
@@ -186,7 +193,7 @@ fn Reign.order(edit self, approach: Approach, post: Post) {
   goes_wrong = fortune.gamble(@seed(), @week, approach).roll < @risk(approach, post)
   outcome = reported(goes_wrong, @chronicle.has_adopted(handler, :hiding))
   is_written = @chronicle.has_adopted(handler, :written_orders)
-  copiers = @jaw.cabinet().filter(minister => @chronicle.has_adopted(minister, :copies))
+  copiers = @copiers()
 
   @matter = @acts.size
   @acts.push(Act { week: @week, approach, handler, is_written, copiers, outcome })

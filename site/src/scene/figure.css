@@ -29,3 +29,5 @@
 .shades { fill: var(--ink) }
 .medal circle { fill: var(--gold) }
 .medal path { fill: #8a5a00; stroke: none }
+
+.portrait { display: block; flex: none; width: var(--portrait, 3.2rem); height: auto }

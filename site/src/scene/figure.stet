@@ -101,3 +101,9 @@ pub view Gear(precaution: Precaution) {
     }
   </g>
 }
+
+pub view Portrait(reign: Reign, tooth: Tooth) {
+  <svg class="portrait" viewBox="-66 -134 132 146" aria-hidden="true">
+    <Figure reign={reign} tooth={tooth}/>
+  </svg>
+}

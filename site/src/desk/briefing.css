@@ -1,0 +1,3 @@
+.odds { display: inline-block; width: 6.5rem; height: .65rem; margin-inline-end: .5rem }
+.odds circle { fill: #c9d8c4 }
+.odds .bad { fill: var(--red) }
