@@ -1,7 +1,8 @@
 // The steps that page tests share.
 import json
 import test_tabs { BrowserTab, css, open_blank_tab, wait }
-import ./rules/reign { Move }
+import ./rules/playing
+import ./rules/reign { Move, Reign }
 import ./rules/save { Save }
 
 // Opens the page partway through a reign.
@@ -16,3 +17,20 @@ pub fn choose(tab: BrowserTab, title: Str) {
   tab.click(css(".choice strong", text: title))
   wait(500ms)
 }
+
+// Plays random reigns until one is in the wanted position, and opens the page there.
+pub fn resume_where(is_wanted: fn(Reign) -> Bool) -> (BrowserTab, Reign) {
+  for seed in 0..500 {
+    moves = playing.random_moves(u32(seed))
+    var reign = Reign(u32(seed))
+    for i, move in moves {
+      _ = reign.play(move)
+      if is_wanted(reign) { return (resume(u32(seed), moves[..=i]), reign) }
+    }
+  }
+
+  panic("no reign reached that position")
+}
+
+// Returns the week, the Majesty, the gold crowns and the stomach.
+pub fn standing(tab: BrowserTab) -> List<Text> { tab.texts(css(".standing dd")) }

@@ -2,12 +2,21 @@
 import ../rules/reign { Reign }
 import ./briefing { Briefing }
 import ./newspaper { News }
+import ./verdict { Blame, Credit }
 
 pub view Desk(reign: Reign) {
   <section class="desk" aria-label="Your desk">
     match reign.stage {
       :briefing => <Briefing reign={reign}/>
-      else => <News reign={reign}/>
+      :credit => {
+        <News reign={reign}/>
+        <Credit reign={reign}/>
+      }
+      :blame => {
+        <News reign={reign}/>
+        <Blame reign={reign}/>
+      }
+      :aftermath => <News reign={reign}/>
     }
   </section>
 }

@@ -1,0 +1,2 @@
+.leak { color: var(--carbon) }
+.fatal { color: var(--red) }

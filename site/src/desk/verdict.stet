@@ -1,0 +1,95 @@
+// Handing out the credit or the blame, with a warning of what each choice will teach.
+import ../game
+import ../rules/forecast { Forecast, forecast }
+import ../rules/reign { Move, Reign, medal_cover }
+import ../words/cast
+import ../words/lessons
+import ./controls { Choice, Picker }
+
+pub view Credit(reign: Reign) {
+  name = cast.surname(reign.seed(), reign.jaw.minister(game.picked))
+
+  <Picker reign={reign} question="Who gets the credit?"/>
+  <p class="remark">
+    "A medal fattens a scapegoat. Each one soaks up {medal_cover} more of a scandal."
+  </p>
+  <div class="choices">
+    <Verdict reign={reign} move={:give_credit(game.picked)} title="Pin a medal on {name}"/>
+    <Verdict reign={reign} move={:take_credit} title="Take the credit yourself"/>
+  </div>
+}
+
+pub view Blame(reign: Reign) {
+  post = game.picked
+  name = cast.surname(reign.seed(), reign.jaw.minister(post))
+  digesting = reign.weeks_until_hungry().with_noun("more week", "more weeks")
+
+  <Picker reign={reign} question="Who gets the blame?"/>
+  <div class="choices">
+    if reign.holds_order(post) {
+      <p class="remark">"{name} holds your written order for this, so the blame won’t stick."</p>
+      <Verdict reign={reign} move={:blame(post, :spit)} title="Blame {name} anyway"/>
+    } else {
+      <Verdict reign={reign} move={:blame(post, :spit)} title="Spit {name} out"/>
+      <Verdict
+        reign={reign}
+        move={:blame(post, :gild)}
+        title="Retire {name} with a gold crown"
+        refusal="You have no gold crowns left."
+      />
+      <Verdict
+        reign={reign}
+        move={:blame(post, :swallow)}
+        title="Swallow {name}, papers and all"
+        refusal="You’ll be digesting the last one for {digesting}."
+      />
+    }
+    <Verdict reign={reign} move={:take_blame} title="Say that mistakes were made"/>
+  </div>
+}
+
+view Verdict(reign: Reign, move: Move, title: Str, refusal: Str = "") {
+  if forecast(reign, move) is some(expected) {
+    <Choice move={move} title={title} figure="{signed(expected.gain)} Majesty">
+      <Consequences reign={reign} expected={expected}/>
+    </Choice>
+  } else {
+    <Choice move={move} title={title} figure="">{refusal}</Choice>
+  }
+}
+
+view Consequences(reign: Reign, expected: Forecast) {
+  if expected.is_fatal {
+    reason = if expected.gain == -reign.majesty {
+      "You couldn’t stop an inquiry"
+    } else {
+      "Their copies would prove a disaster was yours"
+    }
+    <b class="fatal">"Ends your reign. {reason}."</b>
+  } else {
+    {lesson(reign, expected)}
+    if expected.leaks > 0 {
+      <b class="leak">
+        " Leaves with evidence of {expected.leaks.with_noun("disaster", "disasters")}."
+      </b>
+    }
+  }
+}
+
+fn lesson(reign: Reign, expected: Forecast) -> Text {
+  if expected.event.deed == :spared { return "Nobody is shed, and nobody learns anything." }
+  precaution = expected.event.deed.lesson else return "Nobody learns anything."
+  habit = lessons.habit(precaution)
+  if not expected.converts.is_empty() {
+    return "{cast.roll_call(reign.seed(), expected.converts)} will start to {habit}."
+  }
+
+  pupils =
+    expected.event.witnesses.count(tooth => not reign.chronicle.has_adopted(tooth, precaution))
+  if pupils == 0 { return "Those watching already {habit}." }
+  "Tempts {pupils.with_noun("witness", "witnesses")} to {habit}."
+}
+
+fn signed(number: Int) -> Text {
+  if number < 0 { "−{-number}" } else if number > 0 { "+{number}" } else { "±0" }
+}

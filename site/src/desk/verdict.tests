@@ -1,0 +1,66 @@
+import test_tabs { css, open_tab }
+import ../player { choose, resume, resume_where, standing }
+import ../rules/jaw { Post }
+
+with test_tabs
+
+test "each way of settling a disaster says what it costs and who learns from it" {
+  tab = resume(1406, [:order(:bold, :surface)])
+  expect tab.texts(css(".stakes")) == ["−3 Majesty", "−3 Majesty", "±0 Majesty", "−21 Majesty"]
+  expect tab.texts(css(".choice small")) == [
+    "Rootwell and Bicuspid will start to demand written orders.",
+    "Nobody learns anything.",
+    "Rootwell and Bicuspid will start to hide bad news.",
+    "Nobody is shed, and nobody learns anything.",
+  ]
+
+  tab.click("Bicuspid, Tides")
+  expect tab.texts(css(".stakes"))[0] == "−9 Majesty"
+  expect tab.is_visible("Tempts 3 witnesses to keep copies.")
+}
+
+test "a retirement spends a crown, and gives the post to the deputy" {
+  tab = open_tab("/")
+  expect standing(tab) == ["1", "60", "3", "Empty"]
+  choose(tab, "Blame the dolphins")
+  choose(tab, "Retire Fluoride with a gold crown")
+  expect standing(tab) == ["1", "57", "2", "Empty"]
+  expect tab.texts(css(".holder")) == ["Tartar", "Munchley", "Bicuspid", "Bristle", "Plaque"]
+  expect tab.attribute(css(".fallen"), "aria-label") == "Sir Fluoride"
+}
+
+test "a medal is worth half the credit, and is drawn on its wearer" {
+  tab = resume(1406, [:order(:bold, :surface), :blame(:surface, :swallow), :carry_on])
+  choose(tab, "Reduce class sizes")
+  expect tab.texts(css(".stakes")) == ["+10 Majesty", "+20 Majesty"]
+  tab.click("Tartar, Treasury")
+  choose(tab, "Pin a medal on Tartar")
+  expect standing(tab) == ["2", "70", "3", "Full, 5 wk"]
+  expect tab.count(css(".member[aria-label='Lord Tartar'] .medal")) == 1
+  expect tab.count(css(".member .medal")) == 1
+}
+
+test "a king who's still digesting can't swallow" {
+  (tab, _) = resume_where(
+    it => it.allows(:take_blame)
+      and it.weeks_until_hungry() == 2
+      and not it.acts[it.matter].is_written
+  )
+  expect tab.is_disabled(css(".choice", showing: "digesting the last one for 2 more weeks"))
+}
+
+test "a minister with a written order is marked, and survives being blamed" {
+  (tab, reign) = resume_where(it => it.allows(:take_blame) and it.holds_order(:food))
+  name = cast.surname(reign.seed(), reign.jaw.minister(:food))
+  expect tab.count(css(".seal")) == Post.all.count(post => reign.holds_order(post))
+  tab.click("{name}, Food")
+  choose(tab, "Blame {name} anyway")
+  expect tab.texts(css(".holder"))[3] == name
+}
+
+test "a hasty second click doesn't make the next decision" {
+  tab = open_tab("/")
+  tab.click(css(".choice:first-child"))
+  tab.click(css(".choice:first-child"))
+  expect tab.is_visible("Who gets the blame?") and standing(tab)[1] == "60"
+}
