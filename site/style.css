@@ -51,6 +51,7 @@ h2:focus-visible { outline: none }
 
 .kicker { margin: 0; color: var(--red); font-size: .75rem; font-weight: 700; letter-spacing: .12em; text-transform: uppercase }
 .remark { margin: 0; color: var(--faded-ink); font-size: .86rem; line-height: 1.35 }
+button.primary { min-height: 2.75rem; font: 700 1.1rem var(--font-heading) }
 .choices { display: grid; gap: .5rem }
 
 @media (max-width: 56rem) {

@@ -11,7 +11,7 @@ view Page() {
           <h1>"The Shark’s Cabinet"</h1>
           <Status reign={game.reign}/>
         </header>
-        <div class="picture"><Scene reign={game.reign}/></div>
+        <div class="picture"><Scene reign={game.reign} picked={game.picked}/></div>
         <Desk reign={game.reign}/>
       </div>
     </div>

@@ -29,6 +29,9 @@ pub action play(move: Move) {
   @chosen = none
   Window.focus("desk-title")
 
+  // On a phone the mouth is above the desk, and the player should see the row move up.
+  if @reign.stage == :aftermath { Window.scroll("html", 0, 0) }
+
   // The pause keeps the second half of a double click from making the next decision too.
   await sleep(pause_between_moves)
 }

@@ -1,5 +1,6 @@
 // The king's desk, which has whatever he has to decide next.
 import ../rules/reign { Reign }
+import ./aftermath { Aftermath }
 import ./briefing { Briefing }
 import ./newspaper { News }
 import ./verdict { Blame, Credit }
@@ -16,7 +17,7 @@ pub view Desk(reign: Reign) {
         <News reign={reign}/>
         <Blame reign={reign}/>
       }
-      :aftermath => <News reign={reign}/>
+      :aftermath => <Aftermath reign={reign}/>
     }
   </section>
 }

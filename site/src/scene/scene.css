@@ -12,4 +12,9 @@
 .swallowed { visibility: hidden }
 .growing { animation: grow .6s ease-out backwards }
 
+.halo { fill: none; stroke: var(--gold); stroke-width: 0; stroke-linejoin: round; transition: stroke-width .25s }
+.lit .halo { stroke-width: 19 }
+.realization { fill: var(--gold); stroke: var(--ink); stroke-width: 4; stroke-linecap: round }
+.realization path { stroke-width: 6 }
+
 @keyframes grow { from { scale: .6 0 } }

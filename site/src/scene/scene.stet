@@ -1,5 +1,5 @@
 // The picture: the king's open mouth, the rows inside it, and the former ministers on the seabed.
-import ../rules/jaw { Post }
+import ../rules/jaw { Post, Tooth }
 import ../rules/reign { Reign }
 import ../words/cast
 import ./figure { Figure }
@@ -13,7 +13,14 @@ fn mood(reign: Reign) -> Mood {
   if reign.stage == :blame or reign.majesty <= worrying_majesty { :worried } else { :smug }
 }
 
-pub view Scene(reign: Reign) {
+// The light falls on the minister whom the king has in mind, and afterward on the witnesses.
+fn is_lit(reign: Reign, picked: Post, tooth: Tooth) -> Bool {
+  if reign.is_over() { return false }
+  if reign.stage != :aftermath { return tooth == reign.jaw.minister(picked) }
+  reign.chronicle.events.last() is some(event) and event.witnesses.has(tooth)
+}
+
+pub view Scene(reign: Reign, picked: Post) {
   <svg
     class="scene"
     viewBox="0 0 800 775"
@@ -26,7 +33,7 @@ pub view Scene(reign: Reign) {
       <Nameplate reign={reign} post={post}/>
     }
     for place in seating.places(reign) key (reign.seed(), place.tooth.post, place.tooth.number) {
-      <Member reign={reign} place={place}/>
+      <Member reign={reign} place={place} is_in_light={is_lit(reign, picked, place.tooth)}/>
     }
   </svg>
 }
@@ -41,17 +48,25 @@ view Nameplate(reign: Reign, post: Post) {
   </g>
 }
 
-view Member(reign: Reign, place: Place) {
+view Member(reign: Reign, place: Place, is_in_light: Bool) {
   (tooth, spot) = (place.tooth, place.spot)
 
   <g
     class="member"
+    class.lit={is_in_light}
     class.fallen={place.fate is not none}
     class.swallowed={place.fate == :swallowed}
     style.transform="translate({spot.x}px, {spot.y}px) rotate({spot.tilt}deg) scale({spot.scale})"
     role="img"
     aria-label={cast.full_name(reign.seed(), tooth)}
   >
+    <path class="halo" d="M-48 -4C-42 -50 -24 -100 0 -126C24 -100 42 -50 48 -4Z"/>
     <g class="growing"><Figure reign={reign} tooth={tooth}/></g>
+    if is_in_light and reign.stage == :aftermath and reign.chronicle.converts().has(tooth) {
+      <g class="realization" transform="translate(44 -118)">
+        <circle r="21"/>
+        <path d="M0 -11V2M0 12v.1"/>
+      </g>
+    }
   </g>
 }

@@ -1,0 +1,65 @@
+// What the king has just done, and what the witnesses make of it.
+import ../game
+import ../rules/reign { Reign }
+import ../words/cast
+import ../words/lessons
+import ../words/narration { one_of }
+import ./controls { Speech }
+
+const most_speakers = 3
+
+pub view Aftermath(reign: Reign) {
+  event = reign.chronicle.events.last() else return
+  office = cast.office(event.minister.post)
+  is_gone = reign.jaw.shed.has(event.minister)
+  converts = reign.chronicle.converts()
+  heir = event.minister.next_in_row()
+
+  // Counting the deeds of this kind keeps a line from being used twice running.
+  precedents = reign.chronicle.events.count(it => it.deed == event.deed) - 1
+
+  <header>
+    <p class="kicker">"Before {event.witnesses.size} witnesses"</p>
+    <h2 id="desk-title" tabindex="-1">{narration.heading(reign, event)}</h2>
+  </header>
+  <p class="account">
+    "You {narration.account(reign, event)}."
+    if event.deed.is_dismissal { " {cast.full_name(reign.seed(), heir)} moves forward." }
+  </p>
+  <Speech
+    reign={reign}
+    tooth={event.minister}
+    words={one_of(narration.responses(event.deed), precedents)}
+    about={if is_gone { "formerly {office}" } else { "{office}" }}
+  />
+  if event.deed.is_dismissal and not converts.has(heir) {
+    <Speech
+      reign={reign}
+      tooth={heir}
+      words={one_of(narration.acceptances, reign.jaw.shed.size - 1)}
+      about="now {office}"
+    />
+  }
+  if event.deed.lesson is some(lesson) and not converts.is_empty() {
+    <div class="converts">
+      for i, tooth in converts[..min(converts.size, most_speakers)] key i {
+        <Speech
+          reign={reign}
+          tooth={tooth}
+          words={one_of(narration.resolutions(lesson), event.week + i)}
+          about="who will now {lessons.habit(lesson)}"
+        />
+      }
+      if converts.size > most_speakers {
+        <p class="remark">"So will {cast.roll_call(reign.seed(), converts[most_speakers..])}."</p>
+      }
+    </div>
+  }
+  <button class="primary" on.click={game.play(:carry_on)}>
+    if reign.acts.size < reign.week {
+      "On to this week’s crisis"
+    } else {
+      "On to week {reign.week + 1}"
+    }
+  </button>
+}

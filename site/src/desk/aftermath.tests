@@ -1,0 +1,49 @@
+import test_tabs { css }
+import ../player { choose, resume, resume_where, standing }
+import ../words/crises
+
+with test_tabs
+
+test "the nervous witnesses of a scapegoating take up the quill, and nobody else does" {
+  tab = resume(1406, [:order(:bold, :surface)])
+  choose(tab, "Spit Fluoride out")
+  expect tab.texts(css(".converts small")) == [
+    "Sir Rootwell, who will now demand written orders",
+    "Dr. Bicuspid, who will now demand written orders",
+  ]
+  expect tab.count(css(".member .gear")) == 2
+  expect tab.attribute(css("[aria-label='Dr. Bicuspid'] .gear"), "data-gear") == "written_orders"
+  expect tab.is_visible("Before 7 witnesses") and tab.count(css(".member.lit")) == 7
+
+  tab.click("On to week 2")
+  expect tab.is_focused(css("h2", text: "The School Dinner Mix-Up"))
+  tab.click("Bicuspid, Tides")
+  expect tab.has_text(css(".desk .remark"), "Bicuspid will make you sign")
+  expect tab.attribute(css(".member.lit"), "aria-label") == "Dr. Bicuspid"
+}
+
+test "a minister who hides bad news gives no odds" {
+  (tab, _) = resume_where(
+    it => it.stage == :briefing
+      and it.chronicle.has_adopted(it.jaw.minister(it.crisis(it.week).post), :hiding)
+  )
+  expect tab.count(css(".choice", showing: "It cannot fail")) == 3 and tab.count(css(".odds")) == 0
+}
+
+test "a buried disaster is printed as a triumph" {
+  (tab, reign) = resume_where(it => it.acts[it.matter].outcome == :buried)
+  expect tab.is_visible("Triumph")
+  expect tab.is_visible(crises.plan_of(reign, reign.acts[reign.matter]).triumph)
+}
+
+test "a cover-up is settled first, and the week still has its own crisis" {
+  (tab, reign) = resume_where(
+    it => it.allows(:take_blame)
+      and it.acts[it.matter].outcome == :exposed
+      and it.majesty > it.scandal()
+  )
+  expect tab.is_visible("Cover-up")
+  choose(tab, "Say that mistakes were made")
+  tab.click("On to this week’s crisis")
+  expect standing(tab)[0] == "{reign.week}" and tab.is_visible("Who will handle it?")
+}
