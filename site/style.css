@@ -12,6 +12,7 @@
   --red: #b0233b;
   --green: #1c6b45;
   --carbon: #2c49b0;
+  --font-size: .95rem;
   --font-heading: "Iowan Old Style", "Palatino Linotype", Palatino, Georgia, "Liberation Serif", serif;
 }
 
@@ -46,7 +47,7 @@ body, main { background: var(--sand); color: var(--ink) }
 
 h1 { margin: 0 auto 0 0; font-size: 1.9rem; font-style: italic; color: inherit }
 
-h2 { margin: 0; font-size: 1.75rem; line-height: 1.15 }
+h2 { margin: 0; font: 700 1.8rem/1.15 var(--font-heading) }
 h2:focus-visible { outline: none }
 
 .kicker { margin: 0; color: var(--red); font-size: .75rem; font-weight: 700; letter-spacing: .12em; text-transform: uppercase }

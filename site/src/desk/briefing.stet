@@ -24,7 +24,7 @@ pub view Briefing(reign: Reign) {
       <Choice
         move={:order(approach, game.picked)}
         title={story.plan(approach).order}
-        figure="+{approach.credit} or −{reign.stakes(approach)}"
+        figure="+{approach.credit} or −{reign.stakes(approach)} Majesty"
       >
         if reign.chronicle.has_adopted(adviser, :hiding) {
           "“It cannot fail,” says {cast.surname(reign.seed(), adviser)}, who hides bad news."

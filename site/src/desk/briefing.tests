@@ -9,7 +9,8 @@ fn first_risks() -> List<Int> { Approach.all.map(it => fortune.gamble(1406, 1, i
 test "a briefing gives each order's stakes and odds" {
   tab = open_tab("/")
   expect tab.is_visible("The Surfer Misunderstanding") and tab.is_checked("Fluoride, Surface")
-  expect tab.texts(css(".stakes")) == ["+4 or −15", "+10 or −21", "+20 or −27"]
+  expect tab.texts(css(".stakes"))
+    == ["+4 or −15 Majesty", "+10 or −21 Majesty", "+20 or −27 Majesty"]
   expect tab.texts(css(".choice small")) == first_risks().map(n => "Goes wrong {n} times in 10")
   expect tab.count(css(".odds .bad")) == first_risks().sum()
 }

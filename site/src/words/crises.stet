@@ -135,7 +135,7 @@ const defense: List<Story> = [
   ),
   story(
     "Submarine Incident",
-    "A long metal whale has parked on the parade ground. All it will say is “ping.”",
+    "A long metal whale has parked on the parade ground. All it will say is ping.",
     [
       ("Give it a parking ticket", "Foreign Navy Pays Promptly", "Warden Last Seen Near Murmansk"),
       ("Say “pong”", "Historic Dialogue Opens", "“Pong” Was the Launch Code"),
@@ -300,7 +300,7 @@ const food: List<Story> = [
 const surface: List<Story> = [
   story(
     "Surfer Misunderstanding",
-    "Somebody mistook a surfer for a seal. The bite is being described as “regal.”",
+    "Somebody mistook a surfer for a seal. The bite is being described as regal.",
     [
       ("Return the leg with a card", "Surfer “Totally Fine With It”", "Wrong Leg"),
       ("Blame the dolphins", "Dolphins’ Smirk Finally Explained", "Dolphins Have Better Lawyers"),
