@@ -79,6 +79,12 @@ pub fn Chronicle.precautions(self, tooth: Tooth) -> List<Precaution> {
   Precaution.all.filter(precaution => @has_adopted(tooth, precaution))
 }
 
+// Returns the event that made a tooth adopt a precaution, if one has.
+pub fn Chronicle.last_straw(self, tooth: Tooth, precaution: Precaution) -> Event? {
+  seen = @events.filter(event => event.teaches(tooth, precaution))
+  seen.get(temperament(@seed, tooth).sightings_needed - 1)
+}
+
 pub fn Chronicle.record(edit self, take event: Event) {
   claim @events == old @events + [event] and @seed == old @seed
 

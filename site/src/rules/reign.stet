@@ -1,5 +1,5 @@
 // A reign, week by week: give an order, and then say who gets the credit or the blame for it.
-import ./acts { Act, Approach, Outcome }
+import ./acts { Act, Approach, Exhibit, Outcome }
 import ./chronicle { Chronicle, Deed, Event, Precaution, witnesses }
 import ./fortune { Crisis }
 import ./jaw { Jaw, Post, Tooth }
@@ -76,6 +76,17 @@ pub fn Reign.downfall(self) -> Int? {
 }
 
 pub fn Reign.is_over(self) -> Bool { @downfall() is not none }
+
+// Returns the evidence that's out about an act, each piece with the minister whom it concerns.
+pub fn Reign.exhibits(self, index: Int) -> List<(Exhibit, Tooth)> {
+  @chronicle.events.filter_map(event => (try @acts[index].exhibit(index, event), event.minister))
+}
+
+// Returns the former ministers who have copies about the disaster that ended the reign.
+pub fn Reign.accusers(self) -> List<Tooth> {
+  index = @downfall() else return []
+  @exhibits(index).filter(((exhibit, _)) => exhibit != :boast).map(((_, holder)) => holder)
+}
 
 pub fn Reign.medals(self, tooth: Tooth) -> Int { @honors.count(honored => honored == tooth) }
 

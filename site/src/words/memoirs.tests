@@ -1,0 +1,24 @@
+import ../rules/playing
+import ../rules/save { Save }
+
+test "everyone who held office writes one book, and no two share a title" (seed: u32) {
+  set_time_limit(120s)
+  reign = Save { seed, moves: playing.random_moves(seed) }.reign()
+  books = library(reign)
+  expect books.size == reign.jaw.shed.size + 6
+  expect Set.of(books.map(book => book.author)).size == books.size
+  expect Set.of(books.map(book => book.title)).size == books.size
+  if reign.majesty > 0 { expect books[0].author == reign.accusers()[0] }
+}
+
+test "a memoir tells what happened to its author" {
+  reign = Save { moves: [:order(:timid, :surface), :blame(:surface, :spit)] }.reign()
+  fluoride = Tooth { post: :surface, number: 0 }
+  expect career(reign, fluoride)
+    == "During the Surfer Misunderstanding, his exact words were “Return the leg with a card.” Readers may recall the headline, “Wrong Leg.”"
+  expect fall(reign, fluoride) == "In week 1 I was spat out over the Surfer Misunderstanding."
+  expect rise(reign, fluoride.next_in_row()).contains("as the King spat out Fluoride")
+  expect education(reign, Tooth { post: :tides, number: 0 })
+    == "After what happened to Fluoride in week 1, I would not pass the salt without a written order."
+  expect education(reign, Tooth { post: :tides, number: 1 }).starts_with("I took no precautions.")
+}
