@@ -1,3 +1,4 @@
+import ./bookshelf { Bookshelf }
 import ./desk/desk { Desk }
 import ./game
 import ./scene/scene { Scene }
@@ -15,5 +16,6 @@ view Page() {
         <Desk reign={game.reign}/>
       </div>
     </div>
+    if game.reign.is_over() { <Bookshelf key={game.reign.seed()} reign={game.reign}/> }
   </main>
 }

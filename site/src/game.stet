@@ -12,6 +12,7 @@ live saved = storage.slot("reign", Save {}, on.outside_change: @chosen = none)
 
 pub live reign = @saved.value.reign()
 pub live turn = @saved.value.moves.size
+pub live longest = @saved.value.longest
 
 // The post that the next move is aimed at. Until the player picks one, it's the obvious one.
 pub live picked: Post = @chosen else match @reign.stage {
@@ -34,4 +35,14 @@ pub action play(move: Move) {
 
   // The pause keeps the second half of a double click from making the next decision too.
   await sleep(pause_between_moves)
+}
+
+pub fn crown_successor() {
+  // A double click on the reign's last move mustn't throw its memoirs away.
+  if play.running { return }
+
+  seed = u32(Random.below(Int(u32.max_value())))
+  @saved.change(it => it.crown_successor(seed))
+  @chosen = none
+  Window.focus("desk-title")
 }

@@ -2,12 +2,14 @@
 import ../rules/reign { Reign }
 import ./aftermath { Aftermath }
 import ./briefing { Briefing }
+import ./downfall { Downfall }
 import ./newspaper { News }
 import ./verdict { Blame, Credit }
 
 pub view Desk(reign: Reign) {
   <section class="desk" aria-label="Your desk">
     match reign.stage {
+      _ if reign.downfall() is some(index) => <Downfall reign={reign} index={index}/>
       :briefing => <Briefing reign={reign}/>
       :credit => {
         <News reign={reign}/>

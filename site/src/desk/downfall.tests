@@ -1,0 +1,47 @@
+import test_tabs { css, wait }
+import ../player { choose, resume_where, standing }
+import ../rules/forecast { forecast }
+import ../words/cast
+
+with test_tabs
+
+test "a dismissal that's marked as fatal ends the reign, and its victim is named as the proof" {
+  (tab, reign) = resume_where(
+    it => it.majesty > 50
+      and not it.holds_order(:food)
+      and (forecast(it, :blame(:food, :spit))?.is_fatal else false)
+  )
+  name = cast.surname(reign.seed(), reign.jaw.minister(:food))
+  tab.click("{name}, Food")
+  expect tab.has_text(css(".choice:first-child"), "Ends your reign. Their copies")
+  expect not tab.is_visible("The Memoirs")
+
+  choose(tab, "Spit {name} out")
+  expect tab.is_visible("It Was the King") and tab.has_text(css(".story"), "{name}’s")
+  expect tab.texts(css(".epitaph dd"))
+    == ["{reign.week}", "{reign.jaw.shed.size + 1}", "{reign.week}"]
+  expect tab.is_visible("The Memoirs") and tab.count(css(".spine")) == reign.jaw.shed.size + 7
+  expect tab.count(css(".choice")) == 0
+}
+
+test "running out of Majesty brings an inquiry" {
+  (tab, _) = resume_where(it => it.allows(:take_blame) and it.majesty <= it.scandal())
+  expect tab.has_text(css(".choice:last-child"), "Ends your reign. You couldn’t stop an inquiry.")
+  choose(tab, "Say that mistakes were made")
+  expect tab.has_text(css(".story"), "an inquiry pried his jaws open")
+}
+
+test "the accuser's book lies open, and any other can be taken down" {
+  (tab, reign) = resume_where(it => it.is_over() and it.majesty > 0)
+  expect tab.texts(css(".byline")) == [cast.full_name(reign.seed(), reign.accusers()[0])]
+  tab.click("Read the memoirs")
+  tab.click("Let Down by My Teeth, by The Former King")
+  expect tab.has_text(css(".leaf"), "I reigned for {reign.week} weeks.")
+}
+
+test "a new king starts with a clean mouth" {
+  (tab, _) = resume_where(it => it.is_over())
+  tab.click("Crown a new king")
+  expect standing(tab) == ["1", "60", "3", "Empty"] and not tab.is_visible("The Memoirs")
+  expect tab.count(css(".member")) == 20 and tab.count(css(".member .gear")) == 0
+}

@@ -1,0 +1,19 @@
+// How the evidence against the king is described.
+import ../rules/reign { Reign }
+import ./cast
+
+pub fn describe(reign: Reign, index: Int) -> List<Text> {
+  reign.exhibits(index).map(((exhibit, holder)) => match exhibit {
+    :minutes => "{cast.surname(reign.seed(), holder)}’s minutes"
+    :signed_copy => "{cast.surname(reign.seed(), holder)}’s copy of the signed order"
+    :boast => "the King’s own boast"
+  })
+}
+
+pub fn proof(reign: Reign, index: Int) -> Text {
+  if reign.acts[index].is_proved(index, reign.chronicle.events) {
+    "The proof is in {describe(reign, index).join(" and ")}."
+  } else {
+    "With no Majesty left to stop it, an inquiry pried his jaws open and read the record."
+  }
+}
