@@ -45,6 +45,9 @@ body, main { background: var(--sand); color: var(--ink) }
   color: var(--paper);
 }
 
+/* The desk comes first for the keyboard, which would otherwise have every tooth to get past. */
+.picture { grid-area: 2 / 1 }
+
 h1 { margin: 0 auto 0 0; font-size: 1.9rem; font-style: italic; color: inherit }
 
 h2 { margin: 0; font: 700 1.8rem/1.15 var(--font-heading) }
@@ -53,6 +56,9 @@ h2:focus-visible { outline: none }
 .kicker { margin: 0; color: var(--red); font-size: .75rem; font-weight: 700; letter-spacing: .12em; text-transform: uppercase }
 .remark { margin: 0; color: var(--faded-ink); font-size: .86rem; line-height: 1.35 }
 button.primary { min-height: 2.75rem; font: 700 1.1rem var(--font-heading) }
+.paper { width: min(40rem, 100vw - 1rem); max-width: none; border: 2px solid var(--ink); background: var(--paper); color: var(--ink) }
+.paper h3 { margin: 0 0 .2rem; font: 700 1.15rem var(--font-heading) }
+.paper p { margin-block: 0 }
 .choices { display: grid; gap: .5rem }
 
 @media (max-width: 56rem) {

@@ -1,6 +1,8 @@
+import widgets/tooltips
 import ./bookshelf { Bookshelf }
 import ./desk/desk { Desk }
 import ./game
+import ./papers/dossier { Dossier }
 import ./scene/scene { Scene }
 import ./status { Status }
 
@@ -12,10 +14,16 @@ view Page() {
           <h1>"The Shark’s Cabinet"</h1>
           <Status reign={game.reign}/>
         </header>
-        <div class="picture"><Scene reign={game.reign} picked={game.picked}/></div>
         <Desk reign={game.reign}/>
+        <div class="picture">
+          <Scene reign={game.reign} picked={game.picked} on.inspect={game.inspect(value)}/>
+        </div>
       </div>
     </div>
     if game.reign.is_over() { <Bookshelf key={game.reign.seed()} reign={game.reign}/> }
+    if game.inspected is some(tooth) {
+      <Dossier reign={game.reign} tooth={tooth} on.close={game.inspect(none)}/>
+    }
+    <tooltips.Tooltips/>
   </main>
 }

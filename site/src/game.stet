@@ -1,14 +1,15 @@
 // The page's state, which is the saved game and the reign that it replays to.
 import storage
-import ./rules/jaw { Post }
+import ./rules/jaw { Post, Tooth }
 import ./rules/reign { Move }
 import ./rules/save { Save }
 
 const pause_between_moves = 400ms
 
 var chosen: Post? = none
+pub var inspected: Tooth? = none
 
-live saved = storage.slot("reign", Save {}, on.outside_change: @chosen = none)
+live saved = storage.slot("reign", Save {}, on.outside_change: clear_selection())
 
 pub live reign = @saved.value.reign()
 pub live turn = @saved.value.moves.size
@@ -22,12 +23,19 @@ pub live picked: Post = @chosen else match @reign.stage {
 
 pub fn pick(post: Post) { @chosen = post }
 
+pub fn inspect(tooth: Tooth?) { @inspected = tooth }
+
+fn clear_selection() {
+  @chosen = none
+  @inspected = none
+}
+
 pub action play(move: Move) {
   skip if running
 
   seen = @turn
   @saved.change(it => it.add(move, seen))
-  @chosen = none
+  clear_selection()
   Window.focus("desk-title")
 
   // On a phone the mouth is above the desk, and the player should see the row move up.
@@ -43,6 +51,6 @@ pub fn crown_successor() {
 
   seed = u32(Random.below(Int(u32.max_value())))
   @saved.change(it => it.crown_successor(seed))
-  @chosen = none
+  clear_selection()
   Window.focus("desk-title")
 }

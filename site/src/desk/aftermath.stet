@@ -11,7 +11,6 @@ const most_speakers = 3
 pub view Aftermath(reign: Reign) {
   event = reign.chronicle.events.last() else return
   office = cast.office(event.minister.post)
-  is_gone = reign.jaw.shed.has(event.minister)
   converts = reign.chronicle.converts()
   heir = event.minister.next_in_row()
 
@@ -30,7 +29,7 @@ pub view Aftermath(reign: Reign) {
     reign={reign}
     tooth={event.minister}
     words={one_of(narration.responses(event.deed), precedents)}
-    about={if is_gone { "formerly {office}" } else { "{office}" }}
+    about={narration.position(reign, event.minister)}
   />
   if event.deed.is_dismissal and not converts.has(heir) {
     <Speech

@@ -31,3 +31,4 @@
 .medal path { fill: #8a5a00; stroke: none }
 
 .portrait { display: block; flex: none; width: var(--portrait, 3.2rem); height: auto }
+.emblem { flex: none; width: 1.9rem; height: 1.9rem; border-radius: 50%; background: white }

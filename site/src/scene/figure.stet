@@ -82,7 +82,7 @@ view Grooming(rank: Rank) {
   }
 }
 
-pub view Gear(precaution: Precaution) {
+view Gear(precaution: Precaution) {
   <g class="gear" data-gear={precaution.name}>
     match precaution {
       :written_orders => {
@@ -105,5 +105,18 @@ pub view Gear(precaution: Precaution) {
 pub view Portrait(reign: Reign, tooth: Tooth) {
   <svg class="portrait" viewBox="-66 -134 132 146" aria-hidden="true">
     <Figure reign={reign} tooth={tooth}/>
+  </svg>
+}
+
+// A precaution's gear by itself, as a badge.
+pub view Emblem(precaution: Precaution) {
+  (x, y) = match precaution {
+    :written_orders => (-48, -47)
+    :copies => (43, -32)
+    :hiding => (0, -60)
+  }
+
+  <svg class="emblem" viewBox="{x - 44} {y - 44} 88 88" aria-hidden="true">
+    <Gear precaution={precaution}/>
   </svg>
 }

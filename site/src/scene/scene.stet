@@ -2,6 +2,7 @@
 import ../rules/jaw { Post, Tooth }
 import ../rules/reign { Reign }
 import ../words/cast
+import ../words/narration
 import ./figure { Figure }
 import ./seating { Place }
 import ./shark { Head, Mood, Seabed }
@@ -20,7 +21,7 @@ fn is_lit(reign: Reign, picked: Post, tooth: Tooth) -> Bool {
   reign.chronicle.events.last() is some(event) and event.witnesses.has(tooth)
 }
 
-pub view Scene(reign: Reign, picked: Post) {
+pub view Scene(reign: Reign, picked: Post, on.inspect: Tooth) {
   <svg
     class="scene"
     viewBox="0 0 800 775"
@@ -33,7 +34,12 @@ pub view Scene(reign: Reign, picked: Post) {
       <Nameplate reign={reign} post={post}/>
     }
     for place in seating.places(reign) key (reign.seed(), place.tooth.post, place.tooth.number) {
-      <Member reign={reign} place={place} is_in_light={is_lit(reign, picked, place.tooth)}/>
+      <Member
+        reign={reign}
+        place={place}
+        is_in_light={is_lit(reign, picked, place.tooth)}
+        on.inspect={on.inspect(place.tooth)}
+      />
     }
   </svg>
 }
@@ -48,8 +54,9 @@ view Nameplate(reign: Reign, post: Post) {
   </g>
 }
 
-view Member(reign: Reign, place: Place, is_in_light: Bool) {
+view Member(reign: Reign, place: Place, is_in_light: Bool, on.inspect) {
   (tooth, spot) = (place.tooth, place.spot)
+  name = cast.full_name(reign.seed(), tooth)
 
   <g
     class="member"
@@ -57,8 +64,13 @@ view Member(reign: Reign, place: Place, is_in_light: Bool) {
     class.fallen={place.fate is not none}
     class.swallowed={place.fate == :swallowed}
     style.transform="translate({spot.x}px, {spot.y}px) rotate({spot.tilt}deg) scale({spot.scale})"
-    role="img"
-    aria-label={cast.full_name(reign.seed(), tooth)}
+    role="button"
+    tabindex="0"
+    aria-label={name}
+    data-tip="{name}, {narration.position(reign, tooth)}"
+    on.click={on.inspect()}
+    on.keydown.enter.prevent={on.inspect()}
+    on.keydown.space.prevent={on.inspect()}
   >
     <path class="halo" d="M-48 -4C-42 -50 -24 -100 0 -126C24 -100 42 -50 48 -4Z"/>
     <g class="growing"><Figure reign={reign} tooth={tooth}/></g>

@@ -7,3 +7,9 @@ pub table habit(precaution: Precaution) -> Str {
   :copies         => "keep copies"
   :hiding         => "hide bad news"
 }
+
+pub table label(precaution: Precaution) -> Str {
+  :written_orders => "Demands written orders"
+  :copies         => "Keeps copies"
+  :hiding         => "Hides bad news"
+}

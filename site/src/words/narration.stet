@@ -1,8 +1,20 @@
 // How an event is told, and what those who were there say about it.
 import ../rules/chronicle { Deed, Event, Precaution }
+import ../rules/jaw { Tooth }
 import ../rules/reign { Reign }
 import ./cast
 import ./crises
+
+pub fn position(reign: Reign, tooth: Tooth) -> Text {
+  office = cast.office(tooth.post)
+  match reign.jaw.depth(tooth) {
+    0 => office
+    1 => "First Deputy {office}"
+    2 => "Second Deputy {office}"
+    3 => "Third Deputy {office}"
+    else => "Former {office}"
+  }
+}
 
 pub fn heading(reign: Reign, event: Event) -> Text {
   name = cast.surname(reign.seed(), event.minister)
