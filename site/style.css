@@ -59,6 +59,11 @@ button.primary { min-height: 2.75rem; font: 700 1.1rem var(--font-heading) }
 .paper { width: min(40rem, 100vw - 1rem); max-width: none; border: 2px solid var(--ink); background: var(--paper); color: var(--ink) }
 .paper h3 { margin: 0 0 .2rem; font: 700 1.15rem var(--font-heading) }
 .paper p { margin-block: 0 }
+.ledger { width: min(62rem, 100vw - 1rem) }
+.office { position: relative; display: grid; grid-template-columns: minmax(0, 1fr); gap: .5rem }
+.slip { margin: 0; padding: .5rem .9rem; border-radius: .5rem; background: #0b2f40; color: var(--paper); font-size: .88rem }
+.slip b { color: var(--gold) }
+.slip.alarming { background: #7e1629 }
 .choices { display: grid; gap: .5rem }
 
 @media (max-width: 56rem) {

@@ -3,6 +3,7 @@ import ./bookshelf { Bookshelf }
 import ./desk/desk { Desk }
 import ./game
 import ./papers/dossier { Dossier }
+import ./papers/tray { Tray }
 import ./scene/scene { Scene }
 import ./status { Status }
 
@@ -14,7 +15,10 @@ view Page() {
           <h1>"The Shark’s Cabinet"</h1>
           <Status reign={game.reign}/>
         </header>
-        <Desk reign={game.reign}/>
+        <div class="office">
+          <Desk reign={game.reign}/>
+          <Tray reign={game.reign}/>
+        </div>
         <div class="picture">
           <Scene reign={game.reign} picked={game.picked} on.inspect={game.inspect(value)}/>
         </div>

@@ -30,3 +30,18 @@ pub fn leaks(reign: Reign, event: Event) -> Int {
 
   count
 }
+
+// Returns the ministers whose copies would prove a known disaster, if they got out of the mouth.
+pub fn liabilities(reign: Reign) -> List<Tooth> {
+  reign.jaw.cabinet().filter(minister => could_prove(reign, minister))
+}
+
+fn could_prove(reign: Reign, minister: Tooth) -> Bool {
+  exit = Event { week: reign.week, act: reign.matter, deed: :framed, minister, witnesses: [] }
+  events = reign.chronicle.events + [exit]
+  for index, act in reign.acts {
+    if act.is_proved(index, events) { return true }
+  }
+
+  false
+}

@@ -1,0 +1,63 @@
+// The Cabinet record, which lists every order so far.
+import fields
+import extra/data_table
+import widgets/dialog
+import ../rules/acts { Outcome }
+import ../rules/reign { Reign }
+import ../words/cast
+import ../words/crises
+import ../words/evidence
+
+pub data Entry {
+  week: Int,
+  crisis: Text,
+  handler: Text,
+  order: Text,
+  outcome: Text,
+  evidence: Text,
+}
+
+pub Entry is fields.Fields
+
+// The record says only what the king has been told.
+table verdict(outcome: Outcome) -> Str {
+  :triumph or :buried => "Triumph"
+  :disaster           => "Disaster"
+  :exposed            => "Cover-up"
+}
+
+fn entry(reign: Reign, index: Int) -> Entry {
+  act = reign.acts[index]
+  Entry {
+    week: act.week,
+    crisis: crises.title(reign, act),
+    handler: cast.surname(reign.seed(), act.handler),
+    order: if act.is_written { "Written" } else { "Spoken" },
+    outcome: verdict(act.outcome),
+    evidence: if act.is_known_disaster() { evidence.describe(reign, index).join(", ") } else { "" },
+  }
+}
+
+pub view Record(reign: Reign, on.close) {
+  live entries = List.filled_by(reign.acts.size, index => entry(reign, index))
+  live columns = [
+    data_table.column("crisis", "Crisis"),
+    data_table.column("week", "Week"),
+    data_table.column("handler", "Handled by"),
+    data_table.column("order", "Order"),
+    data_table.column("outcome", "Outcome"),
+    data_table.column("evidence", "Evidence at large", cell_class: "wrap"),
+  ]
+  live table = data_table.table(@entries, it => "{it.week}", @columns, default_sort: "-week")
+
+  <dialog.Dialog class="paper ledger" aria-label="The Cabinet record" on.close={on.close()}>
+    <h2 tabindex="-1" autofocus>"The Cabinet record"</h2>
+    if @entries.is_empty() {
+      <p>"You haven’t given an order yet. Your record will never be better."</p>
+    } else {
+      <data_table.Table table={@table} label="Orders"/>
+      <data_table.Footer table={@table}/>
+    }
+    <footer><button on.click={on.close()}>"Close"</button></footer>
+  </dialog.Dialog>
+}

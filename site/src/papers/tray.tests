@@ -1,0 +1,60 @@
+import test_tabs { css, open_tab }
+import ../player { resume, resume_where }
+import ../rules/forecast { forecast }
+import ../rules/jaw { Post }
+import ../words/cast
+
+with test_tabs
+
+test "the record lists each order, newest first" {
+  tab = resume(1406, [
+    :order(:bold, :surface), :blame(:surface, :spit), :carry_on, :order(:timid, :tides),
+  ])
+  expect tab.has_text(css(".office"), "No evidence of a disaster has got out.")
+  tab.click("Cabinet record")
+  expect tab.texts(css("tbody tr > *")) == [
+    "School Dinner Mix-Up", "2", "Bicuspid", "Written", "Triumph", "",
+    "Surfer Misunderstanding", "1", "Fluoride", "Spoken", "Disaster", "",
+  ]
+}
+
+test "an empty record says so" {
+  tab = open_tab("/")
+  tab.click("Cabinet record")
+  expect tab.has_text(css("dialog"), "You haven’t given an order yet.")
+}
+
+test "the record doesn't give away a buried disaster" {
+  (tab, _) =
+    resume_where(it => it.acts[it.matter].outcome == :buried and it.exhibits(it.matter).size > 0)
+  tab.click("Cabinet record")
+  expect tab.texts(css("tbody tr > *"))[4..6] == ["Triumph", ""]
+}
+
+test "the first minister to leave with minutes half proves each disaster that they sat through" {
+  (tab, reign) = resume_where(
+    it => not it.is_over()
+      and it.acts.any(
+        act => act.is_known_disaster() and act.copiers.any(tooth => it.jaw.shed.has(tooth))
+      )
+  )
+  leaver = reign.jaw.shed[reign.jaw.shed.size - 1]
+  count = reign.acts.count(act => act.is_known_disaster() and act.copiers.has(leaver))
+  expect tab.has_text(css(".office"), "against you. {count} disaster")
+  tab.click("Cabinet record")
+  expect tab.count(css("td", text: "{cast.surname(reign.seed(), leaver)}’s minutes")) == count
+}
+
+fn fatal_posts(reign: Reign) -> List<Post> {
+  Post.all.filter(post => forecast(reign, :blame(post, :spit))?.is_fatal else false)
+}
+
+test "the case file names just the ministers whom it would be fatal to spit out" {
+  (tab, reign) = resume_where(
+    it => it.majesty > it.scandal()
+      and not it.acts[it.matter].is_written
+      and not fatal_posts(it).is_empty()
+  )
+  names = cast.roll_call(reign.seed(), fatal_posts(reign).map(post => reign.jaw.minister(post)))
+  expect tab.has_text(css(".alarming"), "Keep {names} inside you")
+}
