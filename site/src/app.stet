@@ -16,6 +16,7 @@ view Page() {
           <Status reign={game.reign}/>
         </header>
         <div class="office">
+          if game.turn == 0 { <Welcome/> }
           <Desk reign={game.reign}/>
           <Tray reign={game.reign}/>
         </div>
@@ -30,4 +31,12 @@ view Page() {
     }
     <tooltips.Tooltips/>
   </main>
+}
+
+view Welcome() {
+  <p class="slip">
+    <b>"You are the king, and your teeth are your ministers. "</b>
+    "When there’s a scandal, shed one. There’s always another behind it, watching closely. "
+    "You reign until somebody can prove that a disaster was yours."
+  </p>
 }

@@ -1,4 +1,5 @@
-import test_tabs { css, open_tab }
+import test_tabs { css, open_blank_tab, open_tab, role, wait }
+import ./player { choose, resume_where, standing }
 
 with test_tabs
 
@@ -6,4 +7,86 @@ test "the mouth opens on five ministers, with three deputies behind each" {
   tab = open_tab("/")
   expect tab.texts(css(".nameplate .post")) == ["Treasury", "Defense", "Tides", "Food", "Surface"]
   expect tab.count(css(".member")) == 20
+}
+
+test "the deputy is drawn in the minister's old place, and the minister on the seabed" {
+  tab = open_tab("/")
+  front = tab.attribute("Sir Fluoride", "style") else panic("a tooth has no place")
+  second = tab.attribute("Dr. Plaque", "style")
+  choose(tab, "Blame the dolphins")
+  choose(tab, "Spit Fluoride out")
+  expect tab.attribute("Dr. Plaque", "style") == front and second != front
+  expect tab.attribute("Sir Rootwell", "style") == second
+  expect (tab.attribute("Sir Fluoride", "style") else "").contains("translate(400px, 742px)")
+}
+
+test "a king who always takes the first choice falls, and his record outlasts him" {
+  set_time_limit(120s)
+  tab = open_tab("/")
+  while not tab.is_visible("The Memoirs") {
+    tab.click(css(".desk .choice:first-of-type, .desk .primary"))
+    wait(500ms)
+  }
+
+  weeks = standing(tab)[0]
+  tab.click("Crown a new king")
+  expect (tab.stored(:local, "reign") else "").contains(`"longest":` + weeks)
+}
+
+test "abdicating asks first" {
+  tab = open_tab("/")
+  choose(tab, "Blame the dolphins")
+  tab.click("Abdicate")
+  tab.click("Cling on")
+  expect tab.is_visible("Who gets the blame?")
+  tab.click("Abdicate")
+  tab.click("Give up the crown")
+  expect tab.is_visible("Who will handle it?")
+}
+
+test "reading the handbook keeps the minister who was picked" {
+  tab = open_tab("/")
+  tab.click("Bristle, Food")
+  tab.click(role(:button, "How to reign"))
+  expect tab.is_visible("They are watching")
+  tab.press("escape")
+  expect not tab.is_visible("They are watching") and tab.is_checked("Bristle, Food")
+}
+
+test "two tabs share one reign, and a pick doesn't carry over into the other's move" {
+  (one, other) = (open_tab("/"), open_tab("/"))
+  other.click("Bristle, Food")
+  choose(one, "Blame the dolphins")
+  choose(other, "Swallow Fluoride, papers and all")
+  expect one.is_visible("Fluoride moves to an internal role")
+}
+
+test "a damaged save starts a new reign" {
+  tab = open_blank_tab()
+  tab.store(:local, "reign", "bite marks")
+  tab.visit("/")
+  choose(tab, "Blame the dolphins")
+  expect tab.is_visible("Who gets the blame?")
+}
+
+test "the game goes on when it can't be saved" {
+  tab = open_tab("/")
+  tab.set_storage_full(true)
+  choose(tab, "Blame the dolphins")
+  choose(tab, "Spit Fluoride out")
+  expect tab.is_visible("Fluoride is spat out")
+}
+
+test "the blame and the memoirs fit a phone" {
+  set_time_limit(120s)
+  is_over = each(false, true)
+  (tab, _) = resume_where(it => if is_over { it.is_over() } else { it.stage == :blame })
+  tab.resize(360, 740)
+  expect not tab.overflows_horizontally(css("html"))
+    and not tab.overflows_horizontally(css(".office"))
+}
+
+test "random clicking breaks nothing" {
+  set_time_limit(120s)
+  open_tab("/").run_random_steps(120)
 }

@@ -1,0 +1,69 @@
+// How to play.
+import widgets/dialog
+import ../rules/chronicle { Precaution }
+import ../rules/reign {
+  bystander_cover, gold_crowns, handler_cover, medal_cover, weeks_buried, weeks_to_digest,
+}
+import ../scene/figure { Emblem }
+import ../words/lessons
+
+pub view Handbook(on.close) {
+  <dialog.Dialog class="paper" aria-label="How to reign" on.close={on.close()}>
+    <h2 tabindex="-1" autofocus>"How to reign"</h2>
+    <p>
+      "Each week, give an order and then hand out the credit or the blame. "
+      "Scandals cost Majesty, and get worse every week. Last as long as you can."
+    </p>
+    <div>
+      <h3>"Shedding a minister"</h3>
+      <p>
+        "The one who handled a disaster soaks up {handler_cover} of its cost, and anyone else {bystander_cover}, "
+        "plus {medal_cover} for each medal. Swallowing soaks up all of it and destroys their papers, "
+        "but takes {weeks_to_digest} weeks to digest. A gold crown alarms nobody, but you have only {gold_crowns}."
+      </p>
+    </div>
+    <div>
+      <h3>"They are watching"</h3>
+      <p>
+        "A row sees everything that you do to its minister. The other ministers also notice a swallowing, "
+        "a colleague spat out for obeying you, and blame that fails to stick. Click any tooth to see what it has seen."
+      </p>
+    </div>
+    <Lesson precaution={:written_orders}>
+      "Learned when a minister is spat out for obeying you, or is saved by your signature. "
+      "Blame won’t stick to anyone who holds the order, or a copy."
+    </Lesson>
+    <Lesson precaution={:copies}>
+      "Learned when a minister is framed, or loses the credit. "
+      "They copy every order given while they’re in the front row, and take the lot when they go."
+    </Lesson>
+    <Lesson precaution={:hiding}>
+      "Learned when a minister is swallowed. They won’t give you the odds, "
+      "and their disasters pass for triumphs until they float up {weeks_buried} weeks later."
+    </Lesson>
+    <div>
+      <h3>"How it ends"</h3>
+      <p>
+        "Nobody can testify from inside you. Outside, one copy of a signed order proves that a disaster was yours. "
+        "A former minister’s minutes are half a proof, and so is your having taken the credit. "
+        "At no Majesty, an inquiry finds the proof by itself."
+      </p>
+    </div>
+    <footer><button on.click={on.close()}>"Close"</button></footer>
+  </dialog.Dialog>
+}
+
+view Lesson(precaution: Precaution, children: view()) {
+  <div class="lesson">
+    <Emblem precaution={precaution}/>
+    <p><b>"{lessons.label(precaution)}. "</b>children()</p>
+  </div>
+}
+
+pub view Legend() {
+  <ul class="key" aria-label="What the teeth carry">
+    for precaution in Precaution.all {
+      <li><Emblem precaution={precaution}/>{lessons.label(precaution)}</li>
+    }
+  </ul>
+}
