@@ -16,7 +16,7 @@
   --font-heading: "Iowan Old Style", "Palatino Linotype", Palatino, Georgia, "Liberation Serif", serif;
 }
 
-body, main { background: var(--sand); color: var(--ink) }
+html, body, main { min-height: 100dvh; background: var(--sand); color: var(--ink) }
 
 .sea {
   overflow: clip;
@@ -27,8 +27,9 @@ body, main { background: var(--sand); color: var(--ink) }
 
 /* The picture is as large as it can be while the whole of it fits in the window. */
 .court {
+  --desk-width: clamp(26rem, 39vw, 32rem);
   display: grid;
-  grid-template-columns: minmax(0, clamp(30rem, 100dvh - 3.5rem, 60rem)) minmax(25rem, 32rem);
+  grid-template-columns: minmax(0, clamp(30rem, 100dvh - 3.5rem, 60rem)) var(--desk-width);
   gap: 0 2rem;
   justify-content: center;
   align-items: start;
@@ -53,21 +54,50 @@ h1 { margin: 0 auto 0 0; font-size: 1.9rem; font-style: italic; color: inherit }
 h2 { margin: 0; font: 700 1.8rem/1.15 var(--font-heading) }
 h2:focus-visible { outline: none }
 
-.kicker { margin: 0; color: var(--red); font-size: .75rem; font-weight: 700; letter-spacing: .12em; text-transform: uppercase }
+.kicker {
+  margin: 0;
+  color: var(--red);
+  font-size: .75rem;
+  font-weight: 700;
+  letter-spacing: .12em;
+  text-transform: uppercase;
+}
+
 .remark { margin: 0; color: var(--faded-ink); font-size: .86rem; line-height: 1.35 }
 button.primary { min-height: 2.75rem; font: 700 1.1rem var(--font-heading) }
-.paper { width: min(40rem, 100vw - 1rem); max-width: none; border: 2px solid var(--ink); background: var(--paper); color: var(--ink) }
+
+.paper {
+  width: min(40rem, 100vw - 1rem);
+  max-width: none;
+  border: 2px solid var(--ink);
+  background: var(--paper);
+  color: var(--ink);
+}
+
 .paper h3 { margin: 0 0 .2rem; font: 700 1.15rem var(--font-heading) }
-.paper p { margin-block: 0 }
+.paper div p { margin-block: 0 }
+.shut { position: absolute; inset: .5rem .5rem auto auto; margin: 0 }
+.paper > h2 { margin-bottom: .6rem }
 .ledger { width: min(62rem, 100vw - 1rem) }
+.ledger tr { --row-background: var(--paper) }
+.ledger th { background: var(--paper) }
 .office { position: relative; display: grid; grid-template-columns: minmax(0, 1fr); gap: .5rem }
-.slip { margin: 0; padding: .5rem .9rem; border-radius: .5rem; background: #0b2f40; color: var(--paper); font-size: .88rem }
+
+.slip {
+  margin: 0;
+  padding: .5rem .9rem;
+  border-radius: .5rem;
+  background: #0b2f40;
+  color: var(--paper);
+  font-size: .88rem;
+}
+
 .slip b { color: var(--gold) }
 .slip.alarming { background: #7e1629 }
 .choices { display: grid; gap: .5rem }
 
 @media (max-width: 56rem) {
-  .court { grid-template-columns: minmax(0, 36rem); padding-inline: .6rem }
+  .court { --desk-width: 36rem; grid-template-columns: minmax(0, 36rem); padding-inline: .6rem }
   .masthead { column-gap: .5rem }
   h1 { font-size: 1.45rem }
 }

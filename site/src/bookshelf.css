@@ -28,7 +28,7 @@
 
 .spine:nth-child(3n) { --height: 11.2rem }
 .spine:nth-child(4n + 2) { --height: 11.6rem; width: 2.6rem }
-.spine span { writing-mode: vertical-rl }
+.spine span { writing-mode: vertical-rl; text-orientation: sideways }
 .spine:hover { translate: 0 -.3rem }
 .spine[aria-pressed=true] { translate: 0 -.7rem; background: var(--ink); color: var(--paper) }
 
@@ -45,13 +45,36 @@
   box-shadow: 0 .6rem 1.2rem #4a341455;
 }
 
-.cover { --portrait: 10rem; display: grid; place-items: center; gap: .5rem; margin: .8rem 1.4rem .8rem .8rem; padding: 1rem; border: 4px double }
+.cover {
+  --portrait: 10rem;
+  display: grid;
+  place-items: center;
+  gap: .5rem;
+  margin: .8rem 1.4rem .8rem .8rem;
+  padding: 1rem;
+  border: 4px double;
+}
+
 .cover h3 { margin: 0; font: italic 700 2rem/1.1 var(--font-heading); text-wrap: balance }
 .byline { margin: 0; font-weight: 700; letter-spacing: .14em; text-transform: uppercase }
 
-.leaf { align-content: center; padding: 1.5rem 2.2rem; background: linear-gradient(90deg, #d9cda9, var(--paper) 1.6rem); font: 1.1rem/1.45 var(--font-heading); text-align: start }
+.leaf {
+  align-content: center;
+  padding: 1.5rem 2.2rem;
+  background: linear-gradient(90deg, #d9cda9, var(--paper) 1.6rem);
+  font: 1.1rem/1.45 var(--font-heading);
+  text-align: start;
+}
+
 .leaf p { margin: 0 0 .7rem }
-.leaf p:first-child::first-letter { float: left; padding: .15rem .4rem 0 0; color: var(--red); font-size: 3.3rem; line-height: .85 }
+
+.leaf p:first-child::first-letter {
+  float: left;
+  padding: .15rem .4rem 0 0;
+  color: var(--red);
+  font-size: 3.3rem;
+  line-height: .85;
+}
 
 @media (max-width: 44rem) {
   .shelf { flex-wrap: nowrap; justify-content: start; overflow-x: auto }

@@ -3,7 +3,15 @@
 .speech q { font: italic 1.08rem/1.3 var(--font-heading) }
 .speech small { display: block; color: var(--faded-ink) }
 
-.picker { display: grid; grid-template-columns: repeat(5, minmax(0, 1fr)); gap: .25rem; margin: 0; padding: 0; border: 0 }
+.picker {
+  display: grid;
+  grid-template-columns: repeat(5, minmax(0, 1fr));
+  gap: .25rem;
+  margin: 0;
+  padding: 0;
+  border: 0;
+}
+
 .picker legend { padding: 0; margin-bottom: .3rem; font-weight: 700 }
 
 .picker label {
@@ -25,8 +33,27 @@
 .picker label:hover { border-color: var(--post) }
 .picker label:has(:checked) { border-color: var(--ink); background: var(--post); font-weight: 700 }
 .picker label:has(:focus-visible) { outline: 2px solid var(--ink); outline-offset: 2px }
-.picker input { position: absolute; inset: 0; z-index: 1; width: 100%; height: 100%; margin: 0; opacity: 0; cursor: inherit }
-.seal { position: absolute; top: -.35rem; padding: 0 .3rem; rotate: -7deg; background: var(--red); color: white; font-size: .68rem }
+
+.picker input {
+  position: absolute;
+  inset: 0;
+  z-index: 1;
+  width: 100%;
+  height: 100%;
+  margin: 0;
+  opacity: 0;
+  cursor: inherit;
+}
+
+.seal {
+  position: absolute;
+  top: -.35rem;
+  padding: 0 .3rem;
+  rotate: -7deg;
+  background: var(--red);
+  color: white;
+  font-size: .68rem;
+}
 
 .choice {
   display: grid;
@@ -48,5 +75,17 @@
 .choice:enabled:hover { background: #ffedb3 }
 .choice:disabled { border-style: dashed; box-shadow: none; background: none; opacity: .65 }
 .choice strong { font: 700 1.08rem/1.25 var(--font-heading) }
-.choice small { grid-column: 1 / -1; color: var(--faded-ink); font-size: .82rem; font-weight: 400; line-height: 1.3 }
+
+.choice small {
+  grid-column: 1 / -1;
+  color: var(--faded-ink);
+  font-size: .82rem;
+  font-weight: 400;
+  line-height: 1.3;
+}
+
 .stakes { font-size: .9rem; font-weight: 700; white-space: nowrap }
+
+@media (max-width: 30rem) {
+  .picker label { font-size: .66rem }
+}

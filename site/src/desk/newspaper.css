@@ -10,10 +10,35 @@
 }
 
 .good { --verdict: var(--green) }
-.flag { display: flex; justify-content: space-between; align-items: center; margin: 0; padding-bottom: .2rem; border-bottom: 3px double }
+
+.flag {
+  display: flex;
+  justify-content: space-between;
+  align-items: center;
+  margin: 0;
+  padding-bottom: .2rem;
+  border-bottom: 3px double;
+}
+
 .flag span { font-size: 1.1rem; font-style: italic; font-weight: 700 }
-.flag b { padding: 0 .5rem; background: var(--verdict); color: white; font: 700 .75rem/1.6 var(--font-sans); letter-spacing: .12em; text-transform: uppercase }
-.newspaper h2 { margin: .4rem 0 .25rem; font-size: 1.6rem; line-height: 1.05; text-transform: uppercase; text-wrap: balance }
+
+.flag b {
+  padding: 0 .5rem;
+  background: var(--verdict);
+  color: white;
+  font: 700 .75rem/1.6 var(--font-sans);
+  letter-spacing: .12em;
+  text-transform: uppercase;
+}
+
+.newspaper h2 {
+  margin: .4rem 0 .25rem;
+  font-size: 1.6rem;
+  line-height: 1.05;
+  text-transform: uppercase;
+  text-wrap: balance;
+}
+
 .story { margin: 0; font-size: .95rem; line-height: 1.25 }
 
 @keyframes hot-off-the-press { from { rotate: -200deg; scale: .1 } }

@@ -1,5 +1,4 @@
 // The file on one tooth: what it has seen, what it has learned and what it holds.
-import widgets/dialog
 import ../rules/acts { Act }
 import ../rules/chronicle { Precaution, Temperament, temperament }
 import ../rules/jaw { Tooth }
@@ -9,6 +8,7 @@ import ../words/cast
 import ../words/crises
 import ../words/lessons
 import ../words/narration
+import ./folder { Folder }
 
 table character(temper: Temperament) -> Str {
   :nervous => "Nervous, and learns a lesson the first time."
@@ -20,7 +20,7 @@ pub view Dossier(reign: Reign, tooth: Tooth, on.close) {
   name = cast.full_name(reign.seed(), tooth)
   medals = reign.medals(tooth)
 
-  <dialog.Dialog class="paper" aria-label="Dossier on {name}" on.close={on.close()}>
+  <Folder label="Dossier on {name}" on.close={on.close()}>
     <div class="subject">
       <Portrait reign={reign} tooth={tooth}/>
       <div>
@@ -48,8 +48,7 @@ pub view Dossier(reign: Reign, tooth: Tooth, on.close) {
       acts={reign.acts.filter(act => act.is_known_disaster() and act.copiers.has(tooth))}
     />
     <Memories reign={reign} tooth={tooth}/>
-    <footer><button on.click={on.close()}>"Close"</button></footer>
-  </dialog.Dialog>
+  </Folder>
 }
 
 view Progress(reign: Reign, tooth: Tooth, precaution: Precaution) {

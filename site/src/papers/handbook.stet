@@ -1,14 +1,14 @@
 // How to play.
-import widgets/dialog
 import ../rules/chronicle { Precaution }
 import ../rules/reign {
   bystander_cover, gold_crowns, handler_cover, medal_cover, weeks_buried, weeks_to_digest,
 }
 import ../scene/figure { Emblem }
 import ../words/lessons
+import ./folder { Folder }
 
 pub view Handbook(on.close) {
-  <dialog.Dialog class="paper" aria-label="How to reign" on.close={on.close()}>
+  <Folder label="How to reign" on.close={on.close()}>
     <h2 tabindex="-1" autofocus>"How to reign"</h2>
     <p>
       "Each week, give an order and then hand out the credit or the blame. "
@@ -49,8 +49,7 @@ pub view Handbook(on.close) {
         "At no Majesty, an inquiry finds the proof by itself."
       </p>
     </div>
-    <footer><button on.click={on.close()}>"Close"</button></footer>
-  </dialog.Dialog>
+  </Folder>
 }
 
 view Lesson(precaution: Precaution, children: view()) {

@@ -1,12 +1,12 @@
 // The Cabinet record, which lists every order so far.
 import fields
 import extra/data_table
-import widgets/dialog
 import ../rules/acts { Outcome }
 import ../rules/reign { Reign }
 import ../words/cast
 import ../words/crises
 import ../words/evidence
+import ./folder { Folder }
 
 pub data Entry {
   week: Int,
@@ -50,14 +50,18 @@ pub view Record(reign: Reign, on.close) {
   ]
   live table = data_table.table(@entries, it => "{it.week}", @columns, default_sort: "-week")
 
-  <dialog.Dialog class="paper ledger" aria-label="The Cabinet record" on.close={on.close()}>
+  <Folder is_wide={true} label="The Cabinet record" on.close={on.close()}>
     <h2 tabindex="-1" autofocus>"The Cabinet record"</h2>
     if @entries.is_empty() {
       <p>"You haven’t given an order yet. Your record will never be better."</p>
     } else {
-      <data_table.Table table={@table} label="Orders"/>
+      <data_table.Table table={@table} label="Orders">
+        view cell(row, field) {
+          text = @table.cell_text(row, field)
+          if field == "outcome" { <b data-outcome={text}>{text}</b> } else { {text} }
+        }
+      </data_table.Table>
       <data_table.Footer table={@table}/>
     }
-    <footer><button on.click={on.close()}>"Close"</button></footer>
-  </dialog.Dialog>
+  </Folder>
 }

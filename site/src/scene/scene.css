@@ -7,12 +7,25 @@
 .holder { font-family: var(--font-heading); font-size: 18px }
 
 /* A row waits to watch its minister go before it moves up. */
-.member { pointer-events: auto; cursor: pointer; outline: none; transition: transform .7s .7s cubic-bezier(.3, 1.4, .6, 1) }
+.member {
+  pointer-events: auto;
+  cursor: pointer;
+  outline: none;
+  transition: transform .7s .7s cubic-bezier(.3, 1.4, .6, 1);
+}
+
 .fallen { transition: transform 1.2s cubic-bezier(.5, -.5, .6, 1), visibility 1.2s }
 .swallowed { visibility: hidden }
 .growing { animation: grow .6s ease-out backwards }
 
-.halo { fill: none; stroke: var(--gold); stroke-width: 0; stroke-linejoin: round; transition: stroke-width .25s }
+.halo {
+  fill: none;
+  stroke: var(--gold);
+  stroke-width: 0;
+  stroke-linejoin: round;
+  transition: stroke-width .25s;
+}
+
 .lit .halo { stroke-width: 19 }
 .member:is(:hover, :focus-visible) .halo { stroke: #8fdcf5; stroke-width: 22 }
 .realization { fill: var(--gold); stroke: var(--ink); stroke-width: 4; stroke-linecap: round }

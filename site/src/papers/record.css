@@ -1,0 +1,2 @@
+[data-outcome] { color: var(--red) }
+[data-outcome=Triumph] { color: var(--green) }
