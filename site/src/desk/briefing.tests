@@ -1,5 +1,5 @@
 import test_tabs { css, open_tab }
-import ../player { choose }
+import ../player { choose, resume }
 import ../rules/fortune
 
 with test_tabs
@@ -28,4 +28,13 @@ test "a reload doesn't undo a disaster" {
   choose(tab, "Blame the dolphins")
   tab.reload()
   expect tab.is_visible("Dolphins Have Better Lawyers")
+}
+
+test "a briefing names those who will copy the order" {
+  tab = resume(1406, [
+    :order(:bold, :surface), :take_blame, :carry_on, :order(:timid, :tides), :take_credit,
+    :carry_on,
+  ])
+  expect tab.texts(css(".desk .remark"))
+    == ["Tartar will act on your word alone. Copies go to Bicuspid."]
 }

@@ -1,6 +1,9 @@
-import test_tabs { css, wait }
+import json
+import test_tabs { css, open_tab }
 import ../player { choose, resume_where, standing }
 import ../rules/forecast { forecast }
+import ../rules/playing
+import ../rules/save { Save }
 import ../words/cast
 
 with test_tabs
@@ -44,4 +47,15 @@ test "a new king starts with a clean mouth" {
   tab.click("Crown a new king")
   expect standing(tab) == ["1", "60", "3", "Empty"] and not tab.is_visible("The Memoirs")
   expect tab.count(css(".member")) == 20 and tab.count(css(".member .gear")) == 0
+}
+
+test "a longer reign from before is still the longest" {
+  tab = open_tab("/")
+  tab.store(:local, "reign", json.encode(Save {
+    seed: 5,
+    moves: playing.random_moves(5),
+    longest: 99,
+  }))
+
+  expect tab.texts(css(".epitaph dd"))[2] == "99"
 }

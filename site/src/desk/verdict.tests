@@ -64,3 +64,15 @@ test "a hasty second click doesn't make the next decision" {
   tab.click(css(".choice:first-child"))
   expect tab.is_visible("Who gets the blame?") and standing(tab)[1] == "60"
 }
+
+test "a dismissal warns of the copied disasters that it lets out, and doesn't count triumphs" {
+  (tab, reign) = resume_where(it => {
+    copied = it.acts.filter(act => act.copiers.has(it.jaw.minister(:food)))
+    copied.map(act => act.outcome) == [:triumph, :disaster]
+      and not it.holds_order(:food)
+      and forecast(it, :blame(:food, :spit))?.is_fatal == false
+  })
+
+  tab.click("{cast.surname(reign.seed(), reign.jaw.minister(:food))}, Food")
+  expect tab.texts(css(".choice:first-child .leak")) == ["Leaves with evidence of 1 disaster."]
+}

@@ -1,5 +1,5 @@
 import test_tabs { css }
-import ../player { resume }
+import ../player { resume, resume_where }
 import ../rules/reign { Move }
 
 with test_tabs
@@ -30,4 +30,18 @@ test "the tooth that grew in after a dismissal knows nothing of it" {
   tab.click(cast.full_name(1406, Tooth { post: :surface, number: 4 }))
   expect tab.is_visible("Third Deputy Minister for Surface Affairs")
   expect tab.is_visible("Nothing yet, and thinks the world of you.")
+}
+
+test "a dossier lists copies of known disasters, and not of buried ones" {
+  (tab, reign) = resume_where(
+    it => copied(it, :buried).size > 0
+      and copied(it, :disaster).size == 1
+      and copied(it, :exposed).is_empty()
+  )
+  tab.click(cast.full_name(reign.seed(), reign.jaw.minister(:food)))
+  expect tab.texts(css(".holdings")).last() == crises.title(reign, copied(reign, :disaster)[0])
+}
+
+fn copied(reign: Reign, outcome: acts.Outcome) -> List<Act> {
+  reign.acts.filter(act => act.outcome == outcome and act.copiers.has(reign.jaw.minister(:food)))
 }

@@ -83,3 +83,29 @@ test "there are only three gold crowns" {
 
   expect not reign.allows(:blame(:food, :gild))
 }
+
+test "an order goes wrong as often as the briefing says" {
+  var promised = 0, disasters = 0
+  for seed in 0..3000 {
+    reign = Reign(u32(seed))
+    promised += reign.risk(:timid, :food)
+    if played(reign, [:order(:timid, :food)]).stage == :blame { disasters += 1 }
+  }
+
+  expect (disasters - promised / 10).abs() < 90
+}
+
+test "only a handler who has learned to hide bad news buries a disaster" {
+  // With this seed the first order always goes wrong, and the Minister for Tides is nervous.
+  var reign = Reign(1406)
+  reign.chronicle.record(Event {
+    week: 1,
+    act: 0,
+    deed: :swallowed,
+    minister: first(:food),
+    witnesses: [first(:tides)],
+  })
+
+  expect played(reign, [:order(:bold, :tides)]).acts[0].outcome == :buried
+  expect played(reign, [:order(:bold, :defense)]).acts[0].outcome == :disaster
+}
