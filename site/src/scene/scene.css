@@ -5,6 +5,7 @@
 .nameplate text { fill: var(--ink); text-anchor: middle; font-weight: 700 }
 .post { font-size: 12px; letter-spacing: .1em; text-transform: uppercase }
 .holder { font-family: var(--font-heading); font-size: 18px }
+.holder.long { font-size: 14px }
 
 /* A row waits to watch its minister go before it moves up. */
 .member {

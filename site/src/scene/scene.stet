@@ -46,11 +46,12 @@ pub view Scene(reign: Reign, picked: Post, on.inspect: Tooth) {
 
 view Nameplate(reign: Reign, post: Post) {
   spot = seating.seat(post, 0)
+  name = cast.surname(reign.seed(), reign.jaw.minister(post))
 
   <g class="nameplate" transform="translate({spot.x} {spot.y + 11}) rotate({spot.tilt})">
     <rect x="-59" width="118" height="43" rx="6" fill={figure.color(post)}/>
     <text class="post" y="16">{post.title}</text>
-    <text class="holder" y="35">{cast.surname(reign.seed(), reign.jaw.minister(post))}</text>
+    <text class="holder" class.long={name.size > 10} y="35">{name}</text>
   </g>
 }
 
