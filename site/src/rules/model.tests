@@ -1,13 +1,46 @@
 // Compares whole reigns with a plain model, in which each tooth stands in a real queue and carries
-// its own memories and papers.
+// its own memories, medals and papers. The model takes only the luck and the temperaments from the
+// game, and its numbers are written out, so that a slip in the game's isn't shared.
+import ./acts { Approach, Outcome }
 import ./chronicle { Precaution, temperament }
+import ./fortune
 import ./jaw { Post, Tooth }
 import ./playing
-import ./reign { Disposal, Move, Reign }
+import ./reign { Disposal, Move, Reign, Stage }
 
-data Person { tooth: Tooth, lessons: List<Precaution> = [], copied: List<Int> = [] }
-data Order { handler: Tooth, holders: List<Tooth>, evidence: Int = 0 }
-data Model { seed: u32, rows: List<List<Person>>, orders: List<Order> = [] }
+data Person {
+  tooth: Tooth,
+  lessons: List<Precaution> = [],
+  copied: List<Int> = [],
+  medals: Int = 0,
+}
+
+data Order {
+  approach: Approach,
+  handler: Tooth,
+  holders: List<Tooth>,
+  outcome: Outcome,
+  floats_up_in: Int,
+  evidence: Int = 0,
+}
+
+data Model {
+  seed: u32,
+  rows: List<List<Person>>,
+  orders: List<Order> = [],
+  matter: Int = 0,
+  week: Int = 1,
+  stage: Stage = :briefing,
+  has_faced_crisis: Bool = false,
+  majesty: Int = 60,
+  crowns: Int = 3,
+  digesting: Int = 0,
+}
+
+fn Model.new(seed: u32) -> Model {
+  rows = Post.all.map(post => List.filled_by(4, number => Person { tooth: Tooth { post, number } }))
+  Model { seed, rows }
+}
 
 fn Model.takes(self, person: Person, precaution: Precaution) -> Bool {
   person.lessons.count(it => it == precaution) >= temperament(@seed, person.tooth).sightings_needed
@@ -23,79 +56,186 @@ fn Model.teach(edit self, post: Post, lesson: Precaution, is_loud: Bool) {
   }
 }
 
-fn Model.order(edit self, post: Post) {
-  handler = @rows[Int(post)][0].tooth
-  is_written = @takes(@rows[Int(post)][0], :written_orders)
-  var holders: List<Tooth> = [handler]
+fn Model.order(edit self, approach: Approach, post: Post) {
+  handler = copy @rows[Int(post)][0]
+  var holders: List<Tooth> = [handler.tooth]
   for column in 0..5 {
     if not @takes(@rows[column][0], :copies) { continue }
     @rows[column][0].copied.push(@orders.size)
     holders.push(@rows[column][0].tooth)
   }
 
-  @orders.push(Order { handler, holders: if is_written { holders } else { [] } })
+  if not @takes(handler, :written_orders) { holders.clear() }
+
+  gamble = fortune.gamble(@seed, @week, approach)
+  is_own_crisis = fortune.crisis(@seed, @week).post == post
+  var outcome = Outcome.triumph
+  if gamble.roll < gamble.risk + if is_own_crisis { 0 } else { 2 } {
+    outcome = if @takes(handler, :hiding) { :buried } else { :disaster }
+  }
+
+  @matter = @orders.size
+  @orders.push(Order {
+    approach,
+    handler: handler.tooth,
+    holders,
+    outcome,
+    floats_up_in: @week + 3,
+  })
+
+  @has_faced_crisis = true
+  @stage = if outcome == :disaster { :blame } else { :credit }
 }
 
-fn Model.blame(edit self, matter: Int, post: Post, disposal: Disposal) {
-  victim = copy @rows[Int(post)][0]
-  if @orders[matter].holders.has(victim.tooth) { return @teach(post, :written_orders, true) }
+// The king keeps the credit if there's no `favorite`.
+fn Model.credit(edit self, favorite: Post?) {
+  order = copy @orders[@matter]
+  credit = [4, 10, 20][Int(order.approach)]
+  if favorite is some(post) {
+    @rows[Int(post)][0].medals += 1
+    @settle(credit / 2)
+  } else {
+    @orders[@matter].evidence += 1
+    @settle(credit)
+  }
 
+  if favorite != order.handler.post { @teach(order.handler.post, :copies, false) }
+}
+
+fn Model.scandal(self) -> Int {
+  order = @orders[@matter]
+  [14, 20, 26][Int(order.approach)] + @week + if order.outcome == :exposed { 6 } else { 0 }
+}
+
+fn Model.blame(edit self, post: Post, disposal: Disposal) {
+  victim = copy @rows[Int(post)][0]
+  if @orders[@matter].holders.has(victim.tooth) {
+    @settle(-@scandal() - 6)
+    return @teach(post, :written_orders, true)
+  }
+
+  is_guilty = victim.tooth == @orders[@matter].handler
   match disposal {
-    :swallow => @teach(post, :hiding, true)
-    :spit if victim.tooth == @orders[matter].handler => @teach(post, :written_orders, true)
+    :swallow => {
+      @teach(post, :hiding, true)
+      @digesting = 6
+    }
+    :spit if is_guilty => @teach(post, :written_orders, true)
     :spit => @teach(post, :copies, false)
-    :gild => {}
+    :gild => @crowns -= 1
   }
 
   _ = @rows[Int(post)].remove(0)
   @rows[Int(post)].push(Person { tooth: Tooth { post, number: victim.tooth.number + 4 } })
-  if disposal == :swallow { return }
+  if disposal == :swallow { return @settle(0) }
+
+  soaked_up = 8 * victim.medals + if is_guilty { 18 } else { 12 }
+  @settle(min(0, soaked_up - @scandal()))
   for index in victim.copied {
     @orders[index].evidence += if @orders[index].holders.is_empty() { 1 } else { 2 }
   }
 }
 
-fn Model.play(edit self, move: Move, matter: Int) {
-  match move {
-    :order(_, post) => @order(post)
-    :blame(post, disposal) => @blame(matter, post, disposal)
-    :take_credit => {
-      @teach(@orders[matter].handler.post, :copies, false)
-      @orders[matter].evidence += 1
+fn Model.settle(edit self, gain: Int) {
+  @majesty = max(0, min(100, @majesty + gain))
+  @stage = :aftermath
+}
+
+fn Model.carry_on(edit self) {
+  @stage = :briefing
+  if not @has_faced_crisis { return }
+
+  @week += 1
+  @has_faced_crisis = false
+  if @digesting > 0 { @digesting -= 1 }
+  for index in 0..@orders.size {
+    if @orders[index].outcome == :buried and @orders[index].floats_up_in == @week {
+      @orders[index].outcome = :exposed
+      @matter = index
+      @stage = :blame
     }
-    :give_credit(post) if post != @orders[matter].handler.post =>
-      @teach(@orders[matter].handler.post, :copies, false)
-    else => {}
+  }
+}
+
+fn Model.play(edit self, move: Move) {
+  match move {
+    :order(approach, post) => @order(approach, post)
+    :take_credit => @credit(none)
+    :give_credit(post) => @credit(post)
+    :take_blame => @settle(-@scandal())
+    :blame(post, disposal) => @blame(post, disposal)
+    :carry_on => @carry_on()
+  }
+}
+
+// Returns the positions of the disasters that somebody can prove were the king's.
+fn Model.provable(self) -> List<Int> {
+  List.filled_by(@orders.size, index => index).filter(index => {
+    order = @orders[index]
+    has_proof = order.evidence >= 2 or (@majesty == 0 and index == @matter)
+    has_proof and order.outcome is :disaster | :exposed
+  })
+}
+
+fn Model.choices(self) -> List<Move> {
+  if @majesty == 0 or not @provable().is_empty() { return [] }
+
+  var disposals: List<Disposal> = [:spit]
+  if @crowns > 0 { disposals.push(:gild) }
+  if @digesting == 0 { disposals.push(:swallow) }
+  match @stage {
+    :briefing => Post.all.flat_map(post => Approach.all.map(it => Move.order(it, post)))
+    :credit => [Move.take_credit] + Post.all.map(post => Move.give_credit(post))
+    :blame =>
+      [Move.take_blame] + Post.all.flat_map(post => disposals.map(it => Move.blame(post, it)))
+    :aftermath => [:carry_on]
   }
 }
 
 fn expect_same(reign: Reign, model: Model) {
+  expect (reign.week, reign.stage, Int(reign.matter)) == (model.week, model.stage, model.matter)
+  expect reign.majesty == model.majesty
+  expect reign.crowns_left() == model.crowns and reign.weeks_until_hungry() == model.digesting
+
   for post in Post.all {
     row = model.rows[Int(post)]
     expect reign.jaw.row(post) == row.map(person => person.tooth)
+    expect reign.holds_order(post) == model.orders[model.matter].holders.has(row[0].tooth)
     for person in row {
+      expect reign.medals(person.tooth) == person.medals
       expect reign.chronicle.precautions(person.tooth)
         == Precaution.all.filter(it => model.takes(person, it))
     }
   }
 
-  var is_provable = false
+  expect reign.acts.size == model.orders.size
   for index, act in reign.acts {
-    evidence = model.orders[index].evidence
-    expect act.week == index + 1 and act.evidence(index, reign.chronicle.events) == evidence
-    if evidence >= 2 and act.outcome is :disaster | :exposed { is_provable = true }
+    order = model.orders[index]
+    expect act.week == index + 1 and act.evidence(index, reign.chronicle.events) == order.evidence
+    expect (act.approach, act.handler, act.outcome)
+      == (order.approach, order.handler, order.outcome)
   }
 
-  expect reign.is_over() == (is_provable or reign.majesty == 0)
+  expect reign.is_over() == (not model.provable().is_empty() or model.majesty == 0)
+  expect reign.downfall() == model.provable().first()
+  expect playing.allowed_moves(reign) == model.choices()
+}
+
+fn expect_same_throughout(seed: u32, moves: [Move]) {
+  var reign = Reign(seed), model = Model(seed)
+  for move in moves {
+    model.play(move)
+    expect reign.play(move)
+    expect_same(reign, model)
+  }
 }
 
 test "a reign matches the model after every move" (seed: u32) {
   set_time_limit(120s)
-  rows = Post.all.map(post => List.filled_by(4, number => Person { tooth: Tooth { post, number } }))
-  var reign = Reign(seed), model = Model { seed, rows }
-  for move in playing.random_moves(seed) {
-    model.play(move, reign.matter)
-    expect reign.play(move)
-    expect_same(reign, model)
-  }
+  expect_same_throughout(seed, playing.random_moves(seed))
+}
+
+test "so does a careful king's, which is longer" (seed: u32) {
+  set_time_limit(120s)
+  expect_same_throughout(seed, playing.careful_moves(seed))
 }

@@ -25,3 +25,25 @@ pub fn random_moves(seed: u32) -> List<Move> {
 
   moves
 }
+
+// Random reigns are short, and seldom see a second medal or a second cover-up. This king looks at
+// three moves, and takes the one that leaves him best off, so he lasts longer.
+pub fn careful_moves(seed: u32) -> List<Move> {
+  var reign = Reign(seed), rng = random.new(seed), moves = List<Move>()
+  while not reign.is_over() {
+    allowed = allowed_moves(reign)
+    move = rng.sample(allowed, min(3, allowed.size)).max_by(it => prospects(reign, it))
+      else panic("a reigning king has no move")
+    _ = reign.play(move)
+    moves.push(move)
+  }
+
+  moves
+}
+
+fn prospects(reign: Reign, move: Move) -> Int {
+  var after = copy reign
+  _ = after.play(move)
+  if after.is_over() { return -100 }
+  if after.stage == :blame { after.majesty - after.scandal() } else { after.majesty }
+}

@@ -32,6 +32,12 @@ test "a scandal of 21 costs what the scapegoat doesn't soak up" {
   expect played(decorated, [:blame(:food, :spit)]).majesty == 60
 }
 
+test "every medal soaks up 8 more, and a scapegoat never turns a profit" {
+  (medals, majesty) = each((0, 45), (1, 53), (2, 60), (3, 60))
+  start = Reign { ..after_act(:disaster), week: 7, honors: List.filled(medals, first(:tides)) }
+  expect played(start, [:blame(:tides, each(Disposal.spit, Disposal.gild))]).majesty == majesty
+}
+
 test "blame slides off the holder of an order or of its copy, and costs extra" {
   start = after_act(:disaster, is_written: true, copiers: [first(:tides)])
   reign = played(start, [
