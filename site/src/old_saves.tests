@@ -1,0 +1,91 @@
+// Whole reigns as browsers have stored them, one for each way of falling. A save is only a seed and
+// its moves, so if a test here fails, a change has rewritten the reigns that players have saved.
+// Don't regenerate these files to make it pass.
+import json
+import test_tabs { css, open_blank_tab, open_tab }
+import ./player { make }
+import ./rules/reign { Reign }
+import ./rules/save { Save }
+
+const minutes: Str = embed "old_saves/minutes.json"
+const signed_copy: Str = embed "old_saves/signed_copy.json"
+const inquiry: Str = embed "old_saves/inquiry.json"
+const cover_up: Str = embed "old_saves/cover_up.json"
+
+fn decoded(stored: Str) -> Save {
+  json.try_decode<Save>(stored) else panic("a save can't be read")
+}
+
+// Returns the initial of each week's outcome, and the Majesty after each verdict.
+fn course(stored: Str) -> List<Text> {
+  save = decoded(stored)
+  var reign = Reign(save.seed), majesties = List<Text>()
+  for move in save.moves {
+    expect reign.play(move)
+    if reign.stage == :aftermath { majesties.push("{reign.majesty}") }
+  }
+
+  expect reign.is_over() and reign == save.reign()
+  [reign.acts.map(act => "{act.outcome.name[..1]}").join(""), majesties.join(" ")]
+}
+
+test "every move of an old save is still allowed, and turns out as it did" {
+  expect course(minutes) == [
+    "dtetetetetdetetdeett",
+    "60 62 67 71 91 85 89 91 63 65 85 85 89 89 57 61 66 76 61 63 47 47 52 54 56 22 32 32",
+  ]
+  expect course(signed_copy) == [
+    "ddddtedtdettteeedttetttttteebb",
+    "60 60 55 55 60 80 77 82 53 50 70 80 84 84 100 100 100 100 71 52 20 25 25 45 50 55 75 26 28 32 42 46 66 71 81 81 91 60",
+  ]
+  expect course(inquiry) == [
+    "ttdtdtedeeteeeeebb",
+    "80 84 84 94 81 91 100 98 100 100 100 100 88 93 66 76 86 57 62 62 72 23 33 9 14 0",
+  ]
+  expect course(cover_up) == ["deeetd", "60 70 75 79 62 82 70 62"]
+}
+
+// Returns the standing, the epitaph, the last Cabinet and the front page.
+fn ending(stored: Str) -> List<Text> {
+  tab = open_blank_tab()
+  tab.store(:local, "reign", stored)
+  tab.visit("/")
+  expect tab.is_visible("The Memoirs")
+  [".standing dd", ".epitaph dd", ".holder", ".story"].map(it => tab.texts(css(it)).join(", "))
+}
+
+test "the page shows the same end for an old save" with test_tabs {
+  set_time_limit(120s)
+  expect ending(minutes) == [
+    "21, 32, 0, Full, 2 wk",
+    "21, 11, 21",
+    "Chatter, Gingiva, Incisor, Wisdom, Plaque",
+    "“Pull back, hard,” he ordered in week 5, during the Free Worm Craze. It was a disaster, and was passed off as a triumph. The proof is in the King’s own boast and Socket’s minutes.",
+  ]
+  expect ending(signed_copy) == [
+    "31, 60, 0, Full, 5 wk",
+    "31, 14, 31",
+    "Chatter, Buckley, Fang, Fluoride, Overbite",
+    "“Parade it through town,” he ordered in week 20, during the Pufferfish Overrun. It was a disaster, and was passed off as a triumph. The proof is in Enamel’s copy of the signed order.",
+  ]
+  expect ending(inquiry) == [
+    "19, 0, 0, Full, 3 wk",
+    "19, 9, 19",
+    "Bridgework, Tartar, Snaggle, Wisdom, Bracewell",
+    "“Treat it as a lunchbox,” he ordered in week 16, during the Cage Summit. It was a disaster, and was passed off as a triumph. With no Majesty left to stop it, an inquiry pried his jaws open and read the record.",
+  ]
+  expect ending(cover_up) == [
+    "7, 62, 3, Empty",
+    "7, 4, 17",
+    "Gnawton, Mandible, Abscess, Cuspid, Nougat",
+    "“Ask for more time,” he ordered in week 4, during the Octopus Audit. It was a disaster, and was passed off as a triumph. The proof is in the King’s own boast and Enamel’s minutes.",
+  ]
+}
+
+test "a first reign that's played with the buttons is stored just as it was" with test_tabs {
+  set_time_limit(120s)
+  tab = open_tab("/")
+  for move in decoded(minutes).moves { make(tab, move) }
+
+  expect tab.stored(:local, "reign") == minutes.trim()
+}
