@@ -16,3 +16,16 @@ test "only a finished reign can set the record" {
   abandoned.crown_successor(6)
   expect save == Save { seed: 6, longest: weeks } and abandoned.longest == 0
 }
+
+test "a move isn't saved from a stale screen, even if it would be allowed now" {
+  var save = Save { moves: [:order(:bold, :surface)] }
+  save.add(:take_blame, each(0, 2))
+  expect save.moves.size == 1
+}
+
+test "a refused move in a save is skipped, and the reign can go on from there" {
+  var save = Save { moves: [:order(:bold, :surface), :take_credit, :blame(:surface, :gild)] }
+  save.add(:carry_on, 3)
+  expect save.reign()
+    == Save { moves: [:order(:bold, :surface), :blame(:surface, :gild), :carry_on] }.reign()
+}
