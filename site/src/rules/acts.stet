@@ -1,6 +1,7 @@
 // The king's orders, the paper that they leave behind, and what it takes to prove one was his.
 import ./chronicle { Event }
 import ./jaw { Tooth }
+import ./rulebook
 
 pub const evidence_for_proof = 2
 
@@ -29,6 +30,8 @@ pub fn Act.is_known_disaster(self) -> Bool { @outcome is :disaster | :exposed }
 
 // A copy of a written order protects its holder as well as the original does.
 pub fn Act.order_is_held_by(self, tooth: Tooth) -> Bool {
+  claim result == rulebook.has_it_in_writing(tooth, self)
+
   @is_written and (tooth == @handler or @copiers.has(tooth))
 }
 

@@ -3,6 +3,7 @@ import ./acts { Act, Approach, Exhibit, Outcome }
 import ./chronicle { Chronicle, Deed, Event, Precaution, witnesses }
 import ./fortune { Crisis }
 import ./jaw { Jaw, Post, Tooth }
+import ./rulebook
 
 pub const max_majesty = 100
 pub const first_majesty = 60
@@ -50,6 +51,18 @@ pub type Reign {
   // Blame is only handed out for a disaster, and only a disaster can use up the king's Majesty.
   claim if @stage == :blame or @majesty == 0 {
     @matter < @acts.size and @acts[@matter].is_known_disaster()
+  }
+  claim @week >= 1
+  // Nobody has ever been dismissed over an act for which they hold the king's written order.
+  claim every event in @chronicle.events {
+    0 <= event.act < @acts.size
+      and not (event.deed.is_dismissal
+        and rulebook.has_it_in_writing(event.minister, @acts[event.act]))
+  }
+  // No act is ever lost, and its handler, its writing and its copiers never change.
+  claim every pub method {
+    @acts.size >= old @acts.size
+      and every index, act in old @acts { rulebook.is_same_act(act, @acts[index]) }
   }
 
 pub fn Reign.new(seed: u32) -> Reign { Reign { chronicle: Chronicle(seed) } }
@@ -127,6 +140,8 @@ pub fn Reign.scandal(self) -> Int {
 }
 
 pub fn Reign.holds_order(self, post: Post) -> Bool {
+  claim result == rulebook.is_protected(self, post)
+
   @acts[@matter].order_is_held_by(@jaw.minister(post))
 }
 
@@ -172,16 +187,41 @@ pub fn Reign.play(edit self, move: Move) -> Bool {
     }
   }
 
+  // An order is in writing just when its handler demands that, and it's copied by just those
+  // ministers who keep copies.
+  claim @acts.size == before.acts.size + Int(result and move is :order(_, _))
+  claim if result and move is :order(approach, post) {
+    act = @acts[before.acts.size]
+    @matter == before.acts.size
+      and (act.week, act.approach, act.handler) == (@week, approach, before.jaw.minister(post))
+      and act.is_written == before.chronicle.has_adopted(act.handler, :written_orders)
+      and every tooth: Tooth {
+        act.copiers.has(tooth)
+          == (tooth == before.jaw.minister(tooth.post)
+            and before.chronicle.has_adopted(tooth, :copies))
+      }
+  }
+
   // Nobody who holds the king's written order for an act is dismissed over it.
   claim every post: Post {
     if @jaw.minister(post) != before.jaw.minister(post) {
-      move is :blame(blamed, _) and blamed == post and not before.holds_order(post)
+      move is :blame(blamed, _) and blamed == post and not rulebook.is_protected(before, post)
     }
   }
 
   // Blame does stick to anybody else.
-  claim if result and move is :blame(blamed, _) and not before.holds_order(blamed) {
+  claim if result and move is :blame(blamed, _) and not rulebook.is_protected(before, blamed) {
     @jaw.shed.has(before.jaw.minister(blamed))
+  }
+
+  // Blaming a holder costs the whole scandal and more, but no crown and no meal.
+  claim if result and move is :blame(blamed, _) and rulebook.is_protected(before, blamed) {
+    @majesty == max(0, before.majesty - before.scandal() - embarrassment)
+      and @majesty < before.majesty
+      and @crowns_left() == before.crowns_left()
+      and @weeks_until_hungry() == before.weeks_until_hungry()
+      and @jaw == before.jaw
+      and @honors == before.honors
   }
 
   if not @allows(move) { return false }
@@ -265,6 +305,7 @@ table dismissal(disposal: Disposal, is_handler: Bool) -> Deed {
 
 fn Reign.settle(edit self, deed: Deed, minister: Tooth, gain: Int) {
   proved require @stage == :blame or (@stage == :credit and gain >= 0)
+  proved require not (deed.is_dismissal and rulebook.has_it_in_writing(minister, @acts[@matter]))
 
   seen_by = witnesses(@jaw, minister, deed)
   @chronicle.record(Event { week: @week, act: @matter, deed, minister, witnesses: seen_by })
