@@ -1,5 +1,6 @@
 // What the king has done to his ministers, who saw it, and what they learned from it.
 import ./jaw { Jaw, Tooth }
+import ./rulebook
 
 pub type Precaution = written_orders | copies | hiding
 
@@ -51,6 +52,9 @@ pub fn witnesses(jaw: Jaw, minister: Tooth, deed: Deed) -> List<Tooth> {
   }
 
   claim every tooth in jaw.row(minister.post) { tooth == minister or result.has(tooth) }
+  claim every tooth: Tooth {
+    result.has(tooth) == rulebook.sees(jaw, tooth, deed, minister)
+  }
 
   row = jaw.row(minister.post).filter(tooth => tooth != minister or not deed.is_dismissal)
   row + jaw.cabinet().filter(tooth => deed.is_loud and tooth.post != minister.post)
@@ -72,10 +76,19 @@ pub fn Chronicle.has_adopted(self, tooth: Tooth, precaution: Precaution) -> Bool
     }
   }
 
+  // The nervous need to see a lesson once, the steady twice and the dim three times.
+  claim result == match temperament(@seed, tooth) {
+    :nervous => @sightings(tooth, precaution) >= 1
+    :steady => @sightings(tooth, precaution) >= 2
+    :dim => @sightings(tooth, precaution) >= 3
+  }
+
   @sightings(tooth, precaution) >= temperament(@seed, tooth).sightings_needed
 }
 
 pub fn Chronicle.precautions(self, tooth: Tooth) -> List<Precaution> {
+  claim every precaution: Precaution { result.has(precaution) == @has_adopted(tooth, precaution) }
+
   Precaution.all.filter(precaution => @has_adopted(tooth, precaution))
 }
 

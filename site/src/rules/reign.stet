@@ -64,8 +64,23 @@ pub type Reign {
     @acts.size >= old @acts.size
       and every index, act in old @acts { rulebook.is_same_act(act, @acts[index]) }
   }
+  // Nobody's temperament changes, and no precaution is ever given up.
+  claim every pub method {
+    @seed() == (old self).seed() and every tooth: Tooth {
+      every precaution: Precaution {
+        if (old @chronicle).has_adopted(tooth, precaution) {
+          @chronicle.has_adopted(tooth, precaution)
+        }
+      }
+    }
+  }
 
-pub fn Reign.new(seed: u32) -> Reign { Reign { chronicle: Chronicle(seed) } }
+pub fn Reign.new(seed: u32) -> Reign {
+  // Nobody starts with a precaution, and the king starts with nothing to answer for.
+  claim result.chronicle.events.is_empty() and result.acts.is_empty() and not result.is_over()
+
+  Reign { chronicle: Chronicle(seed) }
+}
 
 pub fn Reign.seed(self) -> u32 { @chronicle.seed }
 
@@ -174,6 +189,28 @@ pub fn Reign.play(edit self, move: Move) -> Bool {
 
   // Dismissed ministers never return, even as deputies.
   claim every tooth in before.jaw.shed { @jaw.shed.has(tooth) and not @jaw.seats(tooth) }
+
+  // The chronicle gains one event for each verdict, which says what this move did and who saw it.
+  claim if rulebook.deed_done(before, move) is some((deed, minister)) {
+    event = @chronicle.events[before.chronicle.events.size]
+    @chronicle.events == before.chronicle.events + [event]
+      and (event.week, event.act) == (before.week, Int(before.matter))
+      and (event.deed, event.minister) == (deed, minister)
+      and every tooth: Tooth {
+        event.witnesses.has(tooth) == rulebook.sees(before.jaw, tooth, deed, minister)
+      }
+  } else {
+    @chronicle == before.chronicle
+  }
+
+  // Those who see this move take its lesson once, and nobody takes any other.
+  claim every tooth: Tooth {
+    every precaution: Precaution {
+      @chronicle.sightings(tooth, precaution)
+        == before.chronicle.sightings(tooth, precaution)
+          + Int(rulebook.is_shown(before, move, tooth, precaution))
+    }
+  }
 
   // A move changes someone's precautions only by an event with that lesson, which they witnessed
   // from a seat in the row where it happened, or from the front bench if it was loud.

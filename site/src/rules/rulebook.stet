@@ -1,8 +1,9 @@
 // The rules as the brief and the handbook give them, for the claims about a reign. None of this
 // runs. It repeats what the game works out in other ways, so that a slip in the game isn't shared.
 import ./acts { Act }
-import ./jaw { Post, Tooth }
-import ./reign { Reign }
+import ./chronicle { Deed, Precaution }
+import ./jaw { Jaw, Post, Tooth }
+import ./reign { Move, Reign }
 
 pub spec fn has_it_in_writing(tooth: Tooth, act: Act) -> Bool {
   act.is_written and (tooth == act.handler or act.copiers.has(tooth))
@@ -17,4 +18,46 @@ pub spec fn is_protected(reign: Reign, post: Post) -> Bool {
 // All that can happen to an act, once it's done, is that a buried disaster comes to light.
 pub spec fn is_same_act(was: Act, now: Act) -> Bool {
   now == was or (was.outcome == :buried and now == Act { ..was, outcome: :exposed })
+}
+
+// Returns what a move does to a minister, and to which one. Only credit and blame do anything.
+pub spec fn deed_done(reign: Reign, move: Move) -> (Deed, Tooth)? {
+  if not reign.allows(move) { return none }
+  handler = (try reign.acts.get(reign.matter)).handler
+  match move {
+    :order(_, _) | :carry_on => none
+    :take_credit => (:robbed, handler)
+    :give_credit(post) if reign.jaw.minister(post) == handler => (:decorated, handler)
+    :give_credit(_) => (:passed_over, handler)
+    :take_blame => (:spared, handler)
+    :blame(post, _) if is_protected(reign, post) => (:shielded, reign.jaw.minister(post))
+    :blame(post, :swallow) => (:swallowed, reign.jaw.minister(post))
+    :blame(post, :gild) => (:gilded, reign.jaw.minister(post))
+    :blame(post, :spit) if reign.jaw.minister(post) == handler => (:scapegoated, handler)
+    :blame(post, :spit) => (:framed, reign.jaw.minister(post))
+  }
+}
+
+pub spec fn removes(deed: Deed) -> Bool { deed is :scapegoated | :framed | :gilded | :swallowed }
+
+pub spec fn teaches(deed: Deed, precaution: Precaution) -> Bool {
+  match precaution {
+    :written_orders => deed is :scapegoated | :shielded
+    :copies => deed is :framed | :robbed | :passed_over
+    :hiding => deed is :swallowed
+  }
+}
+
+// A row sees everything that's done to its minister, and the other ministers notice three things.
+// Whoever is removed is past learning.
+pub spec fn sees(jaw: Jaw, tooth: Tooth, deed: Deed, minister: Tooth) -> Bool {
+  place = tooth.number - jaw.minister(tooth.post).number
+  if tooth == minister and removes(deed) { return false }
+  if tooth.post == minister.post { return 0 <= place <= 3 }
+  place == 0 and deed is :swallowed | :scapegoated | :shielded
+}
+
+pub spec fn is_shown(reign: Reign, move: Move, tooth: Tooth, precaution: Precaution) -> Bool {
+  (deed, minister) = deed_done(reign, move) else return false
+  teaches(deed, precaution) and sees(reign.jaw, tooth, deed, minister)
 }
