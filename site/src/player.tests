@@ -48,5 +48,6 @@ pub fn make(tab: BrowserTab, move: Move) {
     :take_credit | :take_blame => ".choice:last-of-type"
     :carry_on => ".desk .primary"
   }))
+
   wait(500ms)
 }

@@ -61,6 +61,7 @@ pub fn Act.evidence(self, index: Int, events: [Event]) -> Int {
 
 pub fn Act.is_proved(self, index: Int, events: [Event]) -> Bool {
   claim if result { @outcome != :triumph and @outcome != :buried }
+  claim result == rulebook.papers_prove(self, index, events)
 
   @is_known_disaster() and @evidence(index, events) >= evidence_for_proof
 }

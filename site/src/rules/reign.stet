@@ -52,7 +52,11 @@ pub type Reign {
   claim if @stage == :blame or @majesty == 0 {
     @matter < @acts.size and @acts[@matter].is_known_disaster()
   }
+  claim if @stage == :credit { not @acts[@matter].is_known_disaster() }
   claim @week >= 1
+  // The former ministers are just those whom the chronicle says were dismissed, in the same order.
+  claim @jaw.shed
+    == @chronicle.events.filter(it => rulebook.removes(it.deed)).map(it => it.minister)
   // Nobody has ever been dismissed over an act for which they hold the king's written order.
   claim every event in @chronicle.events {
     0 <= event.act < @acts.size
@@ -88,6 +92,8 @@ pub fn Reign.crisis(self, week: Int) -> Crisis { fortune.crisis(@seed(), week) }
 
 // With no Majesty left, the king can't stop an inquiry from reading the record of the latest act.
 pub fn Reign.is_proved(self, index: Int) -> Bool {
+  claim result == rulebook.can_be_proved(self, index)
+
   @acts[index].is_proved(index, @chronicle.events) or (@majesty == 0 and index == @matter)
 }
 
@@ -103,7 +109,11 @@ pub fn Reign.downfall(self) -> Int? {
   none
 }
 
-pub fn Reign.is_over(self) -> Bool { @downfall() is not none }
+pub fn Reign.is_over(self) -> Bool {
+  claim result == any index in 0..@acts.size { rulebook.can_be_proved(self, index) }
+
+  @downfall() is not none
+}
 
 // Returns the evidence that's out about an act, each piece with the minister whom it concerns.
 pub fn Reign.exhibits(self, index: Int) -> List<(Exhibit, Tooth)> {
@@ -261,6 +271,19 @@ pub fn Reign.play(edit self, move: Move) -> Bool {
       and @honors == before.honors
   }
 
+  // The king never falls by giving an order, by giving or taking credit, or by a swallowing.
+  claim if result and move is :order(_, _) { not @is_over() }
+  claim if result and move is :take_credit | :give_credit(_) { not @is_over() }
+  claim if result and move is :blame(post, :swallow) and not rulebook.is_protected(before, post) {
+    not @is_over()
+  }
+
+  // If he keeps his ministers, only an inquiry or a cover-up's coming to light can bring him down.
+  claim if result and @is_over() and @jaw == before.jaw and move != :carry_on { @majesty == 0 }
+  claim if result and @is_over() and move == :carry_on {
+    before.acts[@matter].outcome == :buried and @acts[@matter].outcome == :exposed
+  }
+
   if not @allows(move) { return false }
   match move {
     :order(approach, post) => @order(approach, post)
@@ -269,6 +292,26 @@ pub fn Reign.play(edit self, move: Move) -> Bool {
     :take_blame => @take_blame()
     :blame(post, disposal) => @blame(post, disposal)
     :carry_on => @carry_on()
+  }
+
+  // A new act has no evidence against it, since its copiers are all still in office.
+  prove every event in @chronicle.events {
+    if rulebook.removes(event.deed) { @jaw.shed.has(event.minister) }
+  }
+
+  prove if move is :order(_, _) {
+    every tooth in @acts[@matter].copiers { not @jaw.shed.has(tooth) }
+  }
+
+  prove if move is :order(_, _) {
+    every event in @chronicle.events {
+      not rulebook.lets_out_copies(event, @acts[@matter]) and not rulebook.is_boast(event, @matter)
+    }
+  }
+
+  prove if move is :order(_, _) { not rulebook.can_be_proved(self, @matter) }
+  prove if move is :order(_, _) {
+    every index in 0..before.acts.size { not rulebook.can_be_proved(self, index) }
   }
 
   true
@@ -330,7 +373,6 @@ fn Reign.blame(edit self, post: Post, disposal: Disposal) {
   cover = guilt + medal_cover * @medals(minister)
   cost = if disposal == :swallow { 0 } else { max(0, @scandal() - cover) }
   @settle(dismissal(disposal, is_handler), minister, -cost)
-  @jaw.dismiss(post)
 }
 
 table dismissal(disposal: Disposal, is_handler: Bool) -> Deed {
@@ -343,9 +385,19 @@ table dismissal(disposal: Disposal, is_handler: Bool) -> Deed {
 fn Reign.settle(edit self, deed: Deed, minister: Tooth, gain: Int) {
   proved require @stage == :blame or (@stage == :credit and gain >= 0)
   proved require not (deed.is_dismissal and rulebook.has_it_in_writing(minister, @acts[@matter]))
+  proved require not deed.is_dismissal or minister == @jaw.minister(minister.post)
+
+  // Only a boast, or a minister who gets out of the mouth, adds to the evidence.
+  claim if deed is not :robbed | :scapegoated | :framed | :gilded {
+    every index, act in @acts {
+      rulebook.papers_prove(act, index, @chronicle.events)
+        == rulebook.papers_prove(act, index, old @chronicle.events)
+    }
+  }
 
   seen_by = witnesses(@jaw, minister, deed)
   @chronicle.record(Event { week: @week, act: @matter, deed, minister, witnesses: seen_by })
+  if deed.is_dismissal { @jaw.dismiss(minister.post) }
   @majesty = (@majesty + gain).clamp(0, max_majesty)
   @stage = :aftermath
 }

@@ -1,7 +1,7 @@
 // The rules as the brief and the handbook give them, for the claims about a reign. None of this
 // runs. It repeats what the game works out in other ways, so that a slip in the game isn't shared.
 import ./acts { Act }
-import ./chronicle { Deed, Precaution }
+import ./chronicle { Deed, Event, Precaution }
 import ./jaw { Jaw, Post, Tooth }
 import ./reign { Move, Reign }
 
@@ -60,4 +60,27 @@ pub spec fn sees(jaw: Jaw, tooth: Tooth, deed: Deed, minister: Tooth) -> Bool {
 pub spec fn is_shown(reign: Reign, move: Move, tooth: Tooth, precaution: Precaution) -> Bool {
   (deed, minister) = deed_done(reign, move) else return false
   teaches(deed, precaution) and sees(reign.jaw, tooth, deed, minister)
+}
+
+// Nobody can testify from inside the king, and an original order never leaves him.
+pub spec fn lets_out_copies(event: Event, act: Act) -> Bool {
+  event.deed is :scapegoated | :framed | :gilded and act.copiers.has(event.minister)
+}
+
+pub spec fn is_boast(event: Event, index: Int) -> Bool {
+  event.deed == :robbed and event.act == index
+}
+
+// One copy of a signed order proves a known disaster. So do two lesser exhibits, each of which is a
+// former minister's minutes or the king's having taken the credit.
+pub spec fn papers_prove(act: Act, index: Int, events: [Event]) -> Bool {
+  copies = events.count(event => lets_out_copies(event, act))
+  boasts = events.count(event => is_boast(event, index))
+  act.outcome is :disaster | :exposed and ((act.is_written and copies >= 1) or copies + boasts >= 2)
+}
+
+// With no Majesty left, an inquiry proves the disaster that's in the news.
+pub spec fn can_be_proved(reign: Reign, index: Int) -> Bool {
+  act = reign.acts.get(index) else return false
+  papers_prove(act, index, reign.chronicle.events) or (reign.majesty == 0 and index == reign.matter)
 }
