@@ -53,7 +53,23 @@ pub type Reign {
     @matter < @acts.size and @acts[@matter].is_known_disaster()
   }
   claim if @stage == :credit { not @acts[@matter].is_known_disaster() }
-  claim @week >= 1
+  // Each week has one act, and no more crowns are given away than the king had.
+  claim @week >= 1 and @week - 1 <= @acts.size <= @week
+  claim if @stage == :briefing { @acts.size == @week - 1 }
+  claim every index, act in @acts { act.week == index + 1 }
+  claim @chronicle.events.count(it => it.deed == :gilded) <= gold_crowns
+  // No disaster stays buried past its time, or comes to light before it.
+  claim every act in @acts {
+    if act.outcome == :buried { @week < act.week + weeks_buried }
+  }
+  claim every act in @acts {
+    if act.outcome == :exposed { @week >= act.week + weeks_buried }
+  }
+  // The chronicle is in order of time.
+  claim every later, event in @chronicle.events {
+    event.week <= @week
+      and every earlier in 0..later { @chronicle.events[earlier].week <= event.week }
+  }
   // The former ministers are just those whom the chronicle says were dismissed, in the same order.
   claim @jaw.shed
     == @chronicle.events.filter(it => rulebook.removes(it.deed)).map(it => it.minister)
@@ -171,6 +187,20 @@ pub fn Reign.holds_order(self, post: Post) -> Bool {
 }
 
 pub fn Reign.allows(self, move: Move) -> Bool {
+  // Until he falls, the king can make any move that suits the stage, and that he can afford.
+  claim result
+    == (not @is_over() and match move {
+      :order(_, _) => @stage == :briefing
+      :take_credit | :give_credit(_) => @stage == :credit
+      :take_blame | :blame(_, :spit) => @stage == :blame
+      :blame(_, :gild) =>
+        @stage == :blame and @chronicle.events.count(it => it.deed == :gilded) < gold_crowns
+      :blame(_, :swallow) => @stage == :blame and every event in @chronicle.events {
+        if event.deed == :swallowed { @week >= event.week + weeks_to_digest }
+      }
+      :carry_on => @stage == :aftermath
+    })
+
   not @is_over() and match move {
     :order(_, _) => @stage == :briefing
     :take_credit | :give_credit(_) => @stage == :credit
@@ -271,6 +301,45 @@ pub fn Reign.play(edit self, move: Move) -> Bool {
       and @honors == before.honors
   }
 
+  // Only a verdict changes the king's Majesty. Credit never costs any, and blame never earns any.
+  claim @majesty
+    == if rulebook.deed_done(before, move) is some((deed, minister)) {
+      max(0, min(max_majesty, before.majesty + rulebook.gain(before, deed, minister)))
+    } else {
+      before.majesty
+    }
+
+  claim if before.stage == :credit {
+    @majesty >= before.majesty
+  } else {
+    @majesty <= before.majesty
+  }
+
+  claim @honors
+    == if result and move is :give_credit(post) {
+      before.honors + [before.jaw.minister(post)]
+    } else {
+      before.honors
+    }
+
+  // An order goes wrong by its luck alone. Only a handler who hides bad news buries that, and it
+  // then calls for credit, as a triumph does.
+  claim if result and move is :order(approach, post) {
+    goes_wrong = fortune.gamble(@seed(), @week, approach).roll < before.risk(approach, post)
+    hides = before.chronicle.has_adopted(before.jaw.minister(post), :hiding)
+    match @acts[@matter].outcome {
+      :triumph => not goes_wrong and @stage == :credit
+      :buried => goes_wrong and hides and @stage == :credit
+      :disaster => goes_wrong and not hides and @stage == :blame
+      :exposed => false
+    }
+  }
+
+  // A cover-up that comes to light has to be answered for.
+  claim every index, act in before.acts {
+    if @acts[index] != act { @stage == :blame and @matter == index }
+  }
+
   // The king never falls by giving an order, by giving or taking credit, or by a swallowing.
   claim if result and move is :order(_, _) { not @is_over() }
   claim if result and move is :take_credit | :give_credit(_) { not @is_over() }
@@ -318,7 +387,7 @@ pub fn Reign.play(edit self, move: Move) -> Bool {
 }
 
 fn Reign.order(edit self, approach: Approach, post: Post) {
-  proved require @majesty > 0
+  proved require @stage == :briefing and @majesty > 0
 
   handler = @jaw.minister(post)
   goes_wrong = fortune.gamble(@seed(), @week, approach).roll < @risk(approach, post)
@@ -361,7 +430,7 @@ fn Reign.take_blame(edit self) {
 }
 
 fn Reign.blame(edit self, post: Post, disposal: Disposal) {
-  proved require @stage == :blame
+  proved require @stage == :blame and @can_afford(disposal)
 
   minister = @jaw.minister(post)
   if @holds_order(post) {
@@ -386,6 +455,7 @@ fn Reign.settle(edit self, deed: Deed, minister: Tooth, gain: Int) {
   proved require @stage == :blame or (@stage == :credit and gain >= 0)
   proved require not (deed.is_dismissal and rulebook.has_it_in_writing(minister, @acts[@matter]))
   proved require not deed.is_dismissal or minister == @jaw.minister(minister.post)
+  proved require deed != :gilded or @crowns_left() > 0
 
   // Only a boast, or a minister who gets out of the mouth, adds to the evidence.
   claim if deed is not :robbed | :scapegoated | :framed | :gilded {

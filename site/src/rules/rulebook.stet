@@ -3,7 +3,7 @@
 import ./acts { Act }
 import ./chronicle { Deed, Event, Precaution }
 import ./jaw { Jaw, Post, Tooth }
-import ./reign { Move, Reign }
+import ./reign { Move, Reign, bystander_cover, embarrassment, handler_cover, medal_cover }
 
 pub spec fn has_it_in_writing(tooth: Tooth, act: Act) -> Bool {
   act.is_written and (tooth == act.handler or act.copiers.has(tooth))
@@ -83,4 +83,22 @@ pub spec fn papers_prove(act: Act, index: Int, events: [Event]) -> Bool {
 pub spec fn can_be_proved(reign: Reign, index: Int) -> Bool {
   act = reign.acts.get(index) else return false
   papers_prove(act, index, reign.chronicle.events) or (reign.majesty == 0 and index == reign.matter)
+}
+
+// Returns what a deed does to the king's Majesty, before that's kept within its bounds.
+pub spec fn gain(reign: Reign, deed: Deed, minister: Tooth) -> Int {
+  act = reign.acts.get(reign.matter) else return 0
+  scandal = act.approach.scandal
+    + reign.week
+    + if act.outcome == :exposed { embarrassment } else { 0 }
+  guilt = if minister == act.handler { handler_cover } else { bystander_cover }
+  medals = reign.honors.count(honored => honored == minister)
+  match deed {
+    :robbed => act.approach.credit
+    :decorated | :passed_over => act.approach.credit / 2
+    :spared => -scandal
+    :shielded => -scandal - embarrassment
+    :scapegoated | :framed | :gilded => min(0, guilt + medals * medal_cover - scandal)
+    :swallowed => 0
+  }
 }
