@@ -11,7 +11,10 @@ pub var inspected: Tooth? = none
 
 live saved = storage.slot("reign", Save {}, on.outside_change: clear_selection())
 
-pub live reign = @saved.value.reign()
+// The views get only what the king has been told, so none of them can give a cover-up away.
+pub live reign = @saved.value.reign().as_told()
+tested claim @reign.is_over() or @reign.acts.all(act => act.outcome != :buried)
+
 pub live turn = @saved.value.moves.size
 pub live longest = @saved.value.longest
 

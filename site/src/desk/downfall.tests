@@ -59,3 +59,10 @@ test "a longer reign from before is still the longest" {
 
   expect tab.texts(css(".epitaph dd"))[2] == "99"
 }
+
+test "a disaster that was still buried at the fall comes out in its handler's memoirs" {
+  (tab, reign) = resume_where(it => it.is_over() and it.acts.any(act => act.outcome == :buried))
+  act = reign.acts.last_where(it => it.outcome == :buried) else panic("nothing is buried")
+  tab.click(css(".spine[aria-label$='by {cast.full_name(reign.seed(), act.handler)}']"))
+  expect tab.has_text(css(".leaf"), "should have been “{crises.plan_of(reign, act).disaster}.”")
+}

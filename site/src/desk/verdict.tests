@@ -76,3 +76,21 @@ test "a dismissal warns of the copied disasters that it lets out, and doesn't co
   tab.click("{cast.surname(reign.seed(), reign.jaw.minister(:food))}, Food")
   expect tab.texts(css(".choice:first-child .leak")) == ["Leaves with evidence of 1 disaster."]
 }
+
+test "a dismissal's warning doesn't count a buried disaster either" {
+  (tab, reign) = resume_where(it => {
+    copied = it.acts.filter(act => act.copiers.has(it.jaw.minister(:food)))
+    copied.any(act => act.outcome == :buried)
+      and copied.count(act => act.is_known_disaster()) == 1
+      and not it.holds_order(:food)
+      and forecast(it, :blame(:food, :spit))?.is_fatal == false
+  })
+
+  tab.click("{cast.surname(reign.seed(), reign.jaw.minister(:food))}, Food")
+  expect tab.texts(css(".choice:first-child .leak")) == ["Leaves with evidence of 1 disaster."]
+}
+
+test "taking the credit for a buried disaster carries no warning" {
+  (tab, _) = resume_where(it => it.stage == :credit and it.acts[it.matter].outcome == :buried)
+  expect tab.count(css(".choice")) == 2 and tab.count(css(".leak, .fatal")) == 0
+}

@@ -28,6 +28,10 @@ pub data Act {
 
 pub fn Act.is_known_disaster(self) -> Bool { @outcome is :disaster | :exposed }
 
+pub fn Act.as_told(self) -> Act {
+  if @outcome == :buried { Act { ..self, outcome: :triumph } } else { self }
+}
+
 // A copy of a written order protects its holder as well as the original does.
 pub fn Act.order_is_held_by(self, tooth: Tooth) -> Bool {
   claim result == rulebook.has_it_in_writing(tooth, self)

@@ -2,15 +2,19 @@
 // the rules, and it leaves out buried disasters, which the king hasn't heard of.
 import ./chronicle { Event }
 import ./jaw { Tooth }
-import ./reign { Move, Reign }
+import ./reign { Move, Reign, keeps_cover_ups_secret }
+import ./rulebook
 
 // `leaks` counts the known disasters that the move lets out evidence of.
 pub data Forecast { gain: Int, event: Event, converts: List<Tooth>, leaks: Int, is_fatal: Bool }
 
 // Returns none unless the move gives credit or blame, and is allowed now.
 pub fn forecast(reign: Reign, move: Move) -> Forecast? {
-  var after = copy reign
-  if not after.play(move) or after.stage != :aftermath { return none }
+  claim (result is none) == (rulebook.deed_done(reign, move) is none)
+
+  if not reign.allows(move) { return none }
+  after = played(reign, move)
+  if after.stage != :aftermath { return none }
 
   event = try after.chronicle.events.last()
   Forecast {
@@ -22,7 +26,16 @@ pub fn forecast(reign: Reign, move: Move) -> Forecast? {
   }
 }
 
+fn played(reign: Reign, move: Move) -> Reign {
+  var after = copy reign
+  _ = after.play(move)
+  after
+}
+
 pub fn leaks(reign: Reign, event: Event) -> Int {
+  claim result == range_list(0, reign.acts.size)
+    .count(index => rulebook.is_leaked(reign.acts[index], index, event))
+
   var count = 0
   for index, act in reign.acts {
     if act.is_known_disaster() and act.exhibit(index, event) is not none { count += 1 }
@@ -44,4 +57,25 @@ fn could_prove(reign: Reign, minister: Tooth) -> Bool {
   }
 
   false
+}
+
+// A forecast can't give a buried disaster away. So the page's, which is made from what the king has
+// been told, is also the true one.
+pub proof fn forecasts_alike(one: Reign, other: Reign, move: Move) {
+  require rulebook.looks_alike(one, other)
+
+  claim forecast(one, move) == forecast(other, move)
+
+  keeps_cover_ups_secret(one, other)
+  prove one.allows(move) == other.allows(move)
+  prove rulebook.deed_done(one, move) == rulebook.deed_done(other, move)
+  if rulebook.deed_done(one, move) is some((deed, minister)) {
+    (first, second) = (played(one, move), played(other, move))
+    prove rulebook.gain(one, deed, minister) == rulebook.gain(other, deed, minister)
+    prove first.chronicle == second.chronicle
+    prove rulebook.looks_alike(first, second)
+    keeps_cover_ups_secret(first, second)
+    event = first.chronicle.events[one.chronicle.events.size]
+    prove leaks(first, event) == leaks(second, event)
+  }
 }

@@ -131,6 +131,17 @@ pub fn Reign.is_over(self) -> Bool {
   @downfall() is not none
 }
 
+// Returns the reign as the king knows it, in which a buried disaster is a triumph. The truth comes
+// out once he has fallen, in the memoirs.
+pub fn Reign.as_told(self) -> Reign {
+  claim if @is_over() { result == self } else { rulebook.looks_alike(result, self) }
+  claim result.is_over() == @is_over()
+  claim result.is_over() or every act in result.acts { act.outcome != :buried }
+
+  if @is_over() { return self }
+  Reign { ..self, acts: @acts.map(act => act.as_told()) }
+}
+
 // Returns the evidence that's out about an act, each piece with the minister whom it concerns.
 pub fn Reign.exhibits(self, index: Int) -> List<(Exhibit, Tooth)> {
   @chronicle.events.filter_map(event => (try @acts[index].exhibit(index, event), event.minister))
@@ -241,6 +252,17 @@ pub fn Reign.play(edit self, move: Move) -> Bool {
       }
   } else {
     @chronicle == before.chronicle
+  }
+
+  // A verdict settles the matter in the news, and no other move does.
+  claim if rulebook.deed_done(before, move) is some((deed, minister)) {
+    (@stage, @week, @matter, @acts) == (:aftermath, before.week, before.matter, before.acts)
+      and @chronicle.events[before.chronicle.events.size].witnesses
+        == witnesses(before.jaw, minister, deed)
+      and @jaw.shed
+        == if rulebook.removes(deed) { before.jaw.shed + [minister] } else { before.jaw.shed }
+  } else {
+    not result or @stage != :aftermath
   }
 
   // Those who see this move take its lesson once, and nobody takes any other.
@@ -484,4 +506,12 @@ fn Reign.carry_on(edit self) {
     @matter = due
     @stage = :blame
   }
+}
+
+// Until the king falls, what he's told doesn't depend on which triumphs were really disasters.
+pub proof fn keeps_cover_ups_secret(one: Reign, other: Reign) {
+  require rulebook.looks_alike(one, other)
+
+  claim one.is_over() == other.is_over()
+  claim one.is_over() or one.as_told() == other.as_told()
 }

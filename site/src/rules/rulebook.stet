@@ -71,6 +71,10 @@ pub spec fn is_boast(event: Event, index: Int) -> Bool {
   event.deed == :robbed and event.act == index
 }
 
+pub spec fn is_leaked(act: Act, index: Int, event: Event) -> Bool {
+  act.outcome is :disaster | :exposed and (lets_out_copies(event, act) or is_boast(event, index))
+}
+
 // One copy of a signed order proves a known disaster. So do two lesser exhibits, each of which is a
 // former minister's minutes or the king's having taken the credit.
 pub spec fn papers_prove(act: Act, index: Int, events: [Event]) -> Bool {
@@ -102,3 +106,18 @@ pub spec fn gain(reign: Reign, deed: Deed, minister: Tooth) -> Int {
     :swallowed => 0
   }
 }
+
+// Two reigns look alike if they differ only in which of their triumphs are really buried disasters.
+pub spec fn looks_alike(one: Reign, other: Reign) -> Bool {
+  (one.week, one.stage, one.majesty, one.matter)
+      == (other.week, other.stage, other.majesty, other.matter)
+    and (one.jaw, one.chronicle, one.honors) == (other.jaw, other.chronicle, other.honors)
+    and one.acts.size == other.acts.size
+    and every index, act in one.acts {
+      twin = other.acts[index]
+      twin == Act { ..act, outcome: twin.outcome }
+        and (twin.outcome == act.outcome or (passes_for_triumph(act) and passes_for_triumph(twin)))
+    }
+}
+
+spec fn passes_for_triumph(act: Act) -> Bool { act.outcome is :triumph | :buried }
