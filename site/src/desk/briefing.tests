@@ -1,5 +1,6 @@
 import test_tabs { css, open_tab }
-import ../player { choose, resume }
+import ../player { choose, resume, resume_where }
+import ../rules/chronicle { Precaution }
 import ../rules/fortune
 
 with test_tabs
@@ -37,4 +38,40 @@ test "a briefing names those who will copy the order" {
   ])
   expect tab.texts(css(".desk .remark"))
     == ["Tartar will act on your word alone. Copies go to Bicuspid."]
+}
+
+// Returns each of the eight sets of precautions in turn.
+fn each_set_of_precautions() -> List<Precaution> { Precaution.all.filter(_ => each(false, true)) }
+
+fn precautions_at(reign: Reign, post: Post) -> List<Precaution> {
+  reign.chronicle.precautions(reign.jaw.minister(post))
+}
+
+fn adviser_post(reign: Reign) -> Post { reign.crisis(reign.week).post }
+
+test "the odds are withheld by an adviser who hides bad news, and by no other" {
+  set_time_limit(120s)
+  taken = each_set_of_precautions()
+  (tab, _) = resume_where(
+    it => it.allows(:order(:bold, :food)) and precautions_at(it, adviser_post(it)) == taken
+  )
+  shown = (tab.count(css(".odds")), tab.count(css(".choice", showing: "It cannot fail")))
+  expect shown == if taken.has(:hiding) { (0, 3) } else { (3, 0) }
+}
+
+test "the handler's own precautions set the terms, but the adviser still gives the odds" {
+  set_time_limit(120s)
+  taken = each_set_of_precautions()
+  (tab, reign) = resume_where(
+    it => it.allows(:order(:bold, :food))
+      and precautions_at(it, :food) == taken
+      and precautions_at(it, adviser_post(it)).has(:hiding) != taken.has(:hiding)
+  )
+  tab.click("{cast.surname(reign.seed(), reign.jaw.minister(:food))}, Food")
+  remark = tab.texts(css(".desk .remark"))[0]
+  expect remark.contains("will make you sign") == taken.has(:written_orders)
+  expect remark.contains("will act on your word alone") != taken.has(:written_orders)
+  expect remark.contains("You’ll hear that it went well") == taken.has(:hiding)
+  expect remark.contains("It’s not their department")
+  expect tab.count(css(".odds")) == if taken.has(:hiding) { 3 } else { 0 }
 }
