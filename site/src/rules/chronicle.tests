@@ -39,3 +39,17 @@ test "a kindness teaches nothing" {
   chronicle.record(done_to_treasurer(each(Deed.decorated, Deed.spared, Deed.gilded)))
   expect Jaw().row(:treasury).all(it => chronicle.precautions(it).is_empty())
 }
+
+test "the last straw is the sighting that a tooth acted on" {
+  var chronicle = Chronicle(0)
+  for week in 1..=4 {
+    chronicle.record(Event { ..done_to_treasurer(:robbed), week })
+  }
+
+  weeks = [0, 1, 2, 3].map(n => chronicle.last_straw(tooth(:treasury, n), :copies)?.week else 0)
+  expect weeks == [1, 2, 3, 2] and chronicle.last_straw(tooth(:treasury, 0), :hiding) is none
+}
+
+test "temperaments repeat along a row, however many have gone" (seed: u32, post: Post, number: u8) {
+  expect temperament(seed, tooth(post, Int(number) + 4)) == temperament(seed, tooth(post, number))
+}

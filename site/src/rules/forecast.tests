@@ -23,6 +23,8 @@ test "what the king is told to expect of a verdict is what really happens" (seed
     teeth = Post.all.flat_map(post => reign.jaw.row(post))
     for move in playing.allowed_moves(reign) {
       expected = forecast(reign.as_told(), move) else panic("a verdict has no forecast")
+      expect forecast(reign, move) == expected
+
       var after = copy reign
       expect after.play(move)
       expect reign.majesty + expected.gain == after.majesty and expected.is_fatal == after.is_over()

@@ -11,3 +11,12 @@ test "orders go wrong about as often as their risk says" {
     expect (percent - 10 * risk).abs() <= 4
   }
 }
+
+// Saves rely on this, and few reigns last long enough to show it.
+test "the second deal of crises, and its luck, are as they have always been" {
+  weeks = List.filled_by(6, i => 31 + 5 * i)
+  expect weeks.map(week => "{crisis(1406, week).post.name} {crisis(1406, week).number}").join(", ")
+    == "tides 5, surface 1, surface 3, treasury 4, surface 2, defense 3"
+  expect weeks.map(week => gamble(1406, week, :bold)).map(it => "{it.roll}/{it.risk}").join(" ")
+    == "7/6 2/6 6/5 6/4 7/4 2/7"
+}
