@@ -7,12 +7,12 @@ import ./player { make }
 import ./rules/reign { Reign }
 import ./rules/save { Save }
 
-const minutes: Str = embed "old_saves/minutes.json"
-const signed_copy: Str = embed "old_saves/signed_copy.json"
-const inquiry: Str = embed "old_saves/inquiry.json"
+pub const minutes: Str = embed "old_saves/minutes.json"
+pub const signed_copy: Str = embed "old_saves/signed_copy.json"
+pub const inquiry: Str = embed "old_saves/inquiry.json"
 const cover_up: Str = embed "old_saves/cover_up.json"
 
-fn decoded(stored: Str) -> Save {
+pub fn decoded(stored: Str) -> Save {
   json.try_decode<Save>(stored) else panic("a save can't be read")
 }
 

@@ -35,19 +35,26 @@ pub fn resume_where(is_wanted: fn(Reign) -> Bool) -> (BrowserTab, Reign) {
 // Returns the week, the Majesty, the gold crowns and the stomach.
 pub fn standing(tab: BrowserTab) -> List<Text> { tab.texts(css(".standing dd")) }
 
-// Presses the buttons that make a move.
-pub fn make(tab: BrowserTab, move: Move) {
+// Picks the minister whom a move concerns.
+pub fn aim(tab: BrowserTab, move: Move) {
   if move is :order(_, post) | :give_credit(post) | :blame(post, _) {
     tab.click(css(".picker label:nth-of-type({Int(post) + 1}) input"))
   }
+}
 
-  tab.click(css(match move {
+// Returns the selector of a move's button.
+pub fn button(move: Move) -> Text {
+  match move {
     :order(approach, _) => ".choice:nth-of-type({Int(approach) + 1})"
     :blame(_, disposal) => ".choice:nth-of-type({Int(disposal) + 1})"
     :give_credit(_) => ".choice:first-of-type"
     :take_credit | :take_blame => ".choice:last-of-type"
     :carry_on => ".desk .primary"
-  }))
+  }
+}
 
+pub fn make(tab: BrowserTab, move: Move) {
+  aim(tab, move)
+  tab.click(css(button(move)))
   wait(500ms)
 }

@@ -1,0 +1,89 @@
+// Plays whole reigns with the buttons, and reads the page back at every move. The rules are proved,
+// so what's checked here is that the page tells the player what they say.
+import test_tabs { BrowserTab, css }
+import ./old_saves
+import ./player { aim, button, make, resume, standing }
+import ./rules/acts { Approach }
+import ./rules/chronicle { Precaution }
+import ./rules/jaw { Post, Tooth }
+import ./rules/reign { Move, Reign }
+import ./words/cast
+import ./words/crises
+
+with test_tabs
+
+fn drawn(reign: Reign, tooth: Tooth) -> Text {
+  ".member[aria-label='{cast.full_name(reign.seed(), tooth)}']"
+}
+
+fn expect_mouth(tab: BrowserTab, reign: Reign) {
+  digesting = reign.weeks_until_hungry()
+  stomach = if digesting > 0 { "Full, {digesting} wk" } else { "Empty" }
+  expect standing(tab) == ["{reign.week}", "{reign.majesty}", "{reign.crowns_left()}", stomach]
+  expect tab.texts(css(".holder")) == reign.jaw.cabinet().map(it => cast.surname(reign.seed(), it))
+  expect tab.count(css(".member:not(.fallen)")) == 20
+
+  for tooth in Post.all.flat_map(post => reign.jaw.row(post)) {
+    member = "{drawn(reign, tooth)}:not(.fallen)"
+    gear = Precaution.all.filter(it => tab.count(css("{member} [data-gear={it.name}]")) == 1)
+    expect gear == reign.chronicle.precautions(tooth)
+    expect tab.count(css("{member} .medal")) == min(3, reign.medals(tooth))
+  }
+
+  for event in reign.chronicle.departures() {
+    expect tab.count(css("{drawn(reign, event.minister)}.fallen")) == 1
+  }
+}
+
+fn expect_desk(tab: BrowserTab, reign: Reign) {
+  match reign.stage {
+    :briefing => expect tab.texts(css(".stakes"))
+      == Approach.all.map(it => "+{it.credit} or −{it.scandal + reign.week} Majesty")
+    :credit | :blame => {
+      act = reign.acts[reign.matter]
+      plan = crises.plan_of(reign, act)
+      expect tab.texts(css("h2"))
+        == [if reign.stage == :credit { plan.triumph } else { plan.disaster }]
+
+      obvious = reign.jaw.minister(act.handler.post)
+      expect tab.is_checked("{cast.surname(reign.seed(), obvious)}, {obvious.post.title}")
+    }
+    :aftermath => {
+      event = reign.chronicle.events.last() else panic("nothing has been done")
+      heir = cast.full_name(reign.seed(), reign.jaw.minister(event.minister.post))
+      expect tab.has_text(css(".account"), "{heir} moves forward.") == event.deed.is_dismissal
+
+      converts = reign.chronicle.converts()
+      expect tab.count(css(".converts .speech")) == min(3, converts.size)
+      if converts.size > 3 {
+        expect tab.is_visible("So will {cast.roll_call(reign.seed(), converts[3..])}.")
+      }
+    }
+  }
+}
+
+// Returns the change in Majesty that a move's button promises.
+fn promise(tab: BrowserTab, move: Move) -> Int? {
+  aim(tab, move)
+  figure = tab.texts(css("{button(move)} .stakes"))[0]
+  (try figure.strip_suffix(" Majesty")).replace("−", "-").replace("±", "").to_int()
+}
+
+test "the page follows the reign, and each verdict costs what its button says" {
+  set_time_limit(120s)
+  save = old_saves.decoded(each(old_saves.minutes, old_saves.inquiry))
+  tab = resume(save.seed, [])
+  var reign = Reign(save.seed)
+  for move in save.moves {
+    expect_desk(tab, reign)
+    before = copy reign
+    expect reign.play(move)
+    if before.stage is :credit | :blame {
+      expect promise(tab, move) == reign.majesty - before.majesty
+      expect tab.count(css("{button(move)} .fatal")) == Int(reign.is_over())
+    }
+
+    make(tab, move)
+    expect_mouth(tab, reign)
+  }
+}
