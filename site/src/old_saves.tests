@@ -2,8 +2,8 @@
 // its moves, so if a test here fails, a change has rewritten the reigns that players have saved.
 // Don't regenerate these files to make it pass.
 import json
-import test_tabs { css, open_blank_tab, open_tab }
-import ./player { make }
+import test_tabs { BrowserTab, css, open_blank_tab, open_tab }
+import ./player { make, resume }
 import ./rules/reign { Reign }
 import ./rules/save { Save }
 
@@ -14,6 +14,12 @@ const cover_up: Str = embed "old_saves/cover_up.json"
 
 pub fn decoded(stored: Str) -> Save {
   json.try_decode<Save>(stored) else panic("a save can't be read")
+}
+
+// Opens the page in week 19, with four signed cover-ups known and one move left to make.
+pub fn resume_before_inquiry() -> BrowserTab {
+  save = decoded(inquiry)
+  resume(save.seed, save.moves[..save.moves.size - 1])
 }
 
 // Returns the initial of each week's outcome, and the Majesty after each verdict.

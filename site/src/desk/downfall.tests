@@ -1,5 +1,6 @@
 import json
 import test_tabs { css, open_tab }
+import ../old_saves
 import ../player { choose, resume_where, standing }
 import ../rules/forecast { forecast }
 import ../rules/playing
@@ -65,4 +66,19 @@ test "a disaster that was still buried at the fall comes out in its handler's me
   act = reign.acts.last_where(it => it.outcome == :buried) else panic("nothing is buried")
   tab.click(css(".spine[aria-label$='by {cast.full_name(reign.seed(), act.handler)}']"))
   expect tab.has_text(css(".leaf"), "should have been “{crises.plan_of(reign, act).disaster}.”")
+}
+
+test "a hasty second click can't throw the memoirs away" {
+  tab = old_saves.resume_before_inquiry()
+  tab.click(css(".choice:last-of-type"))
+  tab.click("Crown a new king")
+  expect tab.is_visible("The Memoirs")
+}
+
+test epithet {
+  9  => "the Brief"
+  10 => "the Loose-Toothed"
+  20 => "the Slippery"
+  30 => "the Plausibly Deniable"
+  40 => "the Great Whitewash"
 }

@@ -94,3 +94,13 @@ test "taking the credit for a buried disaster carries no warning" {
   (tab, _) = resume_where(it => it.stage == :credit and it.acts[it.matter].outcome == :buried)
   expect tab.count(css(".choice")) == 2 and tab.count(css(".leak, .fatal")) == 0
 }
+
+test "witnesses who have learned a lesson already aren't counted as tempted" {
+  (tab, _) = resume_where(it => {
+    expected = forecast(it, :take_credit) else return false
+    learned = expected.event.witnesses.count(tooth => it.chronicle.has_adopted(tooth, :copies))
+    expected.converts.is_empty() and learned == 3
+  })
+
+  expect tab.texts(css(".choice:last-child small")) == ["Tempts 1 witness to keep copies."]
+}

@@ -1,4 +1,5 @@
 import test_tabs { css }
+import ../old_saves
 import ../player { resume, resume_where }
 import ../rules/reign { Move }
 
@@ -44,4 +45,26 @@ test "a dossier lists copies of known disasters, and not of buried ones" {
 
 fn copied(reign: Reign, outcome: acts.Outcome) -> List<Act> {
   reign.acts.filter(act => act.outcome == outcome and act.copiers.has(reign.jaw.minister(:food)))
+}
+
+test "a veteran's dossier has every order that he holds, whether he handled it or copied it" {
+  tab = old_saves.resume_before_inquiry()
+  tab.click("Lord Tartar")
+  expect tab.has_text(css(".subject"), "Has 4 medals.")
+  expect tab.texts(css(".schooling .adopted b"))
+    == ["Demands written orders", "Keeps copies", "Hides bad news"]
+
+  // He also handled the Surfer Misunderstanding, on a spoken order and before he kept copies.
+  expect tab.texts(css(".holdings")) == [
+    "Oil Spill, Vegetarian Movement, Free Worm Craze, Cage Summit, Great Bleaching",
+    "Fish Finger Inquiry, School Dinner Mix-Up, Whirlpool Bypass, Salmon Exodus, Oil Spill, Vegetarian Movement, Free Worm Craze, Cage Summit",
+  ]
+  expect tab.is_visible("Week 10. You swallowed Denture over the Surfer Misunderstanding.")
+}
+
+test "a dossier gives its tooth's place in the row" {
+  (number, place) = each((0, "Former "), (1, ""), (2, "First Deputy "), (3, "Second Deputy "))
+  tab = resume(1406, two_weeks)
+  tab.click(cast.full_name(1406, Tooth { post: :surface, number }))
+  expect tab.texts(css(".subject .kicker")) == ["{place}Minister for Surface Affairs"]
 }

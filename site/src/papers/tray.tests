@@ -1,4 +1,5 @@
 import test_tabs { css, open_tab }
+import ../old_saves
 import ../player { resume, resume_where }
 import ../rules/forecast { forecast }
 import ../rules/jaw { Post }
@@ -57,4 +58,18 @@ test "the case file names just the ministers whom it would be fatal to spit out"
   )
   names = cast.roll_call(reign.seed(), fatal_posts(reign).map(post => reign.jaw.minister(post)))
   expect tab.has_text(css(".alarming"), "Keep {names} inside you")
+}
+
+test "late in a reign, the case file and the record have every cover-up that has come out" {
+  tab = old_saves.resume_before_inquiry()
+
+  // He boasted of weeks 9, 10 and 13, and Plaque left with the minutes of week 12.
+  expect tab.texts(css(".alarming")) == [
+    "The case against you. 4 disasters are half proved. Keep Bridgework, Tartar, Snaggle and Bracewell inside you, or there will be proof.",
+  ]
+
+  // Weeks 17 and 18 are still buried.
+  tab.click("Cabinet record")
+  initials = tab.texts(css("[data-outcome]")).reversed().map(outcome => "{outcome[..1]}")
+  expect initials.join("") == "TTDTDTCDCCTCCCCCTT"
 }
