@@ -55,9 +55,6 @@ fn expect_desk(tab: BrowserTab, reign: Reign) {
 
       converts = reign.chronicle.converts()
       expect tab.count(css(".converts .speech")) == min(3, converts.size)
-      if converts.size > 3 {
-        expect tab.is_visible("So will {cast.roll_call(reign.seed(), converts[3..])}.")
-      }
     }
   }
 }

@@ -47,3 +47,10 @@ test "a cover-up is settled first, and the week still has its own crisis" {
   tab.click("On to this week’s crisis")
   expect standing(tab)[0] == "{reign.week}" and tab.is_visible("Who will handle it?")
 }
+
+test "when more than three learn at once, the rest are named in a line" {
+  (tab, reign) = resume_where(it => it.allows(:carry_on) and it.chronicle.converts().size == 4)
+  last = cast.surname(reign.seed(), reign.chronicle.converts()[3])
+  expect tab.count(css(".converts .speech")) == 3
+  expect tab.texts(css(".converts .remark")) == ["So will {last}."]
+}
