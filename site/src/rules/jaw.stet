@@ -44,6 +44,7 @@ pub fn Jaw.seats(self, tooth: Tooth) -> Bool {
 // The minister comes first, and then the deputies in the order in which they'll succeed.
 pub fn Jaw.row(self, post: Post) -> List<Tooth> {
   claim every tooth: Tooth { result.has(tooth) == (tooth.post == post and @seats(tooth)) }
+  claim result.size == row_depth and result[0] == @minister(post)
 
   front = @minister(post).number
   List.filled_by(row_depth, depth => Tooth { post, number: front + depth })
@@ -59,6 +60,7 @@ pub fn Jaw.cabinet(self) -> List<Tooth> {
 pub fn Jaw.dismiss(edit self, post: Post) {
   claim @shed == old @shed + [old @minister(post)]
   claim @minister(post) == (old @minister(post)).next_in_row()
+  claim @row(post)[..row_depth - 1] == (old self).row(post)[1..]
   claim every other: Post {
     other == post or @minister(other) == (old self).minister(other)
   }

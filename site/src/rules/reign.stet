@@ -84,6 +84,11 @@ pub type Reign {
     @acts.size >= old @acts.size
       and every index, act in old @acts { rulebook.is_same_act(act, @acts[index]) }
   }
+  // Whoever has been dismissed stays out of every row, and a reign that's over stays as it was.
+  claim every pub method {
+    every tooth in old @jaw.shed { @jaw.shed.has(tooth) and not @jaw.seats(tooth) }
+  }
+  claim every pub method { not (old self).is_over() or identical(self, old self) }
   // Nobody's temperament changes, and no precaution is ever given up.
   claim every pub method {
     @seed() == (old self).seed() and every tooth: Tooth {
@@ -226,7 +231,8 @@ spec fn could_see(jaw: Jaw, tooth: Tooth, event: Event) -> Bool {
   is_in_row or (event.deed.is_loud and tooth == jaw.minister(tooth.post))
 }
 
-// This is the only way to change a reign. It returns false if the move isn't allowed now.
+// This is the only way to change a reign. It returns false if the move isn't allowed now. Its
+// claims are the rules of the game, in the terms of rulebook.stet.
 pub fn Reign.play(edit self, move: Move) -> Bool {
   spec before = old self
   claim result == before.allows(move)
@@ -357,7 +363,10 @@ pub fn Reign.play(edit self, move: Move) -> Bool {
     }
   }
 
-  // A cover-up that comes to light has to be answered for.
+  // A week ends once its crisis is settled. A briefing follows, unless a cover-up has come to
+  // light, which has to be answered for first.
+  claim @week == before.week + Int(result and move == :carry_on and before.acts.size == before.week)
+  claim if result and move == :carry_on and @acts == before.acts { @stage == :briefing }
   claim every index, act in before.acts {
     if @acts[index] != act { @stage == :blame and @matter == index }
   }
