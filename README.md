@@ -13,15 +13,24 @@ It's written in Stet, whose pages are experimental, and it has only been tried i
 
 ## The rules, and how they're checked
 
-These are **proved** of every move that returns (`Reign.play` and `Reign.downfall`, in site/src/rules/reign.stet).
+These are **proved** for every reign and every move that returns. The claims are in site/src/rules, most of them on `Reign` and `Reign.play`. They're worded with rulebook.stet, which states the rules a second time and never runs.
 
-- **A vacant post goes to the next deputy in its row,** and a post changes hands in no other way.
+- **A vacant post goes to the next deputy in its row,** the rest of the row moves up, and a post changes hands in no other way.
 - **Dismissed ministers never return,** even as deputies.
-- **Precautions come only from what was witnessed.** A tooth's precautions change only through an event that teaches that precaution. The tooth was in that row at the time, or was a minister and the event was a loud one. Which deeds are loud, what each teaches, and that witnesses do learn are only tested.
-- **Blame fails to stick to anyone who holds your written order for the act.** They're never dismissed over it, and anyone else who's blamed is. Working out who holds an order is only tested.
-- **A reign ends only over a disaster that's publicly known,** and no move changes it afterward. Adding up the evidence, and so just when it ends, is only tested.
+- **Precautions come only from what was witnessed.** Each verdict teaches its one lesson, if it has one, to just those who see it: the minister's row, and for a swallowing, a scapegoating or blame that fails to stick, the other ministers. A tooth adopts a precaution just when it has seen the lesson as often as its temperament needs, and never gives one up. Which tooth has which temperament is only tested.
+- **Blame fails to stick to anyone who holds your written order for the act.** An order is written just when its handler demands written orders. It's then held by the handler and by each minister who was keeping copies, and that never changes. A holder is never dismissed over it, and anyone else who's blamed is. Blaming a holder costs the whole scandal and more, but no crown and no meal.
+- **A reign ends just when a known disaster can be proved,** by the proof that's described below, and no move changes it afterward. Giving an order, giving or taking credit and swallowing a minister never end it.
+- **Until then, the king can make any move that suits the stage and that he can afford.** Each verdict changes his Majesty as the handbook says, with every medal counted. The proofs take the amounts from the game's own constants and tables, so the numbers themselves are only tested.
+- **Only a handler who hides bad news buries a disaster,** and it comes to light on time if the reign lasts. The luck and the odds that make an order go wrong are only tested.
+- **Until he falls, what the king is told doesn't depend on which triumphs are buried disasters** (`Reign.as_told`). A verdict's forecast is the same either way. That the views are given nothing else is one line of game.stet, which is checked after each event of every page test. The save in the browser does hold the seed, from which a determined player could work the truth out.
+- **A move is added to the save just when it's allowed and comes from the current turn,** and only a finished reign can set the record.
 
-The rest is **only tested**: the odds, the costs, cover-ups, saving, the memoirs and all that's drawn. Random whole reigns are compared, move by move, with a plain model in which each tooth stands in a queue and carries its own papers. Page tests read back the figures, the lists and the teeth's places. No test covers the animations.
+The rest is **only tested**: loading a save, the warnings on the buttons and in the case file, the memoirs and all that's drawn. No claim says that the game can't panic.
+
+- Whole reigns, both random and careful, are compared move by move with a plain model. It takes only the luck and the temperaments from the game, and has its own numbers, calendar, medals and papers.
+- Four whole saves are kept in site/src/old_saves, one for each way of falling. Every move must still be allowed and turn out as it did, and the page must show the same end.
+- Two of those reigns are played with the buttons, and the figures, the headlines and the teeth are read back at every move. Other page tests read the briefings, the dossiers and the record.
+- No test covers the animations, or most of the jokes' wording.
 
 ## Where the brief was silent
 
@@ -33,8 +42,8 @@ The rest is **only tested**: the odds, the costs, cover-ups, saving, the memoirs
 
 ## The code
 
-In site/src, rules/ has the game, with no vars or views, and words/ has the crises, the names and the memoirs. scene/ draws the shark, desk/ has the week's decisions, and papers/ has the dossiers, the record and the handbook. game.stet holds the state.
+In site/src, rules/ has the game, with no vars or views, and words/ has the crises, the names and the memoirs. scene/ draws the shark, desk/ has the week's decisions, and papers/ has the dossiers, the record and the handbook. game.stet holds the state, and gives the views the reign as the king has been told it.
 
-A save is a seed and a list of moves, which is replayed when the page loads. So a change to the rules' numbers also changes any reign that was saved before it.
+A save is a seed and a list of moves, which is replayed when the page loads. So a change to the rules or their numbers also changes any reign that was saved before it, and a saved move that the rules now refuse is skipped without a word. old_saves.tests fails if a change does that to one of its four reigns.
 
 The page uses Stet's look, dialog, tooltips, icons and data_table. It leaves out toasts, since the aftermath of a move should stay until it's been read; shortcuts, since a turn has only a few buttons; and tabs for the memoirs, since the books wrap over several shelves and aren't a single row.
