@@ -1,5 +1,5 @@
 import test_tabs { css, open_blank_tab, open_tab, role, wait }
-import ./player { choose, resume_where, standing }
+import ./player { choose, make, resume_where, standing }
 
 with test_tabs
 
@@ -59,6 +59,22 @@ test "two tabs share one reign, and a pick doesn't carry over into the other's m
   choose(one, "Blame the dolphins")
   choose(other, "Swallow Fluoride, papers and all")
   expect one.is_visible("Fluoride moves to an internal role")
+}
+
+test "an abdication that's left unanswered in one tab can't erase the next reign" {
+  (one, other) = (open_tab("/"), open_tab("/"))
+  choose(one, "Blame the dolphins")
+  one.click("Abdicate")
+  expect one.is_visible("Give up the crown")
+
+  other.click("Abdicate")
+  other.click("Give up the crown")
+  wait(500ms)
+  make(other, :order(:bold, :food))
+  next_reign = other.stored(:local, "reign")
+
+  if one.is_visible("Give up the crown") { one.click("Give up the crown") }
+  expect other.stored(:local, "reign") == next_reign
 }
 
 test "a damaged save starts a new reign" {
