@@ -1,5 +1,8 @@
+import json
 import test_tabs { css, open_blank_tab, open_tab, role, wait }
-import ./player { choose, make, resume_where, standing }
+import ./player { choose, make, resume, resume_where, standing }
+import ./rules/playing
+import ./rules/save { Save }
 
 with test_tabs
 
@@ -75,6 +78,35 @@ test "an abdication that's left unanswered in one tab can't erase the next reign
 
   if one.is_visible("Give up the crown") { one.click("Give up the crown") }
   expect other.stored(:local, "reign") == next_reign
+}
+
+type Decision = move | abdication | coronation
+
+test "a decision about one reign never changes what another tab has saved since" {
+  set_time_limit(120s)
+  moves = playing.random_moves(5)
+  decision = each(Decision.move, Decision.abdication, Decision.coronation)
+  tab = resume(5, if decision == :coronation { moves[..] } else { moves[..3] })
+  if decision == :abdication { tab.click("Abdicate") }
+
+  // The other tab has played on, or finished, or is just as far into the next reign.
+  newer = json.encode(
+    each(
+      Save { seed: 5, moves: moves[..6] },
+      Save { seed: 5, moves, longest: 1 },
+      Save { seed: 6, moves: playing.random_moves(6)[..3] },
+    )
+  )
+
+  // A tab that has heard shows the newer reign, and only an open question is about the older one.
+  tab.store(:local, "reign", newer, is_heard: decision == :abdication and each(false, true))
+  match decision {
+    :move => make(tab, :order(:bold, :food))
+    :abdication => if tab.is_visible("Give up the crown") { tab.click("Give up the crown") }
+    :coronation => tab.click("Crown a new king")
+  }
+
+  expect tab.stored(:local, "reign") == newer
 }
 
 test "a damaged save starts a new reign" {

@@ -36,7 +36,7 @@ fn clear_selection() {
 pub action play(move: Move) {
   skip if running
 
-  seen = @turn
+  seen = @saved.value
   @saved.change(it => it.add(move, seen))
   clear_selection()
   Window.focus("desk-title")
@@ -53,7 +53,8 @@ pub fn crown_successor() {
   if play.running { return }
 
   seed = u32(Random.below(Int(u32.max_value())))
-  @saved.change(it => it.crown_successor(seed))
+  seen = @saved.value
+  @saved.change(it => it.crown_successor(seed, seen))
   clear_selection()
   Window.focus("desk-title")
 }

@@ -17,23 +17,26 @@ pub fn Save.reign(self) -> Reign {
   reign
 }
 
-// `turn` is how many moves the player had seen, so a move chosen from a stale screen is dropped.
-pub fn Save.add(edit self, move: Move, turn: Int) {
-  spec is_taken = turn == old @moves.size and (old self).reign().allows(move)
+// Tabs share a save, so each change comes with the one that the player had `seen` when they decided
+// on it. If that's no longer what's saved, they were deciding about something else.
+pub fn Save.add(edit self, move: Move, seen: Save) {
+  spec is_taken = old self == seen and seen.reign().allows(move)
   claim @moves == if is_taken { old @moves + [move] } else { old @moves }
   claim @seed == old @seed and @longest == old @longest
 
-  if turn == @moves.size and @reign().allows(move) { @moves.push(move) }
+  if seen.moves.size == @moves.size and @reign().allows(move) { @moves.push(move) }
 }
 
-pub fn Save.crown_successor(edit self, seed: u32) {
-  claim @seed == seed and @moves.is_empty()
+pub fn Save.crown_successor(edit self, seed: u32, seen: Save) {
+  // No reign is thrown away but the one that the player was looking at.
+  claim if old self == seen { @seed == seed and @moves.is_empty() } else { self == old self }
 
   // Only a reign that came to its end can set the record, and the record never falls.
   spec last = (old self).reign()
-  claim @longest
-    == if last.is_over() and last.week > old @longest { last.week } else { old @longest }
+  spec is_record = old self == seen and last.is_over() and last.week > old @longest
+  claim @longest == if is_record { last.week } else { old @longest }
 
+  _ = seen
   reign = @reign()
   if reign.is_over() { @longest = max(@longest, reign.week) }
   @seed = seed
