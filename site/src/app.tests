@@ -76,8 +76,12 @@ test "an abdication that's left unanswered in one tab can't erase the next reign
   make(other, :order(:bold, :food))
   next_reign = other.stored(:local, "reign")
 
-  if one.is_visible("Give up the crown") { one.click("Give up the crown") }
-  expect other.stored(:local, "reign") == next_reign
+  expect not one.is_visible("Give up the crown") and one.stored(:local, "reign") == next_reign
+
+  // The question can be put again, about the reign that's now on the screen.
+  one.click("Abdicate")
+  one.click("Give up the crown")
+  expect other.is_visible("Who will handle it?")
 }
 
 type Decision = move | abdication | coronation
@@ -90,23 +94,23 @@ test "a decision about one reign never changes what another tab has saved since"
   if decision == :abdication { tab.click("Abdicate") }
 
   // The other tab has played on, or finished, or is just as far into the next reign.
-  newer = json.encode(
-    each(
-      Save { seed: 5, moves: moves[..6] },
-      Save { seed: 5, moves, longest: 1 },
-      Save { seed: 6, moves: playing.random_moves(6)[..3] },
-    )
+  newer = each(
+    Save { seed: 5, moves: moves[..6] },
+    Save { seed: 5, moves, longest: 1 },
+    Save { seed: 6, moves: playing.random_moves(6)[..3] },
   )
 
   // A tab that has heard shows the newer reign, and only an open question is about the older one.
-  tab.store(:local, "reign", newer, is_heard: decision == :abdication and each(false, true))
+  is_heard = decision == :abdication and each(false, true)
+  tab.store(:local, "reign", json.encode(newer), is_heard: is_heard)
   match decision {
     :move => make(tab, :order(:bold, :food))
     :abdication => if tab.is_visible("Give up the crown") { tab.click("Give up the crown") }
     :coronation => tab.click("Crown a new king")
   }
 
-  expect tab.stored(:local, "reign") == newer
+  expect tab.stored(:local, "reign") == json.encode(newer)
+  expect standing(tab)[..2] == ["{newer.reign().week}", "{newer.reign().majesty}"]
 }
 
 test "a damaged save starts a new reign" {

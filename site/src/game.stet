@@ -1,5 +1,6 @@
 // The page's state, which is the saved game and the reign that it replays to.
 import storage
+import widgets/dialog
 import ./rules/jaw { Post, Tooth }
 import ./rules/reign { Move }
 import ./rules/save { Save }
@@ -9,7 +10,7 @@ const pause_between_moves = 400ms
 var chosen: Post? = none
 pub var inspected: Tooth? = none
 
-live saved = storage.slot("reign", Save {}, on.outside_change: clear_selection())
+live saved = storage.slot("reign", Save {}, on.outside_change: follow_other_tab())
 
 // The views get only what the king has been told, so none of them can give a cover-up away.
 pub live reign = @saved.value.reign().as_told()
@@ -33,6 +34,12 @@ fn clear_selection() {
   @inspected = none
 }
 
+// Whatever the player was in the middle of deciding, it was about a position that has gone.
+fn follow_other_tab() {
+  clear_selection()
+  abdicate.stop()
+}
+
 pub action play(move: Move) {
   skip if running
 
@@ -52,8 +59,26 @@ pub fn crown_successor() {
   // A double click on the reign's last move mustn't throw its memoirs away.
   if play.running { return }
 
-  seed = u32(Random.below(Int(u32.max_value())))
+  replace_reign(@saved.value)
+}
+
+pub action abdicate() {
+  skip if running
+
+  // The answer is about the reign that was on the screen when the question was put.
   seen = @saved.value
+  is_sure = await dialog.confirm(
+    "Abdicate?",
+    detail: "This reign will be forgotten, and a new one will begin.",
+    accept: "Give up the crown",
+    decline: "Cling on",
+    is_destructive: true,
+  )
+  if is_sure { replace_reign(seen) }
+}
+
+fn replace_reign(seen: Save) {
+  seed = u32(Random.below(Int(u32.max_value())))
   @saved.change(it => it.crown_successor(seed, seen))
   clear_selection()
   Window.focus("desk-title")

@@ -17,21 +17,10 @@ pub view Tray(reign: Reign) {
   <nav class="drawer" aria-label="Papers">
     <button on.click={@open = :handbook}>"How to reign"</button>
     <button on.click={@open = :record}>"Cabinet record"</button>
-    if is_under_way { <button on.click={await abdicate()}>"Abdicate"</button> }
+    if is_under_way { <button on.click={game.abdicate()}>"Abdicate"</button> }
   </nav>
   <Legend/>
   if @open == :handbook { <Handbook on.close={@open = none}/> }
   if @open == :record { <Record reign={reign} on.close={@open = none}/> }
   <dialog.ConfirmDialog/>
-}
-
-fn abdicate() {
-  is_sure = await dialog.confirm(
-    "Abdicate?",
-    detail: "This reign will be forgotten, and a new one will begin.",
-    accept: "Give up the crown",
-    decline: "Cling on",
-    is_destructive: true,
-  )
-  if is_sure { game.crown_successor() }
 }

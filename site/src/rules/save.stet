@@ -24,7 +24,7 @@ pub fn Save.add(edit self, move: Move, seen: Save) {
   claim @moves == if is_taken { old @moves + [move] } else { old @moves }
   claim @seed == old @seed and @longest == old @longest
 
-  if seen.moves.size == @moves.size and @reign().allows(move) { @moves.push(move) }
+  if self == seen and @reign().allows(move) { @moves.push(move) }
 }
 
 pub fn Save.crown_successor(edit self, seed: u32, seen: Save) {
@@ -36,7 +36,7 @@ pub fn Save.crown_successor(edit self, seed: u32, seen: Save) {
   spec is_record = old self == seen and last.is_over() and last.week > old @longest
   claim @longest == if is_record { last.week } else { old @longest }
 
-  _ = seen
+  if self != seen { return }
   reign = @reign()
   if reign.is_over() { @longest = max(@longest, reign.week) }
   @seed = seed
