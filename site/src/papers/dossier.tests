@@ -1,6 +1,6 @@
 import test_tabs { css }
 import ../old_saves
-import ../player { resume, resume_where }
+import ../player { make, resume, resume_where }
 import ../rules/reign { Move }
 
 with test_tabs
@@ -67,4 +67,19 @@ test "a dossier gives its tooth's place in the row" {
   tab = resume(1406, two_weeks)
   tab.click(cast.full_name(1406, Tooth { post: :surface, number }))
   expect tab.texts(css(".subject .kicker")) == ["{place}Minister for Surface Affairs"]
+}
+
+test "a minister who's shed with no copy leaves the signed order behind" {
+  tab = resume(1406, [
+    :order(:bold, :surface), :blame(:surface, :spit), :carry_on, :order(:bold, :tides), :take_blame,
+    :carry_on, :order(:bold, :food),
+  ])
+  tab.click("Dr. Bicuspid")
+  expect tab.texts(css(".holdings")) == ["School Dinner Mix-Up"]
+  tab.click("Close")
+
+  make(tab, :blame(:tides, :gild))
+  expect tab.has_text(css(".office"), "No evidence of a disaster has got out.")
+  tab.press_in("Dr. Bicuspid", "enter")
+  expect tab.is_visible("Former Minister for Tides") and tab.texts(css(".holdings")) == []
 }
