@@ -40,7 +40,7 @@ pub view Dossier(reign: Reign, tooth: Tooth, on.close) {
     <Holdings
       reign={reign}
       title="Holds your written order for"
-      acts={reign.acts.filter(act => act.order_is_held_by(tooth))}
+      acts={reign.orders_held_by(tooth)}
     />
     <Holdings
       reign={reign}

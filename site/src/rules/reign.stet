@@ -158,6 +158,26 @@ pub fn Reign.accusers(self) -> List<Tooth> {
   @exhibits(index).filter(((exhibit, _)) => exhibit != :boast).map(((_, holder)) => holder)
 }
 
+// Returns the acts for which a tooth has the king's signature now.
+pub fn Reign.orders_held_by(self, tooth: Tooth) -> List<Act> {
+  // Nobody has an order that they were never given. Those in the mouth have all that they were
+  // given, and a copy stays with its keeper.
+  claim every act in result { @acts.has(act) and rulebook.has_it_in_writing(tooth, act) }
+  claim every act in @acts {
+    is_kept = not @jaw.shed.has(tooth) or act.copiers.has(tooth)
+    if rulebook.has_it_in_writing(tooth, act) and is_kept { result.has(act) }
+  }
+
+  // While the king reigns, nobody who has got out of him has his signature on a known disaster.
+  claim every event in @chronicle.events {
+    if event.minister == tooth and event.deed is :scapegoated | :framed | :gilded {
+      @is_over() or every act in result { not act.is_known_disaster() }
+    }
+  }
+
+  @acts.filter(act => act.order_is_held_by(tooth))
+}
+
 pub fn Reign.medals(self, tooth: Tooth) -> Int { @honors.count(honored => honored == tooth) }
 
 pub fn Reign.crowns_left(self) -> Int {
