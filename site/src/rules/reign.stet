@@ -175,7 +175,9 @@ pub fn Reign.orders_held_by(self, tooth: Tooth) -> List<Act> {
     }
   }
 
-  @acts.filter(act => act.order_is_held_by(tooth))
+  // An original stays behind when its holder goes.
+  has_gone = @jaw.shed.has(tooth)
+  @acts.filter(act => act.order_is_held_by(tooth) and (not has_gone or act.copiers.has(tooth)))
 }
 
 pub fn Reign.medals(self, tooth: Tooth) -> Int { @honors.count(honored => honored == tooth) }
