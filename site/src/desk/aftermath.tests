@@ -54,3 +54,15 @@ test "when more than three learn at once, the rest are named in a line" {
   expect tab.count(css(".converts .speech")) == 3
   expect tab.texts(css(".converts .remark")) == ["So will {last}."]
 }
+
+test "a handler who has gone doesn't come back to be spared" {
+  // Nougat buries a disaster in week 2, and is retired before it comes to light.
+  tab = resume(21, [
+    :order(:timid, :treasury), :blame(:food, :swallow), :carry_on, :order(:bold, :defense),
+    :give_credit(:food), :carry_on, :order(:sharkish, :surface), :blame(:defense, :gild), :carry_on,
+    :order(:sharkish, :treasury), :give_credit(:defense), :carry_on,
+  ])
+  choose(tab, "Say that mistakes were made")
+  expect tab.has_text(css(".account"), "You blamed nobody for Nougat’s handling")
+  expect tab.texts(css(".speech small")) == []
+}

@@ -83,3 +83,10 @@ test "a minister who's shed with no copy leaves the signed order behind" {
   tab.press_in("Dr. Bicuspid", "enter")
   expect tab.is_visible("Former Minister for Tides") and tab.texts(css(".holdings")) == []
 }
+
+test "a minister who was spat out doesn't think the world of the king" {
+  tab = resume(1406, two_weeks)
+  tab.click("Sir Fluoride")
+  expect tab.is_visible("Former Minister for Surface Affairs")
+  expect not tab.is_visible("Nothing yet, and thinks the world of you.")
+}
