@@ -1,5 +1,8 @@
 import test_tabs { css }
 import ../player { choose, resume, resume_where, standing }
+import ../rules/jaw { Post }
+import ../rules/playing
+import ../rules/save { Save }
 import ../words/crises
 
 with test_tabs
@@ -55,14 +58,43 @@ test "when more than three learn at once, the rest are named in a line" {
   expect tab.texts(css(".converts .remark")) == ["So will {last}."]
 }
 
-test "a handler who has gone doesn't come back to be spared" {
-  // Nougat buries a disaster in week 2, and is retired before it comes to light.
-  tab = resume(21, [
+// Nougat buries a disaster in week 2, and is retired before it comes to light.
+const orphaned_cover_up = Save {
+  seed: 21,
+  moves: [
     :order(:timid, :treasury), :blame(:food, :swallow), :carry_on, :order(:bold, :defense),
     :give_credit(:food), :carry_on, :order(:sharkish, :surface), :blame(:defense, :gild), :carry_on,
     :order(:sharkish, :treasury), :give_credit(:defense), :carry_on,
-  ])
+  ],
+}
+
+test "a handler who has gone doesn't come back to be spared" {
+  tab = resume(orphaned_cover_up.seed, orphaned_cover_up.moves)
   choose(tab, "Say that mistakes were made")
   expect tab.has_text(css(".account"), "You blamed nobody for Nougat’s handling")
   expect tab.texts(css(".speech small")) == []
+}
+
+test "whatever the verdict, only those who were in the mouth for it speak about it" {
+  set_time_limit(120s)
+
+  // These are a spoken disaster, a written one, a triumph and a cover-up.
+  save = each(
+    Save { moves: [:order(:bold, :surface)] },
+    Save {
+      moves: [:order(:bold, :surface), :blame(:surface, :spit), :carry_on, :order(:bold, :tides)],
+    },
+    Save { moves: [:order(:bold, :surface), :take_blame, :carry_on, :order(:timid, :tides)] },
+    orphaned_cover_up,
+  )
+  before = save.reign()
+  moves = save.moves + [each(playing.allowed_moves(before))]
+  speakers = resume(save.seed, moves).texts(css(".speech small")).map(line => "{line.cut(',').0}")
+
+  present = Post.all.flat_map(post => before.jaw.row(post)).map(it => cast.full_name(save.seed, it))
+  expect speakers.all(speaker => present.has(speaker))
+
+  event = Save { ..save, moves }.reign().chronicle.events.last() else panic("nothing has been done")
+  subject = cast.full_name(save.seed, event.minister)
+  expect speakers.has(subject) == present.has(subject)
 }
