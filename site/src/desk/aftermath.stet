@@ -14,6 +14,9 @@ pub view Aftermath(reign: Reign) {
   converts = reign.chronicle.converts()
   heir = event.minister.next_in_row()
 
+  // A cover-up can come to light after its handler has gone.
+  was_present = event.deed.is_dismissal or reign.jaw.seats(event.minister)
+
   // Counting the deeds of this kind keeps a line from being used twice running.
   precedents = reign.chronicle.events.count(it => it.deed == event.deed) - 1
 
@@ -25,12 +28,14 @@ pub view Aftermath(reign: Reign) {
     "You {narration.account(reign, event)}."
     if event.deed.is_dismissal { " {cast.full_name(reign.seed(), heir)} moves forward." }
   </p>
-  <Speech
-    reign={reign}
-    tooth={event.minister}
-    words={one_of(narration.responses(event.deed), precedents)}
-    about={narration.position(reign, event.minister)}
-  />
+  if was_present {
+    <Speech
+      reign={reign}
+      tooth={event.minister}
+      words={one_of(narration.responses(event.deed), precedents)}
+      about={narration.position(reign, event.minister)}
+    />
+  }
   if event.deed.is_dismissal and not converts.has(heir) {
     <Speech
       reign={reign}

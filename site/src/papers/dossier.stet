@@ -81,7 +81,11 @@ view Memories(reign: Reign, tooth: Tooth) {
 
   <div>
     <h3>"Has witnessed"</h3>
-    if seen.is_empty() { <p>"Nothing yet, and thinks the world of you."</p> }
+    if seen.is_empty() and reign.jaw.seats(tooth) {
+      <p>"Nothing yet, and thinks the world of you."</p>
+    } else if seen.is_empty() {
+      <p>"Nothing, and never saw it coming."</p>
+    }
     <ol class="memories">
       for i, event in seen.reversed() key i {
         <li>

@@ -89,4 +89,5 @@ test "a minister who was spat out doesn't think the world of the king" {
   tab.click("Sir Fluoride")
   expect tab.is_visible("Former Minister for Surface Affairs")
   expect not tab.is_visible("Nothing yet, and thinks the world of you.")
+  expect tab.is_visible("Nothing, and never saw it coming.")
 }
