@@ -45,3 +45,21 @@ test "the king forgets the disaster that was proved, which needn't be the one in
   expect royal_memoir(ended(old_saves.signed_copy)).paragraphs[2]
     .starts_with("I have no recollection of the Pufferfish Overrun.")
 }
+
+test "two lessons from one week are told in the order in which they were learned" {
+  // In week 8, Gingiva is swallowed over a cover-up, and then his heir Novocaine is spat out.
+  reign = Save {
+    seed: 179,
+    moves: [
+      :order(:sharkish, :treasury), :blame(:tides, :swallow), :carry_on, :order(:timid, :tides),
+      :take_blame, :carry_on, :order(:timid, :tides), :take_credit, :carry_on, :order(:bold, :food),
+      :give_credit(:tides), :carry_on, :order(:sharkish, :food), :give_credit(:defense), :carry_on,
+      :order(:timid, :food), :give_credit(:tides), :carry_on, :blame(:surface, :gild), :carry_on,
+      :order(:timid, :treasury), :take_blame, :carry_on, :blame(:defense, :swallow), :carry_on,
+      :order(:sharkish, :defense), :blame(:defense, :spit),
+    ],
+  }.reign()
+
+  expect education(reign, Tooth { post: :defense, number: 2 })
+    == "After what happened to Gingiva in week 8, I resolved that the King would never hear bad news from me. After what happened to Novocaine in week 8, I would not pass the salt without a written order."
+}
