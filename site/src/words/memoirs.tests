@@ -1,4 +1,5 @@
 import ../old_saves
+import ../rules/jaw { Post }
 import ../rules/playing
 import ../rules/save { Save }
 
@@ -62,4 +63,25 @@ test "two lessons from one week are told in the order in which they were learned
 
   expect education(reign, Tooth { post: :defense, number: 2 })
     == "After what happened to Gingiva in week 8, I resolved that the King would never hear bad news from me. After what happened to Novocaine in week 8, I would not pass the salt without a written order."
+}
+
+test "a memoir has each of its author's precautions, in the order of taking them up" (seed: u32) {
+  set_time_limit(120s)
+  var reign = Reign(seed), adoptions = List<(Tooth, Precaution)>()
+  for move in playing.careful_moves(seed) {
+    expect reign.play(move)
+    for tooth in Post.all.flat_map(post => reign.jaw.row(post)) {
+      for precaution in reign.chronicle.precautions(tooth) {
+        if not adoptions.has((tooth, precaution)) { adoptions.push((tooth, precaution)) }
+      }
+    }
+  }
+
+  for book in library(reign) {
+    author = book.author else continue
+    places =
+      Precaution.all.filter_map(it => (try book.paragraphs[1].find_bytes(confession(it)), it))
+    expect places.sorted_by(((place, _)) => place).map(((_, told)) => (author, told))
+      == adoptions.filter(((tooth, _)) => tooth == author)
+  }
 }
