@@ -56,13 +56,16 @@ fn rise(reign: Reign, author: Tooth) -> Text {
 }
 
 fn education(reign: Reign, author: Tooth) -> Text {
-  straws = Precaution.all.filter_map(it => (it, try reign.chronicle.last_straw(author, it)))
+  straws = reign.chronicle.events.filter_map(event => {
+    lesson = try event.deed.lesson
+    if reign.chronicle.last_straw(author, lesson) == event { (lesson, event) } else { none }
+  })
+
   if straws.is_empty() {
     return "I took no precautions. He had such a wide smile, and I was part of it."
   }
 
   straws
-    .sorted_by(((_, event)) => event.week)
     .map(((precaution, event)) => {
       victim = if event.minister == author {
         "me"
