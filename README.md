@@ -2,7 +2,7 @@
 
 A political comedy in HTML and SVG. You are the shark king, your ministers are your teeth, and behind each one stands a row of deputies who watch what you do to it.
 
-Each week, choose who handles the crisis and give an order. Then hand out the credit or the blame. A scapegoat can be spat out, retired with a gold crown or swallowed, and each button says what it costs and who will learn from it. Witnesses learn to demand written orders, keep copies or hide bad news, and you can click any tooth to see what it has seen. Once somebody can prove that a disaster was yours, everyone publishes their memoirs. "How to reign", on the page, has the numbers. The reign is saved in the browser.
+Each week, choose who handles the crisis and give an order. Then hand out the credit or the blame. A scapegoat can be spat out, retired with a gold crown or swallowed, and each button says what it costs and who will learn from it. Witnesses learn to demand written orders, keep copies or hide bad news, and you can click any tooth to see what it has seen. Once somebody can prove that a disaster was yours, everyone publishes their memoirs. "How to reign", on the page, has the main numbers. The reign is saved in the browser, and its tabs share it.
 
     stet run --watch    # serves it at http://127.0.0.1:8080
     stet test           # runs the tests
@@ -17,13 +17,14 @@ These are **proved** for every reign and every move that returns. The claims are
 
 - **A vacant post goes to the next deputy in its row,** the rest of the row moves up, and a post changes hands in no other way.
 - **Dismissed ministers never return,** even as deputies.
-- **Precautions come only from what was witnessed.** Each verdict teaches its one lesson, if it has one, to just those who see it: the minister's row, and for a swallowing, a scapegoating or blame that fails to stick, the other ministers. A tooth adopts a precaution just when it has seen the lesson as often as its temperament needs, and never gives one up. Which tooth has which temperament is only tested.
-- **Blame fails to stick to anyone who holds your written order for the act.** An order is written just when its handler demands written orders. It's then held by the handler and by each minister who was keeping copies, and that never changes. A holder is never dismissed over it, and anyone else who's blamed is. Blaming a holder costs the whole scandal and more, but no crown and no meal.
-- **A reign ends just when a known disaster can be proved,** by the proof that's described below, and no move changes it afterward. Giving an order, giving or taking credit and swallowing a minister never end it.
-- **Until then, the king can make any move that suits the stage and that he can afford.** Each verdict changes his Majesty as the handbook says, with every medal counted. The proofs take the amounts from the game's own constants and tables, so the numbers themselves are only tested.
+- **Precautions come only from what was witnessed.** Each verdict teaches its one lesson, if it has one, to just those who see it: the minister's row, and the other ministers too if it's a swallowing, a handler spat out or blame that fails to stick. A tooth adopts a precaution just when it has seen the lesson as often as its temperament needs, and never gives one up. Which tooth has which temperament is only tested.
+- **Blame fails to stick to anyone who holds your written order for the act.** An order is written just when its handler demands written orders. It's then held by the handler and by each minister who was keeping copies, for as long as they're in office. A holder is never dismissed over it, and anyone else who's blamed is. Blaming a holder costs the whole scandal and more, but no crown and no meal.
+- **While the king reigns, nobody who was spat out or retired has his signature on a known disaster** (`Reign.orders_held_by`). A former minister keeps only the orders that they copied.
+- **A reign ends just when a known disaster can be proved,** by the proof that's described below, and no move changes it afterward. Giving an order, giving or taking credit and swallowing a minister never end it on the spot, though credit that he took for a buried disaster counts against him when that comes to light.
+- **Until then, the king can make any move that suits the stage and that he can afford.** Each verdict changes his Majesty by the order's credit or its scandal, less what a dismissal soaks up, with every medal counted. The proofs take the amounts from the game's own constants and tables, so the numbers themselves are only tested.
 - **Only a handler who hides bad news buries a disaster,** and it comes to light on time if the reign lasts. The luck and the odds that make an order go wrong are only tested.
-- **Until he falls, what the king is told doesn't depend on which triumphs are buried disasters** (`Reign.as_told`). A verdict's forecast is the same either way. That the views are given nothing else is one line of game.stet, which is checked after each event of every page test. The save in the browser does hold the seed, from which a determined player could work the truth out.
-- **A move is added to the save just when it's allowed and comes from the current turn,** and only a finished reign can set the record.
+- **Until he falls, what the king is told doesn't depend on which triumphs are buried disasters** (`Reign.as_told`). A verdict's forecast is the same either way. That the views are given nothing else is one line of game.stet, which is checked after each event of every page test. The views and the save do have the seed, from which a new view or a determined player could work the truth out.
+- **A decision changes only the reign that it was made about.** A move, an abdication or a crowning is dropped if another tab has changed the save since. Otherwise every move that's allowed is saved, and only a finished reign can set the record. That game.stet passes in the save that the player saw is only tested.
 
 The rest is **only tested**: loading a save, the warnings on the buttons and in the case file, the memoirs and all that's drawn. No claim says that the game can't panic.
 
@@ -34,11 +35,19 @@ The rest is **only tested**: loading a save, the warnings on the buttons and in 
 
 ## Where the brief was silent
 
-- **What counts as proof.** Nobody can testify from inside the king, and original orders never leave him. Proof is a former minister's copy of a signed order, or any two of the lesser exhibits: a former minister's minutes, or your having taken the credit. If your Majesty runs out, an inquiry proves the latest disaster.
+- **What counts as proof.** Nobody can testify from inside the king, and original orders never leave him. Proof is a former minister's copy of a signed order, or any two of the lesser exhibits: a former minister's minutes, or your having taken the credit. If your Majesty runs out, an inquiry proves the disaster that's in the news, which may be an old cover-up.
 - **A copy of a written order protects its holder** just as the original does, even from being swallowed.
+- **A scandal grows** by 1 each week, by 6 if it was covered up and by 6 if the blame fails to stick. A briefing's figure is for a disaster that's owned up to at once.
 - **Rows never run out.** A new tooth grows at the back, and knows nothing of what came before.
 - **Ministers go on learning in office.** The nervous need to see a lesson once, the steady twice and the dim three times.
-- **Everyone's first reign has the same luck,** and later ones are dealt at random. Abdicating discards a reign, with no memoirs and no record.
+- **Everyone's first reign has the same luck,** and later ones are dealt at random. Abdicating discards a reign, with no memoirs and no record. If another tab plays while the question is open, it's withdrawn.
+
+## Questions for the owner
+
+- **Should the player be told when a save can't be loaded as it was?** One that's cut short starts the first reign again and loses the record, without a word, though its text is kept under "reign.unread". One with a move that the rules refuse loads as a different reign: with one move taken out, week 19 became week 14. Today only an edit or damage does either, but a change to the rules would too.
+- **Should a dismissed handler take the original order along?** It stays with the king, so he can safely shed its holder over some other disaster. If it left, that would end the reign.
+- **Should every buried disaster come out after the fall?** A handler's memoir reveals only their last one, and the Cabinet record goes on calling them triumphs. So if one handler has two still buried, the first is never told.
+- **Should "Crown a new king" ask first?** It's just under "Read the memoirs", and throws them away for good.
 
 ## The code
 

@@ -111,7 +111,7 @@ pub fn Reign.seed(self) -> u32 { @chronicle.seed }
 
 pub fn Reign.crisis(self, week: Int) -> Crisis { fortune.crisis(@seed(), week) }
 
-// With no Majesty left, the king can't stop an inquiry from reading the record of the latest act.
+// With no Majesty left, the king can't stop an inquiry from reading up on the act in the news.
 pub fn Reign.is_proved(self, index: Int) -> Bool {
   claim result == rulebook.can_be_proved(self, index)
 
