@@ -2,15 +2,15 @@
 // its moves, so if a test here fails, a change has rewritten the reigns that players have saved.
 // Don't regenerate these files to make it pass.
 import json
-import test_tabs { BrowserTab, css, open_blank_tab, open_tab }
-import ./player { make, resume }
+import test_tabs { BrowserTab, css, open_tab }
+import ./player { make, open_stored, resume }
 import ./rules/reign { Reign }
 import ./rules/save { Save }
 
 pub const minutes: Str = embed "old_saves/minutes.json"
 pub const signed_copy: Str = embed "old_saves/signed_copy.json"
 pub const inquiry: Str = embed "old_saves/inquiry.json"
-const cover_up: Str = embed "old_saves/cover_up.json"
+pub const cover_up: Str = embed "old_saves/cover_up.json"
 
 pub fn decoded(stored: Str) -> Save {
   json.try_decode<Save>(stored) else panic("a save can't be read")
@@ -53,9 +53,7 @@ test "every move of an old save is still allowed, and turns out as it did" {
 
 // Returns the standing, the epitaph, the last Cabinet and the front page.
 fn ending(stored: Str) -> List<Text> {
-  tab = open_blank_tab()
-  tab.store(:local, "reign", stored)
-  tab.visit("/")
+  tab = open_stored(stored)
   expect tab.is_visible("The Memoirs")
   [".standing dd", ".epitaph dd", ".holder", ".story"].map(it => tab.texts(css(it)).join(", "))
 }

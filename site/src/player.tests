@@ -5,12 +5,17 @@ import ./rules/playing
 import ./rules/reign { Move, Reign }
 import ./rules/save { Save }
 
-// Opens the page partway through a reign.
-pub fn resume(seed: u32, moves: [Move]) -> BrowserTab {
+// Opens the page in a browser that has this text as its save.
+pub fn open_stored(stored: Str) -> BrowserTab {
   tab = open_blank_tab()
-  tab.store(:local, "reign", json.encode(Save { seed, moves }))
+  tab.store(:local, "reign", stored)
   tab.visit("/")
   tab
+}
+
+// Opens the page partway through a reign.
+pub fn resume(seed: u32, moves: [Move]) -> BrowserTab {
+  open_stored(json.encode(Save { seed, moves }))
 }
 
 pub fn choose(tab: BrowserTab, title: Str) {
