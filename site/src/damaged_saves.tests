@@ -3,6 +3,8 @@ import json
 import test_tabs { BrowserTab, css, open_tab }
 import ./old_saves { decoded }
 import ./player { choose, make, open_stored, standing }
+import ./rules/playing
+import ./rules/reign { Move, Reign }
 import ./rules/save { Save }
 
 with test_tabs
@@ -59,3 +61,47 @@ test "a sound save gets no notice" {
 }
 
 test "a browser with no save gets no notice" { expect notices(open_tab("/")) == [] }
+
+type Damage = dropped | doubled | swapped | replaced(Move)
+
+fn damaged(take moves: List<Move>, index: Int, damage: Damage) -> List<Move> {
+  match damage {
+    :dropped => _ = moves.remove(index)
+    :doubled => moves.insert(index, moves[index])
+    :swapped => moves.swap(index, (index + 1) % moves.size)
+    :replaced(move) => moves[index] = move
+  }
+
+  moves
+}
+
+test "whatever befalls a move, the page is as far as the moves go, and says if any are left" (
+  seed: u32,
+  place: u8,
+  damage: Damage,
+) {
+  set_time_limit(120s)
+  whole = playing.careful_moves(seed)
+  moves = damaged(whole, Int(place) % whole.size, damage)
+
+  var reign = Reign(seed), played = List<Move>()
+  for move in moves {
+    if not reign.play(move) { break }
+    played.push(move)
+  }
+
+  tab = open_stored(json.encode(Save { seed, moves, longest: 17 }))
+  expect notices(tab) == if played == moves { [] } else { [back_in(reign.week)] }
+
+  // Apart from the notice, it's the page of a player who stopped there.
+  shown = tab.texts(css(".standing, .office, .scene, .library"))
+  tab.store(:local, "reign", json.encode(Save { seed, moves: played, longest: 17 }))
+  expect tab.texts(css(".standing, .office, .scene, .library")) == shown and notices(tab) == []
+}
+
+test "wherever a save is cut short, the page says that it couldn't be read" (place: u16) {
+  set_time_limit(120s)
+  whole = old_saves.minutes.trim()
+  tab = open_stored(whole[..Int(place) % whole.size])
+  expect notices(tab) == [unreadable] and standing(tab) == ["1", "60", "3", "Empty"]
+}

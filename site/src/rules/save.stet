@@ -9,13 +9,34 @@ const first_seed: u32 = 1406
 pub data Save { seed: u32 = first_seed, moves: List<Move> = [], longest: Int = 0 }
 pub Save is Json
 
+// A position, and how many of a save's moves it took to get there.
+pub data Replay { reign: Reign, turn: Size }
+
+// Returns where these moves lead when all of them are played in order, or none if one is refused.
+spec fn reached(seed: u32, moves: [Move]) -> Reign? {
+  move = moves.last() else return Reign(seed)
+  var reign = try reached(seed, moves[..moves.size - 1])
+  if reign.play(move) { reign } else { none }
+}
+
 // A move that the rules refuse is skipped. `add` never stores one, so it can only come from a save
 // that was edited, or made under other rules.
-pub fn Save.reign(self) -> Reign {
-  var reign = Reign(@seed)
-  for move in @moves { _ = reign.play(move) }
-  reign
+pub fn Save.replay(self) -> Replay {
+  // The player got here by the save's first moves, in order and with none skipped.
+  claim result.turn <= @moves.size and reached(@seed, @moves[..result.turn]) == result.reign
+
+  // Nothing but a refused move cuts a replay short.
+  claim result.turn == @moves.size or not result.reign.allows(@moves[result.turn])
+
+  var reign = Reign(@seed), turn: Size = 0
+  for move in @moves {
+    if reign.play(move) { turn += 1 }
+  }
+
+  Replay { reign, turn }
 }
+
+pub fn Save.reign(self) -> Reign { @replay().reign }
 
 // Tabs share a save, so each change comes with the one that the player had `seen` when they decided
 // on it. If that's no longer what's saved, they were deciding about something else.
@@ -23,6 +44,9 @@ pub fn Save.add(edit self, move: Move, seen: Save) {
   spec is_taken = old self == seen and seen.reign().allows(move)
   claim @moves == if is_taken { old @moves + [move] } else { old @moves }
   claim @seed == old @seed and @longest == old @longest
+
+  // Once a move is saved, the whole save can be played, whatever state it was in before.
+  claim if is_taken { reached(@seed, @moves) is not none }
 
   if self == seen and @reign().allows(move) { @moves.push(move) }
 }
