@@ -24,14 +24,26 @@ These are **proved** for every reign and every move that returns. The claims are
 - **Until then, the king can make any move that suits the stage and that he can afford.** Each verdict changes his Majesty by the order's credit or its scandal, less what a dismissal soaks up, with every medal counted. The proofs take the amounts from the game's own constants and tables, so the numbers themselves are only tested.
 - **Only a handler who hides bad news buries a disaster,** and it comes to light on time if the reign lasts. The luck and the odds that make an order go wrong are only tested.
 - **Until he falls, what the king is told doesn't depend on which triumphs are buried disasters** (`Reign.as_told`). A verdict's forecast is the same either way. That the views are given nothing else is one line of game.stet, which is checked after each event of every page test. The views and the save do have the seed, from which a new view or a determined player could work the truth out.
+- **A save is replayed in order, with no move skipped,** to its end or to just before its first refused move (`Save.replay`). The next move takes the place of the rest, keeps the record, and leaves a save that plays to its end.
 - **A decision changes only the reign that it was made about.** A move, an abdication or a crowning is dropped if another tab has changed the save since. Otherwise every move that's allowed is saved, and only a finished reign can set the record. That game.stet passes in the save that the player saw is only tested.
 
-The rest is **only tested**: loading a save, the warnings on the buttons and in the case file, the memoirs and all that's drawn. No claim says that the game can't panic.
+The rest is **only tested**: reading a save's text, the notice about a damaged one, the warnings on the buttons and in the case file, the memoirs and all that's drawn. No claim says that the game can't panic.
 
 - Whole reigns, both random and careful, are compared move by move with a plain model. It takes only the luck and the temperaments from the game, and has its own numbers, calendar, medals and papers.
 - Four whole saves are kept in site/src/old_saves, one for each way of falling. Every move must still be allowed and turn out as it did, and the page must show the same end.
+- Generated saves have a move dropped, doubled, swapped or replaced, or are cut short, and the page's position and notice are read back.
 - Two of those reigns are played with the buttons, and the figures, the headlines and the teeth are read back at every move. Other page tests read the briefings, the dossiers and the record.
 - No test covers the animations, or most of the jokes' wording.
+
+## Saves
+
+A save is a seed, a list of moves and the record, and it's replayed when the page loads. The page never shows a position that the player didn't reach by the saved moves, and if it can't load them all, it says so.
+
+- **A save with a refused move** opens just before that move, and keeps its record. A notice says which week the player is back in.
+- **A save that can't be read** starts the first reign, with a notice that the reign and the record couldn't be read. The next move puts its text under "reign.unread". A tab that already has a reign open keeps it, with no notice, and its next move saves it again.
+- **A notice stays** until it's dismissed, a move is made or a new reign starts. Dismissing it doesn't change the save, so it's back after a reload.
+
+**A rule for every later change: a sound save, once made, always replays as it was played.** So a change to the rules, their numbers, the luck or the order of the crises must leave reigns that were saved before it as they were. old_saves.tests fails if a change rewrites one of its four.
 
 ## Where the brief was silent
 
@@ -44,7 +56,6 @@ The rest is **only tested**: loading a save, the warnings on the buttons and in 
 
 ## Questions for the owner
 
-- **Should the player be told when a save can't be loaded as it was?** One that's cut short starts the first reign again and loses the record, without a word, though its text is kept under "reign.unread". One with a move that the rules refuse loads as a different reign: with one move taken out, week 19 became week 14. Today only an edit or damage does either, but a change to the rules would too.
 - **Should a dismissed handler take the original order along?** It stays with the king, so he can safely shed its holder over some other disaster. If it left, that would end the reign.
 - **Should every buried disaster come out after the fall?** A handler's memoir reveals only their last one, and the Cabinet record goes on calling them triumphs. So if one handler has two still buried, the first is never told.
 - **Should "Crown a new king" ask first?** It's just under "Read the memoirs", and throws them away for good.
@@ -53,6 +64,4 @@ The rest is **only tested**: loading a save, the warnings on the buttons and in 
 
 In site/src, rules/ has the game, with no vars or views, and words/ has the crises, the names and the memoirs. scene/ draws the shark, desk/ has the week's decisions, and papers/ has the dossiers, the record and the handbook. game.stet holds the state, and gives the views the reign as the king has been told it.
 
-A save is a seed and a list of moves, which is replayed when the page loads. So a change to the rules or their numbers also changes any reign that was saved before it, and a saved move that the rules now refuse is skipped without a word. old_saves.tests fails if a change does that to one of its four reigns.
-
-The page uses Stet's look, dialog, tooltips, icons and data_table. It leaves out toasts, since the aftermath of a move should stay until it's been read; shortcuts, since a turn has only a few buttons; and tabs for the memoirs, since the books wrap over several shelves and aren't a single row.
+The page uses Stet's look, dialog, tooltips, icons and data_table. It leaves out toasts, since the aftermath of a move should stay until it's been read, and the notice about a save, which is the look's alert, mustn't cover the desk's buttons while it waits for a move; shortcuts, since a turn has only a few buttons; and tabs for the memoirs, since the books wrap over several shelves and aren't a single row.

@@ -46,6 +46,9 @@ html, body, main { min-height: 100dvh; background: var(--sand); color: var(--ink
   color: var(--paper);
 }
 
+.save-notice { flex-basis: 100%; display: flex; align-items: center; gap: 1rem }
+.save-notice p { flex: auto; margin: 0 }
+
 /* The desk comes first for the keyboard, which would otherwise have every tooth to get past. */
 .picture { grid-area: 2 / 1 }
 

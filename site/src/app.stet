@@ -1,7 +1,7 @@
 import widgets/tooltips
 import ./bookshelf { Bookshelf }
 import ./desk/desk { Desk }
-import ./game
+import ./game { Loss }
 import ./papers/dossier { Dossier }
 import ./papers/tray { Tray }
 import ./scene/scene { Scene }
@@ -14,6 +14,7 @@ view Page() {
         <header class="masthead">
           <h1>"The Shark’s Cabinet"</h1>
           <Status reign={game.reign}/>
+          if game.notice is some(loss) { <SaveNotice loss={loss} week={game.reign.week}/> }
         </header>
         <div class="office">
           if game.turn == 0 { <Welcome/> }
@@ -31,6 +32,21 @@ view Page() {
     }
     <tooltips.Tooltips/>
   </main>
+}
+
+view SaveNotice(loss: Loss, week: Int) {
+  <div class="save-notice alert warning" role="alert">
+    <p>
+      match loss {
+        :later_moves => "The rest of the save couldn’t be loaded. You’re back in week {week}."
+        :whole_save => {
+          "The saved reign and the record couldn’t be read. "
+          "You’re back at the start of the first reign."
+        }
+      }
+    </p>
+    <button on.click={game.dismiss_notice()}>"Dismiss"</button>
+  </div>
 }
 
 view Welcome() {

@@ -1,8 +1,8 @@
 // What the page shows and says when a save isn't as it was written.
 import json
-import test_tabs { BrowserTab, css, open_tab }
+import test_tabs { BrowserTab, css, open_tab, wait }
 import ./old_saves { decoded }
-import ./player { choose, make, open_stored, standing }
+import ./player { choose, make, open_stored, resume, standing }
 import ./rules/playing
 import ./rules/reign { Move, Reign }
 import ./rules/save { Save }
@@ -53,6 +53,13 @@ test "a save that's cut short starts the first reign, and says so until the firs
   expect tab.is_visible("Dolphins Have Better Lawyers") and notices(tab) == []
 }
 
+test "a save with no text, or whose first move is refused, opens on the welcome" {
+  (text, notice) =
+    each(("", unreadable), (`{"seed":0,"moves":["carry_on"],"longest":0}`, back_in(1)))
+  tab = open_stored(text)
+  expect tab.has_text(css(".slip"), "You are the king") and notices(tab) == [notice]
+}
+
 test "a sound save gets no notice" {
   tab = open_stored(
     each(old_saves.minutes, old_saves.signed_copy, old_saves.inquiry, old_saves.cover_up)
@@ -61,6 +68,77 @@ test "a sound save gets no notice" {
 }
 
 test "a browser with no save gets no notice" { expect notices(open_tab("/")) == [] }
+
+fn each_damaged_save() -> (Text, Text) {
+  if each(false, true) { (missing_a_move(), back_in(5)) } else { (cut_short(), unreadable) }
+}
+
+test "a notice outlasts everything that isn't a move" {
+  (text, notice) = each_damaged_save()
+  tab = open_stored(text)
+  tab.click(css(".picker label:first-of-type input"))
+  tab.click("Cabinet record")
+  tab.press("escape")
+  wait(10m)
+  expect notices(tab) == [notice]
+  tab.reload()
+  expect notices(tab) == [notice]
+}
+
+test "dismissing a notice changes nothing else, and doesn't hide the next one" {
+  (text, _) = each_damaged_save()
+  tab = open_stored(text)
+  before = standing(tab)
+  tab.click("Dismiss")
+  expect notices(tab) == [] and standing(tab) == before and stored(tab) == text
+
+  tab.store(:local, "reign", json.encode(Save { moves: [:carry_on] }))
+  expect notices(tab) == [back_in(1)]
+}
+
+test "a new reign takes the notice away, and keeps the record" {
+  tab = open_stored(missing_a_move())
+  tab.click("Abdicate")
+  tab.click("Cling on")
+  expect notices(tab) == [back_in(5)]
+  tab.click("Abdicate")
+  tab.click("Give up the crown")
+  expect notices(tab) == [] and standing(tab)[0] == "1" and decoded(stored(tab)).longest == 17
+}
+
+test "a move takes the notice away in every tab" {
+  (text, notice) = each_damaged_save()
+  (one, other) = (open_stored(text), open_tab("/"))
+  expect notices(other) == [notice]
+  one.click(css(".choice:first-of-type"))
+  expect notices(other) == [] and standing(other) == standing(one)
+}
+
+test "a move takes the notice away even when it can't be saved" {
+  (text, _) = each_damaged_save()
+  tab = open_stored(text)
+  tab.set_storage_full(true)
+  tab.click(css(".choice:first-of-type"))
+  expect notices(tab) == []
+}
+
+test "a decision that's dropped because the save has lost a move since brings the notice" {
+  tab = resume(1406, [:order(:bold, :surface)])
+  is_abdicating = each(false, true)
+  if is_abdicating { tab.click("Abdicate") }
+
+  tab.store(:local, "reign", missing_a_move(), is_heard: false)
+  if is_abdicating { tab.click("Give up the crown") } else { make(tab, :take_blame) }
+  expect notices(tab) == [back_in(5)] and stored(tab) == missing_a_move()
+}
+
+test "a reign that's open outlasts a save that can't be read, and isn't said to be lost" {
+  tab = resume(1406, [:order(:bold, :surface)])
+  tab.store(:local, "reign", cut_short(), is_heard: each(false, true))
+  expect tab.is_visible("Who gets the blame?") and notices(tab) == []
+  make(tab, :take_blame)
+  expect decoded(stored(tab)).moves == [:order(:bold, :surface), :take_blame] and notices(tab) == []
+}
 
 type Damage = dropped | doubled | swapped | replaced(Move)
 

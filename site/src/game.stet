@@ -7,17 +7,35 @@ import ./rules/save { Save }
 
 const pause_between_moves = 400ms
 
+// What couldn't be loaded from a damaged save.
+pub type Loss = later_moves | whole_save
+
 var chosen: Post? = none
 pub var inspected: Tooth? = none
+var is_notice_dismissed = false
 
 live saved = storage.slot("reign", Save {}, on.outside_change: follow_other_tab())
+live replay = @saved.value.replay()
 
 // The views get only what the king has been told, so none of them can give a cover-up away.
-pub live reign = @saved.value.reign().as_told()
+pub live reign = @replay.reign.as_told()
 tested claim @reign.is_over() or @reign.acts.all(act => act.outcome != :buried)
 
-pub live turn = @saved.value.moves.size
+pub live turn = @replay.turn
 pub live longest = @saved.value.longest
+
+// A move or a new reign leaves a sound save, so either one takes the notice away. If the stored
+// text becomes unreadable while a reign is open, the slot keeps that reign, and nothing has been
+// lost.
+pub live notice: Loss? = if @is_notice_dismissed {
+  none
+} else if @saved.is_unreadable and @saved.found is none {
+  :whole_save
+} else if @turn < @saved.value.moves.size {
+  :later_moves
+} else {
+  none
+}
 
 // The post that the next move is aimed at. Until the player picks one, it's the obvious one.
 pub live picked: Post = @chosen else match @reign.stage {
@@ -29,6 +47,11 @@ pub fn pick(post: Post) { @chosen = post }
 
 pub fn inspect(tooth: Tooth?) { @inspected = tooth }
 
+pub fn dismiss_notice() {
+  @is_notice_dismissed = true
+  Window.focus("desk-title")
+}
+
 fn clear_selection() {
   @chosen = none
   @inspected = none
@@ -37,6 +60,7 @@ fn clear_selection() {
 // Whatever the player was in the middle of deciding, it was about a position that has gone.
 fn follow_other_tab() {
   clear_selection()
+  @is_notice_dismissed = false
   abdicate.stop()
 }
 

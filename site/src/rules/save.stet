@@ -13,14 +13,15 @@ pub Save is Json
 pub data Replay { reign: Reign, turn: Size }
 
 // Returns where these moves lead when all of them are played in order, or none if one is refused.
-spec fn reached(seed: u32, moves: [Move]) -> Reign? {
+// Only claims call it. It isn't a spec function, since those can't assume that `play` returns.
+fn reached(seed: u32, moves: [Move]) -> Reign? {
   move = moves.last() else return Reign(seed)
   var reign = try reached(seed, moves[..moves.size - 1])
   if reign.play(move) { reign } else { none }
 }
 
-// A move that the rules refuse is skipped. `add` never stores one, so it can only come from a save
-// that was edited, or made under other rules.
+// Stops at the first move that the rules refuse, since the later ones were made in a position that
+// can't be reached. `add` never stores such a move, so it can only come from a damaged save.
 pub fn Save.replay(self) -> Replay {
   // The player got here by the save's first moves, in order and with none skipped.
   claim result.turn <= @moves.size and reached(@seed, @moves[..result.turn]) == result.reign
@@ -28,12 +29,14 @@ pub fn Save.replay(self) -> Replay {
   // Nothing but a refused move cuts a replay short.
   claim result.turn == @moves.size or not result.reign.allows(@moves[result.turn])
 
-  var reign = Reign(@seed), turn: Size = 0
-  for move in @moves {
-    if reign.play(move) { turn += 1 }
+  var reign = Reign(@seed)
+  for turn, move in @moves {
+    invariant reached(@seed, @moves[..turn]) == reign
+
+    if not reign.play(move) { return Replay { reign, turn } }
   }
 
-  Replay { reign, turn }
+  Replay { reign, turn: @moves.size }
 }
 
 pub fn Save.reign(self) -> Reign { @replay().reign }
@@ -42,13 +45,17 @@ pub fn Save.reign(self) -> Reign { @replay().reign }
 // on it. If that's no longer what's saved, they were deciding about something else.
 pub fn Save.add(edit self, move: Move, seen: Save) {
   spec is_taken = old self == seen and seen.reign().allows(move)
-  claim @moves == if is_taken { old @moves + [move] } else { old @moves }
+  claim @moves == if is_taken { seen.moves[..seen.replay().turn] + [move] } else { old @moves }
   claim @seed == old @seed and @longest == old @longest
 
   // Once a move is saved, the whole save can be played, whatever state it was in before.
   claim if is_taken { reached(@seed, @moves) is not none }
 
-  if self == seen and @reign().allows(move) { @moves.push(move) }
+  if self != seen { return }
+  Replay { reign, turn } = @replay()
+  if not reign.allows(move) { return }
+  @moves.truncate(turn)
+  @moves.push(move)
 }
 
 pub fn Save.crown_successor(edit self, seed: u32, seen: Save) {

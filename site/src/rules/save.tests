@@ -23,9 +23,18 @@ test "a move isn't saved from a stale screen, even if it would be allowed now" {
   expect save.moves.size == 1
 }
 
-test "a refused move in a save is skipped, and the reign can go on from there" {
-  var save = Save { moves: [:order(:bold, :surface), :take_credit, :blame(:surface, :gild)] }
-  save.add(:carry_on, copy save)
-  expect save.reign()
-    == Save { moves: [:order(:bold, :surface), :blame(:surface, :gild), :carry_on] }.reign()
+test "a save ends at a refused move, and the next move takes the place of the rest" {
+  damaged = Save { moves: [:order(:bold, :surface), :take_credit, :blame(:surface, :gild)] }
+  var save = copy damaged
+  save.add(:carry_on, damaged)
+  expect save == damaged
+  save.add(:take_blame, damaged)
+  expect save.moves == [:order(:bold, :surface), :take_blame]
+}
+
+test "a fall that comes after a refused move doesn't set the record" {
+  var save = Save { seed: 5, moves: playing.random_moves(5), longest: 1 }
+  save.moves.insert(0, :carry_on)
+  save.crown_successor(6, copy save)
+  expect save == Save { seed: 6, longest: 1 }
 }
