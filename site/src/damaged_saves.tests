@@ -60,6 +60,16 @@ test "a save with no text, or whose first move is refused, opens on the welcome"
   expect tab.has_text(css(".slip"), "You are the king") and notices(tab) == [notice]
 }
 
+test "a save that has lost its moves isn't passed off as a reign that has just begun" {
+  tab = open_stored(old_saves.inquiry.replace("moves", "mopes"))
+  expect notices(tab) == [unreadable] and tab.is_visible("The Surfer Misunderstanding")
+}
+
+test "a save that has lost its seed isn't replayed with the first reign's luck" {
+  tab = open_stored(`{"moves":[{"order":["bold","surface"]}],"longest":0}`)
+  expect notices(tab) == [unreadable] and tab.is_visible("The Surfer Misunderstanding")
+}
+
 test "a sound save gets no notice" {
   tab = open_stored(
     each(old_saves.minutes, old_saves.signed_copy, old_saves.inquiry, old_saves.cover_up)
