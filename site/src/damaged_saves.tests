@@ -193,3 +193,19 @@ test "wherever a save is cut short, the page says that it couldn't be read" (pla
   tab = open_stored(whole[..Int(place) % whole.size])
   expect notices(tab) == [unreadable] and standing(tab) == ["1", "60", "3", "Empty"]
 }
+
+// Returns a field as it was written, or else left out, misnamed or null.
+fn each_form(field: Str) -> List<Text> {
+  (name, _) = field.cut(':')
+  forms: List<List<Text>> = [[field], [], [field.replace(name, `"other"`)], ["{name}:null"]]
+  each(forms)
+}
+
+test "a reign opens just when its text gives both its seed and its moves" {
+  (seed, moves) = (`"seed":1453`, `"moves":[{"order":["sharkish","tides"]},"take_credit"]`)
+  fields = each_form(seed) + each_form(moves) + [`"longest":17`]
+  tab = open_stored("\{{fields.join(",")}}")
+  is_whole = fields.has(seed) and fields.has(moves)
+  expect standing(tab)[1] == if is_whole { "80" } else { "60" }
+  expect notices(tab) == if is_whole { [] } else { [unreadable] }
+}
