@@ -40,7 +40,7 @@ The rest is **only tested**: reading a save's text, the notice about a damaged o
 A save is a seed, a list of moves and the record, and it's replayed when the page loads. The page never shows a position that the player didn't reach by the saved moves, and if it can't load them all, it says so.
 
 - **A save with a refused move** opens just before that move, and keeps its record. A notice says which week the player is back in.
-- **A save that can't be read** starts the first reign, with a notice that the reign and the record couldn't be read. The next move puts its text under "reign.unread". A tab that already has a reign open keeps it, with no notice, and its next move saves it again.
+- **A save that can't be read,** which includes one without its seed or its moves, or with a word that isn't a move, starts the first reign, with a notice that the reign and the record couldn't be read. The next move puts its text under "reign.unread". A tab that already has a reign open keeps it, with no notice, and its next move saves it again.
 - **A notice stays** until it's dismissed, a move is made or a new reign starts. Dismissing it doesn't change the save, so it's back after a reload.
 
 **A rule for every later change: a sound save, once made, always replays as it was played.** So a change to the rules, their numbers, the luck or the order of the crises must leave reigns that were saved before it as they were. old_saves.tests fails if a change rewrites one of its four.

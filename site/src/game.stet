@@ -3,7 +3,7 @@ import storage
 import widgets/dialog
 import ./rules/jaw { Post, Tooth }
 import ./rules/reign { Move }
-import ./rules/save { Save }
+import ./rules/save { Save, read_save }
 
 const pause_between_moves = 400ms
 
@@ -14,7 +14,7 @@ var chosen: Post? = none
 pub var inspected: Tooth? = none
 var is_notice_dismissed = false
 
-live saved = storage.slot("reign", Save {}, on.outside_change: follow_other_tab())
+live saved = storage.slot("reign", Save {}, from_text: read_save, on.outside_change: follow_other_tab())
 live replay = @saved.value.replay()
 
 // The views get only what the king has been told, so none of them can give a cover-up away.

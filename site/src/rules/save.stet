@@ -9,6 +9,15 @@ const first_seed: u32 = 1406
 pub data Save { seed: u32 = first_seed, moves: List<Move> = [], longest: Int = 0 }
 pub Save is Json
 
+// Save's defaults are for a new player. In a stored text, they would pass off another reign as the
+// one that was saved, so it has to give these fields itself.
+data Essentials is Json { seed: u32, moves: List<Move> }
+
+pub fn read_save(text: Str) -> Save? {
+  _ = try json.try_decode<Essentials>(text)
+  json.try_decode<Save>(text)
+}
+
 // A position, and how many of a save's moves it took to get there.
 pub data Replay { reign: Reign, turn: Size }
 

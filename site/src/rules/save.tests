@@ -38,3 +38,7 @@ test "a fall that comes after a refused move doesn't set the record" {
   save.crown_successor(6, copy save)
   expect save == Save { seed: 6, longest: 1 }
 }
+
+test "whatever is saved can be read back" (save: Save) {
+  expect read_save(json.encode(save)) == save
+}
