@@ -1,7 +1,7 @@
 import json
-import test_tabs { css, open_tab }
+import test_tabs { BrowserTab, css, open_tab }
 import ../old_saves
-import ../player { choose, resume_where, standing }
+import ../player { choose, resume, resume_where, standing }
 import ../rules/forecast { forecast }
 import ../rules/playing
 import ../rules/save { Save }
@@ -66,6 +66,51 @@ test "a disaster that was still buried at the fall comes out in its handler's me
   act = reign.acts.last_where(it => it.outcome == :buried) else panic("nothing is buried")
   tab.click(css(".spine[aria-label$='by {cast.full_name(reign.seed(), act.handler)}']"))
   expect tab.has_text(css(".leaf"), "should have been “{crises.plan_of(reign, act).disaster}.”")
+}
+
+// Drill buries the disasters of weeks 5 and 6, and the last move brings the king down in week 7.
+const twice_buried = Save {
+  seed: 216,
+  moves: [
+    :order(:timid, :surface), :blame(:tides, :swallow), :carry_on, :order(:timid, :surface),
+    :take_credit, :carry_on, :order(:bold, :food), :take_credit, :carry_on, :order(:bold, :surface),
+    :take_credit, :carry_on, :blame(:surface, :gild), :carry_on, :order(:timid, :treasury),
+    :take_credit, :carry_on, :order(:sharkish, :treasury), :give_credit(:tides), :carry_on,
+  ],
+}
+
+// Takes a book down from the shelf, and returns all that it says.
+fn read_book(tab: BrowserTab, author: Str) -> Text {
+  tab.click(css(".spine[aria-label$=' {author}']"))
+  tab.texts(css(".leaf p")).join(" ")
+}
+
+test "a handler with two disasters still buried reveals both, and the king owns up to neither" {
+  tab = resume(twice_buried.seed, twice_buried.moves)
+  book = read_book(tab, "Drill")
+  revelations: List<Text> = [
+    "the Krill Shortage",
+    "“Leaflet Shows King at Banquet.”",
+    "the Cuttlefish Spy Ring",
+    "“Palace Was Load-Bearing.”",
+  ]
+  places = revelations.filter_map(words => book.find_bytes(words))
+  expect places.size == 4 and places == places.sorted()
+  expect read_book(tab, "Former King")
+    .contains("I achieved 3 triumphs, while 3 disasters occurred.")
+}
+
+test "the record says which disasters are buried once the king has fallen, and not before" {
+  has_fallen = each(false, true)
+  tab = resume(twice_buried.seed, twice_buried.moves[..if has_fallen { 20 } else { 19 }])
+  tab.click("Cabinet record")
+  from_week_3 = tab.texts(css("[data-outcome]")).reversed()[2..].join(", ")
+  expect from_week_3
+    == if has_fallen {
+      "Triumph, Cover-up, Buried, Buried"
+    } else {
+      "Triumph, Triumph, Triumph, Triumph"
+    }
 }
 
 test "a hasty second click can't throw the memoirs away" {
