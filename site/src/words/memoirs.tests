@@ -85,3 +85,21 @@ test "a memoir has each of its author's precautions, in the order of taking them
       == adoptions.filter(((tooth, _)) => tooth == author)
   }
 }
+
+test "each book reveals just the disasters that its author has buried, oldest first" (seed: u32) {
+  set_time_limit(120s)
+  reign = Save { seed, moves: playing.careful_moves(seed) }.reign()
+  buried = reign.acts.filter(act => act.outcome == :buried)
+  books = library(reign)
+  expect buried.all(act => books.any(book => book.author == act.handler))
+
+  for book in books {
+    secrets = buried.filter(act => act.handler == book.author).sorted_by(act => act.week)
+    pieces = book.paragraphs.join(" ").split_text("should have been ").list()
+    expect pieces.size == secrets.size + 1
+    for i, act in secrets {
+      expect pieces[i].contains(crises.title(reign, act))
+      expect pieces[i + 1].starts_with("“{crises.plan_of(reign, act).disaster}.”")
+    }
+  }
+}

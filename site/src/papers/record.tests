@@ -1,0 +1,18 @@
+import ../rules/playing
+
+test "the record calls a buried disaster a triumph until the fall, and never after" (seed: u32) {
+  set_time_limit(120s)
+  var reign = Reign(seed)
+  for move in playing.careful_moves(seed) {
+    expect reign.play(move)
+    told = reign.as_told()
+    for index, act in reign.acts {
+      expect entry(told, index).outcome == match act.outcome {
+        :triumph => "Triumph"
+        :disaster => "Disaster"
+        :exposed => "Cover-up"
+        :buried => if reign.is_over() { "Buried" } else { "Triumph" }
+      }
+    }
+  }
+}
