@@ -19,11 +19,12 @@ pub data Entry {
 
 pub Entry is fields.Fields
 
-// The record says only what the king has been told.
+// Until the king falls, the reign that he's told of has nothing buried in it.
 table verdict(outcome: Outcome) -> Str {
-  :triumph or :buried => "Triumph"
-  :disaster           => "Disaster"
-  :exposed            => "Cover-up"
+  :triumph  => "Triumph"
+  :disaster => "Disaster"
+  :buried   => "Buried"
+  :exposed  => "Cover-up"
 }
 
 fn entry(reign: Reign, index: Int) -> Entry {

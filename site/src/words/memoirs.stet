@@ -1,4 +1,5 @@
 // The books that everyone writes afterward, from what really happened to them.
+import ../rules/acts { Act }
 import ../rules/chronicle { Deed, Precaution }
 import ../rules/forecast
 import ../rules/jaw { Tooth }
@@ -84,12 +85,16 @@ table confession(precaution: Precaution) -> Str {
   :hiding         => "I resolved that the King would never hear bad news from me."
 }
 
+// An author tells of every disaster that they still have buried, or else of their last crisis.
 fn career(reign: Reign, author: Tooth) -> Text {
   handled = reign.acts.filter(act => act.handler == author)
-  act = handled.last_where(it => it.outcome == :buried)
-    else handled.last()
-    else return "I was never asked to do anything, and I stand by that record."
+  last = handled.last() else return "I was never asked to do anything, and I stand by that record."
+  buried = handled.filter(act => act.outcome == :buried)
+  if buried.is_empty() { return anecdote(reign, last) }
+  buried.map(act => anecdote(reign, act)).join(" ")
+}
 
+fn anecdote(reign: Reign, act: Act) -> Text {
   (affair, plan) = (crises.affair(reign, act), crises.plan_of(reign, act))
   sequel = match act.outcome {
     :triumph => "“{plan.triumph},” said the papers. Nobody was more surprised than I."
