@@ -1,7 +1,7 @@
 import json
 import test_tabs { BrowserTab, css, open_tab }
 import ../old_saves
-import ../player { choose, resume, resume_where, standing }
+import ../player { choose, open_stored, resume, resume_where, standing }
 import ../rules/forecast { forecast }
 import ../rules/playing
 import ../rules/save { Save }
@@ -111,6 +111,18 @@ test "the record says which disasters are buried once the king has fallen, and n
     } else {
       "Triumph, Triumph, Triumph, Triumph"
     }
+}
+
+test "an accuser's book names the disaster on the last front page, its week and their paper" {
+  (stored, author, charge) = each(
+    (
+      old_saves.signed_copy,
+      "Enamel",
+      "the Pufferfish Overrun, in week 20, and I have a copy of the signed order.",
+    ),
+    (old_saves.minutes, "Socket", "the Free Worm Craze, in week 5, and I have minutes of it."),
+  )
+  expect read_book(open_stored(stored), author).contains(charge)
 }
 
 test "a hasty second click can't throw the memoirs away" {
