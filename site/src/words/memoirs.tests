@@ -103,3 +103,22 @@ test "each book reveals just the disasters that its author has buried, oldest fi
     }
   }
 }
+
+test "just those who left with papers on the fatal disaster name it, and say which" (seed: u32) {
+  set_time_limit(120s)
+  reign = Save { seed, moves: playing.careful_moves(seed) }.reign()
+  fatal = reign.acts[reign.downfall() else panic("the king hasn't fallen")]
+  paper = if fatal.is_written { "a copy of the signed order" } else { "minutes of it" }
+  charge = "the {crises.title(reign, fatal)}, in week {fatal.week}, and I have {paper}."
+
+  for book in library(reign) {
+    author = book.author else continue
+    is_at_large = reign.chronicle.departure(author) is some(event) and event.deed != :swallowed
+    text = book.paragraphs.join(" ")
+    if is_at_large and fatal.copiers.has(author) {
+      expect text.contains(charge)
+    } else {
+      expect not text.contains(", and I have ")
+    }
+  }
+}
