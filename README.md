@@ -32,7 +32,7 @@ The rest is **only tested**: reading a save's text, the notice about a damaged o
 - Whole reigns, both random and careful, are compared move by move with a plain model. It takes only the luck and the temperaments from the game, and has its own numbers, calendar, medals and papers.
 - Four whole saves are kept in site/src/old_saves, one for each way of falling. Every move must still be allowed and turn out as it did, and the page must show the same end.
 - Generated saves have a move dropped, doubled, swapped or replaced, or are cut short, and the page's position and notice are read back.
-- On generated reigns, each book's revelations and the record's outcomes are compared with what's really buried.
+- On generated reigns, each book's revelations and the record's outcomes are compared with what's really buried, and each accusation with who left with which papers.
 - Two of those reigns are played with the buttons, and the figures, the headlines and the teeth are read back at every move. Other page tests read the briefings, the dossiers and the record.
 - No test covers the animations, or most of the jokes' wording.
 
@@ -50,6 +50,7 @@ A save is a seed, a list of moves and the record, and it's replayed when the pag
 
 - **What counts as proof.** Nobody can testify from inside the king, and original orders never leave him. Proof is a former minister's copy of a signed order, or any two of the lesser exhibits: a former minister's minutes, or your having taken the credit. If your Majesty runs out, an inquiry proves the disaster that's in the news, which may be an old cover-up.
 - **After the fall, every buried disaster is told.** Its handler's memoir reveals it, oldest first, and the Cabinet record calls it "Buried". It proves nothing, and the king's own book still counts it as a triumph.
+- **An accuser's book names the disaster on the last front page,** its week, and whether its author has minutes or a copy of the signed order. That goes for a former minister with minutes of it even if it was an inquiry that ended the reign.
 - **A copy of a written order protects its holder** just as the original does, even from being swallowed.
 - **A scandal grows** by 1 each week, by 6 if it was covered up and by 6 if the blame fails to stick. A briefing's figure is for a disaster that's owned up to at once.
 - **Rows never run out.** A new tooth grows at the back, and knows nothing of what came before.

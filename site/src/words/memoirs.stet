@@ -40,7 +40,9 @@ table genre_of(fate: Deed?) -> Genre {
 fn memoir(reign: Reign, author: Tooth, genre: Genre, rivals: Int) -> Memoir {
   choice = Int(reign.seed()) + rivals
   title = one_of(titles(genre), choice) + ", Again".repeat(rivals / titles(genre).size)
-  ending = "{fall(reign, author)} {one_of(last_words(genre), choice)}"
+  var ending = fall(reign, author)
+  if genre == :accusation { ending += " {accusation(reign)}" }
+  ending += " {one_of(last_words(genre), choice)}"
   Memoir {
     title,
     author,
@@ -123,10 +125,21 @@ fn fall(reign: Reign, author: Tooth) -> Text {
   }
 }
 
+// Returns the disaster that's on the last front page.
+fn fatal_act(reign: Reign) -> Act {
+  reign.acts[reign.downfall() else panic("memoirs are only written once a reign is over")]
+}
+
+fn accusation(reign: Reign) -> Text {
+  fatal = fatal_act(reign)
+  paper = if fatal.is_written { "a copy of the signed order" } else { "minutes of it" }
+  "The disaster that finished him was {crises.affair(reign, fatal)}, in week {fatal.week}, and I have {paper}."
+}
+
 fn royal_memoir(reign: Reign) -> Memoir {
   disasters = reign.acts.count(act => act.is_known_disaster())
   triumphs = reign.acts.size - disasters
-  fatal = reign.acts[reign.downfall() else panic("memoirs are only written once a reign is over")]
+  fatal = fatal_act(reign)
   paragraphs: List<Text> = [
     "I reigned for {reign.week} weeks. In that time I achieved {triumphs.with_noun("triumph", "triumphs")}, while {disasters.with_noun("disaster", "disasters")} occurred.",
     "It is said that I went through {reign.jaw.shed.size.with_noun("minister", "ministers")}. My dentist assures me that this is normal.",
