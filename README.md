@@ -25,6 +25,7 @@ These are **proved** for every reign and every move that returns. The claims are
 - **Only a handler who hides bad news buries a disaster,** and it comes to light on time if the reign lasts. The luck and the odds that make an order go wrong are only tested.
 - **Until he falls, what the king is told doesn't depend on which triumphs are buried disasters** (`Reign.as_told`). A verdict's forecast is the same either way. That the views are given nothing else is one line of game.stet, which is checked after each event of every page test. The views and the save do have the seed, from which a new view or a determined player could work the truth out.
 - **A save is replayed in order, with no move skipped,** to its end or to just before its first refused move (`Save.replay`). The next move takes the place of the rest, keeps the record, and leaves a save that plays to its end.
+- **No reign or memoirs are discarded until the player has said yes to a question** (app.stet). The question's wording is only tested.
 - **A decision changes only the reign that it was made about.** A move, an abdication or a crowning is dropped if another tab has changed the save since. Otherwise every move that's allowed is saved, and only a finished reign can set the record. That game.stet passes in the save that the player saw is only tested.
 
 The rest is **only tested**: reading a save's text, the notice about a damaged one, the warnings on the buttons and in the case file, the memoirs and all that's drawn. No claim says that the game can't panic.
@@ -48,19 +49,15 @@ A save is a seed, a list of moves and the record, and it's replayed when the pag
 
 ## Where the brief was silent
 
-- **What counts as proof.** Nobody can testify from inside the king, and original orders never leave him. Proof is a former minister's copy of a signed order, or any two of the lesser exhibits: a former minister's minutes, or your having taken the credit. If your Majesty runs out, an inquiry proves the disaster that's in the news, which may be an old cover-up.
+- **What counts as proof.** Nobody can testify from inside the king, and original orders never leave him, even when their handler is dismissed. Proof is a former minister's copy of a signed order, or any two of the lesser exhibits: a former minister's minutes, or your having taken the credit. If your Majesty runs out, an inquiry proves the disaster that's in the news, which may be an old cover-up.
 - **After the fall, every buried disaster is told.** Its handler's memoir reveals it, oldest first, and the Cabinet record calls it "Buried". It proves nothing, and the king's own book still counts it as a triumph.
 - **An accuser's book names the disaster on the last front page,** its week, and whether its author has minutes or a copy of the signed order. That goes for a former minister with minutes of it even if it was an inquiry that ended the reign.
 - **A copy of a written order protects its holder** just as the original does, even from being swallowed.
 - **A scandal grows** by 1 each week, by 6 if it was covered up and by 6 if the blame fails to stick. A briefing's figure is for a disaster that's owned up to at once.
 - **Rows never run out.** A new tooth grows at the back, and knows nothing of what came before.
 - **Ministers go on learning in office.** The nervous need to see a lesson once, the steady twice and the dim three times.
-- **Everyone's first reign has the same luck,** and later ones are dealt at random. Abdicating discards a reign, with no memoirs and no record. If another tab plays while the question is open, it's withdrawn.
-
-## Questions for the owner
-
-- **Should a dismissed handler take the original order along?** It stays with the king, so he can safely shed its holder over some other disaster. If it left, that would end the reign.
-- **Should "Crown a new king" ask first?** It's just under "Read the memoirs", and throws them away for good.
+- **Everyone's first reign has the same luck,** and later ones are dealt at random.
+- **Abdicating and crowning a new king both ask first.** One discards a reign, with no memoirs and no record, and the other discards its memoirs. If another tab changes the save while the question is open, it's withdrawn.
 
 ## The code
 

@@ -1,11 +1,16 @@
+import widgets/dialog
 import widgets/tooltips
 import ./bookshelf { Bookshelf }
 import ./desk/desk { Desk }
 import ./game { Loss }
 import ./papers/dossier { Dossier }
 import ./papers/tray { Tray }
+import ./rules/save { Save }
 import ./scene/scene { Scene }
 import ./status { Status }
+
+// No reign, and no memoirs, are thrown away unless the player has been asked and has said yes.
+claim before Save.crown_successor(_, _, _) { dialog.confirm returned true }
 
 view Page() {
   <main class="light">

@@ -33,6 +33,7 @@ test "a king who always takes the first choice falls, and his record outlasts hi
 
   weeks = standing(tab)[0]
   tab.click("Crown a new king")
+  tab.click("Long live the king")
   expect (tab.stored(:local, "reign") else "").contains(`"longest":` + weeks)
 }
 
@@ -92,6 +93,7 @@ test "a decision about one reign never changes what another tab has saved since"
   decision = each(Decision.move, Decision.abdication, Decision.coronation)
   tab = resume(5, if decision == :coronation { moves[..] } else { moves[..3] })
   if decision == :abdication { tab.click("Abdicate") }
+  if decision == :coronation { tab.click("Crown a new king") }
 
   // The other tab has played on, or finished, or is just as far into the next reign.
   newer = each(
@@ -101,12 +103,13 @@ test "a decision about one reign never changes what another tab has saved since"
   )
 
   // A tab that has heard shows the newer reign, and only an open question is about the older one.
-  is_heard = decision == :abdication and each(false, true)
+  is_heard = decision != :move and each(false, true)
   tab.store(:local, "reign", json.encode(newer), is_heard: is_heard)
   match decision {
     :move => make(tab, :order(:bold, :food))
-    :abdication => if tab.is_visible("Give up the crown") { tab.click("Give up the crown") }
-    :coronation => tab.click("Crown a new king")
+    _ if is_heard => expect tab.count(css("dialog.confirm")) == 0
+    :abdication => tab.click("Give up the crown")
+    :coronation => tab.click("Long live the king")
   }
 
   expect tab.stored(:local, "reign") == json.encode(newer)

@@ -62,6 +62,7 @@ fn follow_other_tab() {
   clear_selection()
   @is_notice_dismissed = false
   abdicate.stop()
+  crown_successor.stop()
 }
 
 pub action play(move: Move) {
@@ -79,11 +80,21 @@ pub action play(move: Move) {
   await sleep(pause_between_moves)
 }
 
-pub fn crown_successor() {
-  // A double click on the reign's last move mustn't throw its memoirs away.
+pub action crown_successor() {
+  skip if running
+
+  // The second half of a double click on the reign's last move isn't meant for this button.
   if play.running { return }
 
-  replace_reign(@saved.value)
+  seen = @saved.value
+  is_sure = await dialog.confirm(
+    "Crown a new king?",
+    detail: "The memoirs will be lost, and a new reign will begin.",
+    accept: "Long live the king",
+    decline: "Keep the memoirs",
+    is_destructive: true,
+  )
+  if is_sure { replace_reign(seen) }
 }
 
 pub action abdicate() {

@@ -46,8 +46,33 @@ test "the accuser's book lies open, and any other can be taken down" {
 test "a new king starts with a clean mouth" {
   (tab, _) = resume_where(it => it.is_over())
   tab.click("Crown a new king")
+  tab.click("Long live the king")
   expect standing(tab) == ["1", "60", "3", "Empty"] and not tab.is_visible("The Memoirs")
   expect tab.count(css(".member")) == 20 and tab.count(css(".member .gear")) == 0
+}
+
+test "crowning a new king asks first, and declining changes nothing" {
+  tab = open_stored(old_saves.signed_copy)
+  tab.click("Let Down by My Teeth, by The Former King")
+  before = tab.screen()
+  tab.click("Crown a new king")
+  expect tab.is_visible("Crown a new king?")
+  expect tab.has_text(css("dialog"), "The memoirs will be lost")
+  if each(false, true) { tab.click("Keep the memoirs") } else { tab.press("escape") }
+  expect tab.screen() == before and tab.stored(:local, "reign") == old_saves.signed_copy
+
+  tab.click("Crown a new king")
+  tab.click("Long live the king")
+  save = old_saves.decoded(tab.stored(:local, "reign") else panic("nothing is saved"))
+  expect standing(tab)[0] == "1" and save.moves == [] and save.longest == 31
+}
+
+test "the question is withdrawn when another tab crowns a king" {
+  (one, other) = (open_stored(old_saves.signed_copy), open_tab("/"))
+  one.click("Crown a new king")
+  other.click("Crown a new king")
+  other.click("Long live the king")
+  expect not one.is_visible("Crown a new king?") and one.is_visible("Who will handle it?")
 }
 
 test "a longer reign from before is still the longest" {
@@ -129,7 +154,7 @@ test "a hasty second click can't throw the memoirs away" {
   tab = old_saves.resume_before_inquiry()
   tab.click(css(".choice:last-of-type"))
   tab.click("Crown a new king")
-  expect tab.is_visible("The Memoirs")
+  expect tab.is_visible("The Memoirs") and not tab.is_visible("Crown a new king?")
 }
 
 test epithet {
