@@ -24,6 +24,7 @@ These are **proved** for every reign and every move that returns. The claims are
 - **Until then, the king can make any move that suits the stage and that he can afford.** Each verdict changes his Majesty by the order's credit or its scandal, less what a dismissal soaks up, with every medal counted. The proofs take the amounts from the game's own constants and tables, so the numbers themselves are only tested.
 - **Only a handler who hides bad news buries a disaster,** and it comes to light on time if the reign lasts. The luck and the odds that make an order go wrong are only tested.
 - **Until he falls, what the king is told doesn't depend on which triumphs are buried disasters** (`Reign.as_told`). A verdict's forecast is the same either way. That the views are given nothing else is one line of game.stet, which is checked after each event of every page test. The views and the save do have the seed, from which a new view or a determined player could work the truth out.
+- **The blame screen's way out is just the ministers who could save the king** by a verdict that he can afford, and it's empty unless owning up and every way of blaming the picked minister would end the reign (`ways_out`). That looks one move ahead. Drawing the line beside the buttons is only tested.
 - **A save is replayed in order, with no move skipped,** to its end or to just before its first refused move (`Save.replay`). The next move takes the place of the rest, keeps the record, and leaves a save that plays to its end.
 - **No reign or memoirs are discarded until the player has said yes to a question** (app.stet). The question's wording is only tested.
 - **A decision changes only the reign that it was made about.** A move, an abdication or a crowning is dropped if another tab has changed the save since. Otherwise every move that's allowed is saved, and only a finished reign can set the record. That game.stet passes in the save that the player saw is only tested.

@@ -14,7 +14,9 @@ var chosen: Post? = none
 pub var inspected: Tooth? = none
 var is_notice_dismissed = false
 
-live saved = storage.slot("reign", Save {}, from_text: read_save, on.outside_change: follow_other_tab())
+live saved =
+  storage.slot("reign", Save {}, from_text: read_save, on.outside_change: follow_other_tab())
+
 live replay = @saved.value.replay()
 
 // The views get only what the king has been told, so none of them can give a cover-up away.

@@ -1,6 +1,6 @@
 // Handing out the credit or the blame, with a warning of what each choice will teach.
 import ../game
-import ../rules/forecast { Forecast, forecast }
+import ../rules/forecast { Forecast, forecast, ways_out }
 import ../rules/reign { Move, Reign, medal_cover }
 import ../words/cast
 import ../words/lessons
@@ -23,8 +23,12 @@ pub view Blame(reign: Reign) {
   post = game.picked
   name = cast.surname(reign.seed(), reign.jaw.minister(post))
   digesting = reign.weeks_until_hungry().with_noun("more week", "more weeks")
+  saviors = cast.roll_call(reign.seed(), ways_out(reign, post), last_link: "or")
 
   <Picker reign={reign} question="Who gets the blame?"/>
+  if not saviors.is_empty() {
+    <p class="way-out">"Every choice here ends your reign, but blaming {saviors} could save it."</p>
+  }
   <div class="choices">
     if reign.holds_order(post) {
       <p class="remark">"{name} holds your written order for this, so the blame won’t stick."</p>

@@ -1,5 +1,6 @@
-import test_tabs { css, open_tab }
-import ../player { choose, resume, resume_where, standing }
+import test_tabs { BrowserTab, css, open_tab }
+import ../old_saves
+import ../player { aim, choose, resume, resume_where, standing }
 import ../rules/jaw { Post }
 
 with test_tabs
@@ -103,4 +104,55 @@ test "witnesses who have learned a lesson already aren't counted as tempted" {
   })
 
   expect tab.texts(css(".choice:last-child small")) == ["Tempts 1 witness to keep copies."]
+}
+
+fn resume_inquiry_after(turn: Int) -> BrowserTab {
+  save = old_saves.decoded(old_saves.inquiry)
+  resume(save.seed, save.moves[..turn])
+}
+
+test "when every choice on the screen is fatal, the minister who could save the king is named" {
+  tab = resume_inquiry_after(63)
+  tab.click("Snaggle, Tides")
+  expect standing(tab)[..2] == ["18", "33"]
+  expect tab.count(css(".choice")) == 2 and tab.count(css(".fatal")) == 2
+  expect tab.texts(css(".way-out"))
+    == ["Every choice here ends your reign, but blaming Lockjaw could save it."]
+
+  tab.click("Lockjaw, Food")
+  expect tab.texts(css(".way-out")) == []
+}
+
+test "no way out is offered to a king whom nothing can save" {
+  tab = resume_inquiry_after(68)
+  aim(tab, :blame(each(Post.all), :spit))
+  expect standing(tab)[..2] == ["19", "14"] and tab.texts(css(".way-out")) == []
+}
+
+test "the way out names each minister whose own buttons have a choice that isn't fatal" {
+  set_time_limit(120s)
+  size = each(1, 2, 3)
+  (tab, reign) = resume_where(it => Post.all.any(post => ways_out(it, post).size == size))
+
+  var safe = List<Text>(), lines = List<List<Text>>()
+  for post in Post.all {
+    aim(tab, :blame(post, :spit))
+    if tab.count(css(".choice:enabled")) > tab.count(css(".fatal")) {
+      safe.push(cast.surname(reign.seed(), reign.jaw.minister(post)))
+      expect tab.texts(css(".way-out")) == []
+    } else {
+      lines.push(tab.texts(css(".way-out")))
+    }
+  }
+
+  names = match safe {
+    [only] => only
+    [first, second] => "{first} or {second}"
+    else => "{safe[0]}, {safe[1]} or {safe[2]}"
+  }
+
+  expect safe.size == size
+  for line in lines {
+    expect line == ["Every choice here ends your reign, but blaming {names} could save it."]
+  }
 }

@@ -1,8 +1,8 @@
 // What a verdict would lead to. It's found by playing the move on a copy, so it can't disagree with
 // the rules, and it leaves out buried disasters, which the king hasn't heard of.
 import ./chronicle { Event }
-import ./jaw { Tooth }
-import ./reign { Move, Reign, keeps_cover_ups_secret }
+import ./jaw { Post, Tooth }
+import ./reign { Disposal, Move, Reign, keeps_cover_ups_secret }
 import ./rulebook
 
 // `leaks` counts the known disasters that the move lets out evidence of.
@@ -42,6 +42,43 @@ pub fn leaks(reign: Reign, event: Event) -> Int {
   }
 
   count
+}
+
+// Returns the ministers whose blame could save the king, if he would fall by taking it himself and
+// by every way of blaming the one who's `picked`. Otherwise it returns nobody.
+pub fn ways_out(reign: Reign, picked: Post) -> List<Tooth> {
+  spec is_cornered = not is_survived(reign, :take_blame) and not could_save(reign, picked)
+  claim every tooth: Tooth {
+    is_minister = tooth == reign.jaw.minister(tooth.post)
+    result.has(tooth) == (is_cornered and is_minister and could_save(reign, tooth.post))
+  }
+
+  // The king is never sent after a minister to whom the blame wouldn't stick.
+  claim every tooth in result { not rulebook.is_protected(reign, tooth.post) }
+
+  if is_safe(reign, :take_blame) or can_safely_blame(reign, picked) { return [] }
+  reign.jaw.cabinet().filter(minister => can_safely_blame(reign, minister.post))
+}
+
+spec fn is_survived(reign: Reign, move: Move) -> Bool {
+  reign.allows(move) and not played(reign, move).is_over()
+}
+
+spec fn could_save(reign: Reign, post: Post) -> Bool {
+  any disposal: Disposal { is_survived(reign, :blame(post, disposal)) }
+}
+
+// A verdict that the king can't afford has no forecast, and so isn't safe.
+fn is_safe(reign: Reign, move: Move) -> Bool {
+  claim if move is :take_blame | :blame(_, _) { result == is_survived(reign, move) }
+
+  forecast(reign, move)?.is_fatal == false
+}
+
+fn can_safely_blame(reign: Reign, post: Post) -> Bool {
+  claim result == could_save(reign, post)
+
+  Disposal.all.any(disposal => is_safe(reign, :blame(post, disposal)))
 }
 
 // Returns the ministers whose copies would prove a known disaster, if they got out of the mouth.
