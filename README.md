@@ -54,7 +54,7 @@ A save is a seed, a list of moves and the record, and it's replayed when the pag
 - **After the fall, every buried disaster is told.** Its handler's memoir reveals it, oldest first, and the Cabinet record calls it "Buried". It proves nothing, and the king's own book still counts it as a triumph.
 - **An accuser's book names the disaster on the last front page,** its week, and whether its author has minutes or a copy of the signed order. That goes for a former minister with minutes of it even if it was an inquiry that ended the reign.
 - **A copy of a written order protects its holder** just as the original does, even from being swallowed.
-- **A scandal grows** by 1 each week, by 6 if it was covered up and by 6 if the blame fails to stick. A briefing's figure is for a disaster that's owned up to at once.
+- **A scandal grows** by 1 each week, by 6 if it was covered up and by 6 if the blame fails to stick. A briefing's figures are for taking the credit for a triumph and for owning up to a disaster at once, as it says.
 - **Rows never run out.** A new tooth grows at the back, and knows nothing of what came before.
 - **Ministers go on learning in office.** The nervous need to see a lesson once, the steady twice and the dim three times.
 - **Everyone's first reign has the same luck,** and later ones are dealt at random.

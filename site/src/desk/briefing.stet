@@ -34,6 +34,10 @@ pub view Briefing(reign: Reign) {
       </Choice>
     }
   </div>
+  <p class="footnote">
+    "The first Majesty figure is for taking the credit for a triumph, "
+    "and the second for owning up to a disaster at once."
+  </p>
 }
 
 view Odds(risk: Int) {

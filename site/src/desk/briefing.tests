@@ -16,6 +16,17 @@ test "a briefing gives each order's stakes and odds" {
   expect tab.count(css(".odds .bad")) == first_risks().sum()
 }
 
+test "a briefing says once what its two figures are for" {
+  tab = open_tab("/")
+  expect tab.has_text(css(".choice", showing: "Blame the dolphins"), "+10 or −21 Majesty")
+  expect tab.texts(css(".footnote")) == [
+    "The first Majesty figure is for taking the credit for a triumph, and the second for owning up to a disaster at once.",
+  ]
+
+  choose(tab, "Blame the dolphins")
+  expect tab.texts(css(".footnote")) == []
+}
+
 test "another department can have the job, at worse odds" {
   tab = open_tab("/")
   tab.click("Tartar, Treasury")
