@@ -80,7 +80,7 @@ button.primary { min-height: 2.75rem; font: 700 1.1rem var(--font-heading) }
 .paper h3 { margin: 0 0 .2rem; font: 700 1.15rem var(--font-heading) }
 .paper div p { margin-block: 0 }
 .shut { position: absolute; inset: .5rem .5rem auto auto; margin: 0 }
-.paper > h2 { margin-bottom: .6rem }
+.paper > h2, .confirm h2 { margin-bottom: .6rem }
 .ledger { width: min(62rem, 100vw - 1rem) }
 .ledger tr { --row-background: var(--paper) }
 .ledger th { background: var(--paper) }
