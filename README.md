@@ -25,17 +25,17 @@ These are **proved** for every reign and every move that returns. The claims are
 - **Only a handler who hides bad news buries a disaster,** and it comes to light on time if the reign lasts. The luck and the odds that make an order go wrong are only tested.
 - **Until he falls, what the king is told doesn't depend on which triumphs are buried disasters** (`Reign.as_told`). A verdict's forecast is the same either way. That the views are given nothing else is one line of game.stet, which is checked after each event of every page test. The views and the save do have the seed, from which a new view or a determined player could work the truth out.
 - **The blame screen's way out is just the ministers who could save the king** by a verdict that he can afford, and it's empty unless owning up and every way of blaming the picked minister would end the reign (`ways_out`). That looks one move ahead. Drawing the line beside the buttons is only tested.
-- **A save is replayed in order, with no move skipped,** to its end or to just before its first refused move (`Save.replay`). The next move takes the place of the rest, keeps the record, and leaves a save that plays to its end.
-- **No reign or memoirs are discarded until the player has said yes to a question** (app.stet). The question's wording is only tested.
+- **A save is replayed in order, with no move skipped,** to its end or to just before its first refused move (`Save.replay`). The next move takes the place of the rest, keeps the record, and leaves a save that plays to its end. That the page draws this position is only tested.
+- **An abdication or a crowning goes through only after the player has said yes to a question** (app.stet). What the question says, and that it's withdrawn, are only tested.
 - **A decision changes only the reign that it was made about.** A move, an abdication or a crowning is dropped if another tab has changed the save since. Otherwise every move that's allowed is saved, and only a finished reign can set the record. That game.stet passes in the save that the player saw is only tested.
 
 The rest is **only tested**: reading a save's text, the notice about a damaged one, the warnings on the buttons and in the case file, the memoirs and all that's drawn. No claim says that the game can't panic.
 
 - Whole reigns, both random and careful, are compared move by move with a plain model. It takes only the luck and the temperaments from the game, and has its own numbers, calendar, medals and papers.
 - Four whole saves are kept in site/src/old_saves, one for each way of falling. Every move must still be allowed and turn out as it did, and the page must show the same end.
+- Two of those reigns are played with the buttons, and the figures, the headlines and the teeth are read back at every move. Other page tests read the briefings, the dossiers and the record.
 - Generated saves have a move dropped, doubled, swapped or replaced, or are cut short, and the page's position and notice are read back.
 - On generated reigns, each book's revelations and the record's outcomes are compared with what's really buried, and each accusation with who left with which papers.
-- Two of those reigns are played with the buttons, and the figures, the headlines and the teeth are read back at every move. Other page tests read the briefings, the dossiers and the record.
 - No test covers the animations, or most of the jokes' wording.
 
 ## Saves
@@ -45,6 +45,7 @@ A save is a seed, a list of moves and the record, and it's replayed when the pag
 - **A save with a refused move** opens just before that move, and keeps its record. A notice says which week the player is back in.
 - **A save that can't be read,** which includes one without its seed or its moves, or with a word that isn't a move, starts the first reign, with a notice that the reign and the record couldn't be read. The next move puts its text under "reign.unread". A tab that already has a reign open keeps it, with no notice, and its next move saves it again.
 - **A notice stays** until it's dismissed, a move is made or a new reign starts. Dismissing it doesn't change the save, so it's back after a reload.
+- **Some damage can't be seen.** A save with a changed seed or move is taken as sound if every move is still allowed, and one that lacks only its record opens with none.
 
 **A rule for every later change: a sound save, once made, always replays as it was played.** So a change to the rules, their numbers, the luck or the order of the crises must leave reigns that were saved before it as they were. old_saves.tests fails if a change rewrites one of its four.
 
