@@ -11,6 +11,28 @@ Each week, choose who handles the crisis and give an order. Then hand out the cr
 
 It's written in Stet, whose pages are experimental, and it has only been tried in Chromium. Running it and testing it need Node 22.15 or later.
 
+## Warnings, the dentist and confessing
+
+A triumph is **doubtful** if its handler hid bad news when the order was given. It stays so until it's X-rayed, or the week comes in which it would float up.
+
+- **The case file** lists each doubtful triumph and each buried disaster that the king has found, with its week to float up, and whether the evidence now out would prove it.
+- **A verdict that would complete such a proof** says so on its button, and names the orders' weeks.
+- **"On to week N"** warns when the one that's due has its proof out. It *may* end the reign if that's doubtful, and *will* if it's been found.
+
+After any verdict, and before carrying on, the king may have **one treatment a week** from his dentist, a cleaner wrasse. He must have more Majesty than it costs, so none can end his reign.
+
+- **An X-ray of a doubtful triumph costs 3 Majesty,** and tells him alone the truth. A disaster that he finds stays buried, proves nothing yet, and floats up on time.
+- **Flossing a sitting minister who has copies costs 4 Majesty,** and destroys them all. An original order still protects its handler, and they go on copying later orders. Their row alone, including them, sees one lesson in hiding bad news.
+- **Capping a former minister who has papers at large costs a gold crown.** Their papers stop being evidence for good, they're no accuser, and nobody learns anything.
+
+At the same point he may **confess** any disasters that he has found, one after another. Each makes the front page at once, and he hands out the blame at this week's price, without the 6 for a cover-up. His boast stops being evidence, but he falls if the rest proves it. It never floats up again, and the week goes on from where it was.
+
+Three things must always hold:
+
+- Until the king falls, nothing on the page tells a buried disaster from a real triumph, unless he has X-rayed that one.
+- No reign ends on a button that gave no warning, and no treatment ever ends one.
+- A reign without the dentist plays exactly as it did before there was one.
+
 ## The rules, and how they're checked
 
 These are **proved** for every reign and every move that returns. The claims are in site/src/rules, most of them on `Reign` and `Reign.play`. They're worded with rulebook.stet, which states the rules a second time and never runs.
