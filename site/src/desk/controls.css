@@ -53,6 +53,8 @@
   background: var(--red);
   color: white;
   font-size: .68rem;
+  line-height: 1.4;
+  white-space: nowrap;
 }
 
 .choice {
@@ -88,4 +90,5 @@
 
 @media (max-width: 30rem) {
   .picker label { font-size: .66rem }
+  .seal { padding-inline: .15rem; font-size: .62rem }
 }

@@ -156,3 +156,15 @@ test "the way out names each minister whose own buttons have a choice that isn't
     expect line == ["Every choice here ends your reign, but blaming {names} could save it."]
   }
 }
+
+test "the seals keep clear of the ministers' faces, and of each other" {
+  tab = resume_inquiry_after(63)
+  tab.resize(each(360, 1280), 800)
+  seals = tab.bounding_boxes(css(".seal"))
+  faces = tab.bounding_boxes(css(".picker .eyes"))
+  expect seals.size == 4 and faces.size == 5
+  for seal in seals {
+    expect not faces.any(face => face.overlaps(seal))
+    expect seals.count(other => other.overlaps(seal)) == 1
+  }
+}
