@@ -16,6 +16,12 @@ pub fn decoded(stored: Str) -> Save {
   json.try_decode<Save>(stored) else panic("a save can't be read")
 }
 
+// Opens the page after a save's first moves.
+pub fn resume_after(stored: Str, turn: Int) -> BrowserTab {
+  save = decoded(stored)
+  resume(save.seed, save.moves[..turn])
+}
+
 // Opens the page in week 19, with four signed cover-ups known and one move left to make.
 pub fn resume_before_inquiry() -> BrowserTab {
   save = decoded(inquiry)

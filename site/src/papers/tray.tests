@@ -64,7 +64,7 @@ test "late in a reign, the case file and the record have every cover-up that has
   tab = old_saves.resume_before_inquiry()
 
   // He boasted of weeks 9, 10 and 13, and Plaque left with the minutes of week 12.
-  expect tab.texts(css(".alarming")) == [
+  expect tab.texts(css(".alarming p")) == [
     "The case against you. 4 disasters are half proved. Keep Bridgework, Tartar, Snaggle and Bracewell inside you, or there will be proof.",
   ]
 

@@ -16,7 +16,8 @@ pub table Approach | risk: Int | credit: Int | scandal: Int {
 // A disaster that's `buried` has been passed off as a triumph, until it's `exposed`.
 pub type Outcome = triumph | disaster | buried | exposed
 
-// `copiers` are the ministers who were in office and keeping copies when the order was given.
+// `copiers` are the ministers who were in office and keeping copies when the order was given. An
+// act `is_unchecked` if its handler was hiding bad news then, so that the report proves nothing.
 pub data Act {
   week: Int,
   approach: Approach,
@@ -24,6 +25,7 @@ pub data Act {
   is_written: Bool,
   copiers: List<Tooth>,
   outcome: Outcome,
+  is_unchecked: Bool = false,
 }
 
 pub fn Act.is_known_disaster(self) -> Bool { @outcome is :disaster | :exposed }
@@ -63,9 +65,16 @@ pub fn Act.evidence(self, index: Int, events: [Event]) -> Int {
   events.sum(event => @exhibit(index, event)?.weight else 0)
 }
 
+// Says whether the evidence that's out would prove this act, if it were known to be a disaster.
+pub fn Act.has_proof_out(self, index: Int, events: [Event]) -> Bool {
+  claim result == rulebook.papers_suffice(self, index, events)
+
+  @evidence(index, events) >= evidence_for_proof
+}
+
 pub fn Act.is_proved(self, index: Int, events: [Event]) -> Bool {
   claim if result { @outcome != :triumph and @outcome != :buried }
   claim result == rulebook.papers_prove(self, index, events)
 
-  @is_known_disaster() and @evidence(index, events) >= evidence_for_proof
+  @is_known_disaster() and @has_proof_out(index, events)
 }

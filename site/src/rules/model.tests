@@ -7,6 +7,7 @@ import ./fortune
 import ./jaw { Post, Tooth }
 import ./playing
 import ./reign { Disposal, Move, Reign, Stage }
+import ./threats { Threat, threats }
 
 data Person {
   tooth: Tooth,
@@ -21,6 +22,7 @@ data Order {
   holders: List<Tooth>,
   outcome: Outcome,
   floats_up_in: Int,
+  is_in_doubt: Bool,
   evidence: Int = 0,
 }
 
@@ -81,6 +83,7 @@ fn Model.order(edit self, approach: Approach, post: Post) {
     holders,
     outcome,
     floats_up_in: @week + 3,
+    is_in_doubt: @takes(handler, :hiding),
   })
 
   @has_faced_crisis = true
@@ -149,7 +152,9 @@ fn Model.carry_on(edit self) {
   @has_faced_crisis = false
   if @digesting > 0 { @digesting -= 1 }
   for index in 0..@orders.size {
-    if @orders[index].outcome == :buried and @orders[index].floats_up_in == @week {
+    if @orders[index].floats_up_in != @week { continue }
+    @orders[index].is_in_doubt = false
+    if @orders[index].outcome == :buried {
       @orders[index].outcome = :exposed
       @matter = index
       @stage = :blame
@@ -174,6 +179,14 @@ fn Model.provable(self) -> List<Int> {
     order = @orders[index]
     has_proof = order.evidence >= 2 or (@majesty == 0 and index == @matter)
     has_proof and order.outcome is :disaster | :exposed
+  })
+}
+
+fn Model.threats(self) -> List<Threat> {
+  @orders.filter(order => order.is_in_doubt).map(order => Threat {
+    week: order.floats_up_in - 3,
+    due: order.floats_up_in,
+    has_proof_out: order.evidence >= 2,
   })
 }
 
@@ -218,6 +231,7 @@ fn expect_same(reign: Reign, model: Model) {
 
   expect reign.is_over() == (not model.provable().is_empty() or model.majesty == 0)
   expect reign.downfall() == model.provable().first()
+  expect threats(reign.as_told()) == model.threats()
   expect playing.allowed_moves(reign) == model.choices()
 }
 

@@ -65,6 +65,10 @@ pub type Reign {
   claim every act in @acts {
     if act.outcome == :exposed { @week >= act.week + weeks_buried }
   }
+  // The king has reason to doubt every disaster that's hidden from him, and none that's reported.
+  claim every act in @acts {
+    if act.is_unchecked { act.outcome != :disaster } else { act.outcome != :buried }
+  }
   // The chronicle is in order of time.
   claim every later, event in @chronicle.events {
     event.week <= @week
@@ -145,6 +149,12 @@ pub fn Reign.as_told(self) -> Reign {
 
   if @is_over() { return self }
   Reign { ..self, acts: @acts.map(act => act.as_told()) }
+}
+
+pub fn Reign.is_doubtful(self, act: Act) -> Bool {
+  claim result == rulebook.is_doubtful(self, act)
+
+  act.is_unchecked and @week < act.week + weeks_buried
 }
 
 // Returns the evidence that's out about an act, each piece with the minister whom it concerns.
@@ -377,7 +387,7 @@ pub fn Reign.play(edit self, move: Move) -> Bool {
   claim if result and move is :order(approach, post) {
     goes_wrong = fortune.gamble(@seed(), @week, approach).roll < before.risk(approach, post)
     hides = before.chronicle.has_adopted(before.jaw.minister(post), :hiding)
-    match @acts[@matter].outcome {
+    @acts[@matter].is_unchecked == hides and match @acts[@matter].outcome {
       :triumph => not goes_wrong and @stage == :credit
       :buried => goes_wrong and hides and @stage == :credit
       :disaster => goes_wrong and not hides and @stage == :blame
@@ -444,12 +454,13 @@ fn Reign.order(edit self, approach: Approach, post: Post) {
 
   handler = @jaw.minister(post)
   goes_wrong = fortune.gamble(@seed(), @week, approach).roll < @risk(approach, post)
-  outcome = reported(goes_wrong, @chronicle.has_adopted(handler, :hiding))
+  is_unchecked = @chronicle.has_adopted(handler, :hiding)
+  outcome = reported(goes_wrong, is_unchecked)
   is_written = @chronicle.has_adopted(handler, :written_orders)
   copiers = @copiers()
 
   @matter = @acts.size
-  @acts.push(Act { week: @week, approach, handler, is_written, copiers, outcome })
+  @acts.push(Act { week: @week, approach, handler, is_written, copiers, outcome, is_unchecked })
   @stage = if outcome == :disaster { :blame } else { :credit }
 }
 

@@ -75,12 +75,21 @@ pub spec fn is_leaked(act: Act, index: Int, event: Event) -> Bool {
   act.outcome is :disaster | :exposed and (lets_out_copies(event, act) or is_boast(event, index))
 }
 
-// One copy of a signed order proves a known disaster. So do two lesser exhibits, each of which is a
+// One copy of a signed order is enough for a proof. So are two lesser exhibits, each of which is a
 // former minister's minutes or the king's having taken the credit.
-pub spec fn papers_prove(act: Act, index: Int, events: [Event]) -> Bool {
+pub spec fn papers_suffice(act: Act, index: Int, events: [Event]) -> Bool {
   copies = events.count(event => lets_out_copies(event, act))
   boasts = events.count(event => is_boast(event, index))
-  act.outcome is :disaster | :exposed and ((act.is_written and copies >= 1) or copies + boasts >= 2)
+  (act.is_written and copies >= 1) or copies + boasts >= 2
+}
+
+pub spec fn papers_prove(act: Act, index: Int, events: [Event]) -> Bool {
+  act.outcome is :disaster | :exposed and papers_suffice(act, index, events)
+}
+
+// A doubt lasts until the week comes in which the act would float up.
+pub spec fn is_doubtful(reign: Reign, act: Act) -> Bool {
+  act.is_unchecked and reign.week - act.week < 3
 }
 
 // With no Majesty left, an inquiry proves the disaster that's in the news.
