@@ -1,6 +1,7 @@
 // What the king has just done, and what the witnesses make of it.
 import ../game
 import ../rules/reign { Reign }
+import ../rules/threats { omen }
 import ../words/cast
 import ../words/lessons
 import ../words/narration { one_of }
@@ -59,11 +60,22 @@ pub view Aftermath(reign: Reign) {
       }
     </div>
   }
-  <button class="primary" on.click={game.play(:carry_on)}>
-    if reign.acts.size < reign.week {
-      "On to this week’s crisis"
-    } else {
+  <CarryOn reign={reign}/>
+}
+
+view CarryOn(reign: Reign) {
+  warning = omen(reign)
+
+  <button class="primary" class.warned={warning is not none} on.click={game.play(:carry_on)}>
+    if reign.has_faced_crisis() {
       "On to week {reign.week + 1}"
+    } else {
+      "On to this week’s crisis"
+    }
+    if warning is some(threat) {
+      <small>
+        " May end your reign. If week {threat.week} was no triumph, it floats up with its proof out."
+      </small>
     }
   </button>
 }

@@ -1,5 +1,6 @@
 import test_tabs { css }
-import ../player { choose, resume, resume_where, standing }
+import ../old_saves { resume_after }
+import ../player { choose, make, resume, resume_where, standing }
 import ../rules/jaw { Post }
 import ../rules/playing
 import ../rules/save { Save }
@@ -97,4 +98,32 @@ test "whatever the verdict, only those who were in the mouth for it speak about 
   event = Save { ..save, moves }.reign().chronicle.events.last() else panic("nothing has been done")
   subject = cast.full_name(save.seed, event.minister)
   expect speakers.has(subject) == present.has(subject)
+}
+
+test "a king who lets out a doubtful triumph's proof is warned twice, and falls as he always did" {
+  tab = resume_after(old_saves.cover_up, 20)
+  tab.click("Enamel, Defense")
+  expect tab.texts(css(".choice:first-child .ominous"))
+    == ["Completes the proof for week 4, if it floats up."]
+  expect tab.count(css(".choice:first-child .fatal")) == 0
+
+  choose(tab, "Spit Enamel out")
+  expect standing(tab)[..2] == ["6", "62"]
+  expect tab.texts(css(".desk .primary")) == [
+    "On to week 7 May end your reign. If week 4 was no triumph, it floats up with its proof out.",
+  ]
+
+  make(tab, :carry_on)
+  expect tab.has_text(css(".story"), "The proof is in the King’s own boast and Enamel’s minutes.")
+}
+
+test "carrying on warns only of a proof that's due in the week that it leads to" {
+  // The proofs for weeks 13 and 14 get out in week 15, before its crisis.
+  tab = resume_after(old_saves.inquiry, 48)
+  tab.click("Bracewell, Surface")
+  expect tab.texts(css(".choice:first-child .ominous"))
+    == ["Completes the proof for weeks 13 and 14, if they float up."]
+
+  choose(tab, "Spit Bracewell out")
+  expect tab.texts(css(".desk .primary")) == ["On to this week’s crisis"]
 }

@@ -3,6 +3,7 @@ import ../game
 import ../rules/forecast { Forecast, forecast, ways_out }
 import ../rules/reign { Move, Reign, medal_cover }
 import ../words/cast
+import ../words/evidence
 import ../words/lessons
 import ./controls { Choice, Picker }
 
@@ -77,6 +78,12 @@ view Consequences(reign: Reign, expected: Forecast) {
         " Leaves with evidence of {expected.leaks.with_noun("disaster", "disasters")}."
       </b>
     }
+  }
+  if not expected.completes.is_empty() {
+    subject = if expected.completes.size == 1 { "it floats" } else { "they float" }
+    <b class="ominous">
+      " Completes the proof for {evidence.weeks(expected.completes)}, if {subject} up."
+    </b>
   }
 }
 

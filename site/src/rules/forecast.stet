@@ -4,9 +4,18 @@ import ./chronicle { Event }
 import ./jaw { Post, Tooth }
 import ./reign { Disposal, Move, Reign, keeps_cover_ups_secret }
 import ./rulebook
+import ./threats { proofs_only_in }
 
-// `leaks` counts the known disasters that the move lets out evidence of.
-pub data Forecast { gain: Int, event: Event, converts: List<Tooth>, leaks: Int, is_fatal: Bool }
+pub data Forecast {
+  gain: Int,
+  event: Event,
+  converts: List<Tooth>,
+  // This counts the known disasters that the move lets out evidence of.
+  leaks: Int,
+  // These are the weeks of the orders that may yet float up, and whose proof the move completes.
+  completes: List<Int>,
+  is_fatal: Bool,
+}
 
 // Returns none unless the move gives credit or blame, and is allowed now.
 pub fn forecast(reign: Reign, move: Move) -> Forecast? {
@@ -22,6 +31,7 @@ pub fn forecast(reign: Reign, move: Move) -> Forecast? {
     event,
     converts: after.chronicle.converts(),
     leaks: leaks(after, event),
+    completes: proofs_only_in(after, reign),
     is_fatal: after.is_over(),
   }
 }

@@ -36,6 +36,11 @@ test "what the king is told to expect of a verdict is what really happens" (seed
       indexes = List.filled_by(reign.acts.size, index => index)
       expect expected.leaks
         == indexes.count(it => known_evidence(after, it) > known_evidence(reign, it))
+
+      was_open = threats.threats(reign).filter(it => not it.has_proof_out).map(it => it.week)
+      expect expected.completes == was_open.filter(
+        week => after.acts[week - 1].evidence(week - 1, after.chronicle.events) >= 2
+      )
     }
   }
 }

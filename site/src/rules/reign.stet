@@ -115,6 +115,9 @@ pub fn Reign.seed(self) -> u32 { @chronicle.seed }
 
 pub fn Reign.crisis(self, week: Int) -> Crisis { fortune.crisis(@seed(), week) }
 
+// A cover-up is settled before its week's crisis, so a verdict doesn't always end the week.
+pub fn Reign.has_faced_crisis(self) -> Bool { @acts.size >= @week }
+
 // With no Majesty left, the king can't stop an inquiry from reading up on the act in the news.
 pub fn Reign.is_proved(self, index: Int) -> Bool {
   claim result == rulebook.can_be_proved(self, index)
@@ -539,7 +542,7 @@ fn Reign.settle(edit self, deed: Deed, minister: Tooth, gain: Int) {
 // A buried disaster floats up at the start of a week, and is settled before that week's crisis.
 fn Reign.carry_on(edit self) {
   @stage = :briefing
-  if @acts.size < @week { return }
+  if not @has_faced_crisis() { return }
 
   @week += 1
   due = @acts.size - weeks_buried

@@ -47,7 +47,10 @@ pub fn full_name(seed: u32, tooth: Tooth) -> Text {
 
 // Returns a list such as "Molar, Floss and Gumley".
 pub fn roll_call(seed: u32, teeth: [Tooth], last_link: Str = "and") -> Text {
-  names = teeth.map(tooth => surname(seed, tooth))
+  series(teeth.map(tooth => surname(seed, tooth)), last_link)
+}
+
+pub fn series(names: [Text], last_link: Str) -> Text {
   if names.size < 2 { return names.join("") }
   "{names[..names.size - 1].join(", ")} {last_link} {names[names.size - 1]}"
 }

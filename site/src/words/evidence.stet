@@ -17,3 +17,9 @@ pub fn proof(reign: Reign, index: Int) -> Text {
     "With no Majesty left to stop it, an inquiry pried his jaws open and read the record."
   }
 }
+
+// Returns "week 4", or a list such as "weeks 13 and 14".
+pub fn weeks(numbers: [Int]) -> Text {
+  noun = if numbers.size == 1 { "week" } else { "weeks" }
+  "{noun} {cast.series(numbers.map(number => "{number}"), "and")}"
+}
