@@ -1,9 +1,9 @@
 import ../rules/playing
 
-test "the record calls a buried disaster a triumph until the fall, and never after" (seed: u32) {
+test "the record calls a buried disaster a triumph until it's found or the king falls" (seed: u32) {
   set_time_limit(120s)
   var reign = Reign(seed)
-  for move in playing.careful_moves(seed) {
+  for move in playing.careful_moves(seed, sees_dentist: each(false, true)) {
     expect reign.play(move)
     told = reign.as_told()
     for index, act in reign.acts {
@@ -11,6 +11,7 @@ test "the record calls a buried disaster a triumph until the fall, and never aft
         :triumph => "Triumph"
         :disaster => "Disaster"
         :exposed => "Cover-up"
+        :found => "Buried"
         :buried => if reign.is_over() { "Buried" } else { "Triumph" }
       }
     }

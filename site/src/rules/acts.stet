@@ -13,11 +13,12 @@ pub table Approach | risk: Int | credit: Int | scandal: Int {
   sharkish         | 7         | 20          | 26
 }
 
-// A disaster that's `buried` has been passed off as a triumph, until it's `exposed`.
-pub type Outcome = triumph | disaster | buried | exposed
+// A disaster that's `buried` has been passed off as a triumph, until it's `exposed`. One that's
+// `found` is buried too, but the king has seen it on an X-ray.
+pub type Outcome = triumph | disaster | buried | found | exposed
 
 // `copiers` are the ministers who were in office and keeping copies when the order was given. An
-// act `is_unchecked` if its handler was hiding bad news then, so that the report proves nothing.
+// act `is_unchecked` if its handler was hiding bad news then, and it hasn't been X-rayed.
 pub data Act {
   week: Int,
   approach: Approach,
@@ -29,6 +30,8 @@ pub data Act {
 }
 
 pub fn Act.is_known_disaster(self) -> Bool { @outcome is :disaster | :exposed }
+
+pub fn Act.is_buried(self) -> Bool { @outcome is :buried | :found }
 
 pub fn Act.as_told(self) -> Act {
   if @outcome == :buried { Act { ..self, outcome: :triumph } } else { self }
@@ -73,7 +76,7 @@ pub fn Act.has_proof_out(self, index: Int, events: [Event]) -> Bool {
 }
 
 pub fn Act.is_proved(self, index: Int, events: [Event]) -> Bool {
-  claim if result { @outcome != :triumph and @outcome != :buried }
+  claim if result { @outcome is not :triumph | :buried | :found }
   claim result == rulebook.papers_prove(self, index, events)
 
   @is_known_disaster() and @has_proof_out(index, events)

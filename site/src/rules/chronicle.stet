@@ -4,22 +4,27 @@ import ./rulebook
 
 pub type Precaution = written_orders | copies | hiding
 
-// The ways in which a week can end for a minister. A deed that `is_loud` carries along the front
-// bench, and any other is seen only in the minister's own row.
-pub table Deed | lesson: Precaution? | is_dismissal: Bool | is_loud: Bool {
+// The ways in which a week can end for a minister, and then the dentist's treatments. A deed that
+// `is_loud` carries along the front bench, one that `is_secret` is seen by nobody, and any other is
+// seen only in the minister's own row.
+pub table Deed | lesson: Precaution? | is_dismissal: Bool | is_loud: Bool | is_secret: Bool {
   // The credit for their work went to them, to the king, or to a colleague.
-  decorated    | none                | false              | false
-  robbed       | :copies             | false              | false
-  passed_over  | :copies             | false              | false
+  decorated    | none                | false              | false         | false
+  robbed       | :copies             | false              | false         | false
+  passed_over  | :copies             | false              | false         | false
   // The king took the blame himself, or their written order turned it back on him.
-  spared       | none                | false              | false
-  shielded     | :written_orders     | false              | true
+  spared       | none                | false              | false         | false
+  shielded     | :written_orders     | false              | true          | false
   // They were spat out for an act that they carried out, or for one that a colleague did.
-  scapegoated  | :written_orders     | true               | true
-  framed       | :copies             | true               | false
-  swallowed    | :hiding             | true               | true
-  gilded       | none                | true               | false
+  scapegoated  | :written_orders     | true               | true          | false
+  framed       | :copies             | true               | false         | false
+  swallowed    | :hiding             | true               | true          | false
+  gilded       | none                | true               | false         | false
+  // A triumph that they reported was X-rayed.
+  xrayed       | none                | false              | false         | true
 }
+
+pub fn Deed.is_treatment(self) -> Bool { self is :xrayed }
 
 // A temperament says how often a tooth has to see a lesson before acting on it.
 pub table Temperament | sightings_needed: Int {
@@ -36,7 +41,7 @@ pub fn temperament(seed: u32, tooth: Tooth) -> Temperament {
   }
 }
 
-// `act` is the position, among the reign's acts, of the one that was being settled.
+// `act` is the position, among the reign's acts, of the one that was X-rayed or in the news.
 pub data Event { week: Int, act: Int, deed: Deed, minister: Tooth, witnesses: List<Tooth> }
 
 pub fn Event.teaches(self, tooth: Tooth, precaution: Precaution) -> Bool {
@@ -51,11 +56,13 @@ pub fn witnesses(jaw: Jaw, minister: Tooth, deed: Deed) -> List<Tooth> {
     tooth.post == minister.post or (deed.is_loud and tooth == jaw.minister(tooth.post))
   }
 
-  claim every tooth in jaw.row(minister.post) { tooth == minister or result.has(tooth) }
+  claim deed.is_secret
+    or every tooth in jaw.row(minister.post) { tooth == minister or result.has(tooth) }
   claim every tooth: Tooth {
     result.has(tooth) == rulebook.sees(jaw, tooth, deed, minister)
   }
 
+  if deed.is_secret { return [] }
   row = jaw.row(minister.post).filter(tooth => tooth != minister or not deed.is_dismissal)
   row + jaw.cabinet().filter(tooth => deed.is_loud and tooth.post != minister.post)
 }

@@ -17,11 +17,12 @@ pub data Forecast {
   is_fatal: Bool,
 }
 
-// Returns none unless the move gives credit or blame, and is allowed now.
+// Returns none unless the move gives credit or blame, and is allowed now. There's no forecast of
+// an X-ray, since that would tell what it's paid to find.
 pub fn forecast(reign: Reign, move: Move) -> Forecast? {
-  claim (result is none) == (rulebook.deed_done(reign, move) is none)
+  claim (result is none) == (rulebook.deed_done(reign, move) is none or move is :xray(_))
 
-  if not reign.allows(move) { return none }
+  if not reign.allows(move) or move is :xray(_) { return none }
   after = played(reign, move)
   if after.stage != :aftermath { return none }
 
@@ -116,7 +117,7 @@ pub proof fn forecasts_alike(one: Reign, other: Reign, move: Move) {
   keeps_cover_ups_secret(one, other)
   prove one.allows(move) == other.allows(move)
   prove rulebook.deed_done(one, move) == rulebook.deed_done(other, move)
-  if rulebook.deed_done(one, move) is some((deed, minister)) {
+  if move is not :xray(_) and rulebook.deed_done(one, move) is some((deed, minister)) {
     (first, second) = (played(one, move), played(other, move))
     prove rulebook.gain(one, deed, minister) == rulebook.gain(other, deed, minister)
     prove first.chronicle == second.chronicle

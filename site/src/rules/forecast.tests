@@ -4,7 +4,7 @@ import ./playing
 // Returns each position of a careful king's reign, up to his last move.
 fn positions(seed: u32) -> List<Reign> {
   var reign = Reign(seed), all = List<Reign>()
-  for move in playing.careful_moves(seed) {
+  for move in playing.careful_moves(seed, sees_dentist: each(false, true)) {
     all.push(reign)
     expect reign.play(move)
   }
@@ -14,7 +14,11 @@ fn positions(seed: u32) -> List<Reign> {
 
 fn known_evidence(reign: Reign, index: Int) -> Int {
   act = reign.acts[index]
-  if act.outcome is :triumph | :buried { 0 } else { act.evidence(index, reign.chronicle.events) }
+  if act.outcome is :triumph | :buried | :found {
+    0
+  } else {
+    act.evidence(index, reign.chronicle.events)
+  }
 }
 
 test "what the king is told to expect of a verdict is what really happens" (seed: u32) {

@@ -37,6 +37,7 @@ data Model {
   majesty: Int = 60,
   crowns: Int = 3,
   digesting: Int = 0,
+  has_seen_dentist: Bool = false,
 }
 
 fn Model.new(seed: u32) -> Model {
@@ -150,16 +151,24 @@ fn Model.carry_on(edit self) {
 
   @week += 1
   @has_faced_crisis = false
+  @has_seen_dentist = false
   if @digesting > 0 { @digesting -= 1 }
   for index in 0..@orders.size {
     if @orders[index].floats_up_in != @week { continue }
     @orders[index].is_in_doubt = false
-    if @orders[index].outcome == :buried {
+    if @orders[index].outcome is :buried | :found {
       @orders[index].outcome = :exposed
       @matter = index
       @stage = :blame
     }
   }
+}
+
+fn Model.xray(edit self, week: Int) {
+  @has_seen_dentist = true
+  @majesty -= 3
+  @orders[week - 1].is_in_doubt = false
+  if @orders[week - 1].outcome == :buried { @orders[week - 1].outcome = :found }
 }
 
 fn Model.play(edit self, move: Move) {
@@ -170,6 +179,7 @@ fn Model.play(edit self, move: Move) {
     :take_blame => @settle(-@scandal())
     :blame(post, disposal) => @blame(post, disposal)
     :carry_on => @carry_on()
+    :xray(week) => @xray(week)
   }
 }
 
@@ -183,9 +193,10 @@ fn Model.provable(self) -> List<Int> {
 }
 
 fn Model.threats(self) -> List<Threat> {
-  @orders.filter(order => order.is_in_doubt).map(order => Threat {
+  @orders.filter(order => order.is_in_doubt or order.outcome == :found).map(order => Threat {
     week: order.floats_up_in - 3,
     due: order.floats_up_in,
+    is_found: not order.is_in_doubt,
     has_proof_out: order.evidence >= 2,
   })
 }
@@ -201,8 +212,18 @@ fn Model.choices(self) -> List<Move> {
     :credit => [Move.take_credit] + Post.all.map(post => Move.give_credit(post))
     :blame =>
       [Move.take_blame] + Post.all.flat_map(post => disposals.map(it => Move.blame(post, it)))
-    :aftermath => [:carry_on]
+    :aftermath => [Move.carry_on] + @treatments()
   }
+}
+
+fn Model.treatments(self) -> List<Move> {
+  var moves = List<Move>()
+  if @has_seen_dentist { return moves }
+  for index, order in @orders {
+    if order.is_in_doubt and @majesty > 3 { moves.push(:xray(index + 1)) }
+  }
+
+  moves
 }
 
 fn expect_same(reign: Reign, model: Model) {
@@ -232,7 +253,7 @@ fn expect_same(reign: Reign, model: Model) {
   expect reign.is_over() == (not model.provable().is_empty() or model.majesty == 0)
   expect reign.downfall() == model.provable().first()
   expect threats(reign.as_told()) == model.threats()
-  expect playing.allowed_moves(reign) == model.choices()
+  expect Set.of(playing.allowed_moves(reign)) == Set.of(model.choices())
 }
 
 fn expect_same_throughout(seed: u32, moves: [Move]) {
@@ -252,4 +273,9 @@ test "a reign matches the model after every move" (seed: u32) {
 test "so does a careful king's, which is longer" (seed: u32) {
   set_time_limit(120s)
   expect_same_throughout(seed, playing.careful_moves(seed))
+}
+
+test "and so does that of a king who sees his dentist" (seed: u32) {
+  set_time_limit(120s)
+  expect_same_throughout(seed, playing.careful_moves(seed, sees_dentist: true))
 }

@@ -12,13 +12,19 @@ pub fn allowed_moves(reign: Reign) -> List<Move> {
     for disposal in Disposal.all { moves.push(:blame(post, disposal)) }
   }
 
+  for week in 0..=reign.week + 1 { moves.push(:xray(week)) }
+
   moves.filter(move => reign.allows(move))
+}
+
+fn moves_without_dentist(reign: Reign) -> List<Move> {
+  if reign.stage == :aftermath { [:carry_on] } else { allowed_moves(reign) }
 }
 
 pub fn random_moves(seed: u32) -> List<Move> {
   var reign = Reign(seed), rng = random.new(seed), moves = List<Move>()
   while not reign.is_over() {
-    move = rng.choice(allowed_moves(reign)) else panic("a reigning king has no move")
+    move = rng.choice(moves_without_dentist(reign)) else panic("a reigning king has no move")
     _ = reign.play(move)
     moves.push(move)
   }
@@ -27,12 +33,15 @@ pub fn random_moves(seed: u32) -> List<Move> {
 }
 
 // Random reigns are short, and seldom see a second medal or a second cover-up. This king looks at
-// three moves, and takes the one that leaves him best off, so he lasts longer.
-pub fn careful_moves(seed: u32) -> List<Move> {
+// three moves, and takes the one that leaves him best off, so he lasts longer. If he
+// `sees_dentist`, he does as he pleases after each verdict.
+pub fn careful_moves(seed: u32, sees_dentist: Bool = false) -> List<Move> {
   var reign = Reign(seed), rng = random.new(seed), moves = List<Move>()
   while not reign.is_over() {
-    allowed = allowed_moves(reign)
-    move = rng.sample(allowed, min(3, allowed.size)).max_by(it => prospects(reign, it))
+    is_whim = sees_dentist and reign.stage == :aftermath
+    allowed = if is_whim { allowed_moves(reign) } else { moves_without_dentist(reign) }
+    move = rng.sample(allowed, if is_whim { 1 } else { min(3, allowed.size) })
+        .max_by(it => prospects(reign, it))
       else panic("a reigning king has no move")
     _ = reign.play(move)
     moves.push(move)

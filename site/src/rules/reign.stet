@@ -22,6 +22,9 @@ pub const medal_cover = 8
 // A scandal grows by this much when it was buried, or when the blame for it fails to stick.
 pub const embarrassment = 6
 
+// The dentist's fees are in Majesty.
+pub const xray_fee = 3
+
 pub type Majesty = Int where 0 <= it <= max_majesty
 pub type Disposal = spit | gild | swallow
 
@@ -32,6 +35,7 @@ pub type Move =
   | take_blame
   | blame(Post, Disposal)
   | carry_on
+  | xray(week: Int)
 
 pub type Stage = briefing | credit | blame | aftermath
 
@@ -60,14 +64,18 @@ pub type Reign {
   claim @chronicle.events.count(it => it.deed == :gilded) <= gold_crowns
   // No disaster stays buried past its time, or comes to light before it.
   claim every act in @acts {
-    if act.outcome == :buried { @week < act.week + weeks_buried }
+    if act.outcome is :buried | :found { @week < act.week + weeks_buried }
   }
   claim every act in @acts {
     if act.outcome == :exposed { @week >= act.week + weeks_buried }
   }
   // The king has reason to doubt every disaster that's hidden from him, and none that's reported.
   claim every act in @acts {
-    if act.is_unchecked { act.outcome != :disaster } else { act.outcome != :buried }
+    if act.is_unchecked {
+      act.outcome is :triumph | :buried | :exposed
+    } else {
+      act.outcome != :buried
+    }
   }
   // The chronicle is in order of time.
   claim every later, event in @chronicle.events {
@@ -143,8 +151,8 @@ pub fn Reign.is_over(self) -> Bool {
   @downfall() is not none
 }
 
-// Returns the reign as the king knows it, in which a buried disaster is a triumph. The truth comes
-// out once he has fallen, in the memoirs.
+// Returns the reign as the king knows it, in which a buried disaster is a triumph unless he has
+// found it. The truth comes out once he has fallen, in the memoirs.
 pub fn Reign.as_told(self) -> Reign {
   claim if @is_over() { result == self } else { rulebook.looks_alike(result, self) }
   claim result.is_over() == @is_over()
@@ -212,6 +220,14 @@ pub fn Reign.can_afford(self, disposal: Disposal) -> Bool {
   }
 }
 
+pub fn Reign.has_seen_dentist(self) -> Bool {
+  @chronicle.events.any(event => event.week == @week and event.deed.is_treatment())
+}
+
+fn Reign.can_be_treated(self, fee: Int) -> Bool {
+  @stage == :aftermath and not @has_seen_dentist() and @majesty > fee
+}
+
 // Returns the chances in ten that this week's order goes wrong in the hands of a post's minister.
 pub fn Reign.risk(self, approach: Approach, post: Post) -> Int {
   risk = fortune.gamble(@seed(), @week, approach).risk
@@ -250,6 +266,9 @@ pub fn Reign.allows(self, move: Move) -> Bool {
         if event.deed == :swallowed { @week >= event.week + weeks_to_digest }
       }
       :carry_on => @stage == :aftermath
+      :xray(week) => rulebook.can_be_treated(self, 3)
+        and 1 <= week <= @acts.size
+        and rulebook.is_doubtful(self, @acts[week - 1])
     })
 
   not @is_over() and match move {
@@ -258,6 +277,8 @@ pub fn Reign.allows(self, move: Move) -> Bool {
     :take_blame => @stage == :blame
     :blame(_, disposal) => @stage == :blame and @can_afford(disposal)
     :carry_on => @stage == :aftermath
+    :xray(week) =>
+      @can_be_treated(xray_fee) and 1 <= week <= @acts.size and @is_doubtful(@acts[week - 1])
   }
 }
 
@@ -282,11 +303,13 @@ pub fn Reign.play(edit self, move: Move) -> Bool {
   // Dismissed ministers never return, even as deputies.
   claim every tooth in before.jaw.shed { @jaw.shed.has(tooth) and not @jaw.seats(tooth) }
 
-  // The chronicle gains one event for each verdict, which says what this move did and who saw it.
+  // The chronicle gains one event for each verdict or treatment, which says what this move did and
+  // who saw it.
   claim if rulebook.deed_done(before, move) is some((deed, minister)) {
     event = @chronicle.events[before.chronicle.events.size]
     @chronicle.events == before.chronicle.events + [event]
-      and (event.week, event.act) == (before.week, Int(before.matter))
+      and event.week == before.week
+      and event.act == (if move is :xray(week) { week - 1 } else { Int(before.matter) })
       and (event.deed, event.minister) == (deed, minister)
       and every tooth: Tooth {
         event.witnesses.has(tooth) == rulebook.sees(before.jaw, tooth, deed, minister)
@@ -295,9 +318,11 @@ pub fn Reign.play(edit self, move: Move) -> Bool {
     @chronicle == before.chronicle
   }
 
-  // A verdict settles the matter in the news, and no other move does.
+  // A verdict settles the matter in the news, and a treatment leaves it settled. No other move
+  // does.
   claim if rulebook.deed_done(before, move) is some((deed, minister)) {
-    (@stage, @week, @matter, @acts) == (:aftermath, before.week, before.matter, before.acts)
+    (@stage, @week, @matter) == (:aftermath, before.week, before.matter)
+      and (rulebook.is_treatment(move) or @acts == before.acts)
       and @chronicle.events[before.chronicle.events.size].witnesses
         == witnesses(before.jaw, minister, deed)
       and @jaw.shed
@@ -364,7 +389,8 @@ pub fn Reign.play(edit self, move: Move) -> Bool {
       and @honors == before.honors
   }
 
-  // Only a verdict changes the king's Majesty. Credit never costs any, and blame never earns any.
+  // Only a verdict or a treatment changes the king's Majesty. Credit never costs any, and nothing
+  // else earns any.
   claim @majesty
     == if rulebook.deed_done(before, move) is some((deed, minister)) {
       max(0, min(max_majesty, before.majesty + rulebook.gain(before, deed, minister)))
@@ -394,7 +420,7 @@ pub fn Reign.play(edit self, move: Move) -> Bool {
       :triumph => not goes_wrong and @stage == :credit
       :buried => goes_wrong and hides and @stage == :credit
       :disaster => goes_wrong and not hides and @stage == :blame
-      :exposed => false
+      :found | :exposed => false
     }
   }
 
@@ -403,8 +429,21 @@ pub fn Reign.play(edit self, move: Move) -> Bool {
   claim @week == before.week + Int(result and move == :carry_on and before.acts.size == before.week)
   claim if result and move == :carry_on and @acts == before.acts { @stage == :briefing }
   claim every index, act in before.acts {
-    if @acts[index] != act { @stage == :blame and @matter == index }
+    if @acts[index] != act and not rulebook.is_treatment(move) {
+      @stage == :blame and @matter == index
+    }
   }
+
+  // An X-ray ends the doubt about one act, and finds it just if it's a disaster.
+  claim if result {
+    every index, act in before.acts {
+      @acts[index].outcome == rulebook.outcome_after(before, move, act)
+        and @acts[index].is_unchecked == (act.is_unchecked and move != :xray(act.week))
+    }
+  }
+
+  // No treatment ever ends a reign.
+  claim if result and rulebook.is_treatment(move) { not @is_over() }
 
   // The king never falls by giving an order, by giving or taking credit, or by a swallowing.
   claim if result and move is :order(_, _) { not @is_over() }
@@ -416,7 +455,7 @@ pub fn Reign.play(edit self, move: Move) -> Bool {
   // If he keeps his ministers, only an inquiry or a cover-up's coming to light can bring him down.
   claim if result and @is_over() and @jaw == before.jaw and move != :carry_on { @majesty == 0 }
   claim if result and @is_over() and move == :carry_on {
-    before.acts[@matter].outcome == :buried and @acts[@matter].outcome == :exposed
+    before.acts[@matter].outcome is :buried | :found and @acts[@matter].outcome == :exposed
   }
 
   if not @allows(move) { return false }
@@ -427,6 +466,7 @@ pub fn Reign.play(edit self, move: Move) -> Bool {
     :take_blame => @take_blame()
     :blame(post, disposal) => @blame(post, disposal)
     :carry_on => @carry_on()
+    :xray(week) => @xray(week - 1)
   }
 
   // A new act has no evidence against it, since its copiers are all still in office.
@@ -546,11 +586,30 @@ fn Reign.carry_on(edit self) {
 
   @week += 1
   due = @acts.size - weeks_buried
-  if due >= 0 and @acts[due].outcome == :buried {
+  if due >= 0 and @acts[due].is_buried() {
     @acts[due].outcome = :exposed
     @matter = due
     @stage = :blame
   }
+}
+
+fn Reign.xray(edit self, index: Int) {
+  proved require @can_be_treated(xray_fee)
+    and 0 <= index < @acts.size
+    and @is_doubtful(@acts[index])
+
+  @treat(:xrayed, @acts[index].handler, index, xray_fee)
+  edit act = @acts[index]
+  act.is_unchecked = false
+  if act.outcome == :buried { act.outcome = :found }
+}
+
+fn Reign.treat(edit self, deed: Deed, patient: Tooth, act: Int, fee: Int) {
+  proved require deed.is_treatment() and fee >= 0 and @can_be_treated(fee) and 0 <= act < @acts.size
+
+  seen_by = witnesses(@jaw, patient, deed)
+  @chronicle.record(Event { week: @week, act, deed, minister: patient, witnesses: seen_by })
+  @majesty -= fee
 }
 
 // Until the king falls, what he's told doesn't depend on which triumphs were really disasters.

@@ -1,6 +1,6 @@
 // The rules as the brief and the handbook give them, for the claims about a reign. None of this
 // runs. It repeats what the game works out in other ways, so that a slip in the game isn't shared.
-import ./acts { Act }
+import ./acts { Act, Outcome }
 import ./chronicle { Deed, Event, Precaution }
 import ./jaw { Jaw, Post, Tooth }
 import ./reign { Move, Reign, bystander_cover, embarrassment, handler_cover, medal_cover }
@@ -15,12 +15,35 @@ pub spec fn is_protected(reign: Reign, post: Post) -> Bool {
     and has_it_in_writing(reign.jaw.minister(post), reign.acts[reign.matter])
 }
 
-// All that can happen to an act, once it's done, is that a buried disaster comes to light.
+// All that can happen to an act, once it's done, is that it's X-rayed, or that a buried disaster
+// comes to light.
 pub spec fn is_same_act(was: Act, now: Act) -> Bool {
-  now == was or (was.outcome == :buried and now == Act { ..was, outcome: :exposed })
+  now == Act { ..was, outcome: now.outcome, is_unchecked: now.is_unchecked }
+    and (was.is_unchecked or not now.is_unchecked)
+    and (now.outcome == was.outcome or (was.outcome is :buried | :found and now.outcome is :found | :exposed))
 }
 
-// Returns what a move does to a minister, and to which one. Only credit and blame do anything.
+// Returns an earlier act's outcome after a move that's allowed.
+pub spec fn outcome_after(reign: Reign, move: Move, act: Act) -> Outcome {
+  is_due = reign.acts.size == reign.week and reign.week + 1 == act.week + 3
+  match act.outcome {
+    :buried if move == :xray(act.week) => :found
+    :buried | :found if move == :carry_on and is_due => :exposed
+    else => act.outcome
+  }
+}
+
+pub spec fn is_treatment(move: Move) -> Bool { move is :xray(_) }
+
+// The dentist comes after a verdict, once a week, to a king who has more Majesty than his fee.
+pub spec fn can_be_treated(reign: Reign, fee: Int) -> Bool {
+  reign.stage == :aftermath and reign.majesty > fee and every event in reign.chronicle.events {
+    event.week != reign.week or event.deed is not :xrayed
+  }
+}
+
+// Returns what a move does to a minister, and to which one. Only credit, blame and treatments do
+// anything.
 pub spec fn deed_done(reign: Reign, move: Move) -> (Deed, Tooth)? {
   if not reign.allows(move) { return none }
   handler = (try reign.acts.get(reign.matter)).handler
@@ -35,6 +58,7 @@ pub spec fn deed_done(reign: Reign, move: Move) -> (Deed, Tooth)? {
     :blame(post, :gild) => (:gilded, reign.jaw.minister(post))
     :blame(post, :spit) if reign.jaw.minister(post) == handler => (:scapegoated, handler)
     :blame(post, :spit) => (:framed, reign.jaw.minister(post))
+    :xray(week) => (:xrayed, (try reign.acts.get(week - 1)).handler)
   }
 }
 
@@ -49,9 +73,10 @@ pub spec fn teaches(deed: Deed, precaution: Precaution) -> Bool {
 }
 
 // A row sees everything that's done to its minister, and the other ministers notice three things.
-// Whoever is removed is past learning.
+// Whoever is removed is past learning, and nobody sees an X-ray.
 pub spec fn sees(jaw: Jaw, tooth: Tooth, deed: Deed, minister: Tooth) -> Bool {
   place = tooth.number - jaw.minister(tooth.post).number
+  if deed is :xrayed { return false }
   if tooth == minister and removes(deed) { return false }
   if tooth.post == minister.post { return 0 <= place <= 3 }
   place == 0 and deed is :swallowed | :scapegoated | :shielded
@@ -113,10 +138,12 @@ pub spec fn gain(reign: Reign, deed: Deed, minister: Tooth) -> Int {
     :shielded => -scandal - embarrassment
     :scapegoated | :framed | :gilded => min(0, guilt + medals * medal_cover - scandal)
     :swallowed => 0
+    :xrayed => -3
   }
 }
 
-// Two reigns look alike if they differ only in which of their triumphs are really buried disasters.
+// Two reigns look alike if they differ only in which of their triumphs are really buried disasters
+// that the king hasn't found.
 pub spec fn looks_alike(one: Reign, other: Reign) -> Bool {
   (one.week, one.stage, one.majesty, one.matter)
       == (other.week, other.stage, other.majesty, other.matter)

@@ -2,13 +2,14 @@
 import ./reign { Reign, weeks_buried }
 
 // `week` is that of the order, and `due` is the one in which it would float up.
-pub data Threat { week: Int, due: Int, has_proof_out: Bool }
+pub data Threat { week: Int, due: Int, is_found: Bool, has_proof_out: Bool }
 
-// Returns the doubtful triumphs, oldest first.
+// Returns the doubtful triumphs and the buried disasters that the king has found, oldest first.
 pub fn threats(reign: Reign) -> List<Threat> {
-  reign.acts.filter(act => reign.is_doubtful(act)).map(act => Threat {
+  reign.acts.filter(act => reign.is_doubtful(act) or act.outcome == :found).map(act => Threat {
     week: act.week,
     due: act.week + weeks_buried,
+    is_found: act.outcome == :found,
     has_proof_out: act.has_proof_out(act.week - 1, reign.chronicle.events),
   })
 }

@@ -91,7 +91,7 @@ table confession(precaution: Precaution) -> Str {
 fn career(reign: Reign, author: Tooth) -> Text {
   handled = reign.acts.filter(act => act.handler == author)
   last = handled.last() else return "I was never asked to do anything, and I stand by that record."
-  buried = handled.filter(act => act.outcome == :buried)
+  buried = handled.filter(act => act.is_buried())
   if buried.is_empty() { return anecdote(reign, last) }
   buried.map(act => anecdote(reign, act)).join(" ")
 }
@@ -102,7 +102,7 @@ fn anecdote(reign: Reign, act: Act) -> Text {
     :triumph => "“{plan.triumph},” said the papers. Nobody was more surprised than I."
     :disaster => "Readers may recall the headline, “{plan.disaster}.”"
     :exposed => "I called it a triumph, and so it was until the headline “{plan.disaster}.”"
-    :buried => "I can now reveal that the headline should have been “{plan.disaster}.”"
+    :buried | :found => "I can now reveal that the headline should have been “{plan.disaster}.”"
   }
 
   "During {affair}, his exact words were “{plan.order}.” {sequel}"

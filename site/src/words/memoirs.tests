@@ -88,8 +88,8 @@ test "a memoir has each of its author's precautions, in the order of taking them
 
 test "each book reveals just the disasters that its author has buried, oldest first" (seed: u32) {
   set_time_limit(120s)
-  reign = Save { seed, moves: playing.careful_moves(seed) }.reign()
-  buried = reign.acts.filter(act => act.outcome == :buried)
+  reign = Save { seed, moves: playing.careful_moves(seed, sees_dentist: each(false, true)) }.reign()
+  buried = reign.acts.filter(act => act.outcome is :buried | :found)
   books = library(reign)
   expect buried.all(act => books.any(book => book.author == act.handler))
 

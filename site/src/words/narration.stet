@@ -27,6 +27,7 @@ pub fn heading(reign: Reign, event: Event) -> Text {
     :scapegoated | :framed => "{name} is spat out"
     :swallowed => "{name} moves to an internal role"
     :gilded => "{name} retires in gold"
+    :xrayed => "The X-ray comes back"
   }
 }
 
@@ -44,12 +45,13 @@ pub fn account(reign: Reign, event: Event) -> Text {
     :framed => "spat out {name} over {affair}, which somebody else had handled"
     :swallowed => "swallowed {name} over {affair}"
     :gilded => "retired {name} with a gold crown over {affair}"
+    :xrayed => "had {name}’s triumph in {affair} X-rayed"
   }
 }
 
 pub fn one_of(lines: [Text], number: Int) -> Text { lines[number % lines.size] }
 
-// What the minister says about it.
+// What the minister says about it. They never hear of an X-ray.
 pub fn responses(deed: Deed) -> List<Text> {
   match deed {
     :decorated => [
@@ -92,6 +94,7 @@ pub fn responses(deed: Deed) -> List<Text> {
       "I have never been so handsomely at fault.",
       "Disgraced, and twenty-four carat. Mother will be thrilled.",
     ]
+    :xrayed => []
   }
 }
 
