@@ -64,3 +64,11 @@ pub fn make(tab: BrowserTab, move: Move) {
   tab.click(css(button(move)))
   wait(500ms)
 }
+
+// Returns the outcomes in the Cabinet record, oldest first.
+pub fn recorded(tab: BrowserTab) -> List<Text> {
+  tab.click("Cabinet record")
+  outcomes = tab.texts(css("[data-outcome]")).reversed()
+  tab.press("escape")
+  outcomes
+}

@@ -6,6 +6,7 @@ import ../words/cast
 import ../words/lessons
 import ../words/narration { one_of }
 import ./controls { Speech }
+import ./surgery { Surgery, Treatment }
 
 const most_speakers = 3
 
@@ -13,6 +14,7 @@ pub view Aftermath(reign: Reign) {
   event = reign.chronicle.events.last() else return
   office = cast.office(event.minister.post)
   converts = reign.chronicle.converts()
+  responses = narration.responses(event.deed)
   heir = event.minister.next_in_row()
 
   // A cover-up can come to light after its handler has gone.
@@ -22,18 +24,27 @@ pub view Aftermath(reign: Reign) {
   precedents = reign.chronicle.events.count(it => it.deed == event.deed) - 1
 
   <header>
-    <p class="kicker">"Before {event.witnesses.size} witnesses"</p>
+    <p class="kicker">
+      if event.deed.is_secret {
+        "In strict confidence"
+      } else {
+        "Before {event.witnesses.size} witnesses"
+      }
+    </p>
     <h2 id="desk-title" tabindex="-1">{narration.heading(reign, event)}</h2>
   </header>
   <p class="account">
     "You {narration.account(reign, event)}."
     if event.deed.is_dismissal { " {cast.full_name(reign.seed(), heir)} moves forward." }
   </p>
-  if was_present {
+  if event.deed.is_treatment() {
+    <Treatment reign={reign} event={event} precedents={precedents}/>
+  }
+  if was_present and not responses.is_empty() {
     <Speech
       reign={reign}
       tooth={event.minister}
-      words={one_of(narration.responses(event.deed), precedents)}
+      words={one_of(responses, precedents)}
       about={narration.position(reign, event.minister)}
     />
   }
@@ -61,6 +72,7 @@ pub view Aftermath(reign: Reign) {
     </div>
   }
   <CarryOn reign={reign}/>
+  <Surgery key={game.turn} reign={reign}/>
 }
 
 view CarryOn(reign: Reign) {
@@ -74,7 +86,11 @@ view CarryOn(reign: Reign) {
     }
     if warning is some(threat) {
       <small>
-        " May end your reign. If week {threat.week} was no triumph, it floats up with its proof out."
+        if threat.is_found {
+          " Will end your reign. Week {threat.week}’s disaster floats up with its proof out."
+        } else {
+          " May end your reign. If week {threat.week} was no triumph, it floats up with its proof out."
+        }
       </small>
     }
   </button>

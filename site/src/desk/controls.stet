@@ -1,9 +1,12 @@
 // The pieces that each of the desk's papers is made from.
 import ../game
+import ../rules/chronicle { Deed }
 import ../rules/jaw { Post, Tooth }
 import ../rules/reign { Move, Reign }
+import ../scene/dentist { DentistPortrait }
 import ../scene/figure { Portrait }
 import ../words/cast
+import ../words/patter
 
 pub view Speech(reign: Reign, tooth: Tooth, words: Str, about: Str) {
   <div class="speech">
@@ -12,6 +15,13 @@ pub view Speech(reign: Reign, tooth: Tooth, words: Str, about: Str) {
       <q>{words}</q>
       <small>"{cast.full_name(reign.seed(), tooth)}, {about}"</small>
     </p>
+  </div>
+}
+
+pub view Patter(treatment: Deed?, words: Str) {
+  <div class="speech patter">
+    <DentistPortrait treatment={treatment}/>
+    <p><q>{words}</q><small>{patter.dentist}</small></p>
   </div>
 }
 
@@ -38,8 +48,13 @@ pub view Picker(reign: Reign, question: Str) {
 }
 
 // A button that makes a move. `figure` is what's at stake, and the children say what else follows.
-pub view Choice(move: Move, title: Str, figure: Str, children: view()) {
-  <button class="choice" disabled={not game.reign.allows(move)} on.click={game.play(move)}>
+// With no `move`, it only shows what's missing.
+pub view Choice(move: Move?, title: Str, figure: Str, children: view()) {
+  <button
+    class="choice"
+    disabled={not (move is some(offered) and game.reign.allows(offered))}
+    on.click={if move is some(chosen) { game.play(chosen) }}
+  >
     <strong>{title}</strong>
     <span class="stakes">{figure}</span>
     <small>children()</small>

@@ -47,7 +47,11 @@ pub view CaseFile(reign: Reign) {
 view Pending(reign: Reign, threat: Threat) {
   <li>
     "Week {threat.week}’s {crises.title(reign, reign.acts[threat.week - 1])} "
-    "is a doubtful triumph, and may float up in week {threat.due}. "
+    if threat.is_found {
+      "is a buried disaster, and will float up in week {threat.due}. "
+    } else {
+      "is a doubtful triumph, and may float up in week {threat.due}. "
+    }
     if threat.has_proof_out {
       <b>"The evidence now out would prove it."</b>
     } else {

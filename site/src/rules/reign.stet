@@ -224,6 +224,12 @@ pub fn Reign.has_seen_dentist(self) -> Bool {
   @chronicle.events.any(event => event.week == @week and event.deed.is_treatment())
 }
 
+// Returns the treatment that the king has just had, if that was his last move.
+pub fn Reign.fresh_treatment(self) -> Event? {
+  event = try @chronicle.events.last()
+  if @stage == :aftermath and event.deed.is_treatment() { event } else { none }
+}
+
 fn Reign.can_be_treated(self, fee: Int) -> Bool {
   @stage == :aftermath and not @has_seen_dentist() and @majesty > fee
 }

@@ -16,6 +16,7 @@
 }
 
 .fallen { transition: transform 1.2s cubic-bezier(.5, -.5, .6, 1), visibility 1.2s }
+.dentist { transition: transform .9s ease-in-out }
 .swallowed { visibility: hidden }
 .growing { animation: grow .6s ease-out backwards }
 

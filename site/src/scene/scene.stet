@@ -3,6 +3,7 @@ import ../rules/jaw { Post, Tooth }
 import ../rules/reign { Reign }
 import ../words/cast
 import ../words/narration
+import ./dentist { Dentist }
 import ./figure { Figure }
 import ./seating { Place }
 import ./shark { Head, Mood, Seabed }
@@ -41,7 +42,21 @@ pub view Scene(reign: Reign, picked: Post, on.inspect: Tooth) {
         on.inspect={on.inspect(place.tooth)}
       />
     }
+    if not reign.is_over() { <Attendant reign={reign}/> }
   </svg>
+}
+
+view Attendant(reign: Reign) {
+  spot = seating.dentist(reign)
+
+  <g
+    class="dentist"
+    style.transform="translate({spot.x}px, {spot.y}px) rotate({spot.tilt}deg) scale({spot.scale})"
+    role="img"
+    aria-label="The Royal Dentist, a cleaner wrasse"
+  >
+    <Dentist treatment={reign.fresh_treatment()?.deed}/>
+  </g>
 }
 
 view Nameplate(reign: Reign, post: Post) {

@@ -61,3 +61,11 @@ pub fn places(reign: Reign) -> List<Place> {
 
   all.sorted_by(place => (-place.tooth.number, Int(place.tooth.post)))
 }
+
+// The dentist waits by the king's brow, and swims to wherever he has just been working.
+pub fn dentist(reign: Reign) -> Spot {
+  match reign.fresh_treatment()?.deed {
+    some(:xrayed) => Spot { x: 345, y: 222, scale: 0.9 }
+    else => Spot { x: 625, y: 92, scale: 0.95, tilt: -14 }
+  }
+}

@@ -1,0 +1,70 @@
+// The dentist's treatments, each with its price, and what he says about them.
+import ../rules/chronicle { Event }
+import ../rules/reign { Move, Reign, xray_fee }
+import ../words/crises
+import ../words/narration { one_of }
+import ../words/patter
+import ./controls { Choice, Patter }
+
+pub view Surgery(reign: Reign) {
+  var is_open = false
+
+  <button class="consult" aria-expanded={@is_open} on.click={@is_open = not @is_open}>
+    "See the dentist"
+  </button>
+  if @is_open {
+    <div class="surgery">
+      <Patter treatment={none} words={one_of(patter.greetings, reign.week)}/>
+      <Xrays reign={reign}/>
+    </div>
+  }
+}
+
+view Xrays(reign: Reign) {
+  doubts = reign.acts.filter(act => reign.is_doubtful(act))
+  price = "−{xray_fee} Majesty"
+  obstacle = refusal(reign, xray_fee)
+
+  for act in doubts key act.week {
+    <Offer move={:xray(act.week)} title="X-ray week {act.week}" price={price} obstacle={obstacle}>
+      "You alone learn the truth about {crises.affair(reign, act)}."
+    </Offer>
+  }
+  if doubts.is_empty() {
+    <Choice move={none} title="X-ray a triumph" figure={price}>
+      {obstacle else "No triumph is doubtful."}
+    </Choice>
+  }
+}
+
+// Returns what stops the king from having any treatment at this fee.
+fn refusal(reign: Reign, fee: Int) -> Text? {
+  if reign.has_seen_dentist() { return "You’ve had this week’s treatment." }
+  if reign.majesty <= fee { return "You need more than {fee} Majesty." }
+  none
+}
+
+view Offer(move: Move, title: Str, price: Str, obstacle: Text?, children: view()) {
+  <Choice move={move} title={title} figure={price}>
+    if obstacle is some(reason) { {reason} } else { children() }
+  </Choice>
+}
+
+// What the dentist has to show for a treatment that he has just given.
+pub view Treatment(reign: Reign, event: Event, precedents: Int) {
+  act = reign.acts[event.act]
+  plan = crises.plan_of(reign, act)
+
+  if event.deed == :xrayed {
+    <div class="xray" class.decayed={act.outcome == :found}>
+      if act.outcome == :found {
+        <p>"Week {act.week} was a disaster"</p>
+        <h3>{plan.disaster}</h3>
+      } else {
+        <p>"Week {act.week} was a real triumph"</p>
+        <h3>{plan.triumph}</h3>
+      }
+    </div>
+  }
+  <Patter treatment={event.deed} words={one_of(patter.lines(event.deed), precedents)}/>
+}
