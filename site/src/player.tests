@@ -72,3 +72,14 @@ pub fn recorded(tab: BrowserTab) -> List<Text> {
   tab.press("escape")
   outcomes
 }
+
+pub fn treat(tab: BrowserTab, title: Str) {
+  tab.click("See the dentist")
+  choose(tab, title)
+}
+
+// Takes a book down from the shelf, and returns all that it says.
+pub fn read_book(tab: BrowserTab, author: Str) -> Text {
+  tab.click(css(".spine[aria-label$=' {author}']"))
+  tab.texts(css(".leaf p")).join(" ")
+}

@@ -1,11 +1,13 @@
 // What the king has just done, and what the witnesses make of it.
 import ../game
+import ../rules/forecast { confession }
 import ../rules/reign { Reign }
-import ../rules/threats { omen }
+import ../rules/threats { omen, threats }
 import ../words/cast
+import ../words/crises
 import ../words/lessons
 import ../words/narration { one_of }
-import ./controls { Speech }
+import ./controls { Choice, Speech }
 import ./surgery { Surgery, Treatment }
 
 const most_speakers = 3
@@ -72,6 +74,7 @@ pub view Aftermath(reign: Reign) {
     </div>
   }
   <CarryOn reign={reign}/>
+  <Confessions reign={reign}/>
   <Surgery key={game.turn} reign={reign}/>
 }
 
@@ -94,4 +97,18 @@ view CarryOn(reign: Reign) {
       </small>
     }
   </button>
+}
+
+view Confessions(reign: Reign) {
+  for threat in threats(reign) key threat.week {
+    expected = confession(reign, threat.week) else continue
+    <Choice move={:confess(threat.week)} title="Confess to week {threat.week}" figure="">
+      if expected.is_fatal {
+        <b class="fatal">"Ends your reign. The evidence that’s out would prove it was yours."</b>
+      } else {
+        "The {crises.title(reign, reign.acts[threat.week - 1])} makes the front page now, and never floats up. "
+        "You hand out the blame for a scandal of {expected.scandal}."
+      }
+    </Choice>
+  }
 }

@@ -1,7 +1,7 @@
 import json
-import test_tabs { BrowserTab, css, open_tab }
+import test_tabs { css, open_tab }
 import ../old_saves
-import ../player { choose, open_stored, resume, resume_where, standing }
+import ../player { choose, open_stored, read_book, resume, resume_where, standing }
 import ../rules/forecast { forecast }
 import ../rules/playing
 import ../rules/save { Save }
@@ -102,12 +102,6 @@ const twice_buried = Save {
     :take_credit, :carry_on, :blame(:surface, :gild), :carry_on, :order(:timid, :treasury),
     :take_credit, :carry_on, :order(:sharkish, :treasury), :give_credit(:tides), :carry_on,
   ],
-}
-
-// Takes a book down from the shelf, and returns all that it says.
-fn read_book(tab: BrowserTab, author: Str) -> Text {
-  tab.click(css(".spine[aria-label$=' {author}']"))
-  tab.texts(css(".leaf p")).join(" ")
 }
 
 test "a handler with two disasters still buried reveals both, and the king owns up to neither" {

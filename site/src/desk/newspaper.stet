@@ -27,5 +27,8 @@ pub view News(reign: Reign) {
     :exposed => <FrontPage verdict="Cover-up" is_good={false} headline={plan.disaster}>
       "Week {act.week} was no triumph. {handler} hid the truth about {affair}."
     </FrontPage>
+    :confessed => <FrontPage verdict="Confession" is_good={false} headline={plan.disaster}>
+      "The King admits that week {act.week} was no triumph. {handler} handled {affair}."
+    </FrontPage>
   }
 }

@@ -1,13 +1,8 @@
 import test_tabs { BrowserTab, css }
 import ../old_saves { resume_after }
-import ../player { choose, recorded, standing }
+import ../player { choose, recorded, standing, treat }
 
 with test_tabs
-
-fn treat(tab: BrowserTab, title: Str) {
-  tab.click("See the dentist")
-  choose(tab, title)
-}
 
 // Calls the dentist, and returns all that his buttons say.
 fn offers(tab: BrowserTab) -> List<Text> {

@@ -21,11 +21,12 @@ pub Entry is fields.Fields
 
 // Until the king falls, the reign that he's told of has nothing buried in it but what he has found.
 table verdict(outcome: Outcome) -> Str {
-  :triumph  => "Triumph"
-  :disaster => "Disaster"
-  :buried   => "Buried"
-  :found    => "Buried"
-  :exposed  => "Cover-up"
+  :triumph   => "Triumph"
+  :disaster  => "Disaster"
+  :buried    => "Buried"
+  :found     => "Buried"
+  :exposed   => "Cover-up"
+  :confessed => "Confessed"
 }
 
 fn entry(reign: Reign, index: Int) -> Entry {

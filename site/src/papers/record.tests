@@ -11,6 +11,7 @@ test "the record calls a buried disaster a triumph until it's found or the king 
         :triumph => "Triumph"
         :disaster => "Disaster"
         :exposed => "Cover-up"
+        :confessed => "Confessed"
         :found => "Buried"
         :buried => if reign.is_over() { "Buried" } else { "Triumph" }
       }

@@ -14,8 +14,8 @@ pub table Approach | risk: Int | credit: Int | scandal: Int {
 }
 
 // A disaster that's `buried` has been passed off as a triumph, until it's `exposed`. One that's
-// `found` is buried too, but the king has seen it on an X-ray.
-pub type Outcome = triumph | disaster | buried | found | exposed
+// `found` is buried too, but the king has seen it on an X-ray, and can make it `confessed`.
+pub type Outcome = triumph | disaster | buried | found | exposed | confessed
 
 // `copiers` are the ministers who were in office and keeping copies when the order was given. An
 // act `is_unchecked` if its handler was hiding bad news then, and it hasn't been X-rayed.
@@ -29,7 +29,7 @@ pub data Act {
   is_unchecked: Bool = false,
 }
 
-pub fn Act.is_known_disaster(self) -> Bool { @outcome is :disaster | :exposed }
+pub fn Act.is_known_disaster(self) -> Bool { @outcome is :disaster | :exposed | :confessed }
 
 pub fn Act.is_buried(self) -> Bool { @outcome is :buried | :found }
 
@@ -48,7 +48,8 @@ pub table Exhibit | weight: Int {
   // A former minister's note of an order that was only spoken.
   minutes         | 1
   signed_copy     | 2
-  // The king's own words, when he took the credit for what turned out to be a disaster.
+  // The king's own words, when he took the credit for what turned out to be a disaster. A
+  // confession takes them back.
   boast           | 1
 }
 
@@ -58,7 +59,7 @@ pub fn Act.exhibit(self, index: Int, event: Event) -> Exhibit? {
   claim if event.deed == :swallowed { result is none }
   claim if result == :signed_copy { @order_is_held_by(event.minister) }
 
-  if event.deed == :robbed and event.act == index { return :boast }
+  if event.deed == :robbed and event.act == index and @outcome != :confessed { return :boast }
   is_at_large = event.deed.is_dismissal and event.deed != :swallowed
   if not is_at_large or not @copiers.has(event.minister) { return none }
   if @is_written { :signed_copy } else { :minutes }

@@ -37,6 +37,18 @@ pub fn forecast(reign: Reign, move: Move) -> Forecast? {
   }
 }
 
+// `scandal` is what owning up would then cost.
+pub data Confession { scandal: Int, is_fatal: Bool }
+
+// Returns none unless the king can confess that week's order now.
+pub fn confession(reign: Reign, week: Int) -> Confession? {
+  claim (result is none) == not reign.allows(:confess(week))
+
+  if not reign.allows(:confess(week)) { return none }
+  after = played(reign, :confess(week))
+  Confession { scandal: after.scandal(), is_fatal: after.is_over() }
+}
+
 fn played(reign: Reign, move: Move) -> Reign {
   var after = copy reign
   _ = after.play(move)

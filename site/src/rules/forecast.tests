@@ -53,7 +53,7 @@ test "the liabilities are the ministers whose copies would complete a proof" (se
   set_time_limit(120s)
   for reign in positions(seed) {
     dangerous = reign.jaw.cabinet().filter(minister => reign.acts.any(act => {
-      act.outcome is :disaster | :exposed
+      act.outcome is :disaster | :exposed | :confessed
         and act.copiers.has(minister)
         and (act.is_written or known_evidence(reign, act.week - 1) == 1)
     }))

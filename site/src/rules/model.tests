@@ -24,6 +24,7 @@ data Order {
   floats_up_in: Int,
   is_in_doubt: Bool,
   evidence: Int = 0,
+  has_boast: Bool = false,
 }
 
 data Model {
@@ -100,6 +101,7 @@ fn Model.credit(edit self, favorite: Post?) {
     @settle(credit / 2)
   } else {
     @orders[@matter].evidence += 1
+    @orders[@matter].has_boast = true
     @settle(credit)
   }
 
@@ -171,6 +173,13 @@ fn Model.xray(edit self, week: Int) {
   if @orders[week - 1].outcome == :buried { @orders[week - 1].outcome = :found }
 }
 
+fn Model.confess(edit self, week: Int) {
+  @matter = week - 1
+  @stage = :blame
+  @orders[@matter].outcome = :confessed
+  if @orders[@matter].has_boast { @orders[@matter].evidence -= 1 }
+}
+
 fn Model.play(edit self, move: Move) {
   match move {
     :order(approach, post) => @order(approach, post)
@@ -180,6 +189,7 @@ fn Model.play(edit self, move: Move) {
     :blame(post, disposal) => @blame(post, disposal)
     :carry_on => @carry_on()
     :xray(week) => @xray(week)
+    :confess(week) => @confess(week)
   }
 }
 
@@ -188,7 +198,7 @@ fn Model.provable(self) -> List<Int> {
   List.filled_by(@orders.size, index => index).filter(index => {
     order = @orders[index]
     has_proof = order.evidence >= 2 or (@majesty == 0 and index == @matter)
-    has_proof and order.outcome is :disaster | :exposed
+    has_proof and order.outcome is :disaster | :exposed | :confessed
   })
 }
 
@@ -212,7 +222,9 @@ fn Model.choices(self) -> List<Move> {
     :credit => [Move.take_credit] + Post.all.map(post => Move.give_credit(post))
     :blame =>
       [Move.take_blame] + Post.all.flat_map(post => disposals.map(it => Move.blame(post, it)))
-    :aftermath => [Move.carry_on] + @treatments()
+    :aftermath => [Move.carry_on]
+      + @treatments()
+      + @threats().filter(it => it.is_found).map(it => Move.confess(it.week))
   }
 }
 

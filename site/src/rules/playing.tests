@@ -12,7 +12,7 @@ pub fn allowed_moves(reign: Reign) -> List<Move> {
     for disposal in Disposal.all { moves.push(:blame(post, disposal)) }
   }
 
-  for week in 0..=reign.week + 1 { moves.push(:xray(week)) }
+  for week in 0..=reign.week + 1 { moves.extend([:xray(week), :confess(week)]) }
 
   moves.filter(move => reign.allows(move))
 }

@@ -19,7 +19,7 @@ pub const handler_cover = 18
 pub const bystander_cover = 12
 pub const medal_cover = 8
 
-// A scandal grows by this much when it was buried, or when the blame for it fails to stick.
+// A scandal grows by this much when it floats up, or when the blame for it fails to stick.
 pub const embarrassment = 6
 
 // The dentist's fees are in Majesty.
@@ -36,6 +36,7 @@ pub type Move =
   | blame(Post, Disposal)
   | carry_on
   | xray(week: Int)
+  | confess(week: Int)
 
 pub type Stage = briefing | credit | blame | aftermath
 
@@ -62,7 +63,7 @@ pub type Reign {
   claim if @stage == :briefing { @acts.size == @week - 1 }
   claim every index, act in @acts { act.week == index + 1 }
   claim @chronicle.events.count(it => it.deed == :gilded) <= gold_crowns
-  // No disaster stays buried past its time, or comes to light before it.
+  // No disaster stays buried past its time, or floats up before it.
   claim every act in @acts {
     if act.outcome is :buried | :found { @week < act.week + weeks_buried }
   }
@@ -275,9 +276,10 @@ pub fn Reign.allows(self, move: Move) -> Bool {
       :xray(week) => rulebook.can_be_treated(self, 3)
         and 1 <= week <= @acts.size
         and rulebook.is_doubtful(self, @acts[week - 1])
+      :confess(week) => @stage == :aftermath and 1 <= week <= @acts.size and @acts[week - 1].outcome == :found
     })
 
-  not @is_over() and match move {
+  is_open = match move {
     :order(_, _) => @stage == :briefing
     :take_credit | :give_credit(_) => @stage == :credit
     :take_blame => @stage == :blame
@@ -285,7 +287,11 @@ pub fn Reign.allows(self, move: Move) -> Bool {
     :carry_on => @stage == :aftermath
     :xray(week) =>
       @can_be_treated(xray_fee) and 1 <= week <= @acts.size and @is_doubtful(@acts[week - 1])
+    :confess(week) => @stage == :aftermath and 1 <= week <= @acts.size and @acts[week - 1].outcome == :found
   }
+
+  // This comes last, since it goes through all the evidence.
+  is_open and not @is_over()
 }
 
 spec fn could_see(jaw: Jaw, tooth: Tooth, event: Event) -> Bool {
@@ -426,7 +432,7 @@ pub fn Reign.play(edit self, move: Move) -> Bool {
       :triumph => not goes_wrong and @stage == :credit
       :buried => goes_wrong and hides and @stage == :credit
       :disaster => goes_wrong and not hides and @stage == :blame
-      :found | :exposed => false
+      :found | :exposed | :confessed => false
     }
   }
 
@@ -440,7 +446,8 @@ pub fn Reign.play(edit self, move: Move) -> Bool {
     }
   }
 
-  // An X-ray ends the doubt about one act, and finds it just if it's a disaster.
+  // An X-ray ends the doubt about one act, and finds it just if it's a disaster. That can then be
+  // confessed, and otherwise it floats up on time.
   claim if result {
     every index, act in before.acts {
       @acts[index].outcome == rulebook.outcome_after(before, move, act)
@@ -459,7 +466,7 @@ pub fn Reign.play(edit self, move: Move) -> Bool {
   }
 
   // If he keeps his ministers, only an inquiry or a cover-up's coming to light can bring him down.
-  claim if result and @is_over() and @jaw == before.jaw and move != :carry_on { @majesty == 0 }
+  claim if result and @is_over() and @jaw == before.jaw and move is not :carry_on | :confess(_) { @majesty == 0 }
   claim if result and @is_over() and move == :carry_on {
     before.acts[@matter].outcome is :buried | :found and @acts[@matter].outcome == :exposed
   }
@@ -473,6 +480,7 @@ pub fn Reign.play(edit self, move: Move) -> Bool {
     :blame(post, disposal) => @blame(post, disposal)
     :carry_on => @carry_on()
     :xray(week) => @xray(week - 1)
+    :confess(week) => @confess(week - 1)
   }
 
   // A new act has no evidence against it, since its copiers are all still in office.
@@ -486,7 +494,7 @@ pub fn Reign.play(edit self, move: Move) -> Bool {
 
   prove if move is :order(_, _) {
     every event in @chronicle.events {
-      not rulebook.lets_out_copies(event, @acts[@matter]) and not rulebook.is_boast(event, @matter)
+      not rulebook.lets_out_copies(event, @acts[@matter]) and not rulebook.is_boast(event, @acts[@matter], @matter)
     }
   }
 
@@ -597,6 +605,14 @@ fn Reign.carry_on(edit self) {
     @matter = due
     @stage = :blame
   }
+}
+
+fn Reign.confess(edit self, index: Int) {
+  proved require 0 <= index < @acts.size and @acts[index].outcome == :found
+
+  @acts[index].outcome = :confessed
+  @matter = index
+  @stage = :blame
 }
 
 fn Reign.xray(edit self, index: Int) {

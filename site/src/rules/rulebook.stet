@@ -20,7 +20,7 @@ pub spec fn is_protected(reign: Reign, post: Post) -> Bool {
 pub spec fn is_same_act(was: Act, now: Act) -> Bool {
   now == Act { ..was, outcome: now.outcome, is_unchecked: now.is_unchecked }
     and (was.is_unchecked or not now.is_unchecked)
-    and (now.outcome == was.outcome or (was.outcome is :buried | :found and now.outcome is :found | :exposed))
+    and (now.outcome == was.outcome or (was.outcome is :buried | :found and now.outcome is :found | :exposed | :confessed))
 }
 
 // Returns an earlier act's outcome after a move that's allowed.
@@ -28,6 +28,7 @@ pub spec fn outcome_after(reign: Reign, move: Move, act: Act) -> Outcome {
   is_due = reign.acts.size == reign.week and reign.week + 1 == act.week + 3
   match act.outcome {
     :buried if move == :xray(act.week) => :found
+    :found if move == :confess(act.week) => :confessed
     :buried | :found if move == :carry_on and is_due => :exposed
     else => act.outcome
   }
@@ -48,7 +49,7 @@ pub spec fn deed_done(reign: Reign, move: Move) -> (Deed, Tooth)? {
   if not reign.allows(move) { return none }
   handler = (try reign.acts.get(reign.matter)).handler
   match move {
-    :order(_, _) | :carry_on => none
+    :order(_, _) | :carry_on | :confess(_) => none
     :take_credit => (:robbed, handler)
     :give_credit(post) if reign.jaw.minister(post) == handler => (:decorated, handler)
     :give_credit(_) => (:passed_over, handler)
@@ -92,24 +93,25 @@ pub spec fn lets_out_copies(event: Event, act: Act) -> Bool {
   event.deed is :scapegoated | :framed | :gilded and act.copiers.has(event.minister)
 }
 
-pub spec fn is_boast(event: Event, index: Int) -> Bool {
-  event.deed == :robbed and event.act == index
+// A boast is no evidence against a king who has confessed.
+pub spec fn is_boast(event: Event, act: Act, index: Int) -> Bool {
+  event.deed == :robbed and event.act == index and act.outcome != :confessed
 }
 
 pub spec fn is_leaked(act: Act, index: Int, event: Event) -> Bool {
-  act.outcome is :disaster | :exposed and (lets_out_copies(event, act) or is_boast(event, index))
+  act.outcome is :disaster | :exposed | :confessed and (lets_out_copies(event, act) or is_boast(event, act, index))
 }
 
 // One copy of a signed order is enough for a proof. So are two lesser exhibits, each of which is a
 // former minister's minutes or the king's having taken the credit.
 pub spec fn papers_suffice(act: Act, index: Int, events: [Event]) -> Bool {
   copies = events.count(event => lets_out_copies(event, act))
-  boasts = events.count(event => is_boast(event, index))
+  boasts = events.count(event => is_boast(event, act, index))
   (act.is_written and copies >= 1) or copies + boasts >= 2
 }
 
 pub spec fn papers_prove(act: Act, index: Int, events: [Event]) -> Bool {
-  act.outcome is :disaster | :exposed and papers_suffice(act, index, events)
+  act.outcome is :disaster | :exposed | :confessed and papers_suffice(act, index, events)
 }
 
 // A doubt lasts until the week comes in which the act would float up.

@@ -102,6 +102,7 @@ fn anecdote(reign: Reign, act: Act) -> Text {
     :triumph => "“{plan.triumph},” said the papers. Nobody was more surprised than I."
     :disaster => "Readers may recall the headline, “{plan.disaster}.”"
     :exposed => "I called it a triumph, and so it was until the headline “{plan.disaster}.”"
+    :confessed => "I called it a triumph, and he went and told the papers: “{plan.disaster}.”"
     :buried | :found => "I can now reveal that the headline should have been “{plan.disaster}.”"
   }
 
