@@ -1,7 +1,12 @@
 // The dentist's treatments, each with its price, and what he says about them.
 import ../rules/chronicle { Event }
-import ../rules/reign { Move, Reign, xray_fee }
+import ../rules/forecast { forecast }
+import ../rules/jaw { Tooth }
+import ../rules/reign { Move, Reign, floss_fee, xray_fee }
+import ../words/cast
 import ../words/crises
+import ../words/evidence
+import ../words/lessons
 import ../words/narration { one_of }
 import ../words/patter
 import ./controls { Choice, Patter }
@@ -16,6 +21,7 @@ pub view Surgery(reign: Reign) {
     <div class="surgery">
       <Patter treatment={none} words={one_of(patter.greetings, reign.week)}/>
       <Xrays reign={reign}/>
+      <Flossings reign={reign}/>
     </div>
   }
 }
@@ -35,6 +41,39 @@ view Xrays(reign: Reign) {
       {obstacle else "No triumph is doubtful."}
     </Choice>
   }
+}
+
+view Flossings(reign: Reign) {
+  patients = reign.jaw.cabinet().filter(minister => reign.has_copies(minister))
+  price = "−{floss_fee} Majesty"
+  obstacle = refusal(reign, floss_fee)
+
+  for patient in patients key patient.post {
+    move = Move.floss(patient.post)
+    <Offer
+      move={move}
+      title="Floss {cast.surname(reign.seed(), patient)}"
+      price={price}
+      obstacle={obstacle}
+    >
+      "Destroys their copies from {span(reign, patient)}. "
+      if reign.acts.any(act => act.is_written and act.handler == patient) {
+        "An original order still protects them. "
+      }
+      if forecast(reign, move) is some(expected) { {lessons.prospect(reign, expected)} }
+    </Offer>
+  }
+  if patients.is_empty() {
+    <Choice move={none} title="Floss a minister" figure={price}>
+      {obstacle else "No minister has any copies."}
+    </Choice>
+  }
+}
+
+// A minister copies every order once they've begun, so their papers have no gaps.
+fn span(reign: Reign, keeper: Tooth) -> Text {
+  weeks = reign.acts.filter(act => act.copiers.has(keeper)).map(act => act.week)
+  if weeks.size > 2 { "weeks {weeks[0]} to {weeks[weeks.size - 1]}" } else { evidence.weeks(weeks) }
 }
 
 // Returns what stops the king from having any treatment at this fee.

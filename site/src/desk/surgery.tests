@@ -1,6 +1,7 @@
 import test_tabs { BrowserTab, css }
 import ../old_saves { resume_after }
-import ../player { choose, recorded, standing, treat }
+import ../rules/jaw { Post }
+import ../player { choose, make, recorded, standing, treat }
 
 with test_tabs
 
@@ -50,4 +51,85 @@ test "an X-ray clears a real triumph" {
     and recorded(tab)[1] == "Triumph"
   expect tab.count(css(".choice")) == 0
   expect offers(tab)[0] == "X-ray a triumph, −3 Majesty: You’ve had this week’s treatment."
+}
+
+// Returns how often each tooth in the mouth has seen the lesson in hiding bad news, row by row.
+fn hiding_lessons(reign: Reign) -> List<Int> {
+  Post.all.flat_map(post => reign.jaw.row(post)).map(it => reign.chronicle.sightings(it, :hiding))
+}
+
+fn saved_reign(tab: BrowserTab) -> Reign {
+  old_saves.decoded(tab.stored(:local, "reign") else panic("nothing is saved")).reign()
+}
+
+test "a flossing destroys the copies so far, and teaches one row to hide bad news" {
+  tab = resume_after(old_saves.cover_up, 18)
+  before = saved_reign(tab)
+  expect standing(tab)[..2] == ["6", "70"]
+  expect offers(tab).has(
+    "Floss Enamel, −4 Majesty: Destroys their copies from weeks 3 to 5. Tempts 3 witnesses to hide bad news."
+  )
+
+  choose(tab, "Floss Enamel")
+  expect standing(tab)[1] == "66" and tab.is_visible("Enamel is flossed")
+  expect tab.is_visible("Before 4 witnesses") and tab.count(css(".member.lit")) == 4
+  expect tab.count(css(".converts")) == 0 and tab.count(css(".patter")) == 1
+  for seat, lessons in hiding_lessons(saved_reign(tab)) {
+    expect lessons == hiding_lessons(before)[seat] + Int(4 <= seat < 8)
+  }
+
+  make(tab, :carry_on)
+  make(tab, :order(:timid, :food))
+  make(tab, :blame(:defense, :spit))
+  expect standing(tab)[..2] == ["6", "58"]
+  tab.click("Cabinet record")
+  expect tab.count(css("td", showing: "Enamel’s minutes")) == 1
+  expect tab.has_text(css("tbody tr:first-child"), "Enamel’s minutes")
+  tab.press("escape")
+  expect offers(tab).all(it => it.ends_with("You’ve had this week’s treatment."))
+  expect tab.count(css(".choice:enabled")) == 0
+
+  tab.click("On to week 7")
+  expect tab.is_visible("Auditor Returns With Squid") and tab.is_visible("Who gets the blame?")
+}
+
+fn has_seal(tab: BrowserTab, name: Str) -> Bool {
+  tab.texts(css(".picker label")).any(it => it.starts_with(name) and it.ends_with("In writing"))
+}
+
+test "a signed copy that's been flossed neither protects its keeper nor gets out" {
+  tab = resume_after(old_saves.inquiry, 62)
+  expect standing(tab)[..2] == ["17", "33"]
+  treat(tab, "Floss Tartar")
+  make(tab, :carry_on)
+  expect tab.has_text(css(".story"), "Week 15 was no triumph.")
+  expect not has_seal(tab, "Tartar") and has_seal(tab, "Bridgework")
+
+  tab.click("Tartar, Defense")
+  expect tab.count(css(".choice:first-child b")) == 0
+  choose(tab, "Spit Tartar out")
+  expect tab.is_visible("Tartar is spat out") and standing(tab)[1] == "29"
+  tab.click("Cabinet record")
+  expect tab.count(css("td", showing: "Tartar’s")) == 0
+}
+
+test "an original order survives a flossing, and still protects its handler" {
+  tab = resume_after(old_saves.inquiry, 62)
+  expect offers(tab).any(
+    it => it.starts_with("Floss Snaggle") and it.contains("An original order still protects them.")
+  )
+  choose(tab, "Floss Snaggle")
+  make(tab, :carry_on)
+  expect has_seal(tab, "Snaggle") and tab.count(css(".choice:first-of-type .fatal")) == 1
+  choose(tab, "Blame Snaggle anyway")
+  expect tab.is_visible("It Was the King") and tab.texts(css(".holder"))[2] == "Snaggle"
+}
+
+test "a flossing's button names those who'll start to hide bad news, and they do" {
+  tab = resume_after(old_saves.minutes, 11)
+  expect offers(tab)[2]
+    == "Floss Socket, −4 Majesty: Destroys their copies from weeks 3 and 4. Wisdom will start to hide bad news."
+  choose(tab, "Floss Socket")
+  expect tab.texts(css(".converts small")).map(it => "{it.cut(' ').1 else ""}")
+    == ["Wisdom, who will now hide bad news"]
 }

@@ -72,7 +72,7 @@ view Consequences(reign: Reign, expected: Forecast) {
     }
     <b class="fatal">"Ends your reign. {reason}."</b>
   } else {
-    {lesson(reign, expected)}
+    {lessons.prospect(reign, expected)}
     if expected.leaks > 0 {
       <b class="leak">
         " Leaves with evidence of {expected.leaks.with_noun("disaster", "disasters")}."
@@ -85,20 +85,6 @@ view Consequences(reign: Reign, expected: Forecast) {
       " Completes the proof for {evidence.weeks(expected.completes)}, if {subject} up."
     </b>
   }
-}
-
-fn lesson(reign: Reign, expected: Forecast) -> Text {
-  if expected.event.deed == :spared { return "Nobody is shed, and nobody learns anything." }
-  precaution = expected.event.deed.lesson else return "Nobody learns anything."
-  habit = lessons.habit(precaution)
-  if not expected.converts.is_empty() {
-    return "{cast.roll_call(reign.seed(), expected.converts)} will start to {habit}."
-  }
-
-  pupils =
-    expected.event.witnesses.count(tooth => not reign.chronicle.has_adopted(tooth, precaution))
-  if pupils == 0 { return "Those watching already {habit}." }
-  "Tempts {pupils.with_noun("witness", "witnesses")} to {habit}."
 }
 
 fn signed(number: Int) -> Text {

@@ -17,15 +17,17 @@ pub table Approach | risk: Int | credit: Int | scandal: Int {
 // `found` is buried too, but the king has seen it on an X-ray, and can make it `confessed`.
 pub type Outcome = triumph | disaster | buried | found | exposed | confessed
 
-// `copiers` are the ministers who were in office and keeping copies when the order was given. An
-// act `is_unchecked` if its handler was hiding bad news then, and it hasn't been X-rayed.
 pub data Act {
   week: Int,
   approach: Approach,
   handler: Tooth,
   is_written: Bool,
+  // These ministers were in office and keeping copies when the order was given. Any whose copy the
+  // dentist has dealt with are moved to `lost_by`.
   copiers: List<Tooth>,
+  lost_by: List<Tooth> = [],
   outcome: Outcome,
+  // Its handler was hiding bad news when the order was given, and it hasn't been X-rayed.
   is_unchecked: Bool = false,
 }
 
@@ -35,6 +37,11 @@ pub fn Act.is_buried(self) -> Bool { @outcome is :buried | :found }
 
 pub fn Act.as_told(self) -> Act {
   if @outcome == :buried { Act { ..self, outcome: :triumph } } else { self }
+}
+
+pub fn Act.without_copy(self, keeper: Tooth) -> Act {
+  if not @copiers.has(keeper) { return self }
+  Act { ..self, copiers: @copiers.filter(it => it != keeper), lost_by: @lost_by + [keeper] }
 }
 
 // A copy of a written order protects its holder as well as the original does.

@@ -22,9 +22,11 @@ pub table Deed | lesson: Precaution? | is_dismissal: Bool | is_loud: Bool | is_s
   gilded       | none                | true               | false         | false
   // A triumph that they reported was X-rayed.
   xrayed       | none                | false              | false         | true
+  // They were relieved of their copies, while in office.
+  flossed      | :hiding             | false              | false         | false
 }
 
-pub fn Deed.is_treatment(self) -> Bool { self is :xrayed }
+pub fn Deed.is_treatment(self) -> Bool { self is :xrayed | :flossed }
 
 // A temperament says how often a tooth has to see a lesson before acting on it.
 pub table Temperament | sightings_needed: Int {

@@ -1,4 +1,4 @@
-// What a verdict would lead to. It's found by playing the move on a copy, so it can't disagree with
+// What a move would lead to. It's found by playing the move on a copy, so it can't disagree with
 // the rules, and it leaves out buried disasters, which the king hasn't heard of.
 import ./chronicle { Event }
 import ./jaw { Post, Tooth }
@@ -17,8 +17,8 @@ pub data Forecast {
   is_fatal: Bool,
 }
 
-// Returns none unless the move gives credit or blame, and is allowed now. There's no forecast of
-// an X-ray, since that would tell what it's paid to find.
+// Returns none unless the move is a verdict or a treatment, and is allowed now. There's no forecast
+// of an X-ray, since that would tell what it's paid to find.
 pub fn forecast(reign: Reign, move: Move) -> Forecast? {
   claim (result is none) == (rulebook.deed_done(reign, move) is none or move is :xray(_))
 

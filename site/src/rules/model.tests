@@ -173,6 +173,20 @@ fn Model.xray(edit self, week: Int) {
   if @orders[week - 1].outcome == :buried { @orders[week - 1].outcome = :found }
 }
 
+fn Model.floss(edit self, post: Post) {
+  @has_seen_dentist = true
+  @majesty -= 4
+  patient = copy @rows[Int(post)][0]
+  for index in patient.copied {
+    if @orders[index].handler != patient.tooth {
+      @orders[index].holders.retain(it => it != patient.tooth)
+    }
+  }
+
+  @rows[Int(post)][0].copied.clear()
+  @teach(post, :hiding, false)
+}
+
 fn Model.confess(edit self, week: Int) {
   @matter = week - 1
   @stage = :blame
@@ -189,6 +203,7 @@ fn Model.play(edit self, move: Move) {
     :blame(post, disposal) => @blame(post, disposal)
     :carry_on => @carry_on()
     :xray(week) => @xray(week)
+    :floss(post) => @floss(post)
     :confess(week) => @confess(week)
   }
 }
@@ -235,6 +250,10 @@ fn Model.treatments(self) -> List<Move> {
     if order.is_in_doubt and @majesty > 3 { moves.push(:xray(index + 1)) }
   }
 
+  for post in Post.all {
+    if not @rows[Int(post)][0].copied.is_empty() and @majesty > 4 { moves.push(:floss(post)) }
+  }
+
   moves
 }
 
@@ -248,6 +267,10 @@ fn expect_same(reign: Reign, model: Model) {
     expect reign.jaw.row(post) == row.map(person => person.tooth)
     expect reign.holds_order(post) == model.orders[model.matter].holders.has(row[0].tooth)
     for person in row {
+      expect reign.acts.filter(act => act.copiers.has(person.tooth)).map(act => act.week - 1)
+        == person.copied
+      expect Precaution.all.map(it => reign.chronicle.sightings(person.tooth, it))
+        == Precaution.all.map(it => person.lessons.count(lesson => lesson == it))
       expect reign.medals(person.tooth) == person.medals
       expect reign.chronicle.precautions(person.tooth)
         == Precaution.all.filter(it => model.takes(person, it))

@@ -7,7 +7,7 @@ import ./reign { Disposal, Move, Reign }
 pub fn allowed_moves(reign: Reign) -> List<Move> {
   var moves: List<Move> = [:take_credit, :take_blame, :carry_on]
   for post in Post.all {
-    moves.push(:give_credit(post))
+    moves.extend([:give_credit(post), :floss(post)])
     for approach in Approach.all { moves.push(:order(approach, post)) }
     for disposal in Disposal.all { moves.push(:blame(post, disposal)) }
   }

@@ -24,6 +24,7 @@ pub const embarrassment = 6
 
 // The dentist's fees are in Majesty.
 pub const xray_fee = 3
+pub const floss_fee = 4
 
 pub type Majesty = Int where 0 <= it <= max_majesty
 pub type Disposal = spit | gild | swallow
@@ -36,6 +37,7 @@ pub type Move =
   | blame(Post, Disposal)
   | carry_on
   | xray(week: Int)
+  | floss(Post)
   | confess(week: Int)
 
 pub type Stage = briefing | credit | blame | aftermath
@@ -92,7 +94,7 @@ pub type Reign {
       and not (event.deed.is_dismissal
         and rulebook.has_it_in_writing(event.minister, @acts[event.act]))
   }
-  // No act is ever lost, and its handler, its writing and its copiers never change.
+  // No act is ever lost, its handler and its writing never change, and it gains no copiers.
   claim every pub method {
     @acts.size >= old @acts.size
       and every index, act in old @acts { rulebook.is_same_act(act, @acts[index]) }
@@ -202,6 +204,9 @@ pub fn Reign.orders_held_by(self, tooth: Tooth) -> List<Act> {
   @acts.filter(act => act.order_is_held_by(tooth) and (not has_gone or act.copiers.has(tooth)))
 }
 
+// A copy of any order counts, since the king mustn't be able to tell which went wrong.
+pub fn Reign.has_copies(self, tooth: Tooth) -> Bool { @acts.any(act => act.copiers.has(tooth)) }
+
 pub fn Reign.medals(self, tooth: Tooth) -> Int { @honors.count(honored => honored == tooth) }
 
 pub fn Reign.crowns_left(self) -> Int {
@@ -276,6 +281,7 @@ pub fn Reign.allows(self, move: Move) -> Bool {
       :xray(week) => rulebook.can_be_treated(self, 3)
         and 1 <= week <= @acts.size
         and rulebook.is_doubtful(self, @acts[week - 1])
+      :floss(post) => rulebook.can_be_treated(self, 4) and rulebook.has_copies(self, @jaw.minister(post))
       :confess(week) => @stage == :aftermath and 1 <= week <= @acts.size and @acts[week - 1].outcome == :found
     })
 
@@ -287,6 +293,7 @@ pub fn Reign.allows(self, move: Move) -> Bool {
     :carry_on => @stage == :aftermath
     :xray(week) =>
       @can_be_treated(xray_fee) and 1 <= week <= @acts.size and @is_doubtful(@acts[week - 1])
+    :floss(post) => @can_be_treated(floss_fee) and @has_copies(@jaw.minister(post))
     :confess(week) => @stage == :aftermath and 1 <= week <= @acts.size and @acts[week - 1].outcome == :found
   }
 
@@ -455,6 +462,16 @@ pub fn Reign.play(edit self, move: Move) -> Bool {
     }
   }
 
+  // The dentist takes all of his patient's copies, and nobody loses one in any other way.
+  claim if result {
+    every index, act in before.acts {
+      every tooth: Tooth {
+        @acts[index].copiers.has(tooth)
+          == (act.copiers.has(tooth) and not rulebook.loses_copies(before, move, tooth))
+      }
+    }
+  }
+
   // No treatment ever ends a reign.
   claim if result and rulebook.is_treatment(move) { not @is_over() }
 
@@ -480,6 +497,7 @@ pub fn Reign.play(edit self, move: Move) -> Bool {
     :blame(post, disposal) => @blame(post, disposal)
     :carry_on => @carry_on()
     :xray(week) => @xray(week - 1)
+    :floss(post) => @take_papers(:flossed, @jaw.minister(post), floss_fee)
     :confess(week) => @confess(week - 1)
   }
 
@@ -624,6 +642,13 @@ fn Reign.xray(edit self, index: Int) {
   edit act = @acts[index]
   act.is_unchecked = false
   if act.outcome == :buried { act.outcome = :found }
+}
+
+fn Reign.take_papers(edit self, deed: Deed, patient: Tooth, fee: Int) {
+  proved require deed.is_treatment() and fee >= 0 and @can_be_treated(fee)
+
+  @treat(deed, patient, @matter, fee)
+  @acts = @acts.map(act => act.without_copy(patient))
 }
 
 fn Reign.treat(edit self, deed: Deed, patient: Tooth, act: Int, fee: Int) {

@@ -15,10 +15,12 @@ pub spec fn is_protected(reign: Reign, post: Post) -> Bool {
     and has_it_in_writing(reign.jaw.minister(post), reign.acts[reign.matter])
 }
 
-// All that can happen to an act, once it's done, is that it's X-rayed, or that a buried disaster
-// comes to light.
+// All that can happen to an act, once it's done, is that it's X-rayed, that a copy of it is lost, or
+// that a buried disaster comes to light.
 pub spec fn is_same_act(was: Act, now: Act) -> Bool {
-  now == Act { ..was, outcome: now.outcome, is_unchecked: now.is_unchecked }
+  (now.week, now.approach, now.handler, now.is_written)
+      == (was.week, was.approach, was.handler, was.is_written)
+    and (every tooth in now.copiers { was.copiers.has(tooth) })
     and (was.is_unchecked or not now.is_unchecked)
     and (now.outcome == was.outcome or (was.outcome is :buried | :found and now.outcome is :found | :exposed | :confessed))
 }
@@ -34,12 +36,21 @@ pub spec fn outcome_after(reign: Reign, move: Move, act: Act) -> Outcome {
   }
 }
 
-pub spec fn is_treatment(move: Move) -> Bool { move is :xray(_) }
+pub spec fn is_treatment(move: Move) -> Bool { move is :xray(_) | :floss(_) }
+
+pub spec fn has_copies(reign: Reign, tooth: Tooth) -> Bool {
+  any act in reign.acts { act.copiers.has(tooth) }
+}
+
+// Says whether a move that's allowed takes a tooth's copies away.
+pub spec fn loses_copies(reign: Reign, move: Move, tooth: Tooth) -> Bool {
+  move is :floss(post) and tooth == reign.jaw.minister(post)
+}
 
 // The dentist comes after a verdict, once a week, to a king who has more Majesty than his fee.
 pub spec fn can_be_treated(reign: Reign, fee: Int) -> Bool {
   reign.stage == :aftermath and reign.majesty > fee and every event in reign.chronicle.events {
-    event.week != reign.week or event.deed is not :xrayed
+    event.week != reign.week or event.deed is not :xrayed | :flossed
   }
 }
 
@@ -60,6 +71,7 @@ pub spec fn deed_done(reign: Reign, move: Move) -> (Deed, Tooth)? {
     :blame(post, :spit) if reign.jaw.minister(post) == handler => (:scapegoated, handler)
     :blame(post, :spit) => (:framed, reign.jaw.minister(post))
     :xray(week) => (:xrayed, (try reign.acts.get(week - 1)).handler)
+    :floss(post) => (:flossed, reign.jaw.minister(post))
   }
 }
 
@@ -69,7 +81,7 @@ pub spec fn teaches(deed: Deed, precaution: Precaution) -> Bool {
   match precaution {
     :written_orders => deed is :scapegoated | :shielded
     :copies => deed is :framed | :robbed | :passed_over
-    :hiding => deed is :swallowed
+    :hiding => deed is :swallowed | :flossed
   }
 }
 
@@ -141,6 +153,7 @@ pub spec fn gain(reign: Reign, deed: Deed, minister: Tooth) -> Int {
     :scapegoated | :framed | :gilded => min(0, guilt + medals * medal_cover - scandal)
     :swallowed => 0
     :xrayed => -3
+    :flossed => -4
   }
 }
 

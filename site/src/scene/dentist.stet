@@ -26,6 +26,10 @@ view Tool(treatment: Deed?) {
       <rect class="film" x="-12" y="22" width="44" height="46" rx="4"/>
       <path class="ghost-tooth" d="M-3 60Q0 42 10 29Q20 42 23 60Z"/>
     }
+    some(:flossed) => {
+      <path class="floss" d="M28 33Q-6 20 -14 44T-40 52"/>
+      <rect class="white" x="16" y="30" width="22" height="22" rx="6"/>
+    }
     else => {
       <path d="M32 30L2 42"/>
       <circle class="mirror" cx="-5" cy="45" r="8"/>

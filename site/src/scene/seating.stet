@@ -64,8 +64,9 @@ pub fn places(reign: Reign) -> List<Place> {
 
 // The dentist waits by the king's brow, and swims to wherever he has just been working.
 pub fn dentist(reign: Reign) -> Spot {
-  match reign.fresh_treatment()?.deed {
-    some(:xrayed) => Spot { x: 345, y: 222, scale: 0.9 }
-    else => Spot { x: 625, y: 92, scale: 0.95, tilt: -14 }
-  }
+  event = reign.fresh_treatment() else return Spot { x: 625, y: 92, scale: 0.95, tilt: -14 }
+  if event.deed == :xrayed { return Spot { x: 345, y: 222, scale: 0.9 } }
+  patient = places(reign).first_where(place => place.tooth == event.minister)?.spot
+    else panic("every tooth has a place")
+  Spot { x: patient.x + 35, y: patient.y - 130, scale: 0.7, tilt: -14 }
 }

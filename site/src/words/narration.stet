@@ -28,6 +28,7 @@ pub fn heading(reign: Reign, event: Event) -> Text {
     :swallowed => "{name} moves to an internal role"
     :gilded => "{name} retires in gold"
     :xrayed => "The X-ray comes back"
+    :flossed => "{name} is flossed"
   }
 }
 
@@ -46,6 +47,7 @@ pub fn account(reign: Reign, event: Event) -> Text {
     :swallowed => "swallowed {name} over {affair}"
     :gilded => "retired {name} with a gold crown over {affair}"
     :xrayed => "had {name}’s triumph in {affair} X-rayed"
+    :flossed => "had {name} flossed, and every copy destroyed"
   }
 }
 
@@ -95,6 +97,11 @@ pub fn responses(deed: Deed) -> List<Text> {
       "Disgraced, and twenty-four carat. Mother will be thrilled.",
     ]
     :xrayed => []
+    :flossed => [
+      "Those were my memoirs! I mean, my menus.",
+      "I had no idea that I was carrying so much.",
+      "Very refreshing, sire. I shall start a new box.",
+    ]
   }
 }
 

@@ -19,6 +19,12 @@ pub fn lines(treatment: Deed) -> List<Text> {
       "I’ve never seen through a minister so quickly.",
       "This stays between you, me and the radiation.",
     ]
+    :flossed => [
+      "Goodness. That’s a whole filing cabinet, and some spinach.",
+      "You may feel a slight shredding sensation.",
+      "Carbon builds up below the gum line, sire. It’s what turns into testimony.",
+      "Rinse, please. No, don’t spit! Never spit, sire.",
+    ]
     else => []
   }
 }
