@@ -19,8 +19,8 @@ pub view Aftermath(reign: Reign) {
   responses = narration.responses(event.deed)
   heir = event.minister.next_in_row()
 
-  // A cover-up can come to light after its handler has gone.
-  was_present = event.deed.is_dismissal or reign.jaw.seats(event.minister)
+  // A cover-up can come to light after its handler has gone, but the dentist goes to the seabed.
+  was_present = event.deed.is_dismissal or event.deed == :capped or reign.jaw.seats(event.minister)
 
   // Counting the deeds of this kind keeps a line from being used twice running.
   precedents = reign.chronicle.events.count(it => it.deed == event.deed) - 1

@@ -22,6 +22,7 @@ pub view Surgery(reign: Reign) {
       <Patter treatment={none} words={one_of(patter.greetings, reign.week)}/>
       <Xrays reign={reign}/>
       <Flossings reign={reign}/>
+      <Caps reign={reign}/>
     </div>
   }
 }
@@ -66,6 +67,39 @@ view Flossings(reign: Reign) {
   if patients.is_empty() {
     <Choice move={none} title="Floss a minister" figure={price}>
       {obstacle else "No minister has any copies."}
+    </Choice>
+  }
+}
+
+view Caps(reign: Reign) {
+  patients = reign.jaw.shed.reversed().filter(tooth => reign.has_papers_at_large(tooth))
+  price = "−1 gold crown"
+  obstacle: Text? = if reign.crowns_left() == 0 {
+    "You have no gold crowns left."
+  } else {
+    refusal(reign, 0)
+  }
+
+  for patient in patients key (patient.post, patient.number) {
+    move = Move.cap(patient)
+    <Offer
+      move={move}
+      title="Cap {cast.surname(reign.seed(), patient)}"
+      price={price}
+      obstacle={obstacle}
+    >
+      "Their papers from {span(reign, patient)} stop being evidence, for good. "
+      if forecast(reign, move) is some(expected) {
+        {lessons.prospect(reign, expected)}
+        if not expected.undoes.is_empty() {
+          <b class="relief">" Undoes the proof for {evidence.weeks(expected.undoes)}."</b>
+        }
+      }
+    </Offer>
+  }
+  if patients.is_empty() {
+    <Choice move={none} title="Cap a former minister" figure={price}>
+      {obstacle else "Nobody has papers at large."}
     </Choice>
   }
 }

@@ -1,4 +1,4 @@
-import test_tabs { BrowserTab, css }
+import test_tabs { BrowserTab, css, wait }
 import ../old_saves { resume_after }
 import ../rules/jaw { Post }
 import ../player { choose, make, recorded, standing, treat }
@@ -37,6 +37,9 @@ test "an X-ray finds a buried disaster, which stays buried" {
   ]
   expect tab.texts(css(".desk .primary"))
     == ["On to week 7 Will end your reign. Week 4’s disaster floats up with its proof out."]
+
+  expect offers(tab).last() == "Cap Enamel, −1 gold crown: You’ve had this week’s treatment."
+  expect tab.is_disabled(css(".choice", showing: "Cap Enamel"))
 
   tab.click(css(".desk .primary"))
   expect tab.is_visible("It Was the King") and recorded(tab)[3] == "Cover-up"
@@ -132,4 +135,43 @@ test "a flossing's button names those who'll start to hide bad news, and they do
   choose(tab, "Floss Socket")
   expect tab.texts(css(".converts small")).map(it => "{it.cut(' ').1 else ""}")
     == ["Wisdom, who will now hide bad news"]
+}
+
+test "a cap costs a crown, and takes a former minister's papers out of the evidence" {
+  tab = resume_after(old_saves.cover_up, 21)
+  expect tab.count(css(".cap")) == 0
+  expect offers(tab).filter(it => it.starts_with("Cap")) == [
+    "Cap Enamel, −1 gold crown: Their papers from weeks 3 to 6 stop being evidence, for good. Nobody learns anything. Undoes the proof for week 4.",
+  ]
+
+  choose(tab, "Cap Enamel")
+  if each(false, true) { tab.reload() }
+  expect standing(tab)[..3] == ["6", "62", "2"] and tab.is_visible("Enamel is capped")
+  expect tab.count(css(".scene .cap")) == 1
+    and tab.count(css(".fallen[aria-label='Dr. Enamel'] .cap")) == 1
+  expect tab.count(css(".member.lit")) == 0
+
+  tab.click("On to week 7")
+  wait(500ms)
+  tab.click("Cabinet record")
+  expect tab.texts(css("tbody tr:nth-child(3) > *"))[4..] == ["Cover-up", "the King’s own boast"]
+  tab.press("escape")
+  expect tab.texts(css(".stakes")).last() == "−27 Majesty"
+  make(tab, :take_blame)
+  expect standing(tab)[..2] == ["7", "35"]
+  expect offers(tab).last() == "Cap a former minister, −1 gold crown: Nobody has papers at large."
+}
+
+test "a king who's too poor is told why, and no treatment takes his last Majesty" {
+  tab = resume_after(old_saves.inquiry, 60)
+  make(tab, :order(:bold, :food))
+  choose(tab, "Spit Lockjaw out")
+  expect standing(tab)[1..3] == ["4", "0"]
+  listed = offers(tab)
+  expect listed.has("Floss Tartar, −4 Majesty: You need more than 4 Majesty.")
+  expect listed.has("Cap Plaque, −1 gold crown: You have no gold crowns left.")
+  expect tab.texts(css(".choice:enabled strong")) == ["X-ray week 15", "X-ray week 16"]
+
+  choose(tab, "X-ray week 15")
+  expect standing(tab)[1] == "1" and not tab.is_visible("The Memoirs")
 }

@@ -67,8 +67,7 @@ pub fn Act.exhibit(self, index: Int, event: Event) -> Exhibit? {
   claim if result == :signed_copy { @order_is_held_by(event.minister) }
 
   if event.deed == :robbed and event.act == index and @outcome != :confessed { return :boast }
-  is_at_large = event.deed.is_dismissal and event.deed != :swallowed
-  if not is_at_large or not @copiers.has(event.minister) { return none }
+  if not event.lets_out() or not @copiers.has(event.minister) { return none }
   if @is_written { :signed_copy } else { :minutes }
 }
 

@@ -24,9 +24,11 @@ pub table Deed | lesson: Precaution? | is_dismissal: Bool | is_loud: Bool | is_s
   xrayed       | none                | false              | false         | true
   // They were relieved of their copies, while in office.
   flossed      | :hiding             | false              | false         | false
+  // They were paid for their papers, after they had left.
+  capped       | none                | false              | false         | true
 }
 
-pub fn Deed.is_treatment(self) -> Bool { self is :xrayed | :flossed }
+pub fn Deed.is_treatment(self) -> Bool { self is :xrayed | :flossed | :capped }
 
 // A temperament says how often a tooth has to see a lesson before acting on it.
 pub table Temperament | sightings_needed: Int {
@@ -45,6 +47,9 @@ pub fn temperament(seed: u32, tooth: Tooth) -> Temperament {
 
 // `act` is the position, among the reign's acts, of the one that was X-rayed or in the news.
 pub data Event { week: Int, act: Int, deed: Deed, minister: Tooth, witnesses: List<Tooth> }
+
+// Says whether this event let its minister out of the mouth, with whatever they were carrying.
+pub fn Event.lets_out(self) -> Bool { @deed.is_dismissal and @deed != :swallowed }
 
 pub fn Event.teaches(self, tooth: Tooth, precaution: Precaution) -> Bool {
   @deed.lesson == precaution and @witnesses.has(tooth)
@@ -137,4 +142,9 @@ pub fn Chronicle.departures(self) -> List<Event> {
 
 pub fn Chronicle.departure(self, tooth: Tooth) -> Event? {
   @events.first_where(event => event.deed.is_dismissal and event.minister == tooth)
+}
+
+// Returns the weeks in which a deed was done to a tooth.
+pub fn Chronicle.weeks_of(self, deed: Deed, tooth: Tooth) -> List<Int> {
+  @events.filter(event => event.deed == deed and event.minister == tooth).map(event => event.week)
 }

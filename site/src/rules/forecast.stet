@@ -12,8 +12,10 @@ pub data Forecast {
   converts: List<Tooth>,
   // This counts the known disasters that the move lets out evidence of.
   leaks: Int,
-  // These are the weeks of the orders that may yet float up, and whose proof the move completes.
+  // These are the weeks of the orders that may yet float up, and whose proof the move completes or
+  // undoes.
   completes: List<Int>,
+  undoes: List<Int>,
   is_fatal: Bool,
 }
 
@@ -33,6 +35,7 @@ pub fn forecast(reign: Reign, move: Move) -> Forecast? {
     converts: after.chronicle.converts(),
     leaks: leaks(after, event),
     completes: proofs_only_in(after, reign),
+    undoes: proofs_only_in(reign, after),
     is_fatal: after.is_over(),
   }
 }

@@ -30,6 +30,7 @@ data Order {
 data Model {
   seed: u32,
   rows: List<List<Person>>,
+  seabed: List<Person> = [],
   orders: List<Order> = [],
   matter: Int = 0,
   week: Int = 1,
@@ -137,9 +138,12 @@ fn Model.blame(edit self, post: Post, disposal: Disposal) {
 
   soaked_up = 8 * victim.medals + if is_guilty { 18 } else { 12 }
   @settle(min(0, soaked_up - @scandal()))
-  for index in victim.copied {
-    @orders[index].evidence += if @orders[index].holders.is_empty() { 1 } else { 2 }
-  }
+  @seabed.push(victim)
+  for index in victim.copied { @orders[index].evidence += @weight_of_copy(index) }
+}
+
+fn Model.weight_of_copy(self, index: Int) -> Int {
+  if @orders[index].holders.is_empty() { 1 } else { 2 }
 }
 
 fn Model.settle(edit self, gain: Int) {
@@ -187,6 +191,13 @@ fn Model.floss(edit self, post: Post) {
   @teach(post, :hiding, false)
 }
 
+fn Model.cap(edit self, tooth: Tooth) {
+  @has_seen_dentist = true
+  @crowns -= 1
+  patient = @seabed.remove(@seabed.find_where(it => it.tooth == tooth) else panic("nobody to cap"))
+  for index in patient.copied { @orders[index].evidence -= @weight_of_copy(index) }
+}
+
 fn Model.confess(edit self, week: Int) {
   @matter = week - 1
   @stage = :blame
@@ -204,6 +215,7 @@ fn Model.play(edit self, move: Move) {
     :carry_on => @carry_on()
     :xray(week) => @xray(week)
     :floss(post) => @floss(post)
+    :cap(tooth) => @cap(tooth)
     :confess(week) => @confess(week)
   }
 }
@@ -252,6 +264,10 @@ fn Model.treatments(self) -> List<Move> {
 
   for post in Post.all {
     if not @rows[Int(post)][0].copied.is_empty() and @majesty > 4 { moves.push(:floss(post)) }
+  }
+
+  for person in @seabed {
+    if not person.copied.is_empty() and @crowns > 0 { moves.push(:cap(person.tooth)) }
   }
 
   moves

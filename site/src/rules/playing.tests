@@ -12,6 +12,7 @@ pub fn allowed_moves(reign: Reign) -> List<Move> {
     for disposal in Disposal.all { moves.push(:blame(post, disposal)) }
   }
 
+  for tooth in reign.jaw.shed + reign.jaw.cabinet() { moves.push(:cap(tooth)) }
   for week in 0..=reign.week + 1 { moves.extend([:xray(week), :confess(week)]) }
 
   moves.filter(move => reign.allows(move))

@@ -38,6 +38,7 @@ pub type Move =
   | carry_on
   | xray(week: Int)
   | floss(Post)
+  | cap(Tooth)
   | confess(week: Int)
 
 pub type Stage = briefing | credit | blame | aftermath
@@ -64,7 +65,7 @@ pub type Reign {
   claim @week >= 1 and @week - 1 <= @acts.size <= @week
   claim if @stage == :briefing { @acts.size == @week - 1 }
   claim every index, act in @acts { act.week == index + 1 }
-  claim @chronicle.events.count(it => it.deed == :gilded) <= gold_crowns
+  claim @chronicle.events.count(it => it.deed is :gilded | :capped) <= gold_crowns
   // No disaster stays buried past its time, or floats up before it.
   claim every act in @acts {
     if act.outcome is :buried | :found { @week < act.week + weeks_buried }
@@ -207,10 +208,15 @@ pub fn Reign.orders_held_by(self, tooth: Tooth) -> List<Act> {
 // A copy of any order counts, since the king mustn't be able to tell which went wrong.
 pub fn Reign.has_copies(self, tooth: Tooth) -> Bool { @acts.any(act => act.copiers.has(tooth)) }
 
+// Nobody's papers are at large while they're in office, or once they've been swallowed.
+pub fn Reign.has_papers_at_large(self, tooth: Tooth) -> Bool {
+  @has_copies(tooth) and @chronicle.events.any(event => event.minister == tooth and event.lets_out())
+}
+
 pub fn Reign.medals(self, tooth: Tooth) -> Int { @honors.count(honored => honored == tooth) }
 
 pub fn Reign.crowns_left(self) -> Int {
-  gold_crowns - @chronicle.events.count(event => event.deed == :gilded)
+  gold_crowns - @chronicle.events.count(event => event.deed is :gilded | :capped)
 }
 
 pub fn Reign.weeks_until_hungry(self) -> Int {
@@ -273,7 +279,7 @@ pub fn Reign.allows(self, move: Move) -> Bool {
       :take_credit | :give_credit(_) => @stage == :credit
       :take_blame | :blame(_, :spit) => @stage == :blame
       :blame(_, :gild) =>
-        @stage == :blame and @chronicle.events.count(it => it.deed == :gilded) < gold_crowns
+        @stage == :blame and rulebook.crowns_spent(self) < gold_crowns
       :blame(_, :swallow) => @stage == :blame and every event in @chronicle.events {
         if event.deed == :swallowed { @week >= event.week + weeks_to_digest }
       }
@@ -282,6 +288,7 @@ pub fn Reign.allows(self, move: Move) -> Bool {
         and 1 <= week <= @acts.size
         and rulebook.is_doubtful(self, @acts[week - 1])
       :floss(post) => rulebook.can_be_treated(self, 4) and rulebook.has_copies(self, @jaw.minister(post))
+      :cap(tooth) => rulebook.can_be_treated(self, 0) and rulebook.crowns_spent(self) < gold_crowns and rulebook.has_papers_at_large(self, tooth)
       :confess(week) => @stage == :aftermath and 1 <= week <= @acts.size and @acts[week - 1].outcome == :found
     })
 
@@ -294,6 +301,7 @@ pub fn Reign.allows(self, move: Move) -> Bool {
     :xray(week) =>
       @can_be_treated(xray_fee) and 1 <= week <= @acts.size and @is_doubtful(@acts[week - 1])
     :floss(post) => @can_be_treated(floss_fee) and @has_copies(@jaw.minister(post))
+    :cap(tooth) => @can_be_treated(0) and @crowns_left() > 0 and @has_papers_at_large(tooth)
     :confess(week) => @stage == :aftermath and 1 <= week <= @acts.size and @acts[week - 1].outcome == :found
   }
 
@@ -498,6 +506,7 @@ pub fn Reign.play(edit self, move: Move) -> Bool {
     :carry_on => @carry_on()
     :xray(week) => @xray(week - 1)
     :floss(post) => @take_papers(:flossed, @jaw.minister(post), floss_fee)
+    :cap(tooth) => @take_papers(:capped, tooth, 0)
     :confess(week) => @confess(week - 1)
   }
 
@@ -646,6 +655,7 @@ fn Reign.xray(edit self, index: Int) {
 
 fn Reign.take_papers(edit self, deed: Deed, patient: Tooth, fee: Int) {
   proved require deed.is_treatment() and fee >= 0 and @can_be_treated(fee)
+  proved require deed != :capped or @crowns_left() > 0
 
   @treat(deed, patient, @matter, fee)
   @acts = @acts.map(act => act.without_copy(patient))
@@ -653,6 +663,7 @@ fn Reign.take_papers(edit self, deed: Deed, patient: Tooth, fee: Int) {
 
 fn Reign.treat(edit self, deed: Deed, patient: Tooth, act: Int, fee: Int) {
   proved require deed.is_treatment() and fee >= 0 and @can_be_treated(fee) and 0 <= act < @acts.size
+  proved require deed != :capped or @crowns_left() > 0
 
   seen_by = witnesses(@jaw, patient, deed)
   @chronicle.record(Event { week: @week, act, deed, minister: patient, witnesses: seen_by })

@@ -36,21 +36,32 @@ pub spec fn outcome_after(reign: Reign, move: Move, act: Act) -> Outcome {
   }
 }
 
-pub spec fn is_treatment(move: Move) -> Bool { move is :xray(_) | :floss(_) }
+pub spec fn is_treatment(move: Move) -> Bool { move is :xray(_) | :floss(_) | :cap(_) }
 
 pub spec fn has_copies(reign: Reign, tooth: Tooth) -> Bool {
   any act in reign.acts { act.copiers.has(tooth) }
 }
 
+pub spec fn has_papers_at_large(reign: Reign, tooth: Tooth) -> Bool {
+  has_copies(reign, tooth) and any event in reign.chronicle.events {
+    event.minister == tooth and event.deed is :scapegoated | :framed | :gilded
+  }
+}
+
+// Retirements and caps draw on the same crowns.
+pub spec fn crowns_spent(reign: Reign) -> Int {
+  reign.chronicle.events.count(event => event.deed is :gilded | :capped)
+}
+
 // Says whether a move that's allowed takes a tooth's copies away.
 pub spec fn loses_copies(reign: Reign, move: Move, tooth: Tooth) -> Bool {
-  move is :floss(post) and tooth == reign.jaw.minister(post)
+  move == :cap(tooth) or (move is :floss(post) and tooth == reign.jaw.minister(post))
 }
 
 // The dentist comes after a verdict, once a week, to a king who has more Majesty than his fee.
 pub spec fn can_be_treated(reign: Reign, fee: Int) -> Bool {
   reign.stage == :aftermath and reign.majesty > fee and every event in reign.chronicle.events {
-    event.week != reign.week or event.deed is not :xrayed | :flossed
+    event.week != reign.week or event.deed is not :xrayed | :flossed | :capped
   }
 }
 
@@ -72,6 +83,7 @@ pub spec fn deed_done(reign: Reign, move: Move) -> (Deed, Tooth)? {
     :blame(post, :spit) => (:framed, reign.jaw.minister(post))
     :xray(week) => (:xrayed, (try reign.acts.get(week - 1)).handler)
     :floss(post) => (:flossed, reign.jaw.minister(post))
+    :cap(tooth) => (:capped, tooth)
   }
 }
 
@@ -86,10 +98,10 @@ pub spec fn teaches(deed: Deed, precaution: Precaution) -> Bool {
 }
 
 // A row sees everything that's done to its minister, and the other ministers notice three things.
-// Whoever is removed is past learning, and nobody sees an X-ray.
+// Whoever is removed is past learning, and nobody sees an X-ray or a capping.
 pub spec fn sees(jaw: Jaw, tooth: Tooth, deed: Deed, minister: Tooth) -> Bool {
   place = tooth.number - jaw.minister(tooth.post).number
-  if deed is :xrayed { return false }
+  if deed is :xrayed | :capped { return false }
   if tooth == minister and removes(deed) { return false }
   if tooth.post == minister.post { return 0 <= place <= 3 }
   place == 0 and deed is :swallowed | :scapegoated | :shielded
@@ -151,7 +163,7 @@ pub spec fn gain(reign: Reign, deed: Deed, minister: Tooth) -> Int {
     :spared => -scandal
     :shielded => -scandal - embarrassment
     :scapegoated | :framed | :gilded => min(0, guilt + medals * medal_cover - scandal)
-    :swallowed => 0
+    :swallowed | :capped => 0
     :xrayed => -3
     :flossed => -4
   }

@@ -14,6 +14,7 @@
 .pupil { stroke-width: 8 }
 .badge { stroke: #1c9a6b }
 .floss { stroke: #b8ffe0 }
+.gold { fill: var(--gold) }
 .mirror { fill: #e4edf0 }
 .film { fill: #10304a; stroke: #e4edf0 }
 .ghost-tooth { fill: #bfe9ff; stroke: none }

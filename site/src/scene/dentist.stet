@@ -30,6 +30,7 @@ view Tool(treatment: Deed?) {
       <path class="floss" d="M28 33Q-6 20 -14 44T-40 52"/>
       <rect class="white" x="16" y="30" width="22" height="22" rx="6"/>
     }
+    some(:capped) => <path class="gold" d="M-6 62L-10 32L3 42L12 26L21 42L34 32L30 62Z"/>
     else => {
       <path d="M32 30L2 42"/>
       <circle class="mirror" cx="-5" cy="45" r="8"/>

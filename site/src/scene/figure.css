@@ -20,6 +20,8 @@
 .hair.gray { fill: #aeb4ba; stroke-width: 2 }
 .spectacles { stroke: #9c5a1e }
 .rouge { stroke: #f29a9a; stroke-width: 13 }
+.cap { fill: #ffb400; stroke-width: 4 }
+.jewels { stroke: #c22f45; stroke-width: 11 }
 .hat { fill: #f08fb4 }
 
 .quill { fill: #ff8a3c }

@@ -26,6 +26,12 @@ pub view Figure(reign: Reign, tooth: Tooth) {
       is_bitter={fate is not none and fate != :gilded}
     />
     <Grooming rank={cast.rank(reign.seed(), tooth)}/>
+    if not reign.chronicle.weeks_of(:capped, tooth).is_empty() {
+      <g class="cap">
+        <path d="M-33 -82L-42 -126L-19 -110L0 -132L19 -110L42 -126L33 -82Q0 -92 -33 -82Z"/>
+        <path class="jewels" d="M-19 -97v.1M0 -101v.1M19 -97v.1"/>
+      </g>
+    }
     <path fill={color(tooth.post)} d="M0 -11L-16 -19V-3ZM0 -11L16 -19V-3Z"/>
     for precaution in reign.chronicle.precautions(tooth) {
       <Gear precaution={precaution}/>

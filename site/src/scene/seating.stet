@@ -68,5 +68,6 @@ pub fn dentist(reign: Reign) -> Spot {
   if event.deed == :xrayed { return Spot { x: 345, y: 222, scale: 0.9 } }
   patient = places(reign).first_where(place => place.tooth == event.minister)?.spot
     else panic("every tooth has a place")
-  Spot { x: patient.x + 35, y: patient.y - 130, scale: 0.7, tilt: -14 }
+  height = if event.deed == :capped { 85 } else { 130 }
+  Spot { x: patient.x + 35, y: patient.y - height, scale: 0.7, tilt: -14 }
 }

@@ -29,6 +29,7 @@ pub fn heading(reign: Reign, event: Event) -> Text {
     :gilded => "{name} retires in gold"
     :xrayed => "The X-ray comes back"
     :flossed => "{name} is flossed"
+    :capped => "{name} is capped"
   }
 }
 
@@ -48,6 +49,7 @@ pub fn account(reign: Reign, event: Event) -> Text {
     :gilded => "retired {name} with a gold crown over {affair}"
     :xrayed => "had {name}’s triumph in {affair} X-rayed"
     :flossed => "had {name} flossed, and every copy destroyed"
+    :capped => "had {name} capped in gold, and their papers sealed up for good"
   }
 }
 
@@ -101,6 +103,11 @@ pub fn responses(deed: Deed) -> List<Text> {
       "Those were my memoirs! I mean, my menus.",
       "I had no idea that I was carrying so much.",
       "Very refreshing, sire. I shall start a new box.",
+    ]
+    :capped => [
+      "Papers? I was never much of a reader.",
+      "It’s all going dark and expensive.",
+      "I had a story to tell, but it doesn’t go with the gold.",
     ]
   }
 }

@@ -25,6 +25,12 @@ pub fn lines(treatment: Deed) -> List<Text> {
       "Carbon builds up below the gum line, sire. It’s what turns into testimony.",
       "Rinse, please. No, don’t spit! Never spit, sire.",
     ]
+    :capped => [
+      "I do house calls, sire. Even when the house is a patch of sand.",
+      "The nerve is quite dead now. Gold does that.",
+      "A snug fit. Not a word will get out of there.",
+      "It isn’t a bribe, sire. It’s restorative work.",
+    ]
     else => []
   }
 }
