@@ -6,6 +6,7 @@ import ../rules/reign { Reign }
 import ../scene/figure { Emblem, Portrait }
 import ../words/cast
 import ../words/crises
+import ../words/evidence
 import ../words/lessons
 import ../words/narration
 import ./folder { Folder }
@@ -19,6 +20,8 @@ table character(temper: Temperament) -> Str {
 pub view Dossier(reign: Reign, tooth: Tooth, on.close) {
   name = cast.full_name(reign.seed(), tooth)
   medals = reign.medals(tooth)
+  flossings = reign.chronicle.weeks_of(:flossed, tooth)
+  cappings = reign.chronicle.weeks_of(:capped, tooth)
 
   <Folder label="Dossier on {name}" on.close={on.close()}>
     <div class="subject">
@@ -29,6 +32,8 @@ pub view Dossier(reign: Reign, tooth: Tooth, on.close) {
         <p class="remark">
           {character(temperament(reign.seed(), tooth))}
           if medals > 0 { " Has {medals.with_noun("medal", "medals")}." }
+          if not flossings.is_empty() { " Flossed in {evidence.weeks(flossings)}." }
+          if not cappings.is_empty() { " Capped in {evidence.weeks(cappings)}." }
         </p>
       </div>
     </div>
@@ -46,6 +51,11 @@ pub view Dossier(reign: Reign, tooth: Tooth, on.close) {
       reign={reign}
       title="Has copies about these disasters"
       acts={reign.acts.filter(act => act.is_known_disaster() and act.copiers.has(tooth))}
+    />
+    <Holdings
+      reign={reign}
+      title="Lost these papers to the dentist"
+      acts={reign.acts.filter(act => act.lost_by.has(tooth))}
     />
     <Memories reign={reign} tooth={tooth}/>
   </Folder>

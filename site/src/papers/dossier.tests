@@ -91,3 +91,41 @@ test "a minister who was spat out doesn't think the world of the king" {
   expect not tab.is_visible("Nothing yet, and thinks the world of you.")
   expect tab.is_visible("Nothing, and never saw it coming.")
 }
+
+// Enamel is flossed in week 6, copies that week's order, is spat out, and is capped in week 7.
+fn flossed_and_capped() -> List<Move> {
+  old_saves.decoded(old_saves.cover_up).moves[..18] + [
+    :floss(:defense),
+    :carry_on,
+    :order(:timid, :food),
+    :blame(:defense, :spit),
+    :carry_on,
+    :take_blame,
+    :cap(Tooth { post: :defense, number: 0 }),
+  ]
+}
+
+test "a dossier tells of the papers that its tooth has lost, and of the flossings that it saw" {
+  tab = resume(4000000001, flossed_and_capped()[..19])
+  flossing = "Week 6. You had Enamel flossed, and every copy destroyed."
+  tab.click("Dr. Enamel")
+  expect tab.has_text(css(".subject"), "Flossed in week 6.") and tab.is_visible(flossing)
+  expect tab.texts(css("dialog h3")) == ["Lost these papers to the dentist", "Has witnessed"]
+  expect tab.texts(css(".holdings")) == ["School Dinner Mix-Up, Octopus Audit, Loan Shark Affair"]
+
+  tab.click("Close")
+  tab.click("Lady Mandible")
+  expect tab.is_visible(flossing) and tab.count(css(".holdings")) == 0
+  tab.click("Close")
+  tab.click("Dame Cuspid")
+  expect not tab.is_visible(flossing)
+}
+
+test "a capped minister's dossier has every paper as lost" {
+  tab = resume(4000000001, flossed_and_capped())
+  tab.press_in("Dr. Enamel", "enter")
+  expect tab.has_text(css(".subject"), "Flossed in week 6. Capped in week 7.")
+  expect tab.texts(css("dialog h3")) == ["Lost these papers to the dentist", "Has witnessed"]
+  expect tab.texts(css(".holdings"))
+    == ["School Dinner Mix-Up, Octopus Audit, Loan Shark Affair, Whirlpool Bypass"]
+}

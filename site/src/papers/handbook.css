@@ -6,6 +6,8 @@
   background: #f6c44540;
 }
 
+.treatments { margin: .3rem 0 0; padding-inline-start: 1.2rem }
+
 .key {
   display: flex;
   justify-content: space-around;

@@ -1,7 +1,7 @@
 // How to play.
 import ../rules/chronicle { Precaution }
 import ../rules/reign {
-  bystander_cover, gold_crowns, handler_cover, medal_cover, weeks_buried, weeks_to_digest,
+  bystander_cover, embarrassment, floss_fee, gold_crowns, handler_cover, medal_cover, weeks_buried, weeks_to_digest, xray_fee,
 }
 import ../scene/figure { Emblem }
 import ../words/lessons
@@ -38,9 +38,46 @@ pub view Handbook(on.close) {
       "They copy every order given while they’re in the front row, and take the lot when they go."
     </Lesson>
     <Lesson precaution={:hiding}>
-      "Learned when a minister is swallowed. They won’t give you the odds, "
+      "Learned when a minister is swallowed or flossed. They won’t give you the odds, "
       "and their disasters pass for triumphs until they float up {weeks_buried} weeks later."
     </Lesson>
+    <div>
+      <h3>"Doubtful triumphs"</h3>
+      <p>
+        "A triumph is doubtful if its handler hid bad news when you gave the order, until it’s X-rayed or its week to float up comes. "
+        "The case against you lists each one, and says whether the evidence now out would prove it. "
+        "A verdict warns you if it completes that proof, and so does carrying on when it’s due."
+      </p>
+    </div>
+    <div>
+      <h3>"The dentist"</h3>
+      <p>
+        "After any verdict you may see your dentist, for one treatment a week. You need more Majesty than it costs."
+      </p>
+      <ul class="treatments">
+        <li>
+          <b>"X-ray a doubtful triumph, {xray_fee} Majesty. "</b>
+          "You alone learn the truth. A disaster that you find stays buried, and floats up on time."
+        </li>
+        <li>
+          <b>"Floss a minister, {floss_fee} Majesty. "</b>
+          "Their copies are destroyed, though they go on making more, and an original order still protects its handler. "
+          "Their row sees a lesson in hiding bad news."
+        </li>
+        <li>
+          <b>"Cap a former minister, one of your gold crowns. "</b>
+          "Their papers stop being evidence for good, and nobody learns anything."
+        </li>
+      </ul>
+    </div>
+    <div>
+      <h3>"Confessing"</h3>
+      <p>
+        "After any verdict you may also confess any disasters that you’ve found. You hand out the blame at once, "
+        "without the extra {embarrassment} for a cover-up, and it never floats up. Your having taken the credit stops being evidence, "
+        "but if the rest proves it, you fall."
+      </p>
+    </div>
     <div>
       <h3>"How it ends"</h3>
       <p>

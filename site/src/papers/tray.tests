@@ -73,3 +73,14 @@ test "late in a reign, the case file and the record have every cover-up that has
   initials = tab.texts(css("[data-outcome]")).reversed().map(outcome => "{outcome[..1]}")
   expect initials.join("") == "TTDTDTCDCCTCCCCCTT"
 }
+
+test "the handbook gives the dentist's prices" {
+  tab = open_tab("/")
+  tab.click("How to reign")
+  expect tab.texts(css(".treatments b")) == [
+    "X-ray a doubtful triumph, 3 Majesty.",
+    "Floss a minister, 4 Majesty.",
+    "Cap a former minister, one of your gold crowns.",
+  ]
+  expect tab.has_text(css("dialog"), "without the extra 6 for a cover-up")
+}

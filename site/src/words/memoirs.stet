@@ -6,6 +6,7 @@ import ../rules/jaw { Tooth }
 import ../rules/reign { Reign }
 import ./cast
 import ./crises
+import ./evidence
 import ./narration { account, one_of }
 
 // The king's own book has no `author`.
@@ -40,7 +41,7 @@ table genre_of(fate: Deed?) -> Genre {
 fn memoir(reign: Reign, author: Tooth, genre: Genre, rivals: Int) -> Memoir {
   choice = Int(reign.seed()) + rivals
   title = one_of(titles(genre), choice) + ", Again".repeat(rivals / titles(genre).size)
-  var ending = fall(reign, author)
+  var ending = fall(reign, author) + dental_history(reign, author)
   if genre == :accusation { ending += " {accusation(reign)}" }
   ending += " {one_of(last_words(genre), choice)}"
   Memoir {
@@ -124,6 +125,22 @@ fn fall(reign: Reign, author: Tooth) -> Text {
   } else {
     "{text} I left with my files on {leaks.with_noun("disaster", "disasters")}."
   }
+}
+
+// Each sentence starts with a space, since most authors have none.
+fn dental_history(reign: Reign, author: Tooth) -> Text {
+  flossings = reign.chronicle.weeks_of(:flossed, author)
+  cappings = reign.chronicle.weeks_of(:capped, author)
+  var text = ""
+  if not flossings.is_empty() {
+    text += " I had been flossed in {evidence.weeks(flossings)}, which is why the early chapters are blank."
+  }
+
+  if not cappings.is_empty() {
+    text += " In {evidence.weeks(cappings)} I was capped in gold, and found that I had never kept any papers."
+  }
+
+  text
 }
 
 // Returns the disaster that's on the last front page.

@@ -68,7 +68,7 @@ test "two lessons from one week are told in the order in which they were learned
 test "a memoir has each of its author's precautions, in the order of taking them up" (seed: u32) {
   set_time_limit(120s)
   var reign = Reign(seed), adoptions = List<(Tooth, Precaution)>()
-  for move in playing.careful_moves(seed) {
+  for move in playing.careful_moves(seed, sees_dentist: each(false, true)) {
     expect reign.play(move)
     for tooth in Post.all.flat_map(post => reign.jaw.row(post)) {
       for precaution in reign.chronicle.precautions(tooth) {
@@ -106,7 +106,7 @@ test "each book reveals just the disasters that its author has buried, oldest fi
 
 test "just those who left with papers on the fatal disaster name it, and say which" (seed: u32) {
   set_time_limit(120s)
-  reign = Save { seed, moves: playing.careful_moves(seed) }.reign()
+  reign = Save { seed, moves: playing.careful_moves(seed, sees_dentist: each(false, true)) }.reign()
   fatal = reign.acts[reign.downfall() else panic("the king hasn't fallen")]
   paper = if fatal.is_written { "a copy of the signed order" } else { "minutes of it" }
   charge = "the {crises.title(reign, fatal)}, in week {fatal.week}, and I have {paper}."
@@ -121,4 +121,26 @@ test "just those who left with papers on the fatal disaster name it, and say whi
       expect not text.contains(", and I have ")
     }
   }
+}
+
+test "just the flossed and the capped mention it, and the capped accuse nobody" (seed: u32) {
+  set_time_limit(120s)
+  var reign = Reign(seed), flossed = List<Tooth>(), capped = List<Tooth>(), confessions = 0
+  for move in playing.careful_moves(seed, sees_dentist: true) {
+    if move is :floss(post) { flossed.push(reign.jaw.minister(post)) }
+    if move is :cap(tooth) { capped.push(tooth) }
+    if move is :confess(_) { confessions += 1 }
+    expect reign.play(move)
+  }
+
+  for book in library(reign) {
+    author = book.author else continue
+    text = book.paragraphs.join(" ")
+    expect text.contains("I had been flossed in week") == flossed.has(author)
+    expect text.contains("I was capped") == capped.has(author)
+    if capped.has(author) { expect not text.contains(", and I have ") }
+  }
+
+  disasters = confessions + reign.acts.count(act => act.outcome is :disaster | :exposed)
+  expect royal_memoir(reign).paragraphs[0].contains("while {disasters} disaster")
 }
