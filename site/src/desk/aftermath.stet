@@ -107,7 +107,7 @@ view Confessions(reign: Reign) {
         <b class="fatal">"Ends your reign. The evidence that’s out would prove it was yours."</b>
       } else {
         "The {crises.title(reign, reign.acts[threat.week - 1])} makes the front page now, and never floats up. "
-        "You hand out the blame for a scandal of {expected.scandal}."
+        "You then hand out the blame, and owning up costs {expected.scandal} Majesty."
       }
     </Choice>
   }

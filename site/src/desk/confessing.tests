@@ -9,7 +9,7 @@ test "a confession takes back the boast and the 6 for a cover-up, and never floa
   expect tab.count(css(".choice")) == 0
   treat(tab, "X-ray week 4")
   expect tab.texts(css(".choice small")) == [
-    "The Octopus Audit makes the front page now, and never floats up. You hand out the blame for a scandal of 20.",
+    "The Octopus Audit makes the front page now, and never floats up. You then hand out the blame, and owning up costs 20 Majesty.",
   ]
 
   choose(tab, "Confess to week 4")

@@ -59,7 +59,7 @@ view Flossings(reign: Reign) {
     >
       "Destroys their copies from {span(reign, patient)}. "
       if reign.acts.any(act => act.is_written and act.handler == patient) {
-        "An original order still protects them. "
+        "An original still protects them for an order that they handled. "
       }
       if forecast(reign, move) is some(expected) { {lessons.prospect(reign, expected)} }
     </Offer>

@@ -118,9 +118,8 @@ test "a signed copy that's been flossed neither protects its keeper nor gets out
 
 test "an original order survives a flossing, and still protects its handler" {
   tab = resume_after(old_saves.inquiry, 62)
-  expect offers(tab).any(
-    it => it.starts_with("Floss Snaggle") and it.contains("An original order still protects them.")
-  )
+  expect offers(tab)
+    .any(it => it.starts_with("Floss Snaggle") and it.contains("An original still protects them"))
   choose(tab, "Floss Snaggle")
   make(tab, :carry_on)
   expect has_seal(tab, "Snaggle") and tab.count(css(".choice:first-of-type .fatal")) == 1
@@ -174,4 +173,23 @@ test "a king who's too poor is told why, and no treatment takes his last Majesty
 
   choose(tab, "X-ray week 15")
   expect standing(tab)[1] == "1" and not tab.is_visible("The Memoirs")
+}
+
+test "the dentist, his buttons and what follows from them fit a phone" {
+  set_time_limit(120s)
+  (stored, turn, title) = each(
+    (old_saves.cover_up, 21, "X-ray week 4"),
+    (old_saves.cover_up, 21, "Cap Enamel"),
+    (old_saves.inquiry, 62, "Floss Bracewell"),
+  )
+  tab = resume_after(stored, turn)
+  tab.resize(360, 740)
+  tab.click("See the dentist")
+  expect not tab.overflows_horizontally(css("html, .office, .desk, .desk button"))
+
+  choose(tab, title)
+  wait(2s)
+  expect not tab.overflows_horizontally(css("html, .office, .desk, .desk button"))
+  dentist = tab.bounding_box(css(".scene .dentist"))
+  expect dentist.x >= 0.0 and dentist.x + dentist.width <= 360.0
 }

@@ -22,6 +22,9 @@ const benches: List<Bench> = [
 const throat = Spot { x: 400, y: 240, scale: 0.0, tilt: 720 }
 const seabed_width = 17
 
+// Any further to the right, the dentist's tail would be out of the picture.
+const dentist_limit = 675
+
 pub fn seat(post: Post, depth: Int) -> Spot {
   bench = benches[depth]
   column = Int(post) - 2
@@ -68,6 +71,6 @@ pub fn dentist(reign: Reign) -> Spot {
   if event.deed == :xrayed { return Spot { x: 345, y: 222, scale: 0.9 } }
   patient = places(reign).first_where(place => place.tooth == event.minister)?.spot
     else panic("every tooth has a place")
-  height = if event.deed == :capped { 85 } else { 130 }
-  Spot { x: patient.x + 35, y: patient.y - height, scale: 0.7, tilt: -14 }
+  height = if event.deed == :capped { 62 } else { 130 }
+  Spot { x: min(patient.x + 35, dentist_limit), y: patient.y - height, scale: 0.7 }
 }
