@@ -1,5 +1,6 @@
 import json
 import test_tabs { css, open_blank_tab, open_tab, role, wait }
+import ./old_saves
 import ./player { choose, make, resume, resume_where, standing }
 import ./rules/playing
 import ./rules/save { Save }
@@ -144,4 +145,17 @@ test "the blame and the memoirs fit a phone" {
 test "random clicking breaks nothing" {
   set_time_limit(120s)
   open_tab("/").run_random_steps(120)
+}
+
+test "two tabs get one treatment between them" {
+  one = old_saves.resume_after(old_saves.cover_up, 21)
+  one.click("See the dentist")
+  xrayed = Save {
+    seed: 4000000001,
+    moves: old_saves.decoded(old_saves.cover_up).moves[..21] + [:xray(4)],
+  }
+
+  one.store(:local, "reign", json.encode(xrayed), is_heard: false)
+  choose(one, "Cap Enamel")
+  expect one.stored(:local, "reign") == json.encode(xrayed) and standing(one)[1..3] == ["59", "3"]
 }

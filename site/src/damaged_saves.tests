@@ -3,6 +3,7 @@ import json
 import test_tabs { BrowserTab, css, open_tab, wait }
 import ./old_saves { decoded }
 import ./player { choose, make, open_stored, resume, standing }
+import ./rules/jaw { Tooth }
 import ./rules/playing
 import ./rules/reign { Move, Reign }
 import ./rules/save { Save }
@@ -208,4 +209,12 @@ test "a reign opens just when its text gives both its seed and its moves" {
   is_whole = fields.has(seed) and fields.has(moves)
   expect standing(tab)[1] == if is_whole { "80" } else { "60" }
   expect notices(tab) == if is_whole { [] } else { [unreadable] }
+}
+
+test "a treatment or a confession that names no real week or tooth is refused like any move" {
+  number = each(Int.min_value(), -1, 0, 7, Int.max_value())
+  stranger = Tooth { post: :defense, number: if number == 0 { 1 } else { number } }
+  move = each(Move.xray(number), Move.confess(number), Move.cap(stranger))
+  tab = resume(4000000001, decoded(old_saves.cover_up).moves[..21] + [move])
+  expect notices(tab) == [back_in(6)] and standing(tab)[..3] == ["6", "62", "3"]
 }

@@ -4,6 +4,7 @@
 import json
 import test_tabs { BrowserTab, css, open_tab }
 import ./player { make, open_stored, resume }
+import ./rules/jaw { Tooth }
 import ./rules/reign { Reign }
 import ./rules/save { Save }
 
@@ -98,4 +99,11 @@ test "a first reign that's played with the buttons is stored just as it was" wit
   for move in decoded(minutes).moves { make(tab, move) }
 
   expect tab.stored(:local, "reign") == minutes.trim()
+}
+
+test "treatments and confessions are read as they were first stored" {
+  stored = `{"seed":7,"moves":[{"xray":4},{"floss":"tides"},{"cap":{"post":"food","number":2}},{"confess":4}],"longest":0}`
+  expect decoded(stored).moves
+    == [:xray(4), :floss(:tides), :cap(Tooth { post: :food, number: 2 }), :confess(4)]
+  expect json.encode(decoded(stored)) == stored
 }

@@ -55,7 +55,7 @@ pub fn button(move: Move) -> Text {
     :give_credit(_) => ".choice:first-of-type"
     :take_credit | :take_blame => ".choice:last-of-type"
     :carry_on => ".desk .primary"
-    else => panic("that move has no button yet")
+    else => panic("a treatment or a confession is chosen by its title")
   }
 }
 

@@ -1,11 +1,12 @@
 // Plays whole reigns with the buttons, and reads the page back at every move. The rules are proved,
 // so what's checked here is that the page tells the player what they say.
-import test_tabs { BrowserTab, css }
+import test_tabs { BrowserTab, css, wait }
 import ./old_saves
 import ./player { aim, button, make, resume, standing }
 import ./rules/acts { Approach }
 import ./rules/chronicle { Precaution }
 import ./rules/jaw { Post, Tooth }
+import ./rules/playing
 import ./rules/reign { Move, Reign }
 import ./words/cast
 import ./words/crises
@@ -83,4 +84,60 @@ test "the page follows the reign, and each verdict costs what its button says" {
     make(tab, move)
     expect_mouth(tab, reign)
   }
+}
+
+// Returns the title of the button for a treatment or a confession.
+fn title(reign: Reign, move: Move) -> Text? {
+  match move {
+    :xray(week) => "X-ray week {week}"
+    :floss(post) => "Floss {cast.surname(reign.seed(), reign.jaw.minister(post))}"
+    :cap(tooth) => "Cap {cast.surname(reign.seed(), tooth)}"
+    :confess(week) => "Confess to week {week}"
+    else => none
+  }
+}
+
+// The page has the true headline of a buried disaster only once it has been X-rayed.
+fn expect_secrets_kept(tab: BrowserTab, reign: Reign) {
+  for act in reign.acts.filter(it => it.outcome == :buried) {
+    expect not tab.screen().contains(crises.plan_of(reign, act).disaster)
+    expect tab.has_text(
+      css(".threats"),
+      "Week {act.week}’s {crises.title(reign, act)} is a doubtful triumph",
+    )
+  }
+}
+
+test "the page offers just what the dentist can do, and warns of the move that ends the reign" {
+  set_time_limit(120s)
+  seed: u32 = each(230, 273)
+  moves = playing.careful_moves(seed, sees_dentist: true)
+  expect moves.any(it => it is :floss(_))
+    and moves.any(it => it is :cap(_))
+    and moves.any(it => it is :confess(_))
+
+  tab = resume(seed, [])
+  var reign = Reign(seed)
+  for move in moves {
+    expect_desk(tab, reign)
+    expect_secrets_kept(tab, reign)
+    if reign.stage == :aftermath {
+      tab.click("See the dentist")
+      expect tab.texts(css(".choice:enabled strong")).sorted()
+        == playing.allowed_moves(reign).filter_map(it => title(reign, it)).sorted()
+    }
+
+    name = title(reign, move)
+    aim(tab, move)
+    target = if name is some(words) { css(".choice", showing: words) } else { css(button(move)) }
+    expect reign.play(move)
+    if reign.is_over() { expect tab.has_text(target, "your reign.") }
+
+    tab.click(target)
+    wait(500ms)
+    expect_mouth(tab, reign)
+  }
+
+  expect tab.count(css(".scene .cap")) == moves.count(it => it is :cap(_))
+  expect old_saves.decoded(tab.stored(:local, "reign") else "").moves == moves
 }

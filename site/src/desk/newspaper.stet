@@ -18,7 +18,11 @@ pub view News(reign: Reign) {
   affair = crises.affair(reign, act)
 
   match act.outcome {
-    :triumph | :buried | :found => <FrontPage verdict="Triumph" is_good={true} headline={plan.triumph}>
+    :triumph | :buried | :found => <FrontPage
+      verdict="Triumph"
+      is_good={true}
+      headline={plan.triumph}
+    >
       "{handler} reports a happy end to {affair}."
     </FrontPage>
     :disaster => <FrontPage verdict="Disaster" is_good={false} headline={plan.disaster}>

@@ -1,7 +1,8 @@
 // How to play.
 import ../rules/chronicle { Precaution }
 import ../rules/reign {
-  bystander_cover, embarrassment, floss_fee, gold_crowns, handler_cover, medal_cover, weeks_buried, weeks_to_digest, xray_fee,
+  bystander_cover, embarrassment, floss_fee, gold_crowns, handler_cover, medal_cover, weeks_buried,
+  weeks_to_digest, xray_fee,
 }
 import ../scene/figure { Emblem }
 import ../words/lessons

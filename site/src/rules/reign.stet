@@ -210,7 +210,8 @@ pub fn Reign.has_copies(self, tooth: Tooth) -> Bool { @acts.any(act => act.copie
 
 // Nobody's papers are at large while they're in office, or once they've been swallowed.
 pub fn Reign.has_papers_at_large(self, tooth: Tooth) -> Bool {
-  @has_copies(tooth) and @chronicle.events.any(event => event.minister == tooth and event.lets_out())
+  @has_copies(tooth)
+    and @chronicle.events.any(event => event.minister == tooth and event.lets_out())
 }
 
 pub fn Reign.medals(self, tooth: Tooth) -> Int { @honors.count(honored => honored == tooth) }
@@ -278,8 +279,7 @@ pub fn Reign.allows(self, move: Move) -> Bool {
       :order(_, _) => @stage == :briefing
       :take_credit | :give_credit(_) => @stage == :credit
       :take_blame | :blame(_, :spit) => @stage == :blame
-      :blame(_, :gild) =>
-        @stage == :blame and rulebook.crowns_spent(self) < gold_crowns
+      :blame(_, :gild) => @stage == :blame and rulebook.crowns_spent(self) < gold_crowns
       :blame(_, :swallow) => @stage == :blame and every event in @chronicle.events {
         if event.deed == :swallowed { @week >= event.week + weeks_to_digest }
       }
@@ -287,9 +287,13 @@ pub fn Reign.allows(self, move: Move) -> Bool {
       :xray(week) => rulebook.can_be_treated(self, 3)
         and 1 <= week <= @acts.size
         and rulebook.is_doubtful(self, @acts[week - 1])
-      :floss(post) => rulebook.can_be_treated(self, 4) and rulebook.has_copies(self, @jaw.minister(post))
-      :cap(tooth) => rulebook.can_be_treated(self, 0) and rulebook.crowns_spent(self) < gold_crowns and rulebook.has_papers_at_large(self, tooth)
-      :confess(week) => @stage == :aftermath and 1 <= week <= @acts.size and @acts[week - 1].outcome == :found
+      :floss(post) =>
+        rulebook.can_be_treated(self, 4) and rulebook.has_copies(self, @jaw.minister(post))
+      :cap(tooth) => rulebook.can_be_treated(self, 0)
+        and rulebook.crowns_spent(self) < gold_crowns
+        and rulebook.has_papers_at_large(self, tooth)
+      :confess(week) =>
+        @stage == :aftermath and 1 <= week <= @acts.size and @acts[week - 1].outcome == :found
     })
 
   is_open = match move {
@@ -302,7 +306,8 @@ pub fn Reign.allows(self, move: Move) -> Bool {
       @can_be_treated(xray_fee) and 1 <= week <= @acts.size and @is_doubtful(@acts[week - 1])
     :floss(post) => @can_be_treated(floss_fee) and @has_copies(@jaw.minister(post))
     :cap(tooth) => @can_be_treated(0) and @crowns_left() > 0 and @has_papers_at_large(tooth)
-    :confess(week) => @stage == :aftermath and 1 <= week <= @acts.size and @acts[week - 1].outcome == :found
+    :confess(week) =>
+      @stage == :aftermath and 1 <= week <= @acts.size and @acts[week - 1].outcome == :found
   }
 
   // This comes last, since it goes through all the evidence.
@@ -491,7 +496,10 @@ pub fn Reign.play(edit self, move: Move) -> Bool {
   }
 
   // If he keeps his ministers, only an inquiry or a cover-up's coming to light can bring him down.
-  claim if result and @is_over() and @jaw == before.jaw and move is not :carry_on | :confess(_) { @majesty == 0 }
+  claim if result and @is_over() and @jaw == before.jaw and move is not :carry_on | :confess(_) {
+    @majesty == 0
+  }
+
   claim if result and @is_over() and move == :carry_on {
     before.acts[@matter].outcome is :buried | :found and @acts[@matter].outcome == :exposed
   }
@@ -521,7 +529,8 @@ pub fn Reign.play(edit self, move: Move) -> Bool {
 
   prove if move is :order(_, _) {
     every event in @chronicle.events {
-      not rulebook.lets_out_copies(event, @acts[@matter]) and not rulebook.is_boast(event, @acts[@matter], @matter)
+      not rulebook.lets_out_copies(event, @acts[@matter])
+        and not rulebook.is_boast(event, @acts[@matter], @matter)
     }
   }
 

@@ -15,14 +15,15 @@ pub spec fn is_protected(reign: Reign, post: Post) -> Bool {
     and has_it_in_writing(reign.jaw.minister(post), reign.acts[reign.matter])
 }
 
-// All that can happen to an act, once it's done, is that it's X-rayed, that a copy of it is lost, or
-// that a buried disaster comes to light.
+// All that can happen to an act, once it's done, is that it's X-rayed, that a copy of it is lost,
+// or that a buried disaster comes to light.
 pub spec fn is_same_act(was: Act, now: Act) -> Bool {
   (now.week, now.approach, now.handler, now.is_written)
       == (was.week, was.approach, was.handler, was.is_written)
     and (every tooth in now.copiers { was.copiers.has(tooth) })
     and (was.is_unchecked or not now.is_unchecked)
-    and (now.outcome == was.outcome or (was.outcome is :buried | :found and now.outcome is :found | :exposed | :confessed))
+    and (now.outcome == was.outcome
+      or (was.outcome is :buried | :found and now.outcome is :found | :exposed | :confessed))
 }
 
 // Returns an earlier act's outcome after a move that's allowed.
@@ -123,7 +124,8 @@ pub spec fn is_boast(event: Event, act: Act, index: Int) -> Bool {
 }
 
 pub spec fn is_leaked(act: Act, index: Int, event: Event) -> Bool {
-  act.outcome is :disaster | :exposed | :confessed and (lets_out_copies(event, act) or is_boast(event, act, index))
+  act.outcome is :disaster | :exposed | :confessed
+    and (lets_out_copies(event, act) or is_boast(event, act, index))
 }
 
 // One copy of a signed order is enough for a proof. So are two lesser exhibits, each of which is a

@@ -23,5 +23,7 @@ pub fn omen(reign: Reign) -> Threat? {
 // Returns the weeks of the threats whose proof is out in one reign, and not in the other.
 pub fn proofs_only_in(reign: Reign, other: Reign) -> List<Int> {
   others = threats(other)
-  threats(reign).filter(threat => threat.has_proof_out and not others.has(threat)).map(it => it.week)
+  threats(reign)
+    .filter(threat => threat.has_proof_out and not others.has(threat))
+    .map(it => it.week)
 }

@@ -17,7 +17,10 @@ pub view Seabed() {
     class="kelp"
     d="M8 730q-26 -40 0 -80t0 -80M-24 730q22 -55 0 -105t0 -105M786 730q24 -35 0 -70t4 -60"
   />
-  <path class="sand" d="M-2000 716H-100Q80 694 260 712T620 710T1000 712T1400 716H4000V30000H-2000Z"/>
+  <path
+    class="sand"
+    d="M-2000 716H-100Q80 694 260 712T620 710T1000 712T1400 716H4000V30000H-2000Z"
+  />
 }
 
 // This is all that's behind the ministers.
