@@ -88,3 +88,19 @@ pub fn Act.is_proved(self, index: Int, events: [Event]) -> Bool {
 
   @is_known_disaster() and @has_proof_out(index, events)
 }
+
+pub proof fn fewer_copies_prove_less(act: Act, rest: Act, index: Int, events: [Event]) {
+  require rest.is_written == act.is_written and rest.outcome == act.outcome
+  require every tooth in rest.copiers { act.copiers.has(tooth) }
+
+  claim if rulebook.papers_prove(rest, index, events) { rulebook.papers_prove(act, index, events) }
+
+  prove every event in events {
+    if rulebook.lets_out_copies(event, rest) { rulebook.lets_out_copies(event, act) }
+  }
+
+  prove events.count(event => rulebook.lets_out_copies(event, rest))
+    <= events.count(event => rulebook.lets_out_copies(event, act))
+  prove events.count(event => rulebook.is_boast(event, rest, index))
+    == events.count(event => rulebook.is_boast(event, act, index))
+}

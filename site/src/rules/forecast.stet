@@ -1,10 +1,11 @@
 // What a move would lead to. It's found by playing the move on a copy, so it can't disagree with
 // the rules, and it leaves out buried disasters, which the king hasn't heard of.
+import ./acts { Act }
 import ./chronicle { Event }
 import ./jaw { Post, Tooth }
 import ./reign { Disposal, Move, Reign, keeps_cover_ups_secret }
 import ./rulebook
-import ./threats { proofs_only_in }
+import ./threats { Threat, omen, proofs_only_in, threats, threats_alike }
 
 pub data Forecast {
   gain: Int,
@@ -46,6 +47,9 @@ pub data Confession { scandal: Int, is_fatal: Bool }
 // Returns none unless the king can confess that week's order now.
 pub fn confession(reign: Reign, week: Int) -> Confession? {
   claim (result is none) == not reign.allows(:confess(week))
+  claim if result is some(expected) {
+    expected.scandal == reign.acts[week - 1].approach.scandal + reign.week
+  }
 
   if not reign.allows(:confess(week)) { return none }
   after = played(reign, :confess(week))
@@ -122,6 +126,43 @@ fn could_prove(reign: Reign, minister: Tooth) -> Bool {
   false
 }
 
+// No verdict, treatment or confession tells the king anything about a triumph, unless it's an X-ray
+// of that one.
+pub proof fn stay_alike(one: Reign, other: Reign, move: Move) {
+  require rulebook.looks_alike(one, other) and one.allows(move)
+  require move is not :order(_, _) | :carry_on
+  require if move is :xray(week) { one.acts[week - 1] == other.acts[week - 1] }
+
+  claim other.allows(move) and rulebook.looks_alike(played(one, move), played(other, move))
+
+  allowed_alike(one, other, move)
+  (first, second) = (played(one, move), played(other, move))
+  prove rulebook.deed_done(one, move) == rulebook.deed_done(other, move)
+  if rulebook.deed_done(one, move) is some((deed, minister)) {
+    prove rulebook.gain(one, deed, minister) == rulebook.gain(other, deed, minister)
+  }
+
+  prove first.chronicle == second.chronicle
+  prove first.jaw == second.jaw and first.honors == second.honors
+  prove (first.week, first.stage, first.majesty, first.matter)
+    == (second.week, second.stage, second.majesty, second.matter)
+  prove every index, act in first.acts {
+    second.acts[index] == Act { ..act, outcome: second.acts[index].outcome }
+  }
+}
+
+// Nor does he learn anything from which moves are open to him.
+pub proof fn allowed_alike(one: Reign, other: Reign, move: Move) {
+  require rulebook.looks_alike(one, other)
+
+  claim one.allows(move) == other.allows(move)
+
+  keeps_cover_ups_secret(one, other)
+  prove every tooth: Tooth {
+    rulebook.has_copies(one, tooth) == rulebook.has_copies(other, tooth)
+  }
+}
+
 // A forecast can't give a buried disaster away. So the page's, which is made from what the king has
 // been told, is also the true one.
 pub proof fn forecasts_alike(one: Reign, other: Reign, move: Move) {
@@ -129,16 +170,119 @@ pub proof fn forecasts_alike(one: Reign, other: Reign, move: Move) {
 
   claim forecast(one, move) == forecast(other, move)
 
-  keeps_cover_ups_secret(one, other)
-  prove one.allows(move) == other.allows(move)
+  allowed_alike(one, other, move)
   prove rulebook.deed_done(one, move) == rulebook.deed_done(other, move)
-  if move is not :xray(_) and rulebook.deed_done(one, move) is some((deed, minister)) {
+  if move is not :xray(_) and rulebook.deed_done(one, move) is not none {
     (first, second) = (played(one, move), played(other, move))
-    prove rulebook.gain(one, deed, minister) == rulebook.gain(other, deed, minister)
-    prove first.chronicle == second.chronicle
-    prove rulebook.looks_alike(first, second)
+    stay_alike(one, other, move)
     keeps_cover_ups_secret(first, second)
+    threats_alike(one, other)
+    threats_alike(first, second)
+    prove proofs_only_in(first, one) == proofs_only_in(second, other)
+    prove proofs_only_in(one, first) == proofs_only_in(other, second)
     event = first.chronicle.events[one.chronicle.events.size]
     prove leaks(first, event) == leaks(second, event)
+  }
+}
+
+// Says whether a move's button has a warning that it may end the reign, or will.
+spec fn is_warned_of(told: Reign, move: Move) -> Bool {
+  match move {
+    :carry_on => omen(told) is not none
+    :confess(week) => confession(told, week)?.is_fatal == true
+    else => forecast(told, move)?.is_fatal == true
+  }
+}
+
+// No reign ends on a move that the king wasn't warned of, though the warnings come only from what
+// he has been told. Each one comes true, unless it's about a doubtful triumph that was real.
+pub proof fn warnings_are_right(reign: Reign, move: Move) {
+  require reign.allows(move)
+
+  spec told = reign.as_told()
+  spec is_false_alarm = move == :carry_on
+    and omen(told) is some(threat)
+    and not threat.is_found
+    and reign.acts[threat.week - 1].outcome == :triumph
+  claim played(reign, move).is_over() == (is_warned_of(told, move) and not is_false_alarm)
+
+  match move {
+    :carry_on => {
+      threats_alike(told, reign)
+      prove omen(told) == omen(reign)
+      omens_are_right(reign)
+    }
+    :confess(_) => {
+      allowed_alike(told, reign, move)
+      stay_alike(told, reign, move)
+      keeps_cover_ups_secret(played(told, move), played(reign, move))
+    }
+    else => forecasts_alike(told, reign, move)
+  }
+}
+
+proof fn omens_are_right(reign: Reign) {
+  require reign.allows(:carry_on)
+
+  claim played(reign, :carry_on).is_over()
+    == (omen(reign) is some(threat) and reign.acts[threat.week - 1].is_buried())
+
+  after = played(reign, :carry_on)
+  prove every index, act in reign.acts {
+    after.acts[index] == Act { ..act, outcome: after.acts[index].outcome }
+  }
+
+  prove every index, act in reign.acts {
+    (after.acts[index].outcome == :confessed) == (act.outcome == :confessed)
+  }
+
+  prove every index, act in reign.acts {
+    rulebook.papers_suffice(after.acts[index], index, after.chronicle.events)
+      == rulebook.papers_suffice(act, index, reign.chronicle.events)
+  }
+
+  if reign.acts.size == reign.week and reign.week >= 3 {
+    index = reign.week - 3
+    prove after.is_over() == rulebook.can_be_proved(after, index)
+    threat = Threat {
+      week: index + 1,
+      due: reign.week + 1,
+      is_found: reign.acts[index].outcome == :found,
+      has_proof_out: true,
+    }
+
+    prove if after.is_over() { omen(reign) == threat }
+  }
+}
+
+// A verdict's button names the week of every threat whose proof it would complete, and no other.
+pub proof fn names_completed_proofs(reign: Reign, move: Move, index: Int) {
+  require not rulebook.is_treatment(move) and 0 <= index < reign.acts.size
+
+  spec act = reign.acts[index]
+  claim if forecast(reign, move) is some(expected) {
+    expected.completes.has(act.week)
+      == ((rulebook.is_doubtful(reign, act) or act.outcome == :found)
+        and not rulebook.papers_suffice(act, index, reign.chronicle.events)
+        and rulebook.papers_suffice(act, index, played(reign, move).chronicle.events))
+  }
+
+  if forecast(reign, move) is some(expected) {
+    after = played(reign, move)
+    prove after.acts == reign.acts and after.week == reign.week
+    prove expected.completes == proofs_only_in(after, reign)
+    threat = Threat {
+      week: act.week,
+      due: act.week + 3,
+      is_found: act.outcome == :found,
+      has_proof_out: true,
+    }
+
+    prove every other in threats(after) {
+      if other.week == act.week and other.has_proof_out { other == threat }
+    }
+
+    prove expected.completes.has(act.week)
+      == (threats(after).has(threat) and not threats(reign).has(threat))
   }
 }

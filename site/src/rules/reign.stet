@@ -1,5 +1,5 @@
 // A reign, week by week: give an order, and then say who gets the credit or the blame for it.
-import ./acts { Act, Approach, Exhibit, Outcome }
+import ./acts { Act, Approach, Exhibit, Outcome, fewer_copies_prove_less }
 import ./chronicle { Chronicle, Deed, Event, Precaution, witnesses }
 import ./fortune { Crisis }
 import ./jaw { Jaw, Post, Tooth }
@@ -485,6 +485,18 @@ pub fn Reign.play(edit self, move: Move) -> Bool {
     }
   }
 
+  // Nothing else about an act changes.
+  claim every index, act in before.acts {
+    now = @acts[index]
+    kept = if rulebook.deed_done(before, move) is some((:flossed | :capped, patient)) {
+      act.without_copy(patient)
+    } else {
+      act
+    }
+
+    now == Act { ..kept, outcome: now.outcome, is_unchecked: now.is_unchecked }
+  }
+
   // No treatment ever ends a reign.
   claim if result and rulebook.is_treatment(move) { not @is_over() }
 
@@ -612,7 +624,7 @@ fn Reign.settle(edit self, deed: Deed, minister: Tooth, gain: Int) {
   proved require @stage == :blame or (@stage == :credit and gain >= 0)
   proved require not (deed.is_dismissal and rulebook.has_it_in_writing(minister, @acts[@matter]))
   proved require not deed.is_dismissal or minister == @jaw.minister(minister.post)
-  proved require deed != :gilded or @crowns_left() > 0
+  proved require not deed.is_treatment() and (deed != :gilded or @crowns_left() > 0)
 
   // Only a boast, or a minister who gets out of the mouth, adds to the evidence.
   claim if deed is not :robbed | :scapegoated | :framed | :gilded {
@@ -631,8 +643,9 @@ fn Reign.settle(edit self, deed: Deed, minister: Tooth, gain: Int) {
 
 // A buried disaster floats up at the start of a week, and is settled before that week's crisis.
 fn Reign.carry_on(edit self) {
+  is_week_done = @has_faced_crisis()
   @stage = :briefing
-  if not @has_faced_crisis() { return }
+  if not is_week_done { return }
 
   @week += 1
   due = @acts.size - weeks_buried
@@ -666,8 +679,28 @@ fn Reign.take_papers(edit self, deed: Deed, patient: Tooth, fee: Int) {
   proved require deed.is_treatment() and fee >= 0 and @can_be_treated(fee)
   proved require deed != :capped or @crowns_left() > 0
 
+  // Taking papers away never makes a proof.
+  claim every index, act in @acts {
+    if rulebook.papers_prove(act, index, @chronicle.events) {
+      rulebook.papers_prove((old @acts)[index], index, old @chronicle.events)
+    }
+  }
+
   @treat(deed, patient, @matter, fee)
+  prove every index, act in @acts {
+    rulebook.papers_prove(act, index, @chronicle.events)
+      == rulebook.papers_prove(act, index, old @chronicle.events)
+  }
+
+  spec whole = @acts
   @acts = @acts.map(act => act.without_copy(patient))
+  prove every index, act in @acts {
+    if rulebook.papers_prove(act, index, @chronicle.events) {
+      rulebook.papers_prove(whole[index], index, @chronicle.events)
+    }
+  } by {
+    fewer_copies_prove_less(whole[index], act, index, @chronicle.events)
+  }
 }
 
 fn Reign.treat(edit self, deed: Deed, patient: Tooth, act: Int, fee: Int) {

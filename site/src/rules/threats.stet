@@ -1,29 +1,70 @@
 // What may yet float up, as far as the king can tell.
 import ./reign { Reign, weeks_buried }
+import ./rulebook
 
 // `week` is that of the order, and `due` is the one in which it would float up.
 pub data Threat { week: Int, due: Int, is_found: Bool, has_proof_out: Bool }
 
 // Returns the doubtful triumphs and the buried disasters that the king has found, oldest first.
 pub fn threats(reign: Reign) -> List<Threat> {
-  reign.acts.filter(act => reign.is_doubtful(act) or act.outcome == :found).map(act => Threat {
+  claim every threat: Threat { result.has(threat) == is_true_of(reign, threat) }
+
+  List.filled_by(reign.acts.size, index => threat_from(reign, index)).filter_map(it => it)
+}
+
+fn threat_from(reign: Reign, index: Int) -> Threat? {
+  act = reign.acts[index]
+  is_found = act.outcome == :found
+  if not is_found and not reign.is_doubtful(act) { return none }
+  Threat {
     week: act.week,
     due: act.week + weeks_buried,
-    is_found: act.outcome == :found,
-    has_proof_out: act.has_proof_out(act.week - 1, reign.chronicle.events),
-  })
+    is_found,
+    has_proof_out: act.has_proof_out(index, reign.chronicle.events),
+  }
+}
+
+spec fn is_true_of(reign: Reign, threat: Threat) -> Bool {
+  act = reign.acts.get(threat.week - 1) else return false
+  (rulebook.is_doubtful(reign, act) or act.outcome == :found)
+    and threat.due == threat.week + 3
+    and threat.is_found == (act.outcome == :found)
+    and threat.has_proof_out
+      == rulebook.papers_suffice(act, threat.week - 1, reign.chronicle.events)
 }
 
 // Returns the threat that would float up with its proof out, if the king carried on now.
 pub fn omen(reign: Reign) -> Threat? {
+  claim every threat: Threat {
+    is_next = reign.acts.size == reign.week and threat.due == reign.week + 1
+    (result == threat) == (is_true_of(reign, threat) and is_next and threat.has_proof_out)
+  }
+
   if not reign.has_faced_crisis() { return none }
   threats(reign).first_where(threat => threat.due == reign.week + 1 and threat.has_proof_out)
 }
 
 // Returns the weeks of the threats whose proof is out in one reign, and not in the other.
 pub fn proofs_only_in(reign: Reign, other: Reign) -> List<Int> {
+  claim every week: Int {
+    result.has(week) == any threat in threats(reign) {
+      threat.week == week and threat.has_proof_out and not is_true_of(other, threat)
+    }
+  }
+
   others = threats(other)
   threats(reign)
     .filter(threat => threat.has_proof_out and not others.has(threat))
     .map(it => it.week)
+}
+
+// The list of threats can't give a buried disaster away.
+pub proof fn threats_alike(one: Reign, other: Reign) {
+  require rulebook.looks_alike(one, other)
+
+  claim threats(one) == threats(other)
+
+  prove every index in 0..one.acts.size { threat_from(one, index) == threat_from(other, index) }
+  prove List.filled_by(one.acts.size, index => threat_from(one, index))
+    == List.filled_by(other.acts.size, index => threat_from(other, index))
 }
