@@ -40,6 +40,8 @@ pub fn Save.replay(self) -> Replay {
 
   var reign = Reign(@seed)
   for turn, move in @moves {
+    invariant reached(@seed, @moves[..turn]) == reign
+
     if not reign.play(move) { return Replay { reign, turn } }
   }
 
