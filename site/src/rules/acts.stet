@@ -98,9 +98,4 @@ pub proof fn fewer_copies_prove_less(act: Act, rest: Act, index: Int, events: [E
   prove every event in events {
     if rulebook.lets_out_copies(event, rest) { rulebook.lets_out_copies(event, act) }
   }
-
-  prove events.count(event => rulebook.lets_out_copies(event, rest))
-    <= events.count(event => rulebook.lets_out_copies(event, act))
-  prove events.count(event => rulebook.is_boast(event, rest, index))
-    == events.count(event => rulebook.is_boast(event, act, index))
 }

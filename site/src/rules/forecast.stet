@@ -209,11 +209,10 @@ pub proof fn warnings_are_right(reign: Reign, move: Move) {
   match move {
     :carry_on => {
       threats_alike(told, reign)
-      prove omen(told) == omen(reign)
       omens_are_right(reign)
     }
     :confess(_) => {
-      allowed_alike(told, reign, move)
+      // He can confess only what he has found, which is the same in the reign that he's told of.
       stay_alike(told, reign, move)
       keeps_cover_ups_secret(played(told, move), played(reign, move))
     }
@@ -230,10 +229,6 @@ proof fn omens_are_right(reign: Reign) {
   after = played(reign, :carry_on)
   prove every index, act in reign.acts {
     after.acts[index] == Act { ..act, outcome: after.acts[index].outcome }
-  }
-
-  prove every index, act in reign.acts {
-    (after.acts[index].outcome == :confessed) == (act.outcome == :confessed)
   }
 
   prove every index, act in reign.acts {

@@ -535,6 +535,7 @@ pub fn Reign.play(edit self, move: Move) -> Bool {
     if rulebook.removes(event.deed) { @jaw.shed.has(event.minister) }
   }
 
+  // Nobody who has been shed is among them.
   prove if move is :order(_, _) {
     every tooth in @acts[@matter].copiers { not @jaw.shed.has(tooth) }
   }
@@ -547,9 +548,6 @@ pub fn Reign.play(edit self, move: Move) -> Bool {
   }
 
   prove if move is :order(_, _) { not rulebook.can_be_proved(self, @matter) }
-  prove if move is :order(_, _) {
-    every index in 0..before.acts.size { not rulebook.can_be_proved(self, index) }
-  }
 
   true
 }

@@ -65,6 +65,4 @@ pub proof fn threats_alike(one: Reign, other: Reign) {
   claim threats(one) == threats(other)
 
   prove every index in 0..one.acts.size { threat_from(one, index) == threat_from(other, index) }
-  prove List.filled_by(one.acts.size, index => threat_from(one, index))
-    == List.filled_by(other.acts.size, index => threat_from(other, index))
 }
