@@ -2,7 +2,7 @@
 
 A political comedy in HTML and SVG. You are the shark king, your ministers are your teeth, and behind each one stands a row of deputies who watch what you do to it.
 
-Each week, choose who handles the crisis and give an order. Then hand out the credit or the blame. A scapegoat can be spat out, retired with a gold crown or swallowed, and each button says what it costs and who will learn from it. Witnesses learn to demand written orders, keep copies or hide bad news, and you can click any tooth to see what it has seen. Once somebody can prove that a disaster was yours, everyone publishes their memoirs. "How to reign", on the page, has the main numbers. The reign is saved in the browser, and its tabs share it.
+Each week, choose who handles the crisis and give an order. Then hand out the credit or the blame. A scapegoat can be spat out, retired with a gold crown or swallowed, and each button says what it costs and who will learn from it. Witnesses learn to demand written orders, keep copies or hide bad news, and you can click any tooth to see what it has seen. The Royal Dentist can help you to get ahead of a cover-up. Once somebody can prove that a disaster was yours, everyone publishes their memoirs. "How to reign", on the page, has the main numbers. The reign is saved in the browser, and its tabs share it.
 
     stet run --watch    # serves it at http://127.0.0.1:8080
     stet test           # runs the tests
@@ -35,27 +35,29 @@ Three things must always hold:
 
 ## The rules, and how they're checked
 
-These are **proved** for every reign and every move that returns. The claims are in site/src/rules, most of them on `Reign` and `Reign.play`. They're worded with rulebook.stet, which states the rules a second time and never runs.
+These are **proved** for every reign and every move that returns. The claims are in site/src/rules, most of them on `Reign` and `Reign.play`, with those on warnings in forecast.stet and threats.stet. They're worded with rulebook.stet, which states the rules a second time and never runs.
 
 - **A vacant post goes to the next deputy in its row,** the rest of the row moves up, and a post changes hands in no other way.
 - **Dismissed ministers never return,** even as deputies.
-- **Precautions come only from what was witnessed.** Each verdict teaches its one lesson, if it has one, to just those who see it: the minister's row, and the other ministers too if it's a swallowing, a handler spat out or blame that fails to stick. A tooth adopts a precaution just when it has seen the lesson as often as its temperament needs, and never gives one up. Which tooth has which temperament is only tested.
-- **Blame fails to stick to anyone who holds your written order for the act.** An order is written just when its handler demands written orders. It's then held by the handler and by each minister who was keeping copies, for as long as they're in office. A holder is never dismissed over it, and anyone else who's blamed is. Blaming a holder costs the whole scandal and more, but no crown and no meal.
-- **While the king reigns, nobody who was spat out or retired has his signature on a known disaster** (`Reign.orders_held_by`). A former minister keeps only the orders that they copied.
-- **A reign ends just when a known disaster can be proved,** by the proof that's described below, and no move changes it afterward. Giving an order, giving or taking credit and swallowing a minister never end it on the spot, though credit that he took for a buried disaster counts against him when that comes to light.
-- **Until then, the king can make any move that suits the stage and that he can afford.** Each verdict changes his Majesty by the order's credit or its scandal, less what a dismissal soaks up, with every medal counted. The proofs take the amounts from the game's own constants and tables, so the numbers themselves are only tested.
-- **Only a handler who hides bad news buries a disaster,** and it comes to light on time if the reign lasts. The luck and the odds that make an order go wrong are only tested.
-- **Until he falls, what the king is told doesn't depend on which triumphs are buried disasters** (`Reign.as_told`). A verdict's forecast is the same either way. That the views are given nothing else is one line of game.stet, which is checked after each event of every page test. The views and the save do have the seed, from which a new view or a determined player could work the truth out.
+- **Precautions come only from what was witnessed.** Each verdict or treatment teaches its one lesson, if it has one, to just those who see it: the minister's row, and the other ministers too if it's a swallowing, a handler spat out or blame that fails to stick. A tooth adopts a precaution just when it has seen the lesson as often as its temperament needs, and never gives one up. Which tooth has which temperament is only tested.
+- **Blame fails to stick to anyone who holds your written order for the act.** An order is written just when its handler demands written orders. It's then held by the handler and by each minister who was keeping copies, for as long as they're in office, though a flossing destroys a copy. A holder is never dismissed over it, and anyone else who's blamed is. Blaming a holder costs the whole scandal and more, but no crown and no meal.
+- **While the king reigns, nobody who was spat out or retired has his signature on a known disaster** (`Reign.orders_held_by`). A former minister keeps only the orders that they copied, and haven't lost to the dentist.
+- **A reign ends just when a known disaster can be proved,** by the proof that's described below, and no move changes it afterward. Giving an order, giving or taking credit, swallowing a minister and having a treatment never end it on the spot, though credit that he took for a buried disaster counts against him when that floats up.
+- **Until then, the king can make any move that suits the stage and that he can afford.** Each verdict changes his Majesty by the order's credit or its scandal, less what a dismissal soaks up, with every medal counted. The proofs take the amounts from the game's own constants and tables, so those numbers themselves are only tested.
+- **Only a handler who hides bad news buries a disaster,** and it floats up on time if the reign lasts, unless it's confessed. The luck and the odds that make an order go wrong are only tested.
+- **The dentist and confessions are open just when the rules above say,** at those prices. An X-ray ends the doubt about one order, and finds it just if it's a disaster. A flossing or a cap takes all of its patient's copies, and nobody loses one in any other way. A confession puts its disaster in the news, without the 6 or the boast.
+- **No reign ends on a move that had no warning** (`warnings_are_right`), and every warning that a move ends the reign comes true, except a "may" about a triumph that was real. The case file's list is just the doubtful triumphs and the disasters found (`threats`), and a verdict names just those whose proof it completes (`names_completed_proofs`). Drawing these on the buttons and in the case file is only tested.
+- **Until he falls, what the king is told doesn't depend on which triumphs are buried disasters,** apart from those that he has X-rayed (`Reign.as_told`). The moves that are open to him, their forecasts and the case file's list are the same either way, and no verdict, treatment or confession gives away a triumph that it doesn't X-ray (`stay_alike`). That the views are given nothing else is one line of game.stet, which is checked after each event of every page test. The views and the save do have the seed, from which a new view or a determined player could work the truth out.
 - **The blame screen's way out is just the ministers who could save the king** by a verdict that he can afford, and it's empty unless owning up and every way of blaming the picked minister would end the reign (`ways_out`). That looks one move ahead. Drawing the line beside the buttons is only tested.
 - **A save is replayed in order, with no move skipped,** to its end or to just before its first refused move (`Save.replay`). The next move takes the place of the rest, keeps the record, and leaves a save that plays to its end. That the page draws this position is only tested.
 - **An abdication or a crowning goes through only after the player has said yes to a question** (app.stet). What the question says, and that it's withdrawn, are only tested.
 - **A decision changes only the reign that it was made about.** A move, an abdication or a crowning is dropped if another tab has changed the save since. Otherwise every move that's allowed is saved, and only a finished reign can set the record. That game.stet passes in the save that the player saw is only tested.
 
-The rest is **only tested**: reading a save's text, the notice about a damaged one, the warnings on the buttons and in the case file, the memoirs and all that's drawn. No claim says that the game can't panic.
+The rest is **only tested**: reading a save's text, the notice about a damaged one, the rest of what the buttons and the case file say, the dossiers, the memoirs and all that's drawn. No claim says that the game can't panic.
 
-- Whole reigns, both random and careful, are compared move by move with a plain model. It takes only the luck and the temperaments from the game, and has its own numbers, calendar, medals and papers.
-- Four whole saves are kept in site/src/old_saves, one for each way of falling. Every move must still be allowed and turn out as it did, and the page must show the same end.
-- Two of those reigns are played with the buttons, and the figures, the headlines and the teeth are read back at every move. Other page tests read the briefings, the dossiers and the record.
+- Whole reigns, with the dentist and without, are compared move by move with a plain model. It takes only the luck and the temperaments from the game, and has its own numbers, calendar, medals and papers.
+- Four whole saves are kept in site/src/old_saves, one for each way of falling. Every move must still be allowed and turn out as it did, and the page must show the same end. These and the model are what check that a reign without the dentist plays as it always has.
+- Two of those reigns are played with the buttons, and the figures, the headlines and the teeth are read back at every move. So are two reigns with the dentist, where his buttons and the last move's warning are read too. Other page tests read the briefings, the dossiers and the record, and check the fit at 360 pixels.
 - Generated saves have a move dropped, doubled, swapped or replaced, or are cut short, and the page's position and notice are read back.
 - On generated reigns, each book's revelations and the record's outcomes are compared with what's really buried, and each accusation with who left with which papers.
 - No test covers the animations, or most of the jokes' wording.
@@ -69,15 +71,21 @@ A save is a seed, a list of moves and the record, and it's replayed when the pag
 - **A notice stays** until it's dismissed, a move is made or a new reign starts. Dismissing it doesn't change the save, so it's back after a reload.
 - **Some damage can't be seen.** A save with a changed seed or move is taken as sound if every move is still allowed, and one that lacks only its record opens with none.
 
+Treatments and confessions are saved as moves, and are open to reigns that began before the dentist came. A build from before then can't read a save that has one.
+
 **A rule for every later change: a sound save, once made, always replays as it was played.** So a change to the rules, their numbers, the luck or the order of the crises must leave reigns that were saved before it as they were. old_saves.tests fails if a change rewrites one of its four.
 
 ## Where the brief was silent
 
-- **What counts as proof.** Nobody can testify from inside the king, and original orders never leave him, even when their handler is dismissed. Proof is a former minister's copy of a signed order, or any two of the lesser exhibits: a former minister's minutes, or your having taken the credit. If your Majesty runs out, an inquiry proves the disaster that's in the news, which may be an old cover-up.
-- **After the fall, every buried disaster is told.** Its handler's memoir reveals it, oldest first, and the Cabinet record calls it "Buried". It proves nothing, and the king's own book still counts it as a triumph.
+- **What counts as proof.** Nobody can testify from inside the king, and original orders never leave him, even when their handler is dismissed. Proof is a former minister's copy of a signed order, or any two of the lesser exhibits: a former minister's minutes, or your having taken the credit for a disaster that you haven't confessed. If your Majesty runs out, an inquiry proves the disaster that's in the news, which may be an old cover-up.
+- **After the fall, every buried disaster is told.** Its handler's memoir reveals it, oldest first, and the Cabinet record calls it "Buried". It proves nothing, and the king's own book still counts it as a triumph, even if he had found it.
 - **An accuser's book names the disaster on the last front page,** its week, and whether its author has minutes or a copy of the signed order. That goes for a former minister with minutes of it even if it was an inquiry that ended the reign.
 - **A copy of a written order protects its holder** just as the original does, even from being swallowed.
-- **A scandal grows** by 1 each week, by 6 if it was covered up and by 6 if the blame fails to stick. A briefing's figures are for taking the credit for a triumph and for owning up to a disaster at once, as it says.
+- **A scandal grows** by 1 each week, by 6 if it floated up and by 6 if the blame fails to stick. A briefing's figures are for taking the credit for a triumph and for owning up to a disaster at once, as it says.
+- **A copy of any order is a paper** that the dentist can floss or cap, even if the order was a triumph. Otherwise his buttons would give a cover-up away. The swallowed have no papers at large.
+- **A cap takes the papers away,** as a flossing does, so the dossier lists them as lost, and the memoir no longer counts them.
+- **A disaster that's been found is still a secret.** The case file lists it by itself, and it isn't counted among those that are half proved, that a minister has copies about or that they'd leave with evidence of. If it floats up, it's a cover-up like any other.
+- **A treatment's result takes the verdict's place on the desk.** The dentist has four lines for each treatment, and says one at a time.
 - **Rows never run out.** A new tooth grows at the back, and knows nothing of what came before.
 - **Ministers go on learning in office.** The nervous need to see a lesson once, the steady twice and the dim three times.
 - **Everyone's first reign has the same luck,** and later ones are dealt at random.
@@ -85,6 +93,6 @@ A save is a seed, a list of moves and the record, and it's replayed when the pag
 
 ## The code
 
-In site/src, rules/ has the game, with no vars or views, and words/ has the crises, the names and the memoirs. scene/ draws the shark, desk/ has the week's decisions, and papers/ has the dossiers, the record and the handbook. game.stet holds the state, and gives the views the reign as the king has been told it.
+In site/src, rules/ has the game, with no vars or views, and words/ has the crises, the names and the memoirs. scene/ draws the shark and his dentist, desk/ has the week's decisions, and papers/ has the dossiers, the record and the handbook. game.stet holds the state, and gives the views the reign as the king has been told it.
 
-The page uses Stet's look, dialog, tooltips, icons and data_table. It leaves out toasts, since the aftermath of a move should stay until it's been read, and the notice about a save, which is the look's alert, mustn't cover the desk's buttons while it waits for a move; shortcuts, since a turn has only a few buttons; and tabs for the memoirs, since the books wrap over several shelves and aren't a single row.
+The page uses Stet's look, dialog, tooltips, icons and data_table. It leaves out toasts, since the aftermath of a move should stay until it's been read, and the notice about a save, which is the look's alert, mustn't cover the desk's buttons while it waits for a move; shortcuts, since a turn has only a few buttons; and tabs for the memoirs, since the books wrap over several shelves and aren't a single row. The dentist's buttons open on the desk, and not in a dialog or a menu, so that the teeth and the case file stay in view.
