@@ -22,15 +22,19 @@ A triumph is **doubtful** if its handler hid bad news when the order was given. 
 After any verdict, and before carrying on, the king may have **one treatment a week** from his dentist, a cleaner wrasse. He must have more Majesty than it costs, so none can end his reign.
 
 - **An X-ray of a doubtful triumph costs 3 Majesty,** and tells him alone the truth. A disaster that he finds stays buried, proves nothing yet, and floats up on time.
-- **Flossing a sitting minister who has copies costs 4 Majesty,** and destroys them all. An original order still protects its handler, and they go on copying later orders. Their row alone, including them, sees one lesson in hiding bad news.
+- **Flossing a sitting minister who has copies costs 1 Majesty,** and destroys them all. An original order still protects its handler, and they go on copying later orders. Their row alone, including them, sees one lesson in hiding bad news.
 - **Capping a former minister who has papers at large costs a gold crown.** Their papers stop being evidence for good, they're no accuser, and nobody learns anything.
 
 At the same point he may **confess** any disasters that he has found, one after another. Each makes the front page at once, and he hands out the blame at this week's price, without the 6 for a cover-up. His boast stops being evidence, but he falls if the rest proves it. It never floats up again, and the week goes on from where it was.
 
-Three things must always hold:
+The confess button **warns of a dead end**. If he'd survive the confession itself, but none of the verdicts that he could then afford, whoever is blamed, it adds "No verdict could then save you." He may still press it.
+
+These must always hold:
 
 - Until the king falls, nothing on the page tells a buried disaster from a real triumph, unless he has X-rayed that one.
 - No reign ends on a button that gave no warning, and no treatment ever ends one.
+- The price on a treatment's button is what pressing it costs.
+- A confession that has no warning always leaves the king a verdict that he can survive, and one that warns of a dead end never does.
 - A reign without the dentist plays exactly as it did before there was one.
 
 ## The rules, and how they're checked
@@ -72,6 +76,8 @@ A save is a seed, a list of moves and the record, and it's replayed when the pag
 - **Some damage can't be seen.** A save with a changed seed or move is taken as sound if every move is still allowed, and one that lacks only its record opens with none.
 
 Treatments and confessions are saved as moves, and are open to reigns that began before the dentist came. A build from before then can't read a save that has one.
+
+**A flossing that was saved when the price was 4 still costs 4,** and still needs more than 4. Every new one costs 1, even in a reign that has some of the old.
 
 **A rule for every later change: a sound save, once made, always replays as it was played.** So a change to the rules, their numbers, the luck or the order of the crises must leave reigns that were saved before it as they were. old_saves.tests fails if a change rewrites one of its four.
 
