@@ -13,6 +13,10 @@ pub const signed_copy: Str = embed "old_saves/signed_copy.json"
 pub const inquiry: Str = embed "old_saves/inquiry.json"
 pub const cover_up: Str = embed "old_saves/cover_up.json"
 
+// This one has five flossings from when they cost 4. It ends at no Majesty, so the king would be
+// back on his throne if they were ever refunded.
+pub const old_floss: Str = embed "old_saves/old_floss.json"
+
 pub fn decoded(stored: Str) -> Save {
   json.try_decode<Save>(stored) else panic("a save can't be read")
 }
@@ -29,7 +33,7 @@ pub fn resume_before_inquiry() -> BrowserTab {
   resume(save.seed, save.moves[..save.moves.size - 1])
 }
 
-// Returns the initial of each week's outcome, and the Majesty after each verdict.
+// Returns the initial of each week's outcome, and the Majesty after each verdict or treatment.
 fn course(stored: Str) -> List<Text> {
   save = decoded(stored)
   var reign = Reign(save.seed), majesties = List<Text>()
@@ -56,6 +60,10 @@ test "every move of an old save is still allowed, and turns out as it did" {
     "80 84 84 94 81 91 100 98 100 100 100 100 88 93 66 76 86 57 62 62 72 23 33 9 14 0",
   ]
   expect course(cover_up) == ["deeetd", "60 70 75 79 62 82 70 62"]
+  expect course(old_floss) == [
+    "detcteeetecc",
+    "60 64 61 71 67 77 74 61 42 62 59 69 69 71 67 71 67 54 50 52 42 38 48 37 34 44 48 45 18 18 15 0",
+  ]
 }
 
 // Returns the standing, the epitaph, the last Cabinet and the front page.
@@ -90,6 +98,12 @@ test "the page shows the same end for an old save" with test_tabs {
     "7, 4, 17",
     "Gnawton, Mandible, Abscess, Cuspid, Nougat",
     "“Ask for more time,” he ordered in week 4, during the Octopus Audit. It was a disaster, and was passed off as a triumph. The proof is in the King’s own boast and Enamel’s minutes.",
+  ]
+  expect ending(old_floss) == [
+    "13, 0, 0, Full, 6 wk",
+    "13, 9, 13",
+    "Rootwell, Bridgework, Enamel, Fang, Dentine",
+    "“Send a thank-you letter,” he ordered in week 12, during the Oil Spill. It was a disaster, as he himself confessed. With no Majesty left to stop it, an inquiry pried his jaws open and read the record.",
   ]
 }
 
