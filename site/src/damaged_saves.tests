@@ -218,3 +218,9 @@ test "a treatment or a confession that names no real week or tooth is refused li
   tab = resume(4000000001, decoded(old_saves.cover_up).moves[..21] + [move])
   expect notices(tab) == [back_in(6)] and standing(tab)[..3] == ["6", "62", "3"]
 }
+
+test "an old flossing that the king couldn't afford is still refused" {
+  poor = decoded(old_saves.inquiry).moves[..60] + [:order(:bold, :food), :blame(:food, :spit)]
+  tab = resume(1453, poor + [:old_floss(:defense)])
+  expect notices(tab) == [back_in(17)] and standing(tab)[1] == "4"
+}

@@ -3,7 +3,7 @@
 // Don't regenerate these files to make it pass.
 import json
 import test_tabs { BrowserTab, css, open_tab }
-import ./player { make, open_stored, resume }
+import ./player { make, open_stored, resume, standing, treat }
 import ./rules/jaw { Tooth }
 import ./rules/reign { Reign }
 import ./rules/save { Save }
@@ -116,8 +116,25 @@ test "a first reign that's played with the buttons is stored just as it was" wit
 }
 
 test "treatments and confessions are read as they were first stored" {
-  stored = `{"seed":7,"moves":[{"xray":4},{"floss":"tides"},{"cap":{"post":"food","number":2}},{"confess":4}],"longest":0}`
-  expect decoded(stored).moves
-    == [:xray(4), :floss(:tides), :cap(Tooth { post: :food, number: 2 }), :confess(4)]
+  stored = `{"seed":7,"moves":[{"xray":4},{"floss":"tides"},{"cap":{"post":"food","number":2}},{"confess":4},{"cheap_floss":"food"}],"longest":0}`
+  expect decoded(stored).moves == [
+    :xray(4),
+    :old_floss(:tides),
+    :cap(Tooth { post: :food, number: 2 }),
+    :confess(4),
+    :cheap_floss(:food),
+  ]
   expect json.encode(decoded(stored)) == stored
+}
+
+test "a reign keeps what it paid for old flossings, and pays 1 for the next" with test_tabs {
+  // He flossed in week 3, and has just given the credit for week 7.
+  tab = resume_after(old_floss, 29)
+  expect standing(tab)[..2] == ["7", "71"]
+  treat(tab, "Floss Bridgework")
+  expect standing(tab)[1] == "70"
+  tab.reload()
+  expect standing(tab)[1] == "70" and tab.is_visible("Bridgework is flossed")
+  expect decoded(tab.stored(:local, "reign") else "").moves
+    == decoded(old_floss).moves[..29] + [:cheap_floss(:defense)]
 }

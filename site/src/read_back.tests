@@ -90,7 +90,7 @@ test "the page follows the reign, and each verdict costs what its button says" {
 fn title(reign: Reign, move: Move) -> Text? {
   match move {
     :xray(week) => "X-ray week {week}"
-    :floss(post) => "Floss {cast.surname(reign.seed(), reign.jaw.minister(post))}"
+    :cheap_floss(post) => "Floss {cast.surname(reign.seed(), reign.jaw.minister(post))}"
     :cap(tooth) => "Cap {cast.surname(reign.seed(), tooth)}"
     :confess(week) => "Confess to week {week}"
     else => none
@@ -112,7 +112,7 @@ test "the page offers just what the dentist can do, and warns of the move that e
   set_time_limit(120s)
   seed: u32 = each(230, 273)
   moves = playing.careful_moves(seed, sees_dentist: true)
-  expect moves.any(it => it is :floss(_))
+  expect moves.any(it => it is :cheap_floss(_))
     and moves.any(it => it is :cap(_))
     and moves.any(it => it is :confess(_))
 
@@ -130,8 +130,12 @@ test "the page offers just what the dentist can do, and warns of the move that e
     name = title(reign, move)
     aim(tab, move)
     target = if name is some(words) { css(".choice", showing: words) } else { css(button(move)) }
+    before = copy reign
     expect reign.play(move)
     if reign.is_over() { expect tab.has_text(target, "your reign.") }
+    if move is :xray(_) | :cheap_floss(_) {
+      expect tab.has_text(target, "−{before.majesty - reign.majesty} Majesty")
+    }
 
     tab.click(target)
     wait(500ms)

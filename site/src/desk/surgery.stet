@@ -50,7 +50,7 @@ view Flossings(reign: Reign) {
   obstacle = refusal(reign, floss_fee)
 
   for patient in patients key patient.post {
-    move = Move.floss(patient.post)
+    move = Move.cheap_floss(patient.post)
     <Offer
       move={move}
       title="Floss {cast.surname(reign.seed(), patient)}"

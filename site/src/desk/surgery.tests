@@ -70,11 +70,12 @@ test "a flossing destroys the copies so far, and teaches one row to hide bad new
   before = saved_reign(tab)
   expect standing(tab)[..2] == ["6", "70"]
   expect offers(tab).has(
-    "Floss Enamel, −4 Majesty: Destroys their copies from weeks 3 to 5. Tempts 3 witnesses to hide bad news."
+    "Floss Enamel, −1 Majesty: Destroys their copies from weeks 3 to 5. Tempts 3 witnesses to hide bad news."
   )
 
   choose(tab, "Floss Enamel")
-  expect standing(tab)[1] == "66" and tab.is_visible("Enamel is flossed")
+  if each(false, true) { tab.reload() }
+  expect standing(tab)[1] == "69" and tab.is_visible("Enamel is flossed")
   expect tab.is_visible("Before 4 witnesses") and tab.count(css(".member.lit")) == 4
   expect tab.count(css(".converts")) == 0 and tab.count(css(".patter")) == 1
   for seat, lessons in hiding_lessons(saved_reign(tab)) {
@@ -84,7 +85,7 @@ test "a flossing destroys the copies so far, and teaches one row to hide bad new
   make(tab, :carry_on)
   make(tab, :order(:timid, :food))
   make(tab, :blame(:defense, :spit))
-  expect standing(tab)[..2] == ["6", "58"]
+  expect standing(tab)[..2] == ["6", "61"]
   tab.click("Cabinet record")
   expect tab.count(css("td", showing: "Enamel’s minutes")) == 1
   expect tab.has_text(css("tbody tr:first-child"), "Enamel’s minutes")
@@ -104,6 +105,7 @@ test "a signed copy that's been flossed neither protects its keeper nor gets out
   tab = resume_after(old_saves.inquiry, 62)
   expect standing(tab)[..2] == ["17", "33"]
   treat(tab, "Floss Tartar")
+  expect standing(tab)[1] == "32"
   make(tab, :carry_on)
   expect tab.has_text(css(".story"), "Week 15 was no triumph.")
   expect not has_seal(tab, "Tartar") and has_seal(tab, "Bridgework")
@@ -111,7 +113,7 @@ test "a signed copy that's been flossed neither protects its keeper nor gets out
   tab.click("Tartar, Defense")
   expect tab.count(css(".choice:first-child b")) == 0
   choose(tab, "Spit Tartar out")
-  expect tab.is_visible("Tartar is spat out") and standing(tab)[1] == "29"
+  expect tab.is_visible("Tartar is spat out") and standing(tab)[1] == "32"
   tab.click("Cabinet record")
   expect tab.count(css("td", showing: "Tartar’s")) == 0
 }
@@ -130,7 +132,7 @@ test "an original order survives a flossing, and still protects its handler" {
 test "a flossing's button names those who'll start to hide bad news, and they do" {
   tab = resume_after(old_saves.minutes, 11)
   expect offers(tab)[2]
-    == "Floss Socket, −4 Majesty: Destroys their copies from weeks 3 and 4. Wisdom will start to hide bad news."
+    == "Floss Socket, −1 Majesty: Destroys their copies from weeks 3 and 4. Wisdom will start to hide bad news."
   choose(tab, "Floss Socket")
   expect tab.texts(css(".converts small")).map(it => "{it.cut(' ').1 else ""}")
     == ["Wisdom, who will now hide bad news"]
@@ -167,12 +169,41 @@ test "a king who's too poor is told why, and no treatment takes his last Majesty
   choose(tab, "Spit Lockjaw out")
   expect standing(tab)[1..3] == ["4", "0"]
   listed = offers(tab)
-  expect listed.has("Floss Tartar, −4 Majesty: You need more than 4 Majesty.")
   expect listed.has("Cap Plaque, −1 gold crown: You have no gold crowns left.")
-  expect tab.texts(css(".choice:enabled strong")) == ["X-ray week 15", "X-ray week 16"]
+  expect tab.texts(css(".choice:enabled strong")) == [
+    "X-ray week 15", "X-ray week 16", "Floss Bridgework", "Floss Tartar", "Floss Snaggle",
+    "Floss Bracewell",
+  ]
 
   choose(tab, "X-ray week 15")
   expect standing(tab)[1] == "1" and not tab.is_visible("The Memoirs")
+}
+
+test "a king with 4 Majesty can floss, and so get rid of a minister who had it in writing" {
+  tab = resume_after(old_saves.inquiry, 60)
+  make(tab, :order(:bold, :food))
+  choose(tab, "Spit Lockjaw out")
+  expect standing(tab)[1] == "4"
+  treat(tab, "Floss Tartar")
+  expect standing(tab)[1] == "3"
+
+  make(tab, :carry_on)
+  make(tab, :blame(:defense, :spit))
+  expect tab.is_visible("Tartar is spat out") and standing(tab)[1] == "3"
+  expect not tab.is_visible("The Memoirs")
+}
+
+test "a king with 1 Majesty can't floss anyone, and is told why" {
+  tab = resume_after(old_saves.inquiry, 61)
+  make(tab, :give_credit(:defense))
+  make(tab, :carry_on)
+  make(tab, :blame(:food, :spit))
+  expect standing(tab)[..2] == ["18", "1"]
+  expect offers(tab).filter(it => it.starts_with("Floss"))
+    == ["Bridgework", "Tartar", "Snaggle", "Bracewell"].map(
+      it => "Floss {it}, −1 Majesty: You need more than 1 Majesty."
+    )
+  expect tab.count(css(".choice:enabled")) == 0
 }
 
 test "the dentist, his buttons and what follows from them fit a phone" {

@@ -79,7 +79,7 @@ test "the handbook gives the dentist's prices" {
   tab.click("How to reign")
   expect tab.texts(css(".treatments b")) == [
     "X-ray a doubtful triumph, 3 Majesty.",
-    "Floss a minister, 4 Majesty.",
+    "Floss a minister, 1 Majesty.",
     "Cap a former minister, one of your gold crowns.",
   ]
   expect tab.has_text(css("dialog"), "without the extra 6 for a cover-up")

@@ -139,7 +139,7 @@ pub proof fn stay_alike(one: Reign, other: Reign, move: Move) {
   (first, second) = (played(one, move), played(other, move))
   prove rulebook.deed_done(one, move) == rulebook.deed_done(other, move)
   if rulebook.deed_done(one, move) is some((deed, minister)) {
-    prove rulebook.gain(one, deed, minister) == rulebook.gain(other, deed, minister)
+    prove rulebook.gain(one, move, deed, minister) == rulebook.gain(other, move, deed, minister)
   }
 
   prove first.chronicle == second.chronicle

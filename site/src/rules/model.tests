@@ -177,9 +177,9 @@ fn Model.xray(edit self, week: Int) {
   if @orders[week - 1].outcome == :buried { @orders[week - 1].outcome = :found }
 }
 
-fn Model.floss(edit self, post: Post) {
+fn Model.floss(edit self, post: Post, price: Int) {
   @has_seen_dentist = true
-  @majesty -= 4
+  @majesty -= price
   patient = copy @rows[Int(post)][0]
   for index in patient.copied {
     if @orders[index].handler != patient.tooth {
@@ -214,7 +214,8 @@ fn Model.play(edit self, move: Move) {
     :blame(post, disposal) => @blame(post, disposal)
     :carry_on => @carry_on()
     :xray(week) => @xray(week)
-    :floss(post) => @floss(post)
+    :cheap_floss(post) => @floss(post, 1)
+    :old_floss(post) => @floss(post, 4)
     :cap(tooth) => @cap(tooth)
     :confess(week) => @confess(week)
   }
@@ -263,7 +264,9 @@ fn Model.treatments(self) -> List<Move> {
   }
 
   for post in Post.all {
-    if not @rows[Int(post)][0].copied.is_empty() and @majesty > 4 { moves.push(:floss(post)) }
+    if @rows[Int(post)][0].copied.is_empty() { continue }
+    if @majesty > 1 { moves.push(:cheap_floss(post)) }
+    if @majesty > 4 { moves.push(:old_floss(post)) }
   }
 
   for person in @seabed {
@@ -304,7 +307,7 @@ fn expect_same(reign: Reign, model: Model) {
   expect reign.is_over() == (not model.provable().is_empty() or model.majesty == 0)
   expect reign.downfall() == model.provable().first()
   expect threats(reign.as_told()) == model.threats()
-  expect Set.of(playing.allowed_moves(reign)) == Set.of(model.choices())
+  expect Set.of(playing.allowed_moves(reign, has_old_floss: true)) == Set.of(model.choices())
 }
 
 fn expect_same_throughout(seed: u32, moves: [Move]) {
@@ -329,4 +332,9 @@ test "so does a careful king's, which is longer" (seed: u32) {
 test "and so does that of a king who sees his dentist" (seed: u32) {
   set_time_limit(120s)
   expect_same_throughout(seed, playing.careful_moves(seed, sees_dentist: true))
+}
+
+test "and one whose flossings are at both the old price and the new" (seed: u32) {
+  set_time_limit(120s)
+  expect_same_throughout(seed, playing.careful_moves(seed, sees_dentist: true, has_old_floss: true))
 }

@@ -4,10 +4,12 @@ import ./acts { Approach }
 import ./jaw { Post }
 import ./reign { Disposal, Move, Reign }
 
-pub fn allowed_moves(reign: Reign) -> List<Move> {
+// Only a save can have a flossing at the old price, so those are left out unless they're asked for.
+pub fn allowed_moves(reign: Reign, has_old_floss: Bool = false) -> List<Move> {
   var moves: List<Move> = [:take_credit, :take_blame, :carry_on]
   for post in Post.all {
-    moves.extend([:give_credit(post), :floss(post)])
+    moves.extend([:give_credit(post), :cheap_floss(post)])
+    if has_old_floss { moves.push(:old_floss(post)) }
     for approach in Approach.all { moves.push(:order(approach, post)) }
     for disposal in Disposal.all { moves.push(:blame(post, disposal)) }
   }
@@ -36,11 +38,20 @@ pub fn random_moves(seed: u32) -> List<Move> {
 // Random reigns are short, and seldom see a second medal or a second cover-up. This king looks at
 // three moves, and takes the one that leaves him best off, so he lasts longer. If he
 // `sees_dentist`, he does as he pleases after each verdict.
-pub fn careful_moves(seed: u32, sees_dentist: Bool = false) -> List<Move> {
+pub fn careful_moves(
+  seed: u32,
+  sees_dentist: Bool = false,
+  has_old_floss: Bool = false,
+) -> List<Move> {
   var reign = Reign(seed), rng = random.new(seed), moves = List<Move>()
   while not reign.is_over() {
     is_whim = sees_dentist and reign.stage == :aftermath
-    allowed = if is_whim { allowed_moves(reign) } else { moves_without_dentist(reign) }
+    allowed = if is_whim {
+      allowed_moves(reign, has_old_floss: has_old_floss)
+    } else {
+      moves_without_dentist(reign)
+    }
+
     move = rng.sample(allowed, if is_whim { 1 } else { min(3, allowed.size) })
         .max_by(it => prospects(reign, it))
       else panic("a reigning king has no move")

@@ -1,4 +1,5 @@
 // A reign, week by week: give an order, and then say who gets the credit or the blame for it.
+import json { Json }
 import ./acts { Act, Approach, Exhibit, Outcome, fewer_copies_prove_less }
 import ./chronicle { Chronicle, Deed, Event, Precaution, witnesses }
 import ./fortune { Crisis }
@@ -24,7 +25,8 @@ pub const embarrassment = 6
 
 // The dentist's fees are in Majesty.
 pub const xray_fee = 3
-pub const floss_fee = 4
+pub const floss_fee = 1
+const old_floss_fee = 4
 
 pub type Majesty = Int where 0 <= it <= max_majesty
 pub type Disposal = spit | gild | swallow
@@ -37,9 +39,14 @@ pub type Move =
   | blame(Post, Disposal)
   | carry_on
   | xray(week: Int)
-  | floss(Post)
+  | cheap_floss(Post)
   | cap(Tooth)
   | confess(week: Int)
+  // No button makes this move. It's a flossing that was saved before the price came down, and has
+  // to replay as it was played.
+  | old_floss(Post)
+
+pub Move is Json { old_floss as "floss" }
 
 pub type Stage = briefing | credit | blame | aftermath
 
@@ -287,7 +294,9 @@ pub fn Reign.allows(self, move: Move) -> Bool {
       :xray(week) => rulebook.can_be_treated(self, 3)
         and 1 <= week <= @acts.size
         and rulebook.is_doubtful(self, @acts[week - 1])
-      :floss(post) =>
+      :cheap_floss(post) =>
+        rulebook.can_be_treated(self, 1) and rulebook.has_copies(self, @jaw.minister(post))
+      :old_floss(post) =>
         rulebook.can_be_treated(self, 4) and rulebook.has_copies(self, @jaw.minister(post))
       :cap(tooth) => rulebook.can_be_treated(self, 0)
         and rulebook.crowns_spent(self) < gold_crowns
@@ -304,7 +313,8 @@ pub fn Reign.allows(self, move: Move) -> Bool {
     :carry_on => @stage == :aftermath
     :xray(week) =>
       @can_be_treated(xray_fee) and 1 <= week <= @acts.size and @is_doubtful(@acts[week - 1])
-    :floss(post) => @can_be_treated(floss_fee) and @has_copies(@jaw.minister(post))
+    :cheap_floss(post) => @can_be_treated(floss_fee) and @has_copies(@jaw.minister(post))
+    :old_floss(post) => @can_be_treated(old_floss_fee) and @has_copies(@jaw.minister(post))
     :cap(tooth) => @can_be_treated(0) and @crowns_left() > 0 and @has_papers_at_large(tooth)
     :confess(week) =>
       @stage == :aftermath and 1 <= week <= @acts.size and @acts[week - 1].outcome == :found
@@ -425,7 +435,7 @@ pub fn Reign.play(edit self, move: Move) -> Bool {
   // else earns any.
   claim @majesty
     == if rulebook.deed_done(before, move) is some((deed, minister)) {
-      max(0, min(max_majesty, before.majesty + rulebook.gain(before, deed, minister)))
+      max(0, min(max_majesty, before.majesty + rulebook.gain(before, move, deed, minister)))
     } else {
       before.majesty
     }
@@ -525,7 +535,8 @@ pub fn Reign.play(edit self, move: Move) -> Bool {
     :blame(post, disposal) => @blame(post, disposal)
     :carry_on => @carry_on()
     :xray(week) => @xray(week - 1)
-    :floss(post) => @take_papers(:flossed, @jaw.minister(post), floss_fee)
+    :cheap_floss(post) => @take_papers(:flossed, @jaw.minister(post), floss_fee)
+    :old_floss(post) => @take_papers(:flossed, @jaw.minister(post), old_floss_fee)
     :cap(tooth) => @take_papers(:capped, tooth, 0)
     :confess(week) => @confess(week - 1)
   }

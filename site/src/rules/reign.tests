@@ -90,6 +90,13 @@ test "there are only three gold crowns" {
   expect not reign.allows(:blame(:food, :gild))
 }
 
+test "a flossing needs more Majesty than it costs" {
+  (move, price) = each((Move.cheap_floss(:tides), 1), (Move.old_floss(:tides), 4))
+  start = played(after_act(:triumph, copiers: [first(:tides)]), [:take_credit])
+  expect played(Reign { ..start, majesty: price + 1 }, [move]).majesty == 1
+  expect not Reign { ..start, majesty: price }.allows(move)
+}
+
 test "an order goes wrong as often as the briefing says" {
   var promised = 0, disasters = 0
   for seed in 0..3000 {

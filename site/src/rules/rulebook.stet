@@ -37,7 +37,9 @@ pub spec fn outcome_after(reign: Reign, move: Move, act: Act) -> Outcome {
   }
 }
 
-pub spec fn is_treatment(move: Move) -> Bool { move is :xray(_) | :floss(_) | :cap(_) }
+pub spec fn is_treatment(move: Move) -> Bool {
+  move is :xray(_) | :cheap_floss(_) | :old_floss(_) | :cap(_)
+}
 
 pub spec fn has_copies(reign: Reign, tooth: Tooth) -> Bool {
   any act in reign.acts { act.copiers.has(tooth) }
@@ -56,7 +58,8 @@ pub spec fn crowns_spent(reign: Reign) -> Int {
 
 // Says whether a move that's allowed takes a tooth's copies away.
 pub spec fn loses_copies(reign: Reign, move: Move, tooth: Tooth) -> Bool {
-  move == :cap(tooth) or (move is :floss(post) and tooth == reign.jaw.minister(post))
+  move == :cap(tooth)
+    or (move is :cheap_floss(post) | :old_floss(post) and tooth == reign.jaw.minister(post))
 }
 
 // The dentist comes after a verdict, once a week, to a king who has more Majesty than his fee.
@@ -83,7 +86,7 @@ pub spec fn deed_done(reign: Reign, move: Move) -> (Deed, Tooth)? {
     :blame(post, :spit) if reign.jaw.minister(post) == handler => (:scapegoated, handler)
     :blame(post, :spit) => (:framed, reign.jaw.minister(post))
     :xray(week) => (:xrayed, (try reign.acts.get(week - 1)).handler)
-    :floss(post) => (:flossed, reign.jaw.minister(post))
+    :cheap_floss(post) | :old_floss(post) => (:flossed, reign.jaw.minister(post))
     :cap(tooth) => (:capped, tooth)
   }
 }
@@ -151,8 +154,8 @@ pub spec fn can_be_proved(reign: Reign, index: Int) -> Bool {
   papers_prove(act, index, reign.chronicle.events) or (reign.majesty == 0 and index == reign.matter)
 }
 
-// Returns what a deed does to the king's Majesty, before that's kept within its bounds.
-pub spec fn gain(reign: Reign, deed: Deed, minister: Tooth) -> Int {
+// Returns what a move's deed does to the king's Majesty, before that's kept within its bounds.
+pub spec fn gain(reign: Reign, move: Move, deed: Deed, minister: Tooth) -> Int {
   act = reign.acts.get(reign.matter) else return 0
   scandal = act.approach.scandal
     + reign.week
@@ -167,7 +170,7 @@ pub spec fn gain(reign: Reign, deed: Deed, minister: Tooth) -> Int {
     :scapegoated | :framed | :gilded => min(0, guilt + medals * medal_cover - scandal)
     :swallowed | :capped => 0
     :xrayed => -3
-    :flossed => -4
+    :flossed => if move is :old_floss(_) { -4 } else { -1 }
   }
 }
 
