@@ -108,6 +108,7 @@ view Confessions(reign: Reign) {
       } else {
         "The {crises.title(reign, reign.acts[threat.week - 1])} makes the front page now, and never floats up. "
         "You then hand out the blame, and owning up costs {expected.scandal} Majesty."
+        if expected.is_dead_end { <b class="fatal">" No verdict could then save you."</b> }
       }
     </Choice>
   }

@@ -1,6 +1,7 @@
 import test_tabs { css }
 import ../old_saves { resume_after }
-import ../player { choose, make, read_book, recorded, resume, standing, treat }
+import ../rules/jaw { Post }
+import ../player { aim, choose, make, read_book, recorded, resume, standing, treat }
 
 with test_tabs
 
@@ -35,6 +36,7 @@ test "a confession that the evidence proves is marked, and ends the reign" {
   expect standing(tab)[..2] == ["15", "54"]
   expect tab.texts(css(".choice small"))
     == ["Ends your reign. The evidence that’s out would prove it was yours."]
+  expect tab.texts(css(".choice .fatal")) == tab.texts(css(".choice small"))
 
   choose(tab, "Confess to week 14")
   expect standing(tab)[0] == "15" and tab.is_visible("It Was the King")
@@ -49,6 +51,38 @@ test "a confession that the evidence proves is marked, and ends the reign" {
   // Weeks 3, 5 and 8 were reported, weeks 7, 9, 10 and 12 floated up, and week 14 was confessed.
   expect read_book(tab, "Former King")
     .contains("I achieved 6 triumphs, while 8 disasters occurred.")
+}
+
+test "a confession warns of a dead end, and still leads there" {
+  tab = resume_after(old_saves.inquiry, 59)
+  treat(tab, "X-ray week 15")
+  expect standing(tab)[1] == "20"
+  expect tab.texts(css(".choice small")) == [
+    "The Free Worm Craze makes the front page now, and never floats up. You then hand out the blame, and owning up costs 37 Majesty. No verdict could then save you.",
+  ]
+  expect tab.texts(css(".choice .fatal")) == ["No verdict could then save you."]
+
+  choose(tab, "Confess to week 15")
+  expect tab.is_visible("Who gets the blame?") and standing(tab)[1] == "20"
+  for post in Post.all {
+    aim(tab, :blame(post, :spit))
+    open = tab.texts(css(".choice:enabled small"))
+    expect open.size >= 2 and open.all(it => it.starts_with("Ends your reign."))
+  }
+}
+
+test "a confession has no warning if one verdict would save the king, though owning up wouldn't" {
+  tab = resume_after(old_saves.inquiry, 62)
+  treat(tab, "X-ray week 15")
+  expect standing(tab)[1] == "30" and tab.count(css(".choice .fatal")) == 0
+  expect tab.texts(css(".choice small")) == [
+    "The Free Worm Craze makes the front page now, and never floats up. You then hand out the blame, and owning up costs 37 Majesty.",
+  ]
+
+  choose(tab, "Confess to week 15")
+  make(tab, :blame(:food, :spit))
+  expect tab.is_visible("Lockjaw is spat out") and standing(tab)[1] == "13"
+  expect not tab.is_visible("The Memoirs")
 }
 
 test "several disasters can be confessed in turn, and the week goes on from where it was" {

@@ -41,8 +41,9 @@ pub fn forecast(reign: Reign, move: Move) -> Forecast? {
   }
 }
 
-// `scandal` is what owning up would then cost.
-pub data Confession { scandal: Int, is_fatal: Bool }
+// `scandal` is what owning up would then cost. In a dead end, the king survives the confession
+// itself, but no verdict that can follow it.
+pub data Confession { scandal: Int, is_fatal: Bool, is_dead_end: Bool }
 
 // Returns none unless the king can confess that week's order now.
 pub fn confession(reign: Reign, week: Int) -> Confession? {
@@ -53,7 +54,8 @@ pub fn confession(reign: Reign, week: Int) -> Confession? {
 
   if not reign.allows(:confess(week)) { return none }
   after = played(reign, :confess(week))
-  Confession { scandal: after.scandal(), is_fatal: after.is_over() }
+  is_fatal = after.is_over()
+  Confession { scandal: after.scandal(), is_fatal, is_dead_end: not is_fatal and not has_safe_verdict(after) }
 }
 
 fn played(reign: Reign, move: Move) -> Reign {
@@ -109,6 +111,10 @@ fn can_safely_blame(reign: Reign, post: Post) -> Bool {
   claim result == could_save(reign, post)
 
   Disposal.all.any(disposal => is_safe(reign, :blame(post, disposal)))
+}
+
+fn has_safe_verdict(reign: Reign) -> Bool {
+  is_safe(reign, :take_blame) or Post.all.any(post => can_safely_blame(reign, post))
 }
 
 // Returns the ministers whose copies would prove a known disaster, if they got out of the mouth.

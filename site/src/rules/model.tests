@@ -3,6 +3,7 @@
 // game, and its numbers are written out, so that a slip in the game's isn't shared.
 import ./acts { Approach, Outcome }
 import ./chronicle { Precaution, temperament }
+import ./forecast { Confession, confession }
 import ./fortune
 import ./jaw { Post, Tooth }
 import ./playing
@@ -276,6 +277,25 @@ fn Model.treatments(self) -> List<Move> {
   moves
 }
 
+fn Model.after(self, move: Move) -> Model {
+  var next = copy self
+  next.play(move)
+  next
+}
+
+// A king who has no choices has fallen.
+fn Model.confession(self, week: Int) -> Confession? {
+  if not @choices().has(:confess(week)) { return none }
+  confessed = @after(:confess(week))
+  verdicts = confessed.choices()
+  Confession {
+    scandal: confessed.scandal(),
+    is_fatal: verdicts.is_empty(),
+    is_dead_end: not verdicts.is_empty()
+      and verdicts.all(it => confessed.after(it).choices().is_empty()),
+  }
+}
+
 fn expect_same(reign: Reign, model: Model) {
   expect (reign.week, reign.stage, Int(reign.matter)) == (model.week, model.stage, model.matter)
   expect reign.majesty == model.majesty
@@ -307,6 +327,10 @@ fn expect_same(reign: Reign, model: Model) {
   expect reign.is_over() == (not model.provable().is_empty() or model.majesty == 0)
   expect reign.downfall() == model.provable().first()
   expect threats(reign.as_told()) == model.threats()
+  for threat in model.threats() {
+    expect confession(reign.as_told(), threat.week) == model.confession(threat.week)
+  }
+
   expect Set.of(playing.allowed_moves(reign, has_old_floss: true)) == Set.of(model.choices())
 }
 
