@@ -52,10 +52,26 @@ pub fn confession(reign: Reign, week: Int) -> Confession? {
     expected.scandal == reign.acts[week - 1].approach.scandal + reign.week
   }
 
+  // A dead end is warned of just when he would still reign, with no move that he could survive.
+  spec confessed = played(reign, :confess(week))
+  claim if result is some(expected) {
+    expected.is_dead_end == (not confessed.is_over() and not can_go_on(confessed))
+  }
+
+  // He's never trapped without a warning, or scared off a confession that he could get through.
+  claim if result is some(expected) {
+    confessed.stage == :blame
+      and (expected.is_fatal or expected.is_dead_end) == not can_go_on(confessed)
+  }
+
   if not reign.allows(:confess(week)) { return none }
   after = played(reign, :confess(week))
   is_fatal = after.is_over()
-  Confession { scandal: after.scandal(), is_fatal, is_dead_end: not is_fatal and not has_safe_verdict(after) }
+  Confession {
+    scandal: after.scandal(),
+    is_fatal,
+    is_dead_end: not is_fatal and not has_safe_verdict(after),
+  }
 }
 
 fn played(reign: Reign, move: Move) -> Reign {
@@ -113,7 +129,14 @@ fn can_safely_blame(reign: Reign, post: Post) -> Bool {
   Disposal.all.any(disposal => is_safe(reign, :blame(post, disposal)))
 }
 
+// This ranges over every move, so that it can't share a slip in the list of verdicts below.
+spec fn can_go_on(reign: Reign) -> Bool {
+  any move: Move { is_survived(reign, move) }
+}
+
 fn has_safe_verdict(reign: Reign) -> Bool {
+  claim if reign.stage == :blame { result == can_go_on(reign) }
+
   is_safe(reign, :take_blame) or Post.all.any(post => can_safely_blame(reign, post))
 }
 
@@ -189,6 +212,37 @@ pub proof fn forecasts_alike(one: Reign, other: Reign, move: Move) {
     event = first.chronicle.events[one.chronicle.events.size]
     prove leaks(first, event) == leaks(second, event)
   }
+}
+
+// The same goes for a confession's warnings, though they look a verdict further ahead.
+pub proof fn confessions_alike(one: Reign, other: Reign, week: Int) {
+  require rulebook.looks_alike(one, other)
+
+  claim confession(one, week) == confession(other, week)
+
+  allowed_alike(one, other, :confess(week))
+  if one.allows(:confess(week)) {
+    (first, second) = (played(one, :confess(week)), played(other, :confess(week)))
+    stay_alike(one, other, :confess(week))
+    keeps_cover_ups_secret(first, second)
+    safe_verdicts_alike(first, second)
+    prove first.scandal() == second.scandal()
+  }
+}
+
+proof fn safe_verdicts_alike(one: Reign, other: Reign) {
+  require rulebook.looks_alike(one, other) and one.stage == :blame
+
+  claim has_safe_verdict(one) == has_safe_verdict(other)
+
+  prove every move: Move {
+    if move is :take_blame | :blame(_, _) { is_survived(one, move) == is_survived(other, move) }
+  } by {
+    forecasts_alike(one, other, move)
+    prove is_safe(one, move) == is_safe(other, move)
+  }
+
+  prove can_go_on(one) == can_go_on(other)
 }
 
 // Says whether a move's button has a warning that it may end the reign, or will.
