@@ -95,6 +95,7 @@ pub proof fn fewer_copies_prove_less(act: Act, rest: Act, index: Int, events: [E
 
   claim if rulebook.papers_prove(rest, index, events) { rulebook.papers_prove(act, index, events) }
 
+  // Whoever got out with a copy of the rest got out with one of the whole act.
   prove every event in events {
     if rulebook.lets_out_copies(event, rest) { rulebook.lets_out_copies(event, act) }
   }
