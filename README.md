@@ -49,9 +49,10 @@ These are **proved** for every reign and every move that returns. The claims are
 - **A reign ends just when a known disaster can be proved,** by the proof that's described below, and no move changes it afterward. Giving an order, giving or taking credit, swallowing a minister and having a treatment never end it on the spot, though credit that he took for a buried disaster counts against him when that floats up.
 - **Until then, the king can make any move that suits the stage and that he can afford.** Each verdict changes his Majesty by the order's credit or its scandal, less what a dismissal soaks up, with every medal counted. The proofs take the amounts from the game's own constants and tables, so those numbers themselves are only tested.
 - **Only a handler who hides bad news buries a disaster,** and it floats up on time if the reign lasts, unless it's confessed. The luck and the odds that make an order go wrong are only tested.
-- **The dentist and confessions are open just when the rules above say,** at those prices. An X-ray ends the doubt about one order, and finds it just if it's a disaster. A flossing or a cap takes all of its patient's copies, and nobody loses one in any other way. A confession puts its disaster in the news, without the 6 or the boast.
+- **The dentist and confessions are open just when the rules above say,** at those prices, or at 4 for an old save's flossing. That each button shows its price and makes the right move is only tested. An X-ray ends the doubt about one order, and finds it just if it's a disaster. A flossing or a cap takes all of its patient's copies, and nobody loses one in any other way. A confession puts its disaster in the news, without the 6 or the boast.
 - **No reign ends on a move that had no warning** (`warnings_are_right`), and every warning that a move ends the reign comes true, except a "may" about a triumph that was real. The case file's list is just the doubtful triumphs and the disasters found (`threats`), and a verdict names just those whose proof it completes (`names_completed_proofs`). Drawing these on the buttons and in the case file is only tested.
-- **Until he falls, what the king is told doesn't depend on which triumphs are buried disasters,** apart from those that he has X-rayed (`Reign.as_told`). The moves that are open to him, their forecasts and the case file's list are the same either way, and no verdict, treatment or confession gives away a triumph that it doesn't X-ray (`stay_alike`). That the views are given nothing else is one line of game.stet, which is checked after each event of every page test. The views and the save do have the seed, from which a new view or a determined player could work the truth out.
+- **A confession warns of a dead end just when the king would survive it, but no verdict after it** (`confession`). One that's marked neither as that nor as fatal always leaves him a verdict that he can afford and survive. That looks one verdict ahead, so he may still fall later. Drawing the warning is only tested.
+- **Until he falls, what the king is told doesn't depend on which triumphs are buried disasters,** apart from those that he has X-rayed (`Reign.as_told`). The moves that are open to him, their forecasts, a confession's warnings (`confessions_alike`) and the case file's list are the same either way, and no verdict, treatment or confession gives away a triumph that it doesn't X-ray (`stay_alike`). That the views are given nothing else is one line of game.stet, which is checked after each event of every page test. The views and the save do have the seed, from which a new view or a determined player could work the truth out.
 - **The blame screen's way out is just the ministers who could save the king** by a verdict that he can afford, and it's empty unless owning up and every way of blaming the picked minister would end the reign (`ways_out`). That looks one move ahead. Drawing the line beside the buttons is only tested.
 - **A save is replayed in order, with no move skipped,** to its end or to just before its first refused move (`Save.replay`). The next move takes the place of the rest, keeps the record, and leaves a save that plays to its end. That the page draws this position is only tested.
 - **An abdication or a crowning goes through only after the player has said yes to a question** (app.stet). What the question says, and that it's withdrawn, are only tested.
@@ -59,9 +60,9 @@ These are **proved** for every reign and every move that returns. The claims are
 
 The rest is **only tested**: reading a save's text, the notice about a damaged one, the rest of what the buttons and the case file say, the dossiers, the memoirs and all that's drawn. No claim says that the game can't panic.
 
-- Whole reigns, with the dentist and without, are compared move by move with a plain model. It takes only the luck and the temperaments from the game, and has its own numbers, calendar, medals and papers.
-- Four whole saves are kept in site/src/old_saves, one for each way of falling. Every move must still be allowed and turn out as it did, and the page must show the same end. These and the model are what check that a reign without the dentist plays as it always has.
-- Two of those reigns are played with the buttons, and the figures, the headlines and the teeth are read back at every move. So are two reigns with the dentist, where his buttons and the last move's warning are read too. Other page tests read the briefings, the dossiers and the record, and check the fit at 360 pixels.
+- Whole reigns, with the dentist and without, are compared move by move with a plain model, including their dead ends and flossings at both prices. It takes only the luck and the temperaments from the game, and has its own numbers, calendar, medals and papers.
+- Four whole saves are kept in site/src/old_saves, one for each way of falling. Every move must still be allowed and turn out as it did, and the page must show the same end. These and the model are what check that a reign without the dentist plays as it always has. A fifth has flossings at the old price, and is checked in the same way.
+- Two of the first four are played with the buttons, and the figures, the headlines and the teeth are read back at every move. So are two reigns with the dentist, where his buttons, the Majesty that they charge and the last move's warning are read too. Other page tests read the briefings, the dossiers and the record, and check the fit at 360 pixels.
 - Generated saves have a move dropped, doubled, swapped or replaced, or are cut short, and the page's position and notice are read back.
 - On generated reigns, each book's revelations and the record's outcomes are compared with what's really buried, and each accusation with who left with which papers.
 - No test covers the animations, or most of the jokes' wording.
@@ -77,9 +78,9 @@ A save is a seed, a list of moves and the record, and it's replayed when the pag
 
 Treatments and confessions are saved as moves, and are open to reigns that began before the dentist came. A build from before then can't read a save that has one.
 
-**A flossing that was saved when the price was 4 still costs 4,** and still needs more than 4. Every new one costs 1, even in a reign that has some of the old.
+**A flossing that was saved when the price was 4 still costs 4,** and still needs more than 4. Every new one costs 1, even in a reign that has some of the old. They're stored as "floss" and "cheap_floss", so a build from before the new price can't read a save that has a new one.
 
-**A rule for every later change: a sound save, once made, always replays as it was played.** So a change to the rules, their numbers, the luck or the order of the crises must leave reigns that were saved before it as they were. old_saves.tests fails if a change rewrites one of its four.
+**A rule for every later change: a sound save, once made, always replays as it was played.** So a change to the rules, their numbers, the luck or the order of the crises must leave reigns that were saved before it as they were. old_saves.tests fails if a change rewrites one of its five.
 
 ## Where the brief was silent
 

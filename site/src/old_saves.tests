@@ -1,6 +1,6 @@
-// Whole reigns as browsers have stored them, one for each way of falling. A save is only a seed and
-// its moves, so if a test here fails, a change has rewritten the reigns that players have saved.
-// Don't regenerate these files to make it pass.
+// Whole reigns as browsers have stored them, one for each way of falling and one with the dentist.
+// A save is only a seed and its moves, so if a test here fails, a change has rewritten the reigns
+// that players have saved. Don't regenerate these files to make it pass.
 import json
 import test_tabs { BrowserTab, css, open_tab }
 import ./player { make, open_stored, resume, standing, treat }
