@@ -39,26 +39,45 @@ These must always hold:
 
 ## The rules, and how they're checked
 
-These are **proved** for every reign and every move that returns. The claims are in site/src/rules, most of them on `Reign` and `Reign.play`, with those on warnings in forecast.stet and threats.stet. They're worded with rulebook.stet, which states the rules a second time and never runs.
+The rules below are **proved** for every reign and every move. They share three gaps:
+
+- **The proofs stop at the rules.** That the page draws their answers, that each button shows its price and makes the right move, and that the browser stores the save are only tested.
+- **Most of the numbers are only tested:** an order's credit and scandal, what a dismissal soaks up, the number of crowns and the wait between swallowings. So are the luck, the odds and which tooth has which temperament.
+- **Nothing proves that the game can't crash or hang.**
+
+The ministers:
 
 - **A vacant post goes to the next deputy in its row,** the rest of the row moves up, and a post changes hands in no other way.
 - **Dismissed ministers never return,** even as deputies.
-- **Precautions come only from what was witnessed.** Each verdict or treatment teaches its one lesson, if it has one, to just those who see it: the minister's row, and the other ministers too if it's a swallowing, a handler spat out or blame that fails to stick. A tooth adopts a precaution just when it has seen the lesson as often as its temperament needs, and never gives one up. Which tooth has which temperament is only tested.
-- **Blame fails to stick to anyone who holds your written order for the act.** An order is written just when its handler demands written orders. It's then held by the handler and by each minister who was keeping copies, for as long as they're in office, though a flossing destroys a copy. A holder is never dismissed over it, and anyone else who's blamed is. Blaming a holder costs the whole scandal and more, but no crown and no meal.
-- **While the king reigns, nobody who was spat out or retired has his signature on a known disaster** (`Reign.orders_held_by`). A former minister keeps only the orders that they copied, and haven't lost to the dentist.
-- **A reign ends just when a known disaster can be proved,** by the proof that's described below, and no move changes it afterward. Giving an order, giving or taking credit, swallowing a minister and having a treatment never end it on the spot, though credit that he took for a buried disaster counts against him when that floats up.
-- **Until then, the king can make any move that suits the stage and that he can afford.** Each verdict changes his Majesty by the order's credit or its scandal, less what a dismissal soaks up, with every medal counted. The proofs take the amounts from the game's own constants and tables, so those numbers themselves are only tested.
-- **Only a handler who hides bad news buries a disaster,** and it floats up on time if the reign lasts, unless it's confessed. The luck and the odds that make an order go wrong are only tested.
-- **The dentist and confessions are open just when the rules above say,** at those prices, or at 4 for an old save's flossing. That each button shows its price and makes the right move is only tested. An X-ray ends the doubt about one order, and finds it just if it's a disaster. A flossing or a cap takes all of its patient's copies, and nobody loses one in any other way. A confession puts its disaster in the news, without the 6 or the boast.
-- **No reign ends on a move that had no warning** (`warnings_are_right`), and every warning that a move ends the reign comes true, except a "may" about a triumph that was real. The case file's list is just the doubtful triumphs and the disasters found (`threats`), and a verdict names just those whose proof it completes (`names_completed_proofs`). Drawing these on the buttons and in the case file is only tested.
-- **A confession warns of a dead end just when the king would survive it, but no verdict after it** (`confession`). One that's marked neither as that nor as fatal always leaves him a verdict that he can afford and survive. That looks one verdict ahead, so he may still fall later. Drawing the warning is only tested.
-- **Until he falls, what the king is told doesn't depend on which triumphs are buried disasters,** apart from those that he has X-rayed (`Reign.as_told`). The moves that are open to him, their forecasts, a confession's warnings (`confessions_alike`) and the case file's list are the same either way, and no verdict, treatment or confession gives away a triumph that it doesn't X-ray (`stay_alike`). That the views are given nothing else is one line of game.stet, which is checked after each event of every page test. The views and the save do have the seed, from which a new view or a determined player could work the truth out.
-- **The blame screen's way out is just the ministers who could save the king** by a verdict that he can afford, and it's empty unless owning up and every way of blaming the picked minister would end the reign (`ways_out`). That looks one move ahead. Drawing the line beside the buttons is only tested.
-- **A save is replayed in order, with no move skipped,** to its end or to just before its first refused move (`Save.replay`). The next move takes the place of the rest, keeps the record, and leaves a save that plays to its end. That the page draws this position is only tested.
-- **An abdication or a crowning goes through only after the player has said yes to a question** (app.stet). What the question says, and that it's withdrawn, are only tested.
-- **A decision changes only the reign that it was made about.** A move, an abdication or a crowning is dropped if another tab has changed the save since. Otherwise every move that's allowed is saved, and only a finished reign can set the record. That game.stet passes in the save that the player saw is only tested.
+- **Precautions come only from what was witnessed.** A verdict or a flossing is seen by the minister's row. The other ministers also see a swallowing, a handler spat out and blame that fails to stick. A tooth adopts a precaution exactly when it has seen the lesson as often as its temperament needs, and never gives one up.
+- **Blame fails to stick to anyone who holds your written order for the act,** and sticks to anyone else. Blaming a holder costs the whole scandal and more, but no crown and no meal.
+- **An order is written exactly when its handler demands that.** The handler then holds it, and so does each minister who was keeping copies, unless they're flossed.
+- **While the king reigns, nobody who was spat out or retired has his signature on a known disaster.** Only a copy can leave with a minister and become evidence. That a former minister's dossier leaves out the originals of other orders is only tested.
+- **Only a handler who hides bad news buries a disaster.** It floats up on time, unless the king confesses it or falls first.
 
-The rest is **only tested**: reading a save's text, the notice about a damaged one, the rest of what the buttons and the case file say, the dossiers, the memoirs and all that's drawn. No claim says that the game can't panic.
+The king:
+
+- **A reign ends exactly when a known disaster can be proved** (see "What counts as proof", below), and no move changes it afterward. An order, credit, a swallowing or a treatment never ends it on the spot, though credit that he took for a buried disaster counts against him when that floats up.
+- **Until then, he can make any move that's due and that he can afford.** A triumph earns its credit, or half if he gives a medal, up to 100 Majesty. A disaster costs its scandal, less what a dismissal soaks up, with every medal counted.
+- **Treatments and confessions are open when the section above says, and at its prices,** or at 4 for an old save's flossing. An X-ray tells the truth about one order. A flossing or a cap takes all of its patient's copies, and nobody loses one in any other way. A confession puts its disaster in the news, without the 6 for a cover-up, and his boast stops being evidence.
+
+What he's told:
+
+- **No reign ends on a move that had no warning.** Every warning that a move ends the reign comes true, except a "may" about a triumph that was real.
+- **The case file lists exactly the doubtful triumphs and the disasters found,** and a verdict names exactly those whose proof it completes.
+- **A confession warns of a dead end exactly when he would survive it, but no verdict after it.** One with no warning always leaves him a verdict that he can afford and survive. He may still be doomed after that verdict. Carrying on has no such warning, so it can lead to a blame screen where every verdict is fatal.
+- **The blame screen names exactly the ministers who could save him,** and only when every choice on the screen would end the reign. That too looks just one verdict ahead.
+- **Until he falls, nothing that he's told gives away a buried disaster that he hasn't X-rayed.** His choices, their warnings and the case file's list are the same as if it were a triumph. That the page draws only what he's told is only tested, and a determined player could work the truth out from the save's seed.
+
+Saving:
+
+- **A save is replayed in order, with no move skipped,** to its end or to just before its first refused move. The next move replaces the rest, keeps the record, and leaves a save that plays to its end.
+- **A decision changes only the reign that it was made about.** A move, an abdication or a crowning is dropped if another tab has changed the save since the player saw it. Otherwise a move that's allowed is added to the save. The page also ignores a move within 0.4 seconds of the last, so that a double click makes only one.
+- **An abdication or a crowning needs a yes to a question,** and only a finished reign can set the record. What the question says, that it's withdrawn, and that the page replaces a reign in no other way are only tested.
+
+The claims are in site/src/rules: most in reign.stet, those on warnings in forecast.stet and threats.stet, and those on saves in save.stet. The one on asking first is in app.stet. They use rulebook.stet, which states the rules a second time and never runs.
+
+The rest is **only tested**: reading a save's text, the notice about a damaged one, the rest of what the buttons and the case file say, the dossiers, the memoirs and all that's drawn.
 
 - Whole reigns, with the dentist and without, are compared move by move with a plain model, including their dead ends and flossings at both prices. It takes only the luck and the temperaments from the game, and has its own numbers, calendar, medals and papers.
 - Four whole saves are kept in site/src/old_saves, one for each way of falling. Every move must still be allowed and turn out as it did, and the page must show the same end. These and the model are what check that a reign without the dentist plays as it always has. A fifth has flossings at the old price, and is checked in the same way.
