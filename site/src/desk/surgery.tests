@@ -1,7 +1,7 @@
 import test_tabs { BrowserTab, css, wait }
 import ../old_saves { resume_after }
 import ../rules/jaw { Post }
-import ../player { choose, make, recorded, standing, treat }
+import ../player { choose, make, open_stored, recorded, standing, treat }
 
 with test_tabs
 
@@ -223,4 +223,47 @@ test "the dentist, his buttons and what follows from them fit a phone" {
   expect not tab.overflows_horizontally(css("html, .office, .desk, .desk button"))
   dentist = tab.bounding_box(css(".scene .dentist"))
   expect dentist.x >= 0.0 and dentist.x + dentist.width <= 360.0
+}
+
+// Week 6 is doubtful and due next week, and Chatter has left with a copy of its signed order.
+const chatter_at_large = `{"seed":2089967836,"moves":[{"order":["timid","tides"]},{"blame":["defense","spit"]},"carry_on",{"order":["timid","surface"]},{"blame":["food","spit"]},"carry_on",{"order":["bold","tides"]},{"blame":["treasury","swallow"]},{"cheap_floss":"defense"},"carry_on",{"order":["sharkish","treasury"]},{"blame":["treasury","gild"]},"carry_on",{"order":["timid","food"]},{"blame":["food","spit"]},"carry_on",{"order":["sharkish","surface"]},"take_credit","carry_on",{"order":["timid","treasury"]},{"give_credit":"defense"},{"cheap_floss":"surface"},"carry_on",{"order":["bold","tides"]},{"blame":["defense","spit"]}]}`
+
+test "a treatment says that it rules out the cap that would save the king, and can still be had" {
+  tab = open_stored(chatter_at_large)
+  expect standing(tab)[..3] == ["8", "52", "2"]
+  line = "Rules out capping Chatter, which would undo the proof for week 6."
+  listed = offers(tab)
+  for title in ["X-ray week 6", "Floss Gingiva"] {
+    expect listed.any(it => it.starts_with(title) and it.ends_with(". {line}"))
+  }
+
+  expect listed.any(it => it.starts_with("Cap Chatter") and not it.contains("Rules out"))
+  expect tab.texts(css(".surgery .fatal"))
+    == listed.filter(it => it.ends_with(line)).map(_ => "{line}")
+
+  if each(false, true) {
+    choose(tab, "X-ray week 6")
+    expect standing(tab)[1] == "49"
+  } else {
+    choose(tab, "Cap Chatter")
+    make(tab, :carry_on)
+    expect standing(tab)[..2] == ["9", "52"] and not tab.is_visible("The Memoirs")
+  }
+}
+
+test "treatments rule out a cap before the week's crisis too, and name only next week's proof" {
+  tab = resume_after(old_saves.old_floss, 58)
+  expect standing(tab)[..3] == ["13", "18", "1"]
+  expect tab.texts(css(".desk .primary")) == ["On to this week’s crisis"]
+  others = offers(tab).filter(it => it.starts_with("X-ray week 12") or it.starts_with("Floss"))
+  expect others.size == 4
+  for offer in others {
+    expect offer.ends_with(". Rules out capping Molar, which would undo the proof for week 11.")
+  }
+}
+
+test "no treatment rules out a cap when there's none to have" {
+  tab = resume_after(old_saves.minutes, 73)
+  expect not offers(tab).any(it => it.contains("Rules out"))
+  expect tab.count(css(".surgery .choice:enabled")) > 0
 }
