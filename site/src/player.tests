@@ -4,6 +4,7 @@ import test_tabs { BrowserTab, css, open_blank_tab, wait }
 import ./rules/playing
 import ./rules/reign { Move, Reign }
 import ./rules/save { Save }
+import ./words/cast
 
 // Opens the page in a browser that has this text as its save.
 pub fn open_stored(stored: Str) -> BrowserTab {
@@ -56,6 +57,17 @@ pub fn button(move: Move) -> Text {
     :take_credit | :take_blame => ".choice:last-of-type"
     :carry_on => ".desk .primary"
     else => panic("a treatment or a confession is chosen by its title")
+  }
+}
+
+// Returns the title of the button for a treatment or a confession.
+pub fn title(reign: Reign, move: Move) -> Text? {
+  match move {
+    :xray(week) => "X-ray week {week}"
+    :cheap_floss(post) => "Floss {cast.surname(reign.seed(), reign.jaw.minister(post))}"
+    :cap(tooth) => "Cap {cast.surname(reign.seed(), tooth)}"
+    :confess(week) => "Confess to week {week}"
+    else => none
   }
 }
 

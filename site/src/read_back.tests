@@ -2,7 +2,7 @@
 // so what's checked here is that the page tells the player what they say.
 import test_tabs { BrowserTab, css, wait }
 import ./old_saves
-import ./player { aim, button, make, resume, standing }
+import ./player { aim, button, make, resume, standing, title }
 import ./rules/acts { Approach }
 import ./rules/chronicle { Precaution }
 import ./rules/jaw { Post, Tooth }
@@ -83,17 +83,6 @@ test "the page follows the reign, and each verdict costs what its button says" {
 
     make(tab, move)
     expect_mouth(tab, reign)
-  }
-}
-
-// Returns the title of the button for a treatment or a confession.
-fn title(reign: Reign, move: Move) -> Text? {
-  match move {
-    :xray(week) => "X-ray week {week}"
-    :cheap_floss(post) => "Floss {cast.surname(reign.seed(), reign.jaw.minister(post))}"
-    :cap(tooth) => "Cap {cast.surname(reign.seed(), tooth)}"
-    :confess(week) => "Confess to week {week}"
-    else => none
   }
 }
 

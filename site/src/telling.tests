@@ -1,0 +1,83 @@
+// Opens the page at drawn positions, and compares what it tells the king with what really follows
+// when the moves are played.
+import random
+import test_tabs { BrowserTab, css }
+import ./player { resume, title }
+import ./rules/jaw { Tooth }
+import ./rules/playing
+import ./rules/reign { Move, Reign }
+import ./words/cast
+
+with test_tabs
+
+// Plays reigns with the dentist until one has wanted positions, and opens the page at one of them.
+fn resume_any(draw: u32, is_wanted: fn(Reign) -> Bool) -> (BrowserTab, Reign) {
+  var rng = random.new(draw)
+  loop {
+    seed = u32(rng.below(Int(u32.max_value())))
+    moves = playing.careful_moves(seed, sees_dentist: true)
+    var reign = Reign(seed), found = List<(Int, Reign)>()
+    for turn, move in moves {
+      expect reign.play(move)
+      if is_wanted(reign) { found.push((turn, reign)) }
+    }
+
+    if rng.choice(found) is some((turn, position)) {
+      return (resume(seed, moves[..=turn]), position)
+    }
+  }
+}
+
+fn after(reign: Reign, move: Move) -> Reign {
+  var next = copy reign
+  expect next.play(move)
+  next
+}
+
+// Calls the dentist, and returns each treatment that can be had with all that its button says.
+fn treatments(tab: BrowserTab, reign: Reign) -> List<(Move, Text)> {
+  tab.click("See the dentist")
+  titles = tab.texts(css(".surgery .choice strong"))
+  words = tab.texts(css(".surgery .choice small"))
+  playing.allowed_moves(reign)
+    .filter_map(move => (move, words[try titles.find(try title(reign, move))]))
+}
+
+// Returns the weeks that the king has reason to fear, and whose proof is out.
+fn proofs_out(reign: Reign) -> List<Int> {
+  reign.acts
+    .filter(act => act.outcome == :found or reign.is_doubtful(act))
+    .filter(act => act.evidence(act.week - 1, reign.chronicle.events) >= 2)
+    .map(act => act.week)
+}
+
+test "no treatment gives up a cap that would undo next week's proof, without saying so" (
+  draw: u32,
+) {
+  set_time_limit(120s)
+  (tab, reign) = resume_any(
+    draw,
+    it => it.allows(:carry_on) and not it.has_seen_dentist() and not proofs_out(it).is_empty(),
+  )
+  week = reign.week - 2
+  saviors: List<Tooth> = reign.jaw.shed.filter(
+    tooth => reign.allows(:cap(tooth))
+      and proofs_out(reign).has(week)
+      and not proofs_out(after(reign, :cap(tooth))).has(week)
+  )
+  names = saviors.map(tooth => cast.surname(reign.seed(), tooth)).join(" or ")
+
+  var warned = 0
+  for (move, words) in treatments(tab, reign) {
+    if saviors.is_empty() or saviors.any(tooth => move == :cap(tooth)) {
+      expect not words.contains("Rules out")
+    } else {
+      expect words.ends_with(
+        ". Rules out capping {names}, which would undo the proof for week {week}."
+      )
+      warned += 1
+    }
+  }
+
+  expect tab.count(css(".surgery .fatal")) == warned
+}
