@@ -25,6 +25,8 @@ After any verdict, and before carrying on, the king may have **one treatment a w
 - **Flossing a sitting minister who has copies costs 1 Majesty,** and destroys them all. An original order still protects its handler, and they go on copying later orders. Their row alone, including them, sees one lesson in hiding bad news.
 - **Capping a former minister who has papers at large costs a gold crown.** Their papers stop being evidence for good, they're no accuser, and nobody learns anything.
 
+**A treatment warns when it rules out a saving cap.** That's a cap that he can have now, and that would by itself undo the proof for the order that's due next week, doubtful or found. Every other treatment that he can have names those former ministers, in the order in which they left, and that order's week. It does so before the week's crisis too, and he may still press it.
+
 At the same point he may **confess** any disasters that he has found, one after another. Each makes the front page at once, and he hands out the blame at this week's price, without the 6 for a cover-up. His boast stops being evidence, but he falls if the rest proves it. It never floats up again, and the week goes on from where it was.
 
 The confess button **warns of a dead end**. If he'd survive the confession itself, but none of the verdicts that he could then afford, whoever is blamed, it adds "No verdict could then save you." He may still press it.

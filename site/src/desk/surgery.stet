@@ -1,6 +1,6 @@
 // The dentist's treatments, each with its price, and what he says about them.
 import ../rules/chronicle { Event }
-import ../rules/forecast { forecast }
+import ../rules/forecast { forecast, rescue_ruled_out }
 import ../rules/jaw { Tooth }
 import ../rules/reign { Move, Reign, floss_fee, xray_fee }
 import ../words/cast
@@ -33,7 +33,13 @@ view Xrays(reign: Reign) {
   obstacle = refusal(reign, xray_fee)
 
   for act in doubts key act.week {
-    <Offer move={:xray(act.week)} title="X-ray week {act.week}" price={price} obstacle={obstacle}>
+    <Offer
+      reign={reign}
+      move={:xray(act.week)}
+      title="X-ray week {act.week}"
+      price={price}
+      obstacle={obstacle}
+    >
       "You alone learn the truth about {crises.affair(reign, act)}."
     </Offer>
   }
@@ -52,6 +58,7 @@ view Flossings(reign: Reign) {
   for patient in patients key patient.post {
     move = Move.cheap_floss(patient.post)
     <Offer
+      reign={reign}
       move={move}
       title="Floss {cast.surname(reign.seed(), patient)}"
       price={price}
@@ -83,6 +90,7 @@ view Caps(reign: Reign) {
   for patient in patients key (patient.post, patient.number) {
     move = Move.cap(patient)
     <Offer
+      reign={reign}
       move={move}
       title="Cap {cast.surname(reign.seed(), patient)}"
       price={price}
@@ -117,9 +125,19 @@ fn refusal(reign: Reign, fee: Int) -> Text? {
   none
 }
 
-view Offer(move: Move, title: Str, price: Str, obstacle: Text?, children: view()) {
+view Offer(reign: Reign, move: Move, title: Str, price: Str, obstacle: Text?, children: view()) {
   <Choice move={move} title={title} figure={price}>
-    if obstacle is some(reason) { {reason} } else { children() }
+    if obstacle is some(reason) {
+      {reason}
+    } else {
+      children()
+      if rescue_ruled_out(reign, move) is some(rescue) {
+        names = cast.roll_call(reign.seed(), rescue.patients, last_link: "or")
+        <b class="fatal">
+          " Rules out capping {names}, which would undo the proof for week {rescue.week}."
+        </b>
+      }
+    }
   </Choice>
 }
 

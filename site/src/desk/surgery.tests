@@ -1,7 +1,7 @@
 import test_tabs { BrowserTab, css, wait }
 import ../old_saves { resume_after }
 import ../rules/jaw { Post }
-import ../player { choose, make, open_stored, recorded, standing, treat }
+import ../player { choose, make, open_stored, recorded, resume, standing, treat }
 
 with test_tabs
 
@@ -23,7 +23,7 @@ test "the dentist is on call after a verdict, and at no other time" {
 test "an X-ray finds a buried disaster, which stays buried" {
   tab = resume_after(old_saves.cover_up, 21)
   expect offers(tab)[0]
-    == "X-ray week 4, −3 Majesty: You alone learn the truth about the Octopus Audit."
+    == "X-ray week 4, −3 Majesty: You alone learn the truth about the Octopus Audit. Rules out capping Enamel, which would undo the proof for week 4."
   expect recorded(tab)[3] == "Triumph" and not tab.screen().contains("Auditor Returns With Squid")
 
   choose(tab, "X-ray week 4")
@@ -260,6 +260,22 @@ test "treatments rule out a cap before the week's crisis too, and name only next
   for offer in others {
     expect offer.ends_with(". Rules out capping Molar, which would undo the proof for week 11.")
   }
+}
+
+test "when either of two caps would undo the proof, both are named, and neither has the line" {
+  tab = resume(5393, [
+    :order(:timid, :food), :blame(:tides, :swallow), :carry_on, :order(:sharkish, :defense),
+    :give_credit(:tides), :carry_on, :order(:sharkish, :tides), :take_credit, :xray(3), :carry_on,
+    :order(:sharkish, :defense), :give_credit(:defense), :xray(2), :confess(2),
+    :blame(:tides, :spit), :confess(3), :blame(:defense, :gild), :carry_on, :order(:bold, :defense),
+    :blame(:food, :gild), :cheap_floss(:tides), :carry_on, :order(:bold, :tides), :take_credit,
+  ])
+  line = ". Rules out capping Palate or Fillingham, which would undo the proof for week 4."
+  listed = offers(tab)
+  expect listed.filter(it => it.ends_with(line)).map(it => "{it.cut(',').0}")
+    == ["X-ray week 4", "X-ray week 6", "Floss Plaque"]
+  expect listed.filter(it => not it.contains("Rules out")).map(it => "{it.cut(',').0}")
+    == ["Cap Fillingham", "Cap Palate"]
 }
 
 test "no treatment rules out a cap when there's none to have" {

@@ -3,7 +3,7 @@
 // game, and its numbers are written out, so that a slip in the game's isn't shared.
 import ./acts { Approach, Outcome }
 import ./chronicle { Precaution, temperament }
-import ./forecast { Confession, confession }
+import ./forecast { Confession, Rescue, confession, rescue_ruled_out }
 import ./fortune
 import ./jaw { Post, Tooth }
 import ./playing
@@ -296,6 +296,20 @@ fn Model.confession(self, week: Int) -> Confession? {
   }
 }
 
+// Returns the week of the order that may float up next week, if its proof is out.
+fn Model.proof_due(self) -> Int? {
+  @threats().first_where(it => it.due == @week + 1 and it.has_proof_out)?.week
+}
+
+fn Model.rescue_ruled_out(self, treatment: Move) -> Rescue? {
+  week = try @proof_due()
+  patients = @seabed
+    .map(person => person.tooth)
+    .filter(it => @choices().has(:cap(it)) and @after(:cap(it)).proof_due() is none)
+  if patients.is_empty() or (treatment is :cap(tooth) and patients.has(tooth)) { return none }
+  Rescue { week, patients }
+}
+
 fn expect_same(reign: Reign, model: Model) {
   expect (reign.week, reign.stage, Int(reign.matter)) == (model.week, model.stage, model.matter)
   expect reign.majesty == model.majesty
@@ -326,9 +340,14 @@ fn expect_same(reign: Reign, model: Model) {
 
   expect reign.is_over() == (not model.provable().is_empty() or model.majesty == 0)
   expect reign.downfall() == model.provable().first()
-  expect threats(reign.as_told()) == model.threats()
+  told = reign.as_told()
+  expect threats(told) == model.threats()
   for threat in model.threats() {
-    expect confession(reign.as_told(), threat.week) == model.confession(threat.week)
+    expect confession(told, threat.week) == model.confession(threat.week)
+  }
+
+  for treatment in model.treatments().filter(it => model.choices().has(it)) {
+    expect rescue_ruled_out(told, treatment) == model.rescue_ruled_out(treatment)
   }
 
   expect Set.of(playing.allowed_moves(reign, has_old_floss: true)) == Set.of(model.choices())

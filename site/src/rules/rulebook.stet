@@ -148,6 +148,14 @@ pub spec fn is_doubtful(reign: Reign, act: Act) -> Bool {
   act.is_unchecked and reign.week - act.week < 3
 }
 
+// Says whether the order that's due to float up next week is doubtful or found, with its proof out.
+pub spec fn has_proof_due(reign: Reign) -> Bool {
+  index = reign.week - 3
+  act = reign.acts.get(index) else return false
+  (is_doubtful(reign, act) or act.outcome == :found)
+    and papers_suffice(act, index, reign.chronicle.events)
+}
+
 // With no Majesty left, an inquiry proves the disaster that's in the news.
 pub spec fn can_be_proved(reign: Reign, index: Int) -> Bool {
   act = reign.acts.get(index) else return false

@@ -33,6 +33,17 @@ spec fn is_true_of(reign: Reign, threat: Threat) -> Bool {
       == rulebook.papers_suffice(act, threat.week - 1, reign.chronicle.events)
 }
 
+// Returns the threat that's due next week, whether or not this week's crisis has been faced.
+pub fn next_threat(reign: Reign) -> Threat? {
+  claim every threat: Threat {
+    (result == threat) == (is_true_of(reign, threat) and threat.due == reign.week + 1)
+  }
+
+  claim (result?.has_proof_out == true) == rulebook.has_proof_due(reign)
+
+  threats(reign).first_where(threat => threat.due == reign.week + 1)
+}
+
 // Returns the threat that would float up with its proof out, if the king carried on now.
 pub fn omen(reign: Reign) -> Threat? {
   claim every threat: Threat {
@@ -40,8 +51,8 @@ pub fn omen(reign: Reign) -> Threat? {
     (result == threat) == (is_true_of(reign, threat) and is_next and threat.has_proof_out)
   }
 
-  if not reign.has_faced_crisis() { return none }
-  threats(reign).first_where(threat => threat.due == reign.week + 1 and threat.has_proof_out)
+  threat = try next_threat(reign)
+  if reign.has_faced_crisis() and threat.has_proof_out { threat } else { none }
 }
 
 // Returns the weeks of the threats whose proof is out in one reign, and not in the other.
