@@ -1,6 +1,6 @@
 import test_tabs { css }
 import ../old_saves { resume_after }
-import ../player { choose, make, resume, resume_where, standing }
+import ../player { choose, make, resume, resume_where, standing, treat }
 import ../rules/jaw { Post }
 import ../rules/playing
 import ../rules/save { Save }
@@ -126,4 +126,51 @@ test "carrying on warns only of a proof that's due in the week that it leads to"
 
   choose(tab, "Spit Bracewell out")
   expect tab.texts(css(".desk .primary")) == ["On to this week’s crisis"]
+}
+
+test "carrying on warns of a dead end that the king has found, where confessing gets him through" {
+  tab = resume_after(old_saves.minutes, 73)
+  expect standing(tab)[..2] == ["20", "32"]
+  expect tab.texts(css(".desk .primary")) == ["On to week 21"] and tab.count(css(".warned")) == 0
+
+  treat(tab, "X-ray week 18")
+  expect standing(tab)[1] == "29"
+  expect tab.texts(css(".desk .primary.warned"))
+    == ["On to week 21 Week 18’s disaster floats up. No verdict could then save you."]
+  expect tab.count(css(".choice .fatal")) == 0
+
+  choose(tab, "Confess to week 18")
+  tab.click("Incisor, Tides")
+  choose(tab, "Spit Incisor out")
+  expect standing(tab)[1] == "7" and not tab.is_visible("The Memoirs")
+}
+
+test "carrying on doesn't warn if one verdict would save the king" {
+  tab = resume_after(old_saves.minutes, 73)
+  make(tab, :carry_on)
+  tab.click("Incisor, Tides")
+  choose(tab, "Spit Incisor out")
+  expect standing(tab)[..2] == ["21", "3"] and not tab.is_visible("The Memoirs")
+}
+
+test "carrying on warns of a doubtful triumph's dead end, though the triumph is real" {
+  tab = resume_after(old_saves.signed_copy, 80)
+  expect standing(tab)[..2] == ["23", "28"]
+  expect tab.texts(css(".desk .primary.warned")) == [
+    "On to week 24 If week 21 was no triumph, it floats up, and no verdict could then save you.",
+  ]
+
+  make(tab, :carry_on)
+  expect standing(tab)[0] == "24" and tab.is_visible("Who will handle it?")
+}
+
+test "it says the same of one that does float up" {
+  tab = resume_after(old_saves.inquiry, 67)
+  expect tab.texts(css(".desk .primary.warned")) == [
+    "On to week 19 If week 16 was no triumph, it floats up, and no verdict could then save you.",
+  ]
+
+  make(tab, :carry_on)
+  expect tab.has_text(css(".story"), "Week 16 was no triumph.")
+  expect tab.is_visible("Who gets the blame?")
 }
