@@ -372,6 +372,14 @@ proof fn omens_are_right(reign: Reign) {
   }
 }
 
+// Carrying on with no warning never leads to a blame screen on which no verdict can save the king.
+pub proof fn carrying_on_never_traps(reign: Reign) {
+  require reign.allows(:carry_on)
+
+  spec after = played(reign, :carry_on)
+  claim if omen(reign.as_told()) is none and after.stage == :blame { can_go_on(after) }
+}
+
 // A verdict's button names the week of every threat whose proof it would complete, and no other.
 pub proof fn names_completed_proofs(reign: Reign, move: Move, index: Int) {
   require not rulebook.is_treatment(move) and 0 <= index < reign.acts.size
