@@ -18,6 +18,7 @@ A triumph is **doubtful** if its handler hid bad news when the order was given. 
 - **The case file** lists each doubtful triumph and each buried disaster that the king has found, with its week to float up, and whether the evidence now out would prove it.
 - **A verdict that would complete such a proof** says so on its button, and names the orders' weeks.
 - **"On to week N"** warns when the one that's due has its proof out. It *may* end the reign if that's doubtful, and *will* if it's been found.
+- **Otherwise it warns of a dead end,** if the one that's due wouldn't end the reign by floating up, but every verdict that he could then afford would, whoever is blamed. It says so of a doubtful triumph whatever the truth.
 
 After any verdict, and before carrying on, the king may have **one treatment a week** from his dentist, a cleaner wrasse. He must have more Majesty than it costs, so none can end his reign.
 
@@ -31,12 +32,15 @@ At the same point he may **confess** any disasters that he has found, one after 
 
 The confess button **warns of a dead end**. If he'd survive the confession itself, but none of the verdicts that he could then afford, whoever is blamed, it adds "No verdict could then save you." He may still press it.
 
+**Both dead-end warnings look only one verdict ahead.** A king who isn't warned has a verdict that he can survive, and may still be doomed after it.
+
 These must always hold:
 
 - Until the king falls, nothing on the page tells a buried disaster from a real triumph, unless he has X-rayed that one.
 - No reign ends on a button that gave no warning, and no treatment ever ends one.
 - The price on a treatment's button is what pressing it costs.
 - A confession that has no warning always leaves the king a verdict that he can survive, and one that warns of a dead end never does.
+- Carrying on with no warning never leads to a blame screen on which no verdict can save him.
 - A reign without the dentist plays exactly as it did before there was one.
 
 ## The rules, and how they're checked
@@ -67,7 +71,8 @@ What he's told:
 
 - **No reign ends on a move that had no warning.** Every warning that a move ends the reign comes true, except a "may" about a triumph that was real.
 - **The case file lists exactly the doubtful triumphs and the disasters found,** and a verdict names exactly those whose proof it completes.
-- **A confession warns of a dead end exactly when he would survive it, but no verdict after it.** One with no warning always leaves him a verdict that he can afford and survive. He may still be doomed after that verdict. Carrying on has no such warning, so it can lead to a blame screen where every verdict is fatal.
+- **A confession warns of a dead end exactly when he would survive it, but no verdict after it.** One with no warning always leaves him a verdict that he can afford and survive.
+- **Carrying on with no warning never leads to a blame screen that he can't survive.** When it warns of a dead end, and the order does float up, he still reigns but no verdict can save him.
 - **The blame screen names exactly the ministers who could save him,** and only when every choice on the screen would end the reign. That too looks just one verdict ahead.
 - **Until he falls, nothing that he's told gives away a buried disaster that he hasn't X-rayed.** His choices, their warnings and the case file's list are the same as if it were a triumph. That the page draws only what he's told is only tested, and a determined player could work the truth out from the save's seed.
 

@@ -1,8 +1,8 @@
 // What the king has just done, and what the witnesses make of it.
 import ../game
-import ../rules/forecast { confession }
+import ../rules/forecast { confession, omen }
 import ../rules/reign { Reign }
-import ../rules/threats { omen, threats }
+import ../rules/threats { Threat, threats }
 import ../words/cast
 import ../words/crises
 import ../words/lessons
@@ -87,16 +87,21 @@ view CarryOn(reign: Reign) {
     } else {
       "On to this week’s crisis"
     }
-    if warning is some(threat) {
-      <small>
-        if threat.is_found {
-          " Will end your reign. Week {threat.week}’s disaster floats up with its proof out."
-        } else {
-          " May end your reign. If week {threat.week} was no triumph, it floats up with its proof out."
-        }
-      </small>
-    }
+    if warning is some(threat) { <small>" {foretell(threat)}"</small> }
   </button>
+}
+
+// An omen whose proof isn't out is of a dead end.
+fn foretell(threat: Threat) -> Text {
+  week = threat.week
+  match (threat.has_proof_out, threat.is_found) {
+    (true, true) => "Will end your reign. Week {week}’s disaster floats up with its proof out."
+    (true, false) =>
+      "May end your reign. If week {week} was no triumph, it floats up with its proof out."
+    (false, true) => "Week {week}’s disaster floats up. No verdict could then save you."
+    (false, false) =>
+      "If week {week} was no triumph, it floats up, and no verdict could then save you."
+  }
 }
 
 view Confessions(reign: Reign) {

@@ -5,7 +5,7 @@ import ./chronicle { Event }
 import ./jaw { Post, Tooth }
 import ./reign { Disposal, Move, Reign, keeps_cover_ups_secret }
 import ./rulebook
-import ./threats { Threat, next_threat, omen, proofs_only_in, threats, threats_alike }
+import ./threats { Threat, next_threat, proofs_only_in, threats, threats_alike }
 
 pub data Forecast {
   gain: Int,
@@ -71,6 +71,27 @@ pub fn confession(reign: Reign, week: Int) -> Confession? {
     scandal: after.scandal(),
     is_fatal,
     is_dead_end: not is_fatal and not has_safe_verdict(after),
+  }
+}
+
+// Returns the threat that carrying on now could float up, if that would finish the king. It would
+// do so at once if its proof is out, and otherwise it's a dead end, with no verdict that could save
+// him.
+pub fn omen(reign: Reign) -> Threat? {
+  spec floated = played(reign.as_feared(), :carry_on)
+  claim every threat: Threat {
+    is_next = reign.acts.size == reign.week and next_threat(reign) == threat
+    if threat.has_proof_out or reign.allows(:carry_on) {
+      (result == threat) == (is_next and (threat.has_proof_out or not can_go_on(floated)))
+    }
+  }
+
+  if not reign.has_faced_crisis() { return none }
+  threat = try next_threat(reign)
+  if threat.has_proof_out or not has_safe_verdict(played(reign.as_feared(), :carry_on)) {
+    threat
+  } else {
+    none
   }
 }
 
@@ -310,7 +331,7 @@ proof fn safe_verdicts_alike(one: Reign, other: Reign) {
 // Says whether a move's button has a warning that it may end the reign, or will.
 spec fn is_warned_of(told: Reign, move: Move) -> Bool {
   match move {
-    :carry_on => omen(told) is not none
+    :carry_on => omen(told)?.has_proof_out == true
     :confess(week) => confession(told, week)?.is_fatal == true
     else => forecast(told, move)?.is_fatal == true
   }
@@ -331,7 +352,8 @@ pub proof fn warnings_are_right(reign: Reign, move: Move) {
   match move {
     :carry_on => {
       threats_alike(told, reign)
-      omens_are_right(reign)
+      falls_by_carrying_on(reign)
+      prove next_threat(told) == next_threat(reign)
     }
     :confess(_) => {
       // He can confess only what he has found, which is the same in the reign that he's told of.
@@ -342,11 +364,10 @@ pub proof fn warnings_are_right(reign: Reign, move: Move) {
   }
 }
 
-proof fn omens_are_right(reign: Reign) {
+proof fn falls_by_carrying_on(reign: Reign) {
   require reign.allows(:carry_on)
 
-  claim played(reign, :carry_on).is_over()
-    == (omen(reign) is some(threat) and reign.acts[threat.week - 1].is_buried())
+  claim played(reign, :carry_on).is_over() == (floats_up(reign) and rulebook.has_proof_due(reign))
 
   after = played(reign, :carry_on)
   prove every index, act in reign.acts {
@@ -359,17 +380,13 @@ proof fn omens_are_right(reign: Reign) {
   }
 
   if reign.acts.size == reign.week and reign.week >= 3 {
-    index = reign.week - 3
-    prove after.is_over() == rulebook.can_be_proved(after, index)
-    threat = Threat {
-      week: index + 1,
-      due: reign.week + 1,
-      is_found: reign.acts[index].outcome == :found,
-      has_proof_out: true,
-    }
-
-    prove if after.is_over() { omen(reign) == threat }
+    prove after.is_over() == rulebook.can_be_proved(after, reign.week - 3)
   }
+}
+
+// Says whether carrying on would bring a buried disaster to light.
+spec fn floats_up(reign: Reign) -> Bool {
+  reign.acts.size == reign.week and reign.week >= 3 and reign.acts[reign.week - 3].is_buried()
 }
 
 // Carrying on with no warning never leads to a blame screen on which no verdict can save the king.
@@ -377,7 +394,56 @@ pub proof fn carrying_on_never_traps(reign: Reign) {
   require reign.allows(:carry_on)
 
   spec after = played(reign, :carry_on)
-  claim if omen(reign.as_told()) is none and after.stage == :blame { can_go_on(after) }
+  spec warning = omen(reign.as_told())
+  claim if after.stage == :blame and has_safe_verdict(after) returns _ {
+    (warning is none) == can_go_on(after)
+  }
+
+  // A warning that isn't of a proof is of a dead end, so he's still king once it has floated up.
+  claim if warning is some(threat) and reign.acts[threat.week - 1].is_buried() {
+    after.stage == :blame and after.is_over() == threat.has_proof_out
+  }
+
+  told = reign.as_told()
+  feared = told.as_feared()
+  floated = played(feared, :carry_on)
+  threats_alike(told, reign)
+  allowed_alike(told, reign, :carry_on)
+  prove next_threat(told) == next_threat(reign)
+  prove floats_up(reign) == (after.stage == :blame)
+  if floats_up(reign) {
+    index = reign.week - 3
+    threat = Threat {
+      week: index + 1,
+      due: reign.week + 1,
+      is_found: reign.acts[index].outcome == :found,
+      has_proof_out: rulebook.papers_suffice(reign.acts[index], index, reign.chronicle.events),
+    }
+
+    prove next_threat(reign) == threat
+    prove rulebook.looks_alike(feared, reign)
+    prove feared.acts[index].is_buried()
+    floats_up_alike(feared, reign)
+    safe_verdicts_alike(floated, after)
+    prove told.allows(:carry_on) and told.acts.size == told.week and next_threat(told) == threat
+    prove (warning == threat) == (threat.has_proof_out or not can_go_on(floated))
+    falls_by_carrying_on(reign)
+    prove after.is_over() == threat.has_proof_out
+  } else {
+    prove if omen(told) is some(threat) {
+      next_threat(reign) == threat and not reign.acts[threat.week - 1].is_buried()
+    }
+  }
+}
+
+proof fn floats_up_alike(one: Reign, other: Reign) {
+  require rulebook.looks_alike(one, other) and other.allows(:carry_on)
+  require floats_up(one) and floats_up(other)
+
+  spec first = played(one, :carry_on)
+  claim first.stage == :blame and rulebook.looks_alike(first, played(other, :carry_on))
+
+  allowed_alike(one, other, :carry_on)
 }
 
 // A verdict's button names the week of every threat whose proof it would complete, and no other.

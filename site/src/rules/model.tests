@@ -3,7 +3,7 @@
 // game, and its numbers are written out, so that a slip in the game's isn't shared.
 import ./acts { Approach, Outcome }
 import ./chronicle { Precaution, temperament }
-import ./forecast { Confession, Rescue, confession, rescue_ruled_out }
+import ./forecast { Confession, Rescue, confession, omen, rescue_ruled_out }
 import ./fortune
 import ./jaw { Post, Tooth }
 import ./playing
@@ -296,6 +296,17 @@ fn Model.confession(self, week: Int) -> Confession? {
   }
 }
 
+// Carrying on warns if, supposing that the order that's due is a disaster, the king would fall as
+// it floats up or by whatever verdict followed.
+fn Model.omen(self) -> Threat? {
+  if not @has_faced_crisis { return none }
+  threat = try @threats().first_where(it => it.due == @week + 1)
+  var floated = copy self
+  floated.orders[threat.week - 1].outcome = :buried
+  floated.carry_on()
+  if floated.choices().all(it => floated.after(it).choices().is_empty()) { threat } else { none }
+}
+
 // Returns the week of the order that may float up next week, if its proof is out.
 fn Model.proof_due(self) -> Int? {
   @threats().first_where(it => it.due == @week + 1 and it.has_proof_out)?.week
@@ -346,6 +357,7 @@ fn expect_same(reign: Reign, model: Model) {
     expect confession(told, threat.week) == model.confession(threat.week)
   }
 
+  if model.choices().has(:carry_on) { expect omen(told) == model.omen() }
   for treatment in model.treatments().filter(it => model.choices().has(it)) {
     expect rescue_ruled_out(told, treatment) == model.rescue_ruled_out(treatment)
   }

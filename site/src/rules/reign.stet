@@ -173,6 +173,19 @@ pub fn Reign.as_told(self) -> Reign {
   Reign { ..self, acts: @acts.map(act => act.as_told()) }
 }
 
+// Returns the reign as the king fears it, in which every doubtful triumph is a buried disaster.
+pub fn Reign.as_feared(self) -> Reign {
+  claim rulebook.looks_alike(result, self)
+  claim every index, act in @acts {
+    result.acts[index].is_buried() == (rulebook.is_doubtful(self, act) or act.outcome == :found)
+  }
+
+  Reign {
+    ..self,
+    acts: @acts.map(act => if @is_doubtful(act) { Act { ..act, outcome: :buried } } else { act }),
+  }
+}
+
 pub fn Reign.is_doubtful(self, act: Act) -> Bool {
   claim result == rulebook.is_doubtful(self, act)
 

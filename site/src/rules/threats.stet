@@ -44,17 +44,6 @@ pub fn next_threat(reign: Reign) -> Threat? {
   threats(reign).first_where(threat => threat.due == reign.week + 1)
 }
 
-// Returns the threat that would float up with its proof out, if the king carried on now.
-pub fn omen(reign: Reign) -> Threat? {
-  claim every threat: Threat {
-    is_next = reign.acts.size == reign.week and threat.due == reign.week + 1
-    (result == threat) == (is_true_of(reign, threat) and is_next and threat.has_proof_out)
-  }
-
-  threat = try next_threat(reign)
-  if reign.has_faced_crisis() and threat.has_proof_out { threat } else { none }
-}
-
 // Returns the weeks of the threats whose proof is out in one reign, and not in the other.
 pub fn proofs_only_in(reign: Reign, other: Reign) -> List<Int> {
   claim every week: Int {
