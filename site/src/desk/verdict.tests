@@ -1,6 +1,6 @@
 import test_tabs { BrowserTab, css, open_tab }
 import ../old_saves
-import ../player { aim, choose, resume, resume_where, standing }
+import ../player { aim, choose, make, resume, resume_where, standing }
 import ../rules/jaw { Post }
 
 with test_tabs
@@ -167,4 +167,37 @@ test "the seals keep clear of the ministers' faces, and of each other" {
     expect not faces.any(face => face.overlaps(seal))
     expect seals.count(other => other.overlaps(seal)) == 1
   }
+}
+
+test "a verdict that takes the last Majesty blames the papers, if the last front page will" {
+  tab = old_saves.resume_after(old_saves.signed_copy, 62)
+  expect standing(tab)[..2] == ["19", "25"]
+  tab.click(css(".picker label", showing: "Twinge"))
+  expect tab.texts(css(".choice:first-child > *")) == [
+    "Spit Twinge out",
+    "−25 Majesty",
+    "Ends your reign. Their copies would prove a disaster was yours. Completes the proof for week 18, if it floats up.",
+  ]
+  expect tab.texts(css(".choice:last-child .fatal"))
+    == ["Ends your reign. You couldn’t stop an inquiry."]
+
+  choose(tab, "Spit Twinge out")
+  expect tab.has_text(css(".story"), "he ordered in week 14")
+  expect tab.has_text(css(".story"), "The proof is in Fillingham’s minutes and Twinge’s minutes.")
+}
+
+test "it blames the inquiry, if that proves an older disaster than the papers do" {
+  tab = old_saves.resume_after(old_saves.old_floss, 56)
+  choose(tab, "Confess to week 11")
+  tab.click(css(".picker label", showing: "Molar"))
+  choose(tab, "Spit Molar out")
+  make(tab, :carry_on)
+  expect standing(tab)[..2] == ["13", "31"]
+  tab.click(css(".picker label", showing: "Enamel"))
+  expect tab.texts(css(".choice:first-child .fatal"))
+    == ["Ends your reign. You couldn’t stop an inquiry."]
+
+  choose(tab, "Spit Enamel out")
+  expect tab.has_text(css(".story"), "he ordered in week 10")
+  expect tab.has_text(css(".story"), "an inquiry pried his jaws open")
 }
