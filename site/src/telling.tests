@@ -1,8 +1,9 @@
 // Opens the page at drawn positions, and compares what it tells the king with what really follows
 // when the moves are played.
 import random
+import sim
 import test_tabs { BrowserTab, css }
-import ./player { resume, title }
+import ./player { aim, button, make, resume, title }
 import ./rules/jaw { Tooth }
 import ./rules/playing
 import ./rules/reign { Move, Reign }
@@ -80,4 +81,43 @@ test "no treatment gives up a cap that would undo next week's proof, without say
   }
 
   expect tab.count(css(".surgery .fatal")) == warned
+}
+
+// Returns the verdicts that have a button of their own, and would end the reign.
+fn fatal_verdicts(reign: Reign) -> List<Move> {
+  if reign.stage != :blame { return [] }
+  playing.allowed_moves(reign).filter(
+    move => not (move is :blame(post, :gild | :swallow) and reign.holds_order(post))
+      and after(reign, move).is_over()
+  )
+}
+
+// Says whether papers prove a disaster, and the king has no Majesty left to stop an inquiry either.
+fn has_both_endings(reign: Reign) -> Bool {
+  reign.majesty == 0 and reign.acts.any(act => act.is_proved(act.week - 1, reign.chronicle.events))
+}
+
+test "a verdict that ends the reign gives the same reason as the last front page" (
+  draw: u32,
+  has_both: Bool,
+) {
+  set_time_limit(120s)
+  (tab, reign) = resume_any(
+    draw,
+    it => fatal_verdicts(it).any(move => has_both_endings(after(it, move)) == has_both),
+  )
+  move =
+    sim.one_of(fatal_verdicts(reign).filter(it => has_both_endings(after(reign, it)) == has_both))
+  aim(tab, move)
+  warning = tab.texts(css("{button(move)} .fatal"))
+
+  make(tab, move)
+  is_inquiry = tab.has_text(css(".story"), "an inquiry pried his jaws open")
+  expect tab.has_text(css(".story"), "The proof is in") != is_inquiry
+  expect warning
+    == if is_inquiry {
+      ["Ends your reign. You couldn’t stop an inquiry."]
+    } else {
+      ["Ends your reign. Their copies would prove a disaster was yours."]
+    }
 }
