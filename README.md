@@ -41,6 +41,7 @@ These must always hold:
 - The price on a treatment's button is what pressing it costs.
 - A confession that has no warning always leaves the king a verdict that he can survive, and one that warns of a dead end never does.
 - Carrying on with no warning never leads to a blame screen on which no verdict can save him.
+- A verdict that ends the reign gives the same reason as the last front page.
 - A reign without the dentist plays exactly as it did before there was one.
 
 ## The rules, and how they're checked
@@ -70,6 +71,7 @@ The king:
 What he's told:
 
 - **No reign ends on a move that had no warning.** Every warning that a move ends the reign comes true, except a "may" about a triumph that was real.
+- **A verdict that ends the reign foretells the ending that follows.** That's of the oldest disaster that can be proved, by its papers if they're enough, and otherwise by the inquiry. The words for each, on the button and the last front page, are only tested.
 - **The case file lists exactly the doubtful triumphs and the disasters found,** and a verdict names exactly those whose proof it completes.
 - **A confession warns of a dead end exactly when he would survive it, but no verdict after it.** One with no warning always leaves him a verdict that he can afford and survive.
 - **Carrying on with no warning never leads to a blame screen that he can't survive.** When it warns of a dead end, and the order does float up, he still reigns but no verdict can save him.

@@ -64,11 +64,10 @@ view Verdict(reign: Reign, move: Move, title: Str, refusal: Str = "") {
 }
 
 view Consequences(reign: Reign, expected: Forecast) {
-  if expected.is_fatal {
-    reason = if expected.gain == -reign.majesty {
-      "You couldn’t stop an inquiry"
-    } else {
-      "Their copies would prove a disaster was yours"
+  if expected.ending is some(ending) {
+    reason = match ending {
+      :papers => "Their copies would prove a disaster was yours"
+      :inquiry => "You couldn’t stop an inquiry"
     }
     <b class="fatal">"Ends your reign. {reason}."</b>
   } else {

@@ -3,7 +3,7 @@
 import ./acts { Act }
 import ./chronicle { Event }
 import ./jaw { Post, Tooth }
-import ./reign { Disposal, Move, Reign, keeps_cover_ups_secret }
+import ./reign { Disposal, Ending, Move, Reign, ends_alike, keeps_cover_ups_secret }
 import ./rulebook
 import ./threats { Threat, next_threat, proofs_only_in, threats, threats_alike }
 
@@ -17,8 +17,11 @@ pub data Forecast {
   // undoes.
   completes: List<Int>,
   undoes: List<Int>,
-  is_fatal: Bool,
+  // This is none if the king would reign on.
+  ending: Ending?,
 }
+
+pub fn Forecast.is_fatal(self) -> Bool { @ending is not none }
 
 // Returns none unless the move is a verdict or a treatment, and is allowed now. There's no forecast
 // of an X-ray, since that would tell what it's paid to find.
@@ -37,7 +40,7 @@ pub fn forecast(reign: Reign, move: Move) -> Forecast? {
     leaks: leaks(after, event),
     completes: proofs_only_in(after, reign),
     undoes: proofs_only_in(reign, after),
-    is_fatal: after.is_over(),
+    ending: after.ending(),
   }
 }
 
@@ -203,7 +206,7 @@ spec fn could_save(reign: Reign, post: Post) -> Bool {
 fn is_safe(reign: Reign, move: Move) -> Bool {
   claim if move is :take_blame | :blame(_, _) { result == is_survived(reign, move) }
 
-  forecast(reign, move)?.is_fatal == false
+  forecast(reign, move)?.is_fatal() == false
 }
 
 fn can_safely_blame(reign: Reign, post: Post) -> Bool {
@@ -287,7 +290,7 @@ pub proof fn forecasts_alike(one: Reign, other: Reign, move: Move) {
   if move is not :xray(_) and rulebook.deed_done(one, move) is not none {
     (first, second) = (played(one, move), played(other, move))
     stay_alike(one, other, move)
-    keeps_cover_ups_secret(first, second)
+    ends_alike(first, second)
     threats_alike(one, other)
     threats_alike(first, second)
     prove proofs_only_in(first, one) == proofs_only_in(second, other)
@@ -333,7 +336,7 @@ spec fn is_warned_of(told: Reign, move: Move) -> Bool {
   match move {
     :carry_on => omen(told)?.has_proof_out == true
     :confess(week) => confession(told, week)?.is_fatal == true
-    else => forecast(told, move)?.is_fatal == true
+    else => forecast(told, move)?.is_fatal() == true
   }
 }
 
@@ -362,6 +365,16 @@ pub proof fn warnings_are_right(reign: Reign, move: Move) {
     }
     else => forecasts_alike(told, reign, move)
   }
+}
+
+// A verdict that ends the reign gives the same reason as the last front page, though its button
+// knows only what the king has been told.
+pub proof fn reasons_are_right(reign: Reign, move: Move) {
+  claim if forecast(reign.as_told(), move) is some(expected) {
+    expected.ending == played(reign, move).as_told().ending()
+  }
+
+  if not reign.is_over() { forecasts_alike(reign.as_told(), reign, move) }
 }
 
 proof fn falls_by_carrying_on(reign: Reign) {

@@ -31,7 +31,9 @@ test "what the king is told to expect of a verdict is what really happens" (seed
 
       var after = copy reign
       expect after.play(move)
-      expect reign.majesty + expected.gain == after.majesty and expected.is_fatal == after.is_over()
+      expect reign.majesty + expected.gain == after.majesty
+        and expected.is_fatal() == after.is_over()
+      expect expected.ending == after.ending()
 
       learners =
         teeth.filter(it => after.chronicle.precautions(it) != reign.chronicle.precautions(it))

@@ -7,7 +7,7 @@ import ./forecast { Confession, Rescue, confession, omen, rescue_ruled_out }
 import ./fortune
 import ./jaw { Post, Tooth }
 import ./playing
-import ./reign { Disposal, Move, Reign, Stage }
+import ./reign { Disposal, Ending, Move, Reign, Stage }
 import ./threats { Threat, threats }
 
 data Person {
@@ -231,6 +231,11 @@ fn Model.provable(self) -> List<Int> {
   })
 }
 
+fn Model.ending(self) -> Ending? {
+  oldest = try @provable().first()
+  if @orders[oldest].evidence >= 2 { :papers } else { :inquiry }
+}
+
 fn Model.threats(self) -> List<Threat> {
   @orders.filter(order => order.is_in_doubt or order.outcome == :found).map(order => Threat {
     week: order.floats_up_in - 3,
@@ -351,6 +356,7 @@ fn expect_same(reign: Reign, model: Model) {
 
   expect reign.is_over() == (not model.provable().is_empty() or model.majesty == 0)
   expect reign.downfall() == model.provable().first()
+  expect reign.ending() == model.ending()
   told = reign.as_told()
   expect threats(told) == model.threats()
   for threat in model.threats() {

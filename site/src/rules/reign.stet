@@ -50,6 +50,9 @@ pub Move is Json { old_floss as "floss" }
 
 pub type Stage = briefing | credit | blame | aftermath
 
+// What proves the disaster that ends a reign.
+pub type Ending = papers | inquiry
+
 pub type Reign {
   pub readonly week: Int = 1,
   pub readonly stage: Stage = :briefing,
@@ -149,11 +152,29 @@ pub fn Reign.downfall(self) -> Int? {
   claim (result is none) == every index in 0..@acts.size { not @is_proved(index) }
   claim if result is some(found) { @is_proved(found) and @acts[found].is_known_disaster() }
 
+  // If several can be proved, it's the oldest.
+  claim if result is some(found) {
+    0 <= found < @acts.size and every index in 0..found { not @is_proved(index) }
+  }
+
   for index in 0..@acts.size {
     if @is_proved(index) { return index }
   }
 
   none
+}
+
+// The last front page tells this, and so does the button of a verdict that would lead to it.
+pub fn Reign.ending(self) -> Ending? {
+  claim (result is none) == not @is_over()
+  claim if @downfall() is some(index) {
+    (result == :papers) == rulebook.papers_prove(@acts[index], index, @chronicle.events)
+  }
+
+  claim if result == :inquiry { @majesty == 0 }
+
+  index = try @downfall()
+  if @acts[index].is_proved(index, @chronicle.events) { :papers } else { :inquiry }
 }
 
 pub fn Reign.is_over(self) -> Bool {
@@ -740,4 +761,23 @@ pub proof fn keeps_cover_ups_secret(one: Reign, other: Reign) {
 
   claim one.is_over() == other.is_over()
   claim one.is_over() or one.as_told() == other.as_told()
+}
+
+// Nor does the way in which he falls.
+pub proof fn ends_alike(one: Reign, other: Reign) {
+  require rulebook.looks_alike(one, other)
+
+  claim one.ending() == other.ending()
+
+  prove every index, act in one.acts {
+    rulebook.papers_prove(act, index, one.chronicle.events)
+      == rulebook.papers_prove(other.acts[index], index, other.chronicle.events)
+  }
+
+  prove every index in 0..one.acts.size { one.is_proved(index) == other.is_proved(index) }
+
+  if one.downfall() is some(first) and other.downfall() is some(second) {
+    prove one.is_proved(second) and other.is_proved(first)
+    prove first == second
+  }
 }

@@ -10,8 +10,9 @@ pub fn describe(reign: Reign, index: Int) -> List<Text> {
   })
 }
 
+// `index` is the position of the disaster that ended the reign.
 pub fn proof(reign: Reign, index: Int) -> Text {
-  if reign.acts[index].is_proved(index, reign.chronicle.events) {
+  if reign.ending() == :papers {
     "The proof is in {describe(reign, index).join(" and ")}."
   } else {
     "With no Majesty left to stop it, an inquiry pried his jaws open and read the record."
