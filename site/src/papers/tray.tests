@@ -1,6 +1,6 @@
-import test_tabs { css, open_tab }
+import test_tabs { BrowserTab, css, open_tab }
 import ../old_saves
-import ../player { resume, resume_where }
+import ../player { open_stored, resume, resume_where, treat }
 import ../rules/forecast { forecast }
 import ../rules/jaw { Post }
 import ../words/cast
@@ -30,6 +30,28 @@ test "the record doesn't give away a buried disaster" {
     resume_where(it => it.acts[it.matter].outcome == :buried and it.exhibits(it.matter).size > 0)
   tab.click("Cabinet record")
   expect tab.texts(css("tbody tr > *"))[4..6] == ["Triumph", ""]
+}
+
+// Returns the week, the outcome and the evidence in a row of the record, counting from 1.
+fn recorded_row(tab: BrowserTab, row: Int) -> List<Text> {
+  tab.click("Cabinet record")
+  cells = tab.texts(css("tbody tr:nth-child({row}) > *"))
+  tab.press("escape")
+  [cells[1], cells[4], cells[5]]
+}
+
+test "the record lists the evidence of a buried disaster once the king has found it" {
+  tab = old_saves.resume_after(old_saves.cover_up, 21)
+  expect recorded_row(tab, 3) == ["4", "Triumph", ""]
+  treat(tab, "X-ray week 4")
+  expect recorded_row(tab, 3) == ["4", "Buried", "the King’s own boast, Enamel’s minutes"]
+}
+
+test "it lists that of any buried disaster once he has fallen, though it proves nothing" {
+  tab = open_stored(old_saves.signed_copy)
+  expect recorded_row(tab, 2)
+    == ["29", "Buried", "the King’s own boast, Enamel’s copy of the signed order"]
+  expect tab.has_text(css(".story"), "he ordered in week 20")
 }
 
 test "the first minister to leave with minutes half proves each disaster that they sat through" {
