@@ -18,3 +18,29 @@ test "the record calls a buried disaster a triumph until it's found or the king 
     }
   }
 }
+
+// Returns what has got out about an act, from who left with its papers and who took its credit.
+fn at_large(reign: Reign, index: Int) -> List<Text> {
+  act = reign.acts[index]
+  papers = if act.is_written { "copy of the signed order" } else { "minutes" }
+  reign.chronicle.events.filter_map(event => match event.deed {
+    :robbed if event.act == index and act.outcome != :confessed => "the King’s own boast"
+    :scapegoated | :framed | :gilded if act.copiers.has(event.minister) =>
+      "{cast.surname(reign.seed(), event.minister)}’s {papers}"
+    else => none
+  })
+}
+
+test "a row lists all of its evidence unless it says that it was a triumph" (seed: u32) {
+  set_time_limit(120s)
+  var reign = Reign(seed)
+  for move in playing.careful_moves(seed, sees_dentist: true) {
+    expect reign.play(move)
+    told = reign.as_told()
+    for index in 0..reign.acts.size {
+      row = entry(told, index)
+      expect row.evidence
+        == if row.outcome == "Triumph" { "" } else { at_large(reign, index).join(", ") }
+    }
+  }
+}
