@@ -16,6 +16,7 @@ It's written in Stet, whose pages are experimental, and it has only been tried i
 A triumph is **doubtful** if its handler hid bad news when the order was given. It stays so until it's X-rayed, or the week comes in which it would float up.
 
 - **The case file** lists each doubtful triumph and each buried disaster that the king has found, with its week to float up, and whether the evidence now out would prove it.
+- **The Cabinet record** lists the evidence at large in every row that doesn't say "Triumph". That includes those that say "Buried", before the fall or after it.
 - **A verdict that would complete such a proof** says so on its button, and names the orders' weeks.
 - **"On to week N"** warns when the one that's due has its proof out. It *may* end the reign if that's doubtful, and *will* if it's been found.
 - **Otherwise it warns of a dead end,** if the one that's due wouldn't end the reign by floating up, but every verdict that he could then afford would, whoever is blamed. It says so of a doubtful triumph whatever the truth.
@@ -92,7 +93,7 @@ The rest is **only tested**: reading a save's text, the notice about a damaged o
 - Four whole saves are kept in site/src/old_saves, one for each way of falling. Every move must still be allowed and turn out as it did, and the page must show the same end. These and the model are what check that a reign without the dentist plays as it always has. A fifth has flossings at the old price, and is checked in the same way.
 - Two of the first four are played with the buttons, and the figures, the headlines and the teeth are read back at every move. So are two reigns with the dentist, where his buttons, the Majesty that they charge and the last move's warning are read too. Other page tests read the briefings, the dossiers and the record, and check the fit at 360 pixels.
 - Generated saves have a move dropped, doubled, swapped or replaced, or are cut short, and the page's position and notice are read back.
-- On generated reigns, each book's revelations and the record's outcomes are compared with what's really buried, and each accusation with who left with which papers.
+- On generated reigns, each book's revelations and the record's outcomes are compared with what's really buried, and each accusation and the record's evidence with who left with which papers.
 - No test covers the animations, or most of the jokes' wording.
 
 ## Saves

@@ -37,7 +37,7 @@ fn entry(reign: Reign, index: Int) -> Entry {
     handler: cast.surname(reign.seed(), act.handler),
     order: if act.is_written { "Written" } else { "Spoken" },
     outcome: verdict(act.outcome),
-    evidence: if act.is_known_disaster() { evidence.describe(reign, index).join(", ") } else { "" },
+    evidence: if act.outcome == :triumph { "" } else { evidence.describe(reign, index).join(", ") },
   }
 }
 
