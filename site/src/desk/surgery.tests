@@ -283,3 +283,27 @@ test "no treatment rules out a cap when there's none to have" {
   expect not offers(tab).any(it => it.contains("Rules out"))
   expect tab.count(css(".surgery .choice:enabled")) > 0
 }
+
+// Overbite has left with papers about weeks 4 and 5, which the king knows were real triumphs.
+const overbite_at_large = `{"seed":3774703581,"moves":[{"order":["timid","food"]},{"blame":["tides","swallow"]},"carry_on",{"order":["bold","treasury"]},"take_credit","carry_on",{"order":["sharkish","tides"]},"take_credit","carry_on",{"order":["timid","treasury"]},"take_credit","carry_on",{"order":["timid","food"]},{"give_credit":"food"},{"cheap_floss":"treasury"},"carry_on",{"blame":["tides","gild"]}]}`
+
+const harmless = "None of them could ever be evidence."
+
+test "a cap says when the papers could never be evidence, and can still be had" {
+  tab = open_stored(overbite_at_large)
+  expect offers(tab).filter(it => it.starts_with("Cap Overbite")) == [
+    "Cap Overbite, −1 gold crown: Their papers from weeks 4 and 5 stop being evidence, for good. Nobody learns anything. {harmless}",
+  ]
+  expect tab.count(css(".surgery .choice b")) == 0 and standing(tab)[2] == "2"
+
+  choose(tab, "Cap Overbite")
+  expect tab.is_visible("Overbite is capped") and standing(tab)[2] == "1"
+}
+
+test "so does a flossing, but not of papers about a real triumph that's still doubtful" {
+  listed = offers(resume_after(old_saves.signed_copy, 42))
+  (title, is_harmless) =
+    each(("Floss Twinge", true), ("Floss Fang", false), ("Floss Fillingham", false))
+  expect listed.filter(it => it.starts_with(title)).map(it => it.contains(harmless))
+    == [is_harmless]
+}
