@@ -4,6 +4,7 @@ import random
 import sim
 import test_tabs { BrowserTab, css }
 import ./player { aim, button, make, resume, title }
+import ./rules/acts { Act }
 import ./rules/jaw { Tooth }
 import ./rules/playing
 import ./rules/reign { Move, Reign }
@@ -120,4 +121,27 @@ test "a verdict that ends the reign gives the same reason as the last front page
     } else {
       ["Ends your reign. Their copies would prove a disaster was yours."]
     }
+}
+
+// Returns the orders whose papers a treatment would take.
+fn papers_taken(reign: Reign, treatment: Move) -> List<Act> {
+  treated = after(reign, treatment)
+  reign.acts.filter(act => treated.acts[act.week - 1].copiers != act.copiers)
+}
+
+test "a treatment says that its papers could never be evidence just when the king can be sure" (
+  draw: u32,
+) {
+  set_time_limit(120s)
+  (tab, reign) =
+    resume_any(draw, it => playing.allowed_moves(it).any(move => move is :cheap_floss(_) | :cap(_)))
+  doubts = tab.texts(css(".threats li"))
+  for (move, words) in treatments(tab, reign) {
+    papers = papers_taken(reign, move)
+    is_harmless = not papers.is_empty()
+      and papers.all(
+        act => act.outcome == :triumph and not doubts.any(it => it.starts_with("Week {act.week}’s"))
+      )
+    expect words.contains(". None of them could ever be evidence.") == is_harmless
+  }
 }
