@@ -29,6 +29,8 @@ After any verdict, and before carrying on, the king may have **one treatment a w
 
 **A treatment warns when it rules out a saving cap.** That's a cap that he can have now, and that would by itself undo the proof for the order that's due next week, doubtful or found. Every other treatment that he can have names those former ministers, in the order in which they left, and that order's week. It does so before the week's crisis too, and he may still press it.
 
+**A cap or a flossing says when its papers could never be evidence,** which is when they're all about triumphs that aren't doubtful. That's a plain remark, and comes before any warning. A treatment that he can't have says only why.
+
 At the same point he may **confess** any disasters that he has found, one after another. Each makes the front page at once, and he hands out the blame at this week's price, without the 6 for a cover-up. His boast stops being evidence, but he falls if the rest proves it. It never floats up again, and the week goes on from where it was.
 
 The confess button **warns of a dead end**. If he'd survive the confession itself, but none of the verdicts that he could then afford, whoever is blamed, it adds "No verdict could then save you." He may still press it.
@@ -76,6 +78,8 @@ What he's told:
 - **The case file lists exactly the doubtful triumphs and the disasters found,** and a verdict names exactly those whose proof it completes.
 - **A confession warns of a dead end exactly when he would survive it, but no verdict after it.** One with no warning always leaves him a verdict that he can afford and survive.
 - **Carrying on with no warning never leads to a blame screen that he can't survive.** When it warns of a dead end, and the order does float up, he still reigns but no verdict can save him.
+- **A treatment names exactly the caps that would undo next week's proof,** unless it's one of them. The order of the names is only tested.
+- **Papers are called harmless exactly when they're all about real triumphs that aren't doubtful.**
 - **The blame screen names exactly the ministers who could save him,** and only when every choice on the screen would end the reign. That too looks just one verdict ahead.
 - **Until he falls, nothing that he's told gives away a buried disaster that he hasn't X-rayed.** His choices, their warnings and the case file's list are the same as if it were a triumph. That the page draws only what he's told is only tested, and a determined player could work the truth out from the save's seed.
 
@@ -89,9 +93,10 @@ The claims are in site/src/rules: most in reign.stet, those on warnings in forec
 
 The rest is **only tested**: reading a save's text, the notice about a damaged one, the rest of what the buttons and the case file say, the dossiers, the memoirs and all that's drawn.
 
-- Whole reigns, with the dentist and without, are compared move by move with a plain model, including their dead ends and flossings at both prices. It takes only the luck and the temperaments from the game, and has its own numbers, calendar, medals and papers.
+- Whole reigns, with the dentist and without, are compared move by move with a plain model, including their dead ends, saving caps, harmless papers, endings and flossings at both prices. It takes only the luck and the temperaments from the game, and has its own numbers, calendar, medals and papers.
 - Four whole saves are kept in site/src/old_saves, one for each way of falling. Every move must still be allowed and turn out as it did, and the page must show the same end. These and the model are what check that a reign without the dentist plays as it always has. A fifth has flossings at the old price, and is checked in the same way.
 - Two of the first four are played with the buttons, and the figures, the headlines and the teeth are read back at every move. So are two reigns with the dentist, where his buttons, the Majesty that they charge and the last move's warning are read too. Other page tests read the briefings, the dossiers and the record, and check the fit at 360 pixels.
+- The page is opened at generated positions, and what it says of saving caps, harmless papers and a fatal verdict's reason is compared with what follows when the moves are played.
 - Generated saves have a move dropped, doubled, swapped or replaced, or are cut short, and the page's position and notice are read back.
 - On generated reigns, each book's revelations and the record's outcomes are compared with what's really buried, and each accusation and the record's evidence with who left with which papers.
 - No test covers the animations, or most of the jokes' wording.

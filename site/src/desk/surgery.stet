@@ -3,6 +3,7 @@ import ../rules/chronicle { Event }
 import ../rules/forecast { forecast, rescue_ruled_out }
 import ../rules/jaw { Tooth }
 import ../rules/reign { Move, Reign, floss_fee, xray_fee }
+import ../rules/threats { has_harmless_papers }
 import ../words/cast
 import ../words/crises
 import ../words/evidence
@@ -69,6 +70,7 @@ view Flossings(reign: Reign) {
         "An original still protects them for an order that they handled. "
       }
       if forecast(reign, move) is some(expected) { {lessons.prospect(reign, expected)} }
+      <Harmless reign={reign} keeper={patient}/>
     </Offer>
   }
   if patients.is_empty() {
@@ -103,6 +105,7 @@ view Caps(reign: Reign) {
           <b class="relief">" Undoes the proof for {evidence.weeks(expected.undoes)}."</b>
         }
       }
+      <Harmless reign={reign} keeper={patient}/>
     </Offer>
   }
   if patients.is_empty() {
@@ -110,6 +113,10 @@ view Caps(reign: Reign) {
       {obstacle else "Nobody has papers at large."}
     </Choice>
   }
+}
+
+view Harmless(reign: Reign, keeper: Tooth) {
+  if has_harmless_papers(reign, keeper) { " None of them could ever be evidence." }
 }
 
 // A minister copies every order once they've begun, so their papers have no gaps.

@@ -8,7 +8,7 @@ import ./fortune
 import ./jaw { Post, Tooth }
 import ./playing
 import ./reign { Disposal, Ending, Move, Reign, Stage }
-import ./threats { Threat, threats }
+import ./threats { Threat, has_harmless_papers, threats }
 
 data Person {
   tooth: Tooth,
@@ -361,6 +361,12 @@ fn expect_same(reign: Reign, model: Model) {
   expect threats(told) == model.threats()
   for threat in model.threats() {
     expect confession(told, threat.week) == model.confession(threat.week)
+  }
+
+  for person in model.seabed + model.rows.map(row => row[0]) {
+    expect has_harmless_papers(told, person.tooth) == person.copied.all(
+      index => model.orders[index].outcome == :triumph and not model.orders[index].is_in_doubt
+    )
   }
 
   if model.choices().has(:carry_on) { expect omen(told) == model.omen() }

@@ -1,4 +1,5 @@
 // What may yet float up, as far as the king can tell.
+import ./jaw { Tooth }
 import ./reign { Reign, weeks_buried }
 import ./rulebook
 
@@ -56,6 +57,21 @@ pub fn proofs_only_in(reign: Reign, other: Reign) -> List<Int> {
   threats(reign)
     .filter(threat => threat.has_proof_out and not others.has(threat))
     .map(it => it.week)
+}
+
+// Says whether all of a tooth's papers are about triumphs that aren't doubtful.
+pub fn has_harmless_papers(reign: Reign, keeper: Tooth) -> Bool {
+  reign.acts.all(
+    act => not act.copiers.has(keeper) or (act.outcome == :triumph and not reign.is_doubtful(act))
+  )
+}
+
+// Papers that the king is told are harmless are about real triumphs, and never a buried disaster.
+// He's told so of all those that he has no reason to doubt.
+pub proof fn harmless_papers_are_safe(reign: Reign, keeper: Tooth) {
+  claim has_harmless_papers(reign.as_told(), keeper) == every act in reign.acts {
+    if act.copiers.has(keeper) { act.outcome == :triumph and not rulebook.is_doubtful(reign, act) }
+  }
 }
 
 // The list of threats can't give a buried disaster away.
