@@ -384,16 +384,8 @@ proof fn falls_by_carrying_on(reign: Reign) {
 
   after = played(reign, :carry_on)
   prove every index, act in reign.acts {
-    after.acts[index] == Act { ..act, outcome: after.acts[index].outcome }
-  }
-
-  prove every index, act in reign.acts {
     rulebook.papers_suffice(after.acts[index], index, after.chronicle.events)
       == rulebook.papers_suffice(act, index, reign.chronicle.events)
-  }
-
-  if reign.acts.size == reign.week and reign.week >= 3 {
-    prove after.is_over() == rulebook.can_be_proved(after, reign.week - 3)
   }
 }
 
@@ -402,7 +394,8 @@ spec fn floats_up(reign: Reign) -> Bool {
   reign.acts.size == reign.week and reign.week >= 3 and reign.acts[reign.week - 3].is_buried()
 }
 
-// Carrying on with no warning never leads to a blame screen on which no verdict can save the king.
+// Carrying on with no warning never leads to a blame screen on which no verdict can save the king,
+// and a warning never comes before one that he could get through.
 pub proof fn carrying_on_never_traps(reign: Reign) {
   require reign.allows(:carry_on)
 
@@ -412,7 +405,7 @@ pub proof fn carrying_on_never_traps(reign: Reign) {
     (warning is none) == can_go_on(after)
   }
 
-  // A warning that isn't of a proof is of a dead end, so he's still king once it has floated up.
+  // If what he's warned of floats up, it ends the reign at once just when its proof is out.
   claim if warning is some(threat) and reign.acts[threat.week - 1].is_buried() {
     after.stage == :blame and after.is_over() == threat.has_proof_out
   }
@@ -421,9 +414,7 @@ pub proof fn carrying_on_never_traps(reign: Reign) {
   feared = told.as_feared()
   floated = played(feared, :carry_on)
   threats_alike(told, reign)
-  allowed_alike(told, reign, :carry_on)
   prove next_threat(told) == next_threat(reign)
-  prove floats_up(reign) == (after.stage == :blame)
   if floats_up(reign) {
     index = reign.week - 3
     threat = Threat {
@@ -433,9 +424,7 @@ pub proof fn carrying_on_never_traps(reign: Reign) {
       has_proof_out: rulebook.papers_suffice(reign.acts[index], index, reign.chronicle.events),
     }
 
-    prove next_threat(reign) == threat
-    prove rulebook.looks_alike(feared, reign)
-    prove feared.acts[index].is_buried()
+    // What he fears is then what happens, as far as any verdict can tell.
     floats_up_alike(feared, reign)
     safe_verdicts_alike(floated, after)
     prove told.allows(:carry_on) and told.acts.size == told.week and next_threat(told) == threat

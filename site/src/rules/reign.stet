@@ -769,15 +769,5 @@ pub proof fn ends_alike(one: Reign, other: Reign) {
 
   claim one.ending() == other.ending()
 
-  prove every index, act in one.acts {
-    rulebook.papers_prove(act, index, one.chronicle.events)
-      == rulebook.papers_prove(other.acts[index], index, other.chronicle.events)
-  }
-
   prove every index in 0..one.acts.size { one.is_proved(index) == other.is_proved(index) }
-
-  if one.downfall() is some(first) and other.downfall() is some(second) {
-    prove one.is_proved(second) and other.is_proved(first)
-    prove first == second
-  }
 }

@@ -70,7 +70,9 @@ pub fn has_harmless_papers(reign: Reign, keeper: Tooth) -> Bool {
 // He's told so of all those that he has no reason to doubt.
 pub proof fn harmless_papers_are_safe(reign: Reign, keeper: Tooth) {
   claim has_harmless_papers(reign.as_told(), keeper) == every act in reign.acts {
-    if act.copiers.has(keeper) { act.outcome == :triumph and not rulebook.is_doubtful(reign, act) }
+    if act.copiers.has(keeper) {
+      act.outcome == :triumph and not rulebook.is_doubtful(reign, act)
+    }
   }
 }
 
