@@ -1,5 +1,6 @@
 .consult { min-height: 2.4rem; border: 1.5px solid var(--ink); background: #dff3f8; color: var(--ink) }
 .consult:hover, .consult[aria-expanded=true] { background: #b9e6f3 }
+.fatal { color: var(--red) }
 .relief { color: var(--green) }
 .surgery { display: grid; gap: .5rem }
 
