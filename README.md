@@ -16,10 +16,10 @@ It's written in Stet, whose pages are experimental, and it has only been tried i
 A triumph is **doubtful** if its handler hid bad news when the order was given. It stays so until it's X-rayed, or the week comes in which it would float up.
 
 - **The case file** lists each doubtful triumph and each buried disaster that the king has found, with its week to float up, and whether the evidence now out would prove it.
-- **The Cabinet record** lists the evidence at large in every row that doesn't say "Triumph". That includes those that say "Buried", before the fall or after it.
 - **A verdict that would complete such a proof** says so on its button, and names the orders' weeks.
 - **"On to week N"** warns when the one that's due has its proof out. It *may* end the reign if that's doubtful, and *will* if it's been found.
 - **Otherwise it warns of a dead end,** if the one that's due wouldn't end the reign by floating up, but every verdict that he could then afford would, whoever is blamed. It says so of a doubtful triumph whatever the truth.
+- **The Cabinet record** lists the evidence at large in every row that doesn't say "Triumph". That includes those that say "Buried", before the fall or after it.
 
 After any verdict, and before carrying on, the king may have **one treatment a week** from his dentist, a cleaner wrasse. He must have more Majesty than it costs, so none can end his reign.
 
@@ -31,11 +31,11 @@ After any verdict, and before carrying on, the king may have **one treatment a w
 
 **A cap or a flossing says when its papers could never be evidence,** which is when they're all about triumphs that aren't doubtful. That's a plain remark, and comes before any warning. A treatment that he can't have says only why.
 
-At the same point he may **confess** any disasters that he has found, one after another. Each makes the front page at once, and he hands out the blame at this week's price, without the 6 for a cover-up. His boast stops being evidence, but he falls if the rest proves it. It never floats up again, and the week goes on from where it was.
+After any verdict he may also **confess** any disasters that he has found, one after another. Each makes the front page at once, and he hands out the blame at this week's price, without the 6 for a cover-up. His boast stops being evidence, but he falls if the rest proves it. It never floats up again, and the week goes on from where it was.
 
 The confess button **warns of a dead end**. If he'd survive the confession itself, but none of the verdicts that he could then afford, whoever is blamed, it adds "No verdict could then save you." He may still press it.
 
-**Both dead-end warnings look only one verdict ahead.** A king who isn't warned has a verdict that he can survive, and may still be doomed after it.
+**Both dead-end warnings look only one verdict ahead.** If confessing or carrying on has no warning, any blame screen that it leads to has a verdict that he can survive. He may still be doomed after that verdict.
 
 These must always hold:
 
@@ -99,7 +99,7 @@ The rest is **only tested**: reading a save's text, the notice about a damaged o
 - The page is opened at generated positions, and what it says of saving caps, harmless papers and a fatal verdict's reason is compared with what follows when the moves are played.
 - Generated saves have a move dropped, doubled, swapped or replaced, or are cut short, and the page's position and notice are read back.
 - On generated reigns, each book's revelations and the record's outcomes are compared with what's really buried, and each accusation and the record's evidence with who left with which papers.
-- No test covers the animations, or most of the jokes' wording.
+- No test covers the animations, the colors, or most of the jokes' wording.
 
 ## Saves
 
