@@ -54,6 +54,13 @@ test "a save that's cut short starts the first reign, and says so until the firs
   expect tab.is_visible("Dolphins Have Better Lawyers") and notices(tab) == []
 }
 
+test "an unreadable save is put by when the first move replaces it, and not before" {
+  tab = open_stored("bite marks")
+  expect tab.stored(:local, "reign.unread") is none
+  choose(tab, "Blame the dolphins")
+  expect tab.stored(:local, "reign.unread") == "bite marks"
+}
+
 test "a save with no text, or whose first move is refused, opens on the welcome" {
   (text, notice) =
     each(("", unreadable), (`{"seed":0,"moves":["carry_on"],"longest":0}`, back_in(1)))

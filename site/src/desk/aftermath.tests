@@ -1,6 +1,6 @@
 import test_tabs { css }
 import ../old_saves { resume_after }
-import ../player { choose, make, resume, resume_where, standing, treat }
+import ../player { choose, make, open_stored, resume, resume_where, standing, treat }
 import ../rules/jaw { Post }
 import ../rules/playing
 import ../rules/save { Save }
@@ -173,4 +173,20 @@ test "it says the same of one that does float up" {
   make(tab, :carry_on)
   expect tab.has_text(css(".story"), "Week 16 was no triumph.")
   expect tab.is_visible("Who gets the blame?")
+}
+
+// Week 11 is doubtful and due next week, and Retainer has left with papers that would prove it.
+const retainer_at_large = `{"seed":2590,"moves":[{"order":["sharkish","treasury"]},{"blame":["treasury","swallow"]},"carry_on",{"order":["bold","treasury"]},{"blame":["treasury","spit"]},"carry_on",{"order":["sharkish","food"]},"take_credit","carry_on",{"order":["timid","food"]},{"blame":["food","spit"]},"carry_on",{"order":["bold","tides"]},"take_credit",{"xray":5},"carry_on",{"order":["timid","tides"]},"take_credit","carry_on",{"order":["sharkish","food"]},{"blame":["treasury","swallow"]},"carry_on",{"blame":["treasury","gild"]},{"cheap_floss":"tides"},"carry_on",{"order":["timid","food"]},"take_credit","carry_on",{"blame":["treasury","spit"]},{"cheap_floss":"tides"},"carry_on",{"order":["bold","food"]},"take_credit","carry_on",{"order":["bold","treasury"]},{"blame":["treasury","spit"]},"carry_on",{"order":["bold","defense"]},"take_credit",{"xray":9},{"confess":9},{"blame":["treasury","gild"]},"carry_on",{"order":["sharkish","treasury"]},{"blame":["treasury","spit"]},"carry_on",{"order":["sharkish","treasury"]},{"blame":["treasury","swallow"]}]}`
+
+test "a cap that undoes a proof can leave a dead end, which carrying on then warns of" {
+  tab = open_stored(retainer_at_large)
+  expect standing(tab)[..3] == ["13", "16", "1"]
+  expect tab.texts(css(".desk .primary.warned")) == [
+    "On to week 14 May end your reign. If week 11 was no triumph, it floats up with its proof out.",
+  ]
+
+  treat(tab, "Cap Retainer")
+  expect tab.texts(css(".desk .primary.warned")) == [
+    "On to week 14 If week 11 was no triumph, it floats up, and no verdict could then save you.",
+  ]
 }

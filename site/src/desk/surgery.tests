@@ -307,3 +307,42 @@ test "so does a flossing, but not of papers about a real triumph that's still do
   expect listed.filter(it => it.starts_with(title)).map(it => it.contains(harmless))
     == [is_harmless]
 }
+
+// Gingiva's only copy is of a real triumph, and Tonsil has left with the proof for week 3.
+const tonsil_at_large = `{"seed":631,"moves":[{"order":["timid","food"]},{"blame":["treasury","swallow"]},"carry_on",{"order":["bold","treasury"]},"take_credit",{"xray":2},"carry_on",{"order":["bold","food"]},"take_credit","carry_on",{"order":["timid","surface"]},"take_credit","carry_on",{"blame":["treasury","spit"]}]}`
+
+test "a remark comes before a warning, and only the warning is marked as fatal" {
+  tab = open_stored(tonsil_at_large)
+  expect standing(tab)[..2] == ["5", "68"]
+  warning = "Rules out capping Tonsil, which would undo the proof for week 3."
+  listed = offers(tab)
+  place = listed.find_where(it => it.starts_with("Floss Gingiva")) else panic("it isn't offered")
+  expect listed[place]
+    == "Floss Gingiva, −1 Majesty: Destroys their copies from week 4. Tempts 3 witnesses to hide bad news. {harmless} {warning}"
+  expect tab.texts(css(".surgery .choice:nth-of-type({place + 1}) .fatal")) == [warning]
+}
+
+// The king has 3 Majesty and a doubtful triumph, and nobody has any papers.
+const nothing_to_treat = `{"seed":2481,"moves":[{"order":["timid","tides"]},{"blame":["tides","gild"]},"carry_on",{"order":["timid","treasury"]},{"give_credit":"food"},"carry_on",{"order":["bold","surface"]},"take_blame","carry_on",{"order":["timid","treasury"]},{"blame":["surface","spit"]},"carry_on",{"order":["timid","surface"]},{"blame":["food","swallow"]},"carry_on",{"order":["sharkish","surface"]},"take_blame","carry_on",{"order":["timid","defense"]},{"give_credit":"surface"}]}`
+
+test "each treatment that can't be had gives its own reason" {
+  tab = open_stored(nothing_to_treat)
+  expect standing(tab)[..3] == ["7", "3", "2"]
+  expect offers(tab) == [
+    "X-ray week 7, −3 Majesty: You need more than 3 Majesty.",
+    "Floss a minister, −1 Majesty: No minister has any copies.",
+    "Cap a former minister, −1 gold crown: Nobody has papers at large.",
+  ]
+  expect tab.count(css(".choice:enabled")) == 0
+  expect tab.has_text(css(".office"), "No evidence of a reported disaster has got out.")
+}
+
+test "a cap with two obstacles gives the lack of a crown" {
+  tab = resume_after(old_saves.minutes, 73)
+  treat(tab, "X-ray week 18")
+  listed = offers(tab)
+  treated = listed.filter(it => it.ends_with(": You’ve had this week’s treatment."))
+  expect treated.map(it => "{it.cut(' ').0}").join(" ")
+    == "X-ray X-ray Floss Floss Floss Floss Floss"
+  expect listed.has("Cap Twinge, −1 gold crown: You have no gold crowns left.")
+}

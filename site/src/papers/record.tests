@@ -1,3 +1,6 @@
+import test_tabs { css }
+import ../old_saves
+import ../player { open_stored }
 import ../rules/playing
 
 test "the record calls a buried disaster a triumph until it's found or the king falls" (seed: u32) {
@@ -43,4 +46,20 @@ test "a row lists all of its evidence unless it says that it was a triumph" (see
         == if row.outcome == "Triumph" { "" } else { at_large(reign, index).join(", ") }
     }
   }
+}
+
+// Returns the weeks from the latest down to the earliest, as the record writes them.
+fn weeks_down(latest: Int, earliest: Int) -> List<Text> {
+  List.filled_by(latest - earliest + 1, row => "{latest - row}")
+}
+
+test "a long record has pages, and can be turned to start with the oldest" with test_tabs {
+  tab = open_stored(old_saves.signed_copy)
+  tab.click("Cabinet record")
+  weeks = css("tbody tr > :nth-child(2)")
+  expect tab.has_text(css("dialog"), "1–25 of 30") and tab.texts(weeks) == weeks_down(30, 6)
+  tab.click("Next page")
+  expect tab.texts(weeks) == weeks_down(5, 1)
+  tab.click(css("th button", text: "Week"))
+  expect tab.texts(css("tbody tr > *"))[..2] == ["Cuttlefish Spy Ring", "1"]
 }
