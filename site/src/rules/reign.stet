@@ -597,6 +597,13 @@ pub fn Reign.play(edit self, move: Move) -> Bool {
   true
 }
 
+// Returns the reign as it would be after a move, or as it is if the move isn't allowed.
+pub fn Reign.after(self, move: Move) -> Reign {
+  var next = copy self
+  _ = next.play(move)
+  next
+}
+
 fn Reign.order(edit self, approach: Approach, post: Post) {
   proved require @stage == :briefing and @majesty > 0
 
@@ -753,21 +760,4 @@ fn Reign.treat(edit self, deed: Deed, patient: Tooth, act: Int, fee: Int) {
   seen_by = witnesses(@jaw, patient, deed)
   @chronicle.record(Event { week: @week, act, deed, minister: patient, witnesses: seen_by })
   @majesty -= fee
-}
-
-// Until the king falls, what he's told doesn't depend on which triumphs were really disasters.
-pub proof fn keeps_cover_ups_secret(one: Reign, other: Reign) {
-  require rulebook.looks_alike(one, other)
-
-  claim one.is_over() == other.is_over()
-  claim one.is_over() or one.as_told() == other.as_told()
-}
-
-// Nor does the way in which he falls.
-pub proof fn ends_alike(one: Reign, other: Reign) {
-  require rulebook.looks_alike(one, other)
-
-  claim one.ending() == other.ending()
-
-  prove every index in 0..one.acts.size { one.is_proved(index) == other.is_proved(index) }
 }

@@ -156,6 +156,13 @@ pub spec fn has_proof_due(reign: Reign) -> Bool {
     and papers_suffice(act, index, reign.chronicle.events)
 }
 
+// Says whether carrying on would bring a buried disaster to light.
+pub spec fn floats_up(reign: Reign) -> Bool {
+  reign.acts.size == reign.week
+    and reign.week >= 3
+    and reign.acts[reign.week - 3].outcome is :buried | :found
+}
+
 // With no Majesty left, an inquiry proves the disaster that's in the news.
 pub spec fn can_be_proved(reign: Reign, index: Int) -> Bool {
   act = reign.acts.get(index) else return false

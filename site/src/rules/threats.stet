@@ -13,7 +13,7 @@ pub fn threats(reign: Reign) -> List<Threat> {
   List.filled_by(reign.acts.size, index => threat_from(reign, index)).filter_map(it => it)
 }
 
-fn threat_from(reign: Reign, index: Int) -> Threat? {
+internal fn threat_from(reign: Reign, index: Int) -> Threat? {
   act = reign.acts[index]
   is_found = act.outcome == :found
   if not is_found and not reign.is_doubtful(act) { return none }
@@ -64,23 +64,4 @@ pub fn has_harmless_papers(reign: Reign, keeper: Tooth) -> Bool {
   reign.acts.all(
     act => not act.copiers.has(keeper) or (act.outcome == :triumph and not reign.is_doubtful(act))
   )
-}
-
-// Papers that the king is told are harmless are about real triumphs, and never a buried disaster.
-// He's told so of all those that he has no reason to doubt.
-pub proof fn harmless_papers_are_safe(reign: Reign, keeper: Tooth) {
-  claim has_harmless_papers(reign.as_told(), keeper) == every act in reign.acts {
-    if act.copiers.has(keeper) {
-      act.outcome == :triumph and not rulebook.is_doubtful(reign, act)
-    }
-  }
-}
-
-// The list of threats can't give a buried disaster away.
-pub proof fn threats_alike(one: Reign, other: Reign) {
-  require rulebook.looks_alike(one, other)
-
-  claim threats(one) == threats(other)
-
-  prove every index in 0..one.acts.size { threat_from(one, index) == threat_from(other, index) }
 }
