@@ -1,8 +1,8 @@
 // What the king has just done, and what the witnesses make of it.
 import ../game
-import ../rules/forecast { confession, omen }
 import ../rules/reign { Reign }
 import ../rules/threats { Threat, threats }
+import ../rules/warnings { confession, omen }
 import ../words/cast
 import ../words/crises
 import ../words/lessons

@@ -1,8 +1,9 @@
 // The dentist's treatments, each with its price, and what he says about them.
 import ../rules/chronicle { Event }
-import ../rules/forecast { forecast, rescue_ruled_out }
+import ../rules/forecast { forecast }
 import ../rules/jaw { Tooth }
 import ../rules/reign { Move, Reign, floss_fee, xray_fee }
+import ../rules/saving_caps { rescue_ruled_out }
 import ../rules/threats { has_harmless_papers }
 import ../words/cast
 import ../words/crises

@@ -1,7 +1,8 @@
 // Handing out the credit or the blame, with a warning of what each choice will teach.
 import ../game
-import ../rules/forecast { Forecast, forecast, ways_out }
+import ../rules/forecast { Forecast, forecast }
 import ../rules/reign { Move, Reign, medal_cover }
+import ../rules/ways_out { ways_out }
 import ../words/cast
 import ../words/evidence
 import ../words/lessons

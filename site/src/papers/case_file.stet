@@ -1,5 +1,5 @@
 // How close anybody is to proving that a disaster was the king's.
-import ../rules/forecast
+import ../rules/leaks
 import ../rules/reign { Reign }
 import ../rules/threats { Threat, threats }
 import ../words/cast
@@ -16,7 +16,7 @@ fn half_proved(reign: Reign) -> Int {
 
 pub view CaseFile(reign: Reign) {
   open_cases = half_proved(reign)
-  liabilities = forecast.liabilities(reign)
+  liabilities = leaks.liabilities(reign)
   pending = threats(reign)
 
   <div

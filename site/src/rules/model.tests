@@ -3,12 +3,13 @@
 // game, and its numbers are written out, so that a slip in the game's isn't shared.
 import ./acts { Approach, Outcome }
 import ./chronicle { Precaution, temperament }
-import ./forecast { Confession, Rescue, confession, omen, rescue_ruled_out }
 import ./fortune
 import ./jaw { Post, Tooth }
 import ./playing
 import ./reign { Disposal, Ending, Move, Reign, Stage }
+import ./saving_caps { Rescue, rescue_ruled_out }
 import ./threats { Threat, has_harmless_papers, threats }
+import ./warnings { Confession, confession, omen }
 
 data Person {
   tooth: Tooth,

@@ -68,3 +68,14 @@ fn prospects(reign: Reign, move: Move) -> Int {
   if after.is_over() { return -100 }
   if after.stage == :blame { after.majesty - after.scandal() } else { after.majesty }
 }
+
+// Returns each position of a careful king's reign, up to his last move.
+pub fn careful_positions(seed: u32) -> List<Reign> {
+  var reign = Reign(seed), all = List<Reign>()
+  for move in careful_moves(seed, sees_dentist: each(false, true)) {
+    all.push(reign)
+    expect reign.play(move)
+  }
+
+  all
+}

@@ -1,6 +1,6 @@
 // The proof that what the buttons promise comes true, though they know only what the king has been
 // told. It rests on secrecy.stet.
-import ./forecast { can_go_on, confession, forecast, has_safe_verdict, omen }
+import ./forecast { forecast }
 import ./jaw { Tooth }
 import ./reign { Move, Reign }
 import ./rulebook
@@ -9,6 +9,8 @@ import ./secrecy {
   threats_alike,
 }
 import ./threats { Threat, has_harmless_papers, next_threat, proofs_only_in, threats }
+import ./warnings { confession, omen }
+import ./ways_out { can_go_on, has_safe_verdict }
 
 // Says whether a move's button has a warning that it may end the reign, or will.
 spec fn is_warned_of(told: Reign, move: Move) -> Bool {

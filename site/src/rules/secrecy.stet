@@ -6,11 +6,14 @@
 // reign looks like the one that he's told of, so promises.stet can go on to show that warnings
 // which come from that one are true of the real one.
 import ./acts { Act }
-import ./forecast { can_go_on, confession, forecast, has_safe_verdict, is_safe, is_survived, leaks }
+import ./forecast { forecast }
 import ./jaw { Tooth }
+import ./leaks { leaks }
 import ./reign { Move, Reign }
 import ./rulebook
 import ./threats { proofs_only_in, threat_from, threats }
+import ./warnings { confession }
+import ./ways_out { can_go_on, has_safe_verdict, is_safe, is_survived }
 
 // Until the king falls, what he's told doesn't depend on which triumphs were really disasters.
 pub proof fn keeps_cover_ups_secret(one: Reign, other: Reign) {

@@ -1,8 +1,8 @@
 // The books that everyone writes afterward, from what really happened to them.
 import ../rules/acts { Act }
 import ../rules/chronicle { Deed, Precaution }
-import ../rules/forecast
 import ../rules/jaw { Tooth }
+import ../rules/leaks { leaks }
 import ../rules/reign { Reign }
 import ./cast
 import ./crises
@@ -119,11 +119,11 @@ fn fall(reign: Reign, author: Tooth) -> Text {
   }
 
   text = "In week {event.week} I was {fate} over {crises.affair(reign, reign.acts[event.act])}."
-  leaks = forecast.leaks(reign, event)
-  if leaks == 0 {
+  files = leaks(reign, event)
+  if files == 0 {
     text
   } else {
-    "{text} I left with my files on {leaks.with_noun("disaster", "disasters")}."
+    "{text} I left with my files on {files.with_noun("disaster", "disasters")}."
   }
 }
 
