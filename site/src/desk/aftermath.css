@@ -1,5 +1,4 @@
 .account { margin: 0 }
-.fatal { color: var(--red) }
 .converts { display: grid; gap: .5rem; padding: .6rem; border-radius: .5rem; background: #f6c44540 }
 
 .warned {

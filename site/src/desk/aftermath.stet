@@ -1,13 +1,13 @@
 // What the king has just done, and what the witnesses make of it.
 import ../game
 import ../rules/reign { Reign }
-import ../rules/threats { Threat, threats }
-import ../rules/warnings { confession, omen }
+import ../rules/threats { threats }
+import ../rules/warnings { Omen, confession, omen }
 import ../words/cast
 import ../words/crises
 import ../words/lessons
 import ../words/narration { one_of }
-import ./controls { Choice, Speech }
+import ./controls { Choice, Fatal, Speech }
 import ./surgery { Surgery, Treatment }
 
 const most_speakers = 3
@@ -79,27 +79,26 @@ pub view Aftermath(reign: Reign) {
 }
 
 view CarryOn(reign: Reign) {
-  warning = omen(reign)
+  foretold = omen(reign)
 
-  <button class="primary" class.warned={warning is not none} on.click={game.play(:carry_on)}>
+  <button class="primary" class.warned={foretold is not none} on.click={game.play(:carry_on)}>
     if reign.has_faced_crisis() {
       "On to week {reign.week + 1}"
     } else {
       "On to this week’s crisis"
     }
-    if warning is some(threat) { <small>" {foretell(threat)}"</small> }
+    if foretold is some(ahead) { <small>" {foretell(ahead)}"</small> }
   </button>
 }
 
-// An omen whose proof isn't out is of a dead end.
-fn foretell(threat: Threat) -> Text {
-  week = threat.week
-  match (threat.has_proof_out, threat.is_found) {
-    (true, true) => "Will end your reign. Week {week}’s disaster floats up with its proof out."
-    (true, false) =>
+fn foretell(ahead: Omen) -> Text {
+  week = ahead.threat.week
+  match (ahead.warning, ahead.threat.is_found) {
+    (:fall(_), true) => "Will end your reign. Week {week}’s disaster floats up with its proof out."
+    (:fall(_), false) =>
       "May end your reign. If week {week} was no triumph, it floats up with its proof out."
-    (false, true) => "Week {week}’s disaster floats up. No verdict could then save you."
-    (false, false) =>
+    (:dead_end, true) => "Week {week}’s disaster floats up. No verdict could then save you."
+    (:dead_end, false) =>
       "If week {week} was no triumph, it floats up, and no verdict could then save you."
   }
 }
@@ -108,12 +107,12 @@ view Confessions(reign: Reign) {
   for threat in threats(reign) key threat.week {
     expected = confession(reign, threat.week) else continue
     <Choice move={:confess(threat.week)} title="Confess to week {threat.week}" figure="">
-      if expected.is_fatal {
-        <b class="fatal">"Ends your reign. The evidence that’s out would prove it was yours."</b>
+      if expected.warning is some(:fall(_)) {
+        <Fatal>"Ends your reign. The evidence that’s out would prove it was yours."</Fatal>
       } else {
         "The {crises.title(reign, reign.acts[threat.week - 1])} makes the front page now, and never floats up. "
         "You then hand out the blame, and owning up costs {expected.scandal} Majesty."
-        if expected.is_dead_end { <b class="fatal">" No verdict could then save you."</b> }
+        if expected.warning == :dead_end { <Fatal>" No verdict could then save you."</Fatal> }
       }
     </Choice>
   }

@@ -86,6 +86,7 @@
   line-height: 1.3;
 }
 
+.fatal { color: var(--red) }
 .stakes { font-size: .9rem; font-weight: 700; white-space: nowrap }
 
 @media (max-width: 30rem) {

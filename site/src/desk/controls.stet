@@ -60,3 +60,8 @@ pub view Choice(move: Move?, title: Str, figure: Str, children: view()) {
     <small>children()</small>
   </button>
 }
+
+// The words on a button that warn of the reign's end.
+pub view Fatal(children: view()) {
+  <b class="fatal">children()</b>
+}

@@ -13,7 +13,7 @@ test "a dismissal that's marked as fatal ends the reign, and its victim is named
   (tab, reign) = resume_where(
     it => it.majesty > 50
       and not it.holds_order(:food)
-      and (forecast(it, :blame(:food, :spit))?.is_fatal() else false)
+      and forecast(it, :blame(:food, :spit))?.warning is not none
   )
   name = cast.surname(reign.seed(), reign.jaw.minister(:food))
   tab.click("{name}, Food")

@@ -11,7 +11,7 @@ import ../words/evidence
 import ../words/lessons
 import ../words/narration { one_of }
 import ../words/patter
-import ./controls { Choice, Patter }
+import ./controls { Choice, Fatal, Patter }
 
 pub view Surgery(reign: Reign) {
   var is_open = false
@@ -141,9 +141,9 @@ view Offer(reign: Reign, move: Move, title: Str, price: Str, obstacle: Text?, ch
       children()
       if rescue_ruled_out(reign, move) is some(rescue) {
         names = cast.roll_call(reign.seed(), rescue.patients, last_link: "or")
-        <b class="fatal">
+        <Fatal>
           " Rules out capping {names}, which would undo the proof for week {rescue.week}."
-        </b>
+        </Fatal>
       }
     }
   </Choice>

@@ -6,7 +6,7 @@ import ../rules/ways_out { ways_out }
 import ../words/cast
 import ../words/evidence
 import ../words/lessons
-import ./controls { Choice, Picker }
+import ./controls { Choice, Fatal, Picker }
 
 pub view Credit(reign: Reign) {
   name = cast.surname(reign.seed(), reign.jaw.minister(game.picked))
@@ -65,12 +65,12 @@ view Verdict(reign: Reign, move: Move, title: Str, refusal: Str = "") {
 }
 
 view Consequences(reign: Reign, expected: Forecast) {
-  if expected.ending is some(ending) {
+  if expected.warning is some(:fall(ending)) {
     reason = match ending {
       :papers => "Their copies would prove a disaster was yours"
       :inquiry => "You couldn’t stop an inquiry"
     }
-    <b class="fatal">"Ends your reign. {reason}."</b>
+    <Fatal>"Ends your reign. {reason}."</Fatal>
   } else {
     {lessons.prospect(reign, expected)}
     if expected.leaks > 0 {

@@ -71,7 +71,8 @@ test "a dismissal warns of the copied disasters that it lets out, and doesn't co
     copied = it.acts.filter(act => act.copiers.has(it.jaw.minister(:food)))
     copied.map(act => act.outcome) == [:triumph, :disaster]
       and not it.holds_order(:food)
-      and forecast(it, :blame(:food, :spit))?.is_fatal() == false
+      and forecast(it, :blame(:food, :spit)) is some(expected)
+      and expected.warning is none
   })
 
   tab.click("{cast.surname(reign.seed(), reign.jaw.minister(:food))}, Food")
@@ -84,7 +85,8 @@ test "a dismissal's warning doesn't count a buried disaster either" {
     copied.any(act => act.outcome == :buried)
       and copied.count(act => act.is_known_disaster()) == 1
       and not it.holds_order(:food)
-      and forecast(it, :blame(:food, :spit))?.is_fatal() == false
+      and forecast(it, :blame(:food, :spit)) is some(expected)
+      and expected.warning is none
   })
 
   tab.click("{cast.surname(reign.seed(), reign.jaw.minister(:food))}, Food")

@@ -69,7 +69,7 @@ test "the first minister to leave with minutes half proves each disaster that th
 }
 
 fn fatal_posts(reign: Reign) -> List<Post> {
-  Post.all.filter(post => forecast(reign, :blame(post, :spit))?.is_fatal() else false)
+  Post.all.filter(post => forecast(reign, :blame(post, :spit))?.warning is not none)
 }
 
 test "the case file names just the ministers whom it would be fatal to spit out" {

@@ -8,6 +8,10 @@ import ./reign { Ending, Move, Reign }
 import ./rulebook
 import ./threats { proofs_only_in }
 
+// What a button warns of. A `fall` comes with the move itself. In a `dead_end` the king survives
+// the move, but no verdict on the blame screen that it leads to.
+pub type Warning = fall(Ending) | dead_end
+
 pub data Forecast {
   gain: Int,
   event: Event,
@@ -18,11 +22,9 @@ pub data Forecast {
   // undoes.
   completes: List<Int>,
   undoes: List<Int>,
-  // This is none if the king would reign on.
-  ending: Ending?,
+  // No verdict or treatment leads to a blame screen, so this is never of a dead end.
+  warning: Warning?,
 }
-
-pub fn Forecast.is_fatal(self) -> Bool { @ending is not none }
 
 // Returns none unless the move is a verdict or a treatment, and is allowed now. There's no forecast
 // of an X-ray, since that would tell what it's paid to find.
@@ -41,6 +43,6 @@ pub fn forecast(reign: Reign, move: Move) -> Forecast? {
     leaks: leaks(after, event),
     completes: proofs_only_in(after, reign),
     undoes: proofs_only_in(reign, after),
-    ending: after.ending(),
+    warning: after.ending().map(ending => Warning.fall(ending)),
   }
 }

@@ -21,8 +21,8 @@ test "what the king is told to expect of a verdict is what really happens" (seed
       var after = copy reign
       expect after.play(move)
       expect reign.majesty + expected.gain == after.majesty
-        and expected.is_fatal() == after.is_over()
-      expect expected.ending == after.ending()
+        and (expected.warning is not none) == after.is_over()
+      expect expected.warning == after.ending().map(it => Warning.fall(it))
 
       learners =
         teeth.filter(it => after.chronicle.precautions(it) != reign.chronicle.precautions(it))

@@ -3,13 +3,14 @@
 // game, and its numbers are written out, so that a slip in the game's isn't shared.
 import ./acts { Approach, Outcome }
 import ./chronicle { Precaution, temperament }
+import ./forecast { Warning }
 import ./fortune
 import ./jaw { Post, Tooth }
 import ./playing
 import ./reign { Disposal, Ending, Move, Reign, Stage }
 import ./saving_caps { Rescue, rescue_ruled_out }
 import ./threats { Threat, has_harmless_papers, threats }
-import ./warnings { Confession, confession, omen }
+import ./warnings { Confession, Omen, confession, omen }
 
 data Person {
   tooth: Tooth,
@@ -289,28 +290,32 @@ fn Model.after(self, move: Move) -> Model {
   next
 }
 
-// A king who has no choices has fallen.
+// Returns what the king should have been warned of, before a move that led to this blame screen. A
+// king who has no choices has fallen.
+fn Model.peril(self) -> Warning? {
+  verdicts = @choices()
+  if verdicts.is_empty() {
+    return :fall(@ending() else panic("he has fallen for no reason"))
+  }
+
+  if verdicts.all(it => @after(it).choices().is_empty()) { :dead_end } else { none }
+}
+
 fn Model.confession(self, week: Int) -> Confession? {
   if not @choices().has(:confess(week)) { return none }
   confessed = @after(:confess(week))
-  verdicts = confessed.choices()
-  Confession {
-    scandal: confessed.scandal(),
-    is_fatal: verdicts.is_empty(),
-    is_dead_end: not verdicts.is_empty()
-      and verdicts.all(it => confessed.after(it).choices().is_empty()),
-  }
+  Confession { scandal: confessed.scandal(), warning: confessed.peril() }
 }
 
 // Carrying on warns if, supposing that the order that's due is a disaster, the king would fall as
 // it floats up or by whatever verdict followed.
-fn Model.omen(self) -> Threat? {
+fn Model.omen(self) -> Omen? {
   if not @has_faced_crisis { return none }
   threat = try @threats().first_where(it => it.due == @week + 1)
   var floated = copy self
   floated.orders[threat.week - 1].outcome = :buried
   floated.carry_on()
-  if floated.choices().all(it => floated.after(it).choices().is_empty()) { threat } else { none }
+  Omen { threat, warning: try floated.peril() }
 }
 
 // Returns the week of the order that may float up next week, if its proof is out.

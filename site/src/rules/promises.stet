@@ -1,6 +1,6 @@
 // The proof that what the buttons promise comes true, though they know only what the king has been
 // told. It rests on secrecy.stet.
-import ./forecast { forecast }
+import ./forecast { Warning, forecast }
 import ./jaw { Tooth }
 import ./reign { Move, Reign }
 import ./rulebook
@@ -12,12 +12,12 @@ import ./threats { Threat, has_harmless_papers, next_threat, proofs_only_in, thr
 import ./warnings { confession, omen }
 import ./ways_out { can_go_on, has_safe_verdict }
 
-// Says whether a move's button has a warning that it may end the reign, or will.
-spec fn is_warned_of(told: Reign, move: Move) -> Bool {
+// Returns the warning that's on a move's button.
+spec fn warning_on(told: Reign, move: Move) -> Warning? {
   match move {
-    :carry_on => omen(told)?.has_proof_out == true
-    :confess(week) => confession(told, week)?.is_fatal == true
-    else => forecast(told, move)?.is_fatal() == true
+    :carry_on => omen(told)?.warning
+    :confess(week) => confession(told, week)?.warning
+    else => forecast(told, move)?.warning
   }
 }
 
@@ -28,10 +28,11 @@ pub proof fn warnings_are_right(reign: Reign, move: Move) {
 
   spec told = reign.as_told()
   spec is_false_alarm = move == :carry_on
-    and omen(told) is some(threat)
+    and omen(told)?.threat is some(threat)
     and not threat.is_found
     and reign.acts[threat.week - 1].outcome == :triumph
-  claim reign.after(move).is_over() == (is_warned_of(told, move) and not is_false_alarm)
+  claim reign.after(move).is_over()
+    == (warning_on(told, move) is some(:fall(_)) and not is_false_alarm)
 
   match move {
     :carry_on => {
@@ -52,7 +53,10 @@ pub proof fn warnings_are_right(reign: Reign, move: Move) {
 // knows only what the king has been told.
 pub proof fn reasons_are_right(reign: Reign, move: Move) {
   claim if forecast(reign.as_told(), move) is some(expected) {
-    expected.ending == reign.after(move).as_told().ending()
+    match reign.after(move).as_told().ending() {
+      some(ending) => expected.warning == :fall(ending)
+      none => expected.warning is none
+    }
   }
 
   if not reign.is_over() { forecasts_alike(reign.as_told(), reign, move) }
@@ -110,17 +114,17 @@ pub proof fn carrying_on_never_traps(reign: Reign) {
   require reign.allows(:carry_on)
 
   spec after = reign.after(:carry_on)
-  spec warning = omen(reign.as_told())
+  spec foretold = omen(reign.as_told())
 
   // `returns _` ignores the answer, and only supposes that the search for a safe verdict doesn't
   // panic or hang. The proof goes through that search on the real reign, which `omen` never makes,
   // and a proof knows nothing about a call unless it's known to return.
   claim if after.stage == :blame and has_safe_verdict(after) returns _ {
-    (warning is none) == can_go_on(after)
+    (foretold is none) == can_go_on(after)
   }
 
   // If what he's warned of floats up, it ends the reign at once just when its proof is out.
-  claim if warning is some(threat) and reign.acts[threat.week - 1].is_buried() {
+  claim if foretold?.threat is some(threat) and reign.acts[threat.week - 1].is_buried() {
     after.stage == :blame and after.is_over() == threat.has_proof_out
   }
 
@@ -142,11 +146,11 @@ pub proof fn carrying_on_never_traps(reign: Reign) {
     floats_up_alike(feared, reign)
     safe_verdicts_alike(floated, after)
     prove told.allows(:carry_on) and told.acts.size == told.week and next_threat(told) == threat
-    prove (warning == threat) == (threat.has_proof_out or not can_go_on(floated))
+    prove (foretold?.threat == threat) == (threat.has_proof_out or not can_go_on(floated))
     falls_by_carrying_on(reign)
     prove after.is_over() == threat.has_proof_out
   } else {
-    prove if omen(told) is some(threat) {
+    prove if omen(told)?.threat is some(threat) {
       next_threat(reign) == threat and not reign.acts[threat.week - 1].is_buried()
     }
   }

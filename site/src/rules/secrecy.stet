@@ -137,7 +137,7 @@ pub proof fn confessions_alike(one: Reign, other: Reign, week: Int) {
   if one.allows(:confess(week)) {
     (first, second) = (one.after(:confess(week)), other.after(:confess(week)))
     stay_alike(one, other, :confess(week))
-    keeps_cover_ups_secret(first, second)
+    ends_alike(first, second)
     safe_verdicts_alike(first, second)
     prove first.scandal() == second.scandal()
   }

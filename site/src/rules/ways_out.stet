@@ -36,7 +36,7 @@ fn can_safely_blame(reign: Reign, post: Post) -> Bool {
 internal fn is_safe(reign: Reign, move: Move) -> Bool {
   claim if move is :take_blame | :blame(_, _) { result == is_survived(reign, move) }
 
-  forecast(reign, move)?.is_fatal() == false
+  forecast(reign, move) is some(expected) and expected.warning is none
 }
 
 internal spec fn is_survived(reign: Reign, move: Move) -> Bool {
