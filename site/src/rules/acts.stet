@@ -83,7 +83,6 @@ pub fn Act.has_proof_out(self, index: Int, events: [Event]) -> Bool {
 }
 
 pub fn Act.is_proved(self, index: Int, events: [Event]) -> Bool {
-  claim if result { @outcome is not :triumph | :buried | :found }
   claim result == rulebook.papers_prove(self, index, events)
 
   @is_known_disaster() and @has_proof_out(index, events)

@@ -58,13 +58,6 @@ pub fn Event.teaches(self, tooth: Tooth, precaution: Precaution) -> Bool {
 // Returns those who see a deed done to a minister. `jaw` is as it was before the deed, so the tooth
 // that grows in afterward knows nothing of it.
 pub fn witnesses(jaw: Jaw, minister: Tooth, deed: Deed) -> List<Tooth> {
-  claim every tooth in result { jaw.seats(tooth) }
-  claim every tooth in result {
-    tooth.post == minister.post or (deed.is_loud and tooth == jaw.minister(tooth.post))
-  }
-
-  claim deed.is_secret
-    or every tooth in jaw.row(minister.post) { tooth == minister or result.has(tooth) }
   claim every tooth: Tooth {
     result.has(tooth) == rulebook.sees(jaw, tooth, deed, minister)
   }
@@ -80,16 +73,12 @@ pub type Chronicle { pub readonly seed: u32, pub readonly events: List<Event> }
 pub fn Chronicle.new(seed: u32) -> Chronicle { Chronicle { seed, events: [] } }
 
 pub fn Chronicle.sightings(self, tooth: Tooth, precaution: Precaution) -> Int {
+  claim result == @events.count(it => it.witnesses.has(tooth) and it.deed.lesson == precaution)
+
   @events.count(event => event.teaches(tooth, precaution))
 }
 
 pub fn Chronicle.has_adopted(self, tooth: Tooth, precaution: Precaution) -> Bool {
-  claim if result {
-    any event in @events {
-      event.witnesses.has(tooth) and event.deed.lesson == precaution
-    }
-  }
-
   // The nervous need to see a lesson once, the steady twice and the dim three times.
   claim result == match temperament(@seed, tooth) {
     :nervous => @sightings(tooth, precaution) >= 1

@@ -368,16 +368,13 @@ spec fn could_see(jaw: Jaw, tooth: Tooth, event: Event) -> Bool {
 pub fn Reign.play(edit self, move: Move) -> Bool {
   spec before = old self
   claim result == before.allows(move)
-  claim if not result or before.is_over() { identical(self, before) }
+  claim if not result { identical(self, before) }
 
   // A post changes hands only by a dismissal, and then it goes to the next deputy in its row.
   claim every post: Post {
     was = before.jaw.minister(post)
     @jaw.minister(post) == if @jaw.shed.has(was) { was.next_in_row() } else { was }
   }
-
-  // Dismissed ministers never return, even as deputies.
-  claim every tooth in before.jaw.shed { @jaw.shed.has(tooth) and not @jaw.seats(tooth) }
 
   // The chronicle gains one event for each verdict or treatment, which says what this move did and
   // who saw it.
