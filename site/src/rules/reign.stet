@@ -65,17 +65,44 @@ pub type Reign {
   // A tooth is listed here once for each medal, in the order in which they were given.
   pub readonly honors: List<Tooth> = [],
 }
-  claim @stage == :briefing or @matter < @acts.size
-  // Blame is only handed out for a disaster, and only a disaster can use up the king's Majesty.
-  claim if @stage == :blame or @majesty == 0 {
-    @matter < @acts.size and @acts[@matter].is_known_disaster()
+  // Dismissed ministers never return, even as deputies.
+  claim every pub method {
+    every tooth in old @jaw.shed { @jaw.shed.has(tooth) and not @jaw.seats(tooth) }
   }
-  claim if @stage == :credit { not @acts[@matter].is_known_disaster() }
-  // Each week has one act, and no more crowns are given away than the king had.
+  // The former ministers are just those whom the chronicle says were dismissed, in the same order.
+  claim @jaw.shed
+    == @chronicle.events.filter(it => rulebook.removes(it.deed)).map(it => it.minister)
+  // Nobody has ever been dismissed over an act for which they hold the king's written order.
+  claim every event in @chronicle.events {
+    0 <= event.act < @acts.size
+      and not (event.deed.is_dismissal
+        and rulebook.has_it_in_writing(event.minister, @acts[event.act]))
+  }
+  // Nobody's temperament changes, and no precaution is ever given up.
+  claim every pub method {
+    @seed() == (old self).seed() and every tooth: Tooth {
+      every precaution: Precaution {
+        if (old @chronicle).has_adopted(tooth, precaution) {
+          @chronicle.has_adopted(tooth, precaution)
+        }
+      }
+    }
+  }
+  // The chronicle is in order of time, and gives away no more crowns than the king had.
+  claim every later, event in @chronicle.events {
+    event.week <= @week
+      and every earlier in 0..later { @chronicle.events[earlier].week <= event.week }
+  }
+  claim @chronicle.events.count(it => it.deed is :gilded | :capped) <= gold_crowns
+  // Each week has one act.
   claim @week >= 1 and @week - 1 <= @acts.size <= @week
   claim if @stage == :briefing { @acts.size == @week - 1 }
   claim every index, act in @acts { act.week == index + 1 }
-  claim @chronicle.events.count(it => it.deed is :gilded | :capped) <= gold_crowns
+  // No act is ever lost, its handler and its writing never change, and it gains no copiers.
+  claim every pub method {
+    @acts.size >= old @acts.size
+      and every index, act in old @acts { rulebook.is_same_act(act, @acts[index]) }
+  }
   // No disaster stays buried past its time, or floats up before it.
   claim every act in @acts {
     if act.outcome is :buried | :found { @week < act.week + weeks_buried }
@@ -91,40 +118,14 @@ pub type Reign {
       act.outcome != :buried
     }
   }
-  // The chronicle is in order of time.
-  claim every later, event in @chronicle.events {
-    event.week <= @week
-      and every earlier in 0..later { @chronicle.events[earlier].week <= event.week }
+  // Blame is only handed out for a disaster, and only a disaster can use up the king's Majesty.
+  claim @stage == :briefing or @matter < @acts.size
+  claim if @stage == :blame or @majesty == 0 {
+    @matter < @acts.size and @acts[@matter].is_known_disaster()
   }
-  // The former ministers are just those whom the chronicle says were dismissed, in the same order.
-  claim @jaw.shed
-    == @chronicle.events.filter(it => rulebook.removes(it.deed)).map(it => it.minister)
-  // Nobody has ever been dismissed over an act for which they hold the king's written order.
-  claim every event in @chronicle.events {
-    0 <= event.act < @acts.size
-      and not (event.deed.is_dismissal
-        and rulebook.has_it_in_writing(event.minister, @acts[event.act]))
-  }
-  // No act is ever lost, its handler and its writing never change, and it gains no copiers.
-  claim every pub method {
-    @acts.size >= old @acts.size
-      and every index, act in old @acts { rulebook.is_same_act(act, @acts[index]) }
-  }
-  // Whoever has been dismissed stays out of every row, and a reign that's over stays as it was.
-  claim every pub method {
-    every tooth in old @jaw.shed { @jaw.shed.has(tooth) and not @jaw.seats(tooth) }
-  }
+  claim if @stage == :credit { not @acts[@matter].is_known_disaster() }
+  // A reign that's over stays as it was.
   claim every pub method { not (old self).is_over() or identical(self, old self) }
-  // Nobody's temperament changes, and no precaution is ever given up.
-  claim every pub method {
-    @seed() == (old self).seed() and every tooth: Tooth {
-      every precaution: Precaution {
-        if (old @chronicle).has_adopted(tooth, precaution) {
-          @chronicle.has_adopted(tooth, precaution)
-        }
-      }
-    }
-  }
 
 pub fn Reign.new(seed: u32) -> Reign {
   // Nobody starts with a precaution, and the king starts with nothing to answer for.
@@ -358,50 +359,46 @@ pub fn Reign.allows(self, move: Move) -> Bool {
   is_open and not @is_over()
 }
 
-spec fn could_see(jaw: Jaw, tooth: Tooth, event: Event) -> Bool {
-  is_in_row = tooth.post == event.minister.post and jaw.seats(tooth)
-  is_in_row or (event.deed.is_loud and tooth == jaw.minister(tooth.post))
-}
-
 // This is the only way to change a reign. It returns false if the move isn't allowed now. Its
-// claims are the rules of the game, in the terms of rulebook.stet.
+// claims say exactly what a move does, a subject at a time, in the terms of rulebook.stet. The
+// brief's rules follow from them, and are in brief.stet.
 pub fn Reign.play(edit self, move: Move) -> Bool {
   spec before = old self
   claim result == before.allows(move)
   claim if not result { identical(self, before) }
 
-  // A post changes hands only by a dismissal, and then it goes to the next deputy in its row.
-  claim every post: Post {
-    was = before.jaw.minister(post)
-    @jaw.minister(post) == if @jaw.shed.has(was) { was.next_in_row() } else { was }
+  // The calendar. A verdict settles the matter in the news, and a treatment leaves it settled. No
+  // other move does.
+  claim if rulebook.deed_done(before, move) is not none {
+    (@stage, @week, @matter) == (:aftermath, before.week, before.matter)
+  } else {
+    not result or @stage != :aftermath
   }
 
-  // The chronicle gains one event for each verdict or treatment, which says what this move did and
-  // who saw it.
+  // A week ends once its crisis is settled. A briefing follows, unless a cover-up has come to
+  // light, which has to be answered for first.
+  claim @week == before.week + Int(result and move == :carry_on and before.acts.size == before.week)
+  claim if result and move == :carry_on and @acts == before.acts { @stage == :briefing }
+  claim every index, act in before.acts {
+    if @acts[index] != act and not rulebook.is_treatment(move) {
+      @stage == :blame and @matter == index
+    }
+  }
+
+  // The chronicle. It gains one event for each verdict or treatment, which says what this move did
+  // and who saw it.
   claim if rulebook.deed_done(before, move) is some((deed, minister)) {
     event = @chronicle.events[before.chronicle.events.size]
     @chronicle.events == before.chronicle.events + [event]
       and event.week == before.week
       and event.act == (if move is :xray(week) { week - 1 } else { Int(before.matter) })
       and (event.deed, event.minister) == (deed, minister)
+      and event.witnesses == witnesses(before.jaw, minister, deed)
       and every tooth: Tooth {
         event.witnesses.has(tooth) == rulebook.sees(before.jaw, tooth, deed, minister)
       }
   } else {
     @chronicle == before.chronicle
-  }
-
-  // A verdict settles the matter in the news, and a treatment leaves it settled. No other move
-  // does.
-  claim if rulebook.deed_done(before, move) is some((deed, minister)) {
-    (@stage, @week, @matter) == (:aftermath, before.week, before.matter)
-      and (rulebook.is_treatment(move) or @acts == before.acts)
-      and @chronicle.events[before.chronicle.events.size].witnesses
-        == witnesses(before.jaw, minister, deed)
-      and @jaw.shed
-        == if rulebook.removes(deed) { before.jaw.shed + [minister] } else { before.jaw.shed }
-  } else {
-    not result or @stage != :aftermath
   }
 
   // Those who see this move take its lesson once, and nobody takes any other.
@@ -413,19 +410,44 @@ pub fn Reign.play(edit self, move: Move) -> Bool {
     }
   }
 
-  // A move changes someone's precautions only by an event with that lesson, which they witnessed
-  // from a seat in the row where it happened, or from the front bench if it was loud.
-  claim every tooth: Tooth {
-    every precaution: Precaution {
-      if @chronicle.has_adopted(tooth, precaution)
-          != before.chronicle.has_adopted(tooth, precaution) {
-        event = @chronicle.events[before.chronicle.events.size]
-        event.deed.lesson == precaution and could_see(before.jaw, tooth, event)
-      }
-    }
+  // The ministers. Nobody is shed but the one whom a verdict removes.
+  claim if rulebook.deed_done(before, move) is some((deed, minister)) {
+    @jaw.shed == if rulebook.removes(deed) { before.jaw.shed + [minister] } else { before.jaw.shed }
   }
 
-  // An order is in writing just when its handler demands that, and it's copied by just those
+  claim @honors
+    == if result and move is :give_credit(post) {
+      before.honors + [before.jaw.minister(post)]
+    } else {
+      before.honors
+    }
+
+  // Majesty. Only a verdict or a treatment changes the king's Majesty. Credit never costs any, and
+  // nothing else earns any.
+  claim @majesty
+    == if rulebook.deed_done(before, move) is some((deed, minister)) {
+      max(0, min(max_majesty, before.majesty + rulebook.gain(before, move, deed, minister)))
+    } else {
+      before.majesty
+    }
+
+  claim if before.stage == :credit {
+    @majesty >= before.majesty
+  } else {
+    @majesty <= before.majesty
+  }
+
+  // Blaming a holder costs the whole scandal and more, but no crown and no meal.
+  claim if result and move is :blame(blamed, _) and rulebook.is_protected(before, blamed) {
+    @majesty == max(0, before.majesty - before.scandal() - embarrassment)
+      and @majesty < before.majesty
+      and @crowns_left() == before.crowns_left()
+      and @weeks_until_hungry() == before.weeks_until_hungry()
+      and @jaw == before.jaw
+      and @honors == before.honors
+  }
+
+  // A new order. It's in writing just when its handler demands that, and it's copied by just those
   // ministers who keep copies.
   claim @acts.size == before.acts.size + Int(result and move is :order(_, _))
   claim if result and move is :order(approach, post) {
@@ -440,50 +462,6 @@ pub fn Reign.play(edit self, move: Move) -> Bool {
       }
   }
 
-  // Nobody who holds the king's written order for an act is dismissed over it.
-  claim every post: Post {
-    if @jaw.minister(post) != before.jaw.minister(post) {
-      move is :blame(blamed, _) and blamed == post and not rulebook.is_protected(before, post)
-    }
-  }
-
-  // Blame does stick to anybody else.
-  claim if result and move is :blame(blamed, _) and not rulebook.is_protected(before, blamed) {
-    @jaw.shed.has(before.jaw.minister(blamed))
-  }
-
-  // Blaming a holder costs the whole scandal and more, but no crown and no meal.
-  claim if result and move is :blame(blamed, _) and rulebook.is_protected(before, blamed) {
-    @majesty == max(0, before.majesty - before.scandal() - embarrassment)
-      and @majesty < before.majesty
-      and @crowns_left() == before.crowns_left()
-      and @weeks_until_hungry() == before.weeks_until_hungry()
-      and @jaw == before.jaw
-      and @honors == before.honors
-  }
-
-  // Only a verdict or a treatment changes the king's Majesty. Credit never costs any, and nothing
-  // else earns any.
-  claim @majesty
-    == if rulebook.deed_done(before, move) is some((deed, minister)) {
-      max(0, min(max_majesty, before.majesty + rulebook.gain(before, move, deed, minister)))
-    } else {
-      before.majesty
-    }
-
-  claim if before.stage == :credit {
-    @majesty >= before.majesty
-  } else {
-    @majesty <= before.majesty
-  }
-
-  claim @honors
-    == if result and move is :give_credit(post) {
-      before.honors + [before.jaw.minister(post)]
-    } else {
-      before.honors
-    }
-
   // An order goes wrong by its luck alone. Only a handler who hides bad news buries that, and it
   // then calls for credit, as a triumph does.
   claim if result and move is :order(approach, post) {
@@ -497,14 +475,9 @@ pub fn Reign.play(edit self, move: Move) -> Bool {
     }
   }
 
-  // A week ends once its crisis is settled. A briefing follows, unless a cover-up has come to
-  // light, which has to be answered for first.
-  claim @week == before.week + Int(result and move == :carry_on and before.acts.size == before.week)
-  claim if result and move == :carry_on and @acts == before.acts { @stage == :briefing }
-  claim every index, act in before.acts {
-    if @acts[index] != act and not rulebook.is_treatment(move) {
-      @stage == :blame and @matter == index
-    }
+  // The earlier orders. No verdict changes any of them.
+  claim if rulebook.deed_done(before, move) is not none and not rulebook.is_treatment(move) {
+    @acts == before.acts
   }
 
   // An X-ray ends the doubt about one act, and finds it just if it's a disaster. That can then be
@@ -538,7 +511,7 @@ pub fn Reign.play(edit self, move: Move) -> Bool {
     now == Act { ..kept, outcome: now.outcome, is_unchecked: now.is_unchecked }
   }
 
-  // No treatment ever ends a reign.
+  // The fall. No treatment ever ends a reign.
   claim if result and rulebook.is_treatment(move) { not @is_over() }
 
   // The king never falls by giving an order, by giving or taking credit, or by a swallowing.
