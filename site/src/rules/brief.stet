@@ -1,5 +1,5 @@
 // The three rules in SPEC.md, each proved of every move in every reign. The brief also says when a
-// reign ends, which is the claim on `Reign.is_over`.
+// reign ends, which is the claim on `Reign.is_over` in fall.stet.
 import ./chronicle { Event, Precaution }
 import ./jaw { Jaw, Post, Tooth }
 import ./reign { Move, Reign }
