@@ -42,7 +42,7 @@ pub live notice: Loss? = if @is_notice_dismissed {
 // The post that the next move is aimed at. Until the player picks one, it's the obvious one.
 pub live picked: Post = @chosen else match @reign.stage {
   :briefing => @reign.crisis(@reign.week).post
-  else => @reign.acts[@reign.matter].handler.post
+  else => @reign.matter().handler.post
 }
 
 pub fn pick(post: Post) { @chosen = post }

@@ -41,7 +41,7 @@ fn expect_desk(tab: BrowserTab, reign: Reign) {
     :briefing => expect tab.texts(css(".stakes"))
       == Approach.all.map(it => "+{it.credit} or −{it.scandal + reign.week} Majesty")
     :credit | :blame => {
-      act = reign.acts[reign.matter]
+      act = reign.matter()
       plan = crises.plan_of(reign, act)
       expect tab.texts(css("h2"))
         == [if reign.stage == :credit { plan.triumph } else { plan.disaster }]

@@ -49,7 +49,7 @@ fn treatments(tab: BrowserTab, reign: Reign) -> List<(Move, Text)> {
 fn proofs_out(reign: Reign) -> List<Int> {
   reign.acts
     .filter(act => act.outcome == :found or reign.is_doubtful(act))
-    .filter(act => act.evidence(act.week - 1, reign.chronicle.events) >= 2)
+    .filter(act => act.evidence(reign.chronicle.events) >= 2)
     .map(act => act.week)
 }
 
@@ -95,7 +95,7 @@ fn fatal_verdicts(reign: Reign) -> List<Move> {
 
 // Says whether papers prove a disaster, and the king has no Majesty left to stop an inquiry either.
 fn has_both_endings(reign: Reign) -> Bool {
-  reign.majesty == 0 and reign.acts.any(act => act.is_proved(act.week - 1, reign.chronicle.events))
+  reign.majesty == 0 and reign.acts.any(act => act.is_proved(reign.chronicle.events))
 }
 
 test "a verdict that ends the reign gives the same reason as the last front page" (
@@ -126,7 +126,7 @@ test "a verdict that ends the reign gives the same reason as the last front page
 // Returns the orders whose papers a treatment would take.
 fn papers_taken(reign: Reign, treatment: Move) -> List<Act> {
   treated = after(reign, treatment)
-  reign.acts.filter(act => treated.acts[act.week - 1].copiers != act.copiers)
+  reign.acts.filter(act => treated.act(act.week).copiers != act.copiers)
 }
 
 test "a treatment says that its papers could never be evidence just when the king can be sure" (

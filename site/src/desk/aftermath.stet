@@ -110,7 +110,7 @@ view Confessions(reign: Reign) {
       if expected.warning is some(:fall(_)) {
         <Fatal>"Ends your reign. The evidence that’s out would prove it was yours."</Fatal>
       } else {
-        "The {crises.title(reign, reign.acts[threat.week - 1])} makes the front page now, and never floats up. "
+        "The {crises.title(reign, reign.act(threat.week))} makes the front page now, and never floats up. "
         "You then hand out the blame, and owning up costs {expected.scandal} Majesty."
         if expected.warning == :dead_end { <Fatal>" No verdict could then save you."</Fatal> }
       }

@@ -35,16 +35,14 @@ test "a minister who hides bad news gives no odds" {
 }
 
 test "a buried disaster is printed as a triumph" {
-  (tab, reign) = resume_where(it => it.acts[it.matter].outcome == :buried)
+  (tab, reign) = resume_where(it => it.matter().outcome == :buried)
   expect tab.is_visible("Triumph")
-  expect tab.is_visible(crises.plan_of(reign, reign.acts[reign.matter]).triumph)
+  expect tab.is_visible(crises.plan_of(reign, reign.matter()).triumph)
 }
 
 test "a cover-up is settled first, and the week still has its own crisis" {
   (tab, reign) = resume_where(
-    it => it.allows(:take_blame)
-      and it.acts[it.matter].outcome == :exposed
-      and it.majesty > it.scandal()
+    it => it.allows(:take_blame) and it.matter().outcome == :exposed and it.majesty > it.scandal()
   )
   expect tab.is_visible("Cover-up")
   choose(tab, "Say that mistakes were made")

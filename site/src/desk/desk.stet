@@ -9,7 +9,7 @@ import ./verdict { Blame, Credit }
 pub view Desk(reign: Reign) {
   <section class="desk" aria-label="Your desk">
     match reign.stage {
-      _ if reign.downfall() is some(index) => <Downfall reign={reign} index={index}/>
+      _ if reign.downfall() is some(act) => <Downfall reign={reign} act={act}/>
       :briefing => <Briefing reign={reign}/>
       :credit => {
         <News reign={reign}/>

@@ -1,5 +1,6 @@
 // The last front page of a reign.
 import ../game
+import ../rules/acts { Act }
 import ../rules/reign { Reign }
 import ../words/crises
 import ../words/evidence
@@ -13,14 +14,12 @@ table epithet(weeks: Int) -> Str {
   else    => "the Great Whitewash"
 }
 
-pub view Downfall(reign: Reign, index: Int) {
-  act = reign.acts[index]
-
+pub view Downfall(reign: Reign, act: Act) {
   <FrontPage verdict="Proof" is_good={false} headline="It Was the King">
     "“{crises.plan_of(reign, act).order},” he ordered in week {act.week}, during {crises.affair(reign, act)}. "
     if act.outcome == :exposed { "It was a disaster, and was passed off as a triumph. " }
     if act.outcome == :confessed { "It was a disaster, as he himself confessed. " }
-    {evidence.proof(reign, index)}
+    {evidence.proof(reign, act)}
   </FrontPage>
   <div class="epitaph">
     <p class="kicker">"History will call you"</p>

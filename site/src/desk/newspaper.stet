@@ -12,7 +12,7 @@ pub view FrontPage(verdict: Str, is_good: Bool, headline: Str, children: view())
 }
 
 pub view News(reign: Reign) {
-  act = reign.acts[reign.matter]
+  act = reign.matter()
   plan = crises.plan_of(reign, act)
   handler = cast.full_name(reign.seed(), act.handler)
   affair = crises.affair(reign, act)

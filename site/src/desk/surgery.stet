@@ -151,7 +151,7 @@ view Offer(reign: Reign, move: Move, title: Str, price: Str, obstacle: Text?, ch
 
 // What the dentist has to show for a treatment that he has just given.
 pub view Treatment(reign: Reign, event: Event, precedents: Int) {
-  act = reign.acts[event.act]
+  act = reign.act(event.act_week)
   plan = crises.plan_of(reign, act)
 
   if event.deed == :xrayed {

@@ -43,9 +43,7 @@ test "a medal is worth half the credit, and is drawn on its wearer" {
 
 test "a king who's still digesting can't swallow" {
   (tab, _) = resume_where(
-    it => it.allows(:take_blame)
-      and it.weeks_until_hungry() == 2
-      and not it.acts[it.matter].is_written
+    it => it.allows(:take_blame) and it.weeks_until_hungry() == 2 and not it.matter().is_written
   )
   expect tab.is_disabled(css(".choice", showing: "digesting the last one for 2 more weeks"))
 }
@@ -94,7 +92,7 @@ test "a dismissal's warning doesn't count a buried disaster either" {
 }
 
 test "taking the credit for a buried disaster carries no warning" {
-  (tab, _) = resume_where(it => it.stage == :credit and it.acts[it.matter].outcome == :buried)
+  (tab, _) = resume_where(it => it.stage == :credit and it.matter().outcome == :buried)
   expect tab.count(css(".choice")) == 2 and tab.count(css(".leak, .fatal")) == 0
 }
 

@@ -6,12 +6,7 @@ import ../words/cast
 import ../words/crises
 
 fn half_proved(reign: Reign) -> Int {
-  var count = 0
-  for index, act in reign.acts {
-    if act.is_known_disaster() and not reign.exhibits(index).is_empty() { count += 1 }
-  }
-
-  count
+  reign.acts.count(act => act.is_known_disaster() and not reign.exhibits(act).is_empty())
 }
 
 pub view CaseFile(reign: Reign) {
@@ -46,7 +41,7 @@ pub view CaseFile(reign: Reign) {
 
 view Pending(reign: Reign, threat: Threat) {
   <li>
-    "Week {threat.week}’s {crises.title(reign, reign.acts[threat.week - 1])} "
+    "Week {threat.week}’s {crises.title(reign, reign.act(threat.week))} "
     if threat.is_found {
       "is a buried disaster, and will float up in week {threat.due}. "
     } else {

@@ -1,7 +1,7 @@
 // The Cabinet record, which lists every order so far.
 import fields
 import extra/data_table
-import ../rules/acts { Outcome }
+import ../rules/acts { Act, Outcome }
 import ../rules/reign { Reign }
 import ../words/cast
 import ../words/crises
@@ -29,20 +29,19 @@ table verdict(outcome: Outcome) -> Str {
   :confessed => "Confessed"
 }
 
-fn entry(reign: Reign, index: Int) -> Entry {
-  act = reign.acts[index]
+fn entry(reign: Reign, act: Act) -> Entry {
   Entry {
     week: act.week,
     crisis: crises.title(reign, act),
     handler: cast.surname(reign.seed(), act.handler),
     order: if act.is_written { "Written" } else { "Spoken" },
     outcome: verdict(act.outcome),
-    evidence: if act.outcome == :triumph { "" } else { evidence.describe(reign, index).join(", ") },
+    evidence: if act.outcome == :triumph { "" } else { evidence.describe(reign, act).join(", ") },
   }
 }
 
 pub view Record(reign: Reign, on.close) {
-  live entries = List.filled_by(reign.acts.size, index => entry(reign, index))
+  live entries = reign.acts.map(act => entry(reign, act))
   live columns = [
     data_table.column("crisis", "Crisis"),
     data_table.column("week", "Week"),

@@ -9,8 +9,8 @@ test "the record calls a buried disaster a triumph until it's found or the king 
   for move in playing.careful_moves(seed, sees_dentist: each(false, true)) {
     expect reign.play(move)
     told = reign.as_told()
-    for index, act in reign.acts {
-      expect entry(told, index).outcome == match act.outcome {
+    for act in reign.acts {
+      expect entry(told, told.act(act.week)).outcome == match act.outcome {
         :triumph => "Triumph"
         :disaster => "Disaster"
         :exposed => "Cover-up"
@@ -23,11 +23,10 @@ test "the record calls a buried disaster a triumph until it's found or the king 
 }
 
 // Returns what has got out about an act, from who left with its papers and who took its credit.
-fn at_large(reign: Reign, index: Int) -> List<Text> {
-  act = reign.acts[index]
+fn at_large(reign: Reign, act: Act) -> List<Text> {
   papers = if act.is_written { "copy of the signed order" } else { "minutes" }
   reign.chronicle.events.filter_map(event => match event.deed {
-    :robbed if event.act == index and act.outcome != :confessed => "the King’s own boast"
+    :robbed if event.act_week == act.week and act.outcome != :confessed => "the King’s own boast"
     :scapegoated | :framed | :gilded if act.copiers.has(event.minister) =>
       "{cast.surname(reign.seed(), event.minister)}’s {papers}"
     else => none
@@ -40,10 +39,10 @@ test "a row lists all of its evidence unless it says that it was a triumph" (see
   for move in playing.careful_moves(seed, sees_dentist: true) {
     expect reign.play(move)
     told = reign.as_told()
-    for index in 0..reign.acts.size {
-      row = entry(told, index)
+    for act in reign.acts {
+      row = entry(told, told.act(act.week))
       expect row.evidence
-        == if row.outcome == "Triumph" { "" } else { at_large(reign, index).join(", ") }
+        == if row.outcome == "Triumph" { "" } else { at_large(reign, act).join(", ") }
     }
   }
 }

@@ -27,7 +27,7 @@ test "an empty record says so" {
 
 test "the record doesn't give away a buried disaster" {
   (tab, _) =
-    resume_where(it => it.acts[it.matter].outcome == :buried and it.exhibits(it.matter).size > 0)
+    resume_where(it => it.matter().outcome == :buried and it.exhibits(it.matter()).size > 0)
   tab.click("Cabinet record")
   expect tab.texts(css("tbody tr > *"))[4..6] == ["Triumph", ""]
 }
@@ -75,7 +75,7 @@ fn fatal_posts(reign: Reign) -> List<Post> {
 test "the case file names just the ministers whom it would be fatal to spit out" {
   (tab, reign) = resume_where(
     it => it.majesty > it.scandal()
-      and not it.acts[it.matter].is_written
+      and not it.matter().is_written
       and not fatal_posts(it).is_empty()
   )
   names = cast.roll_call(reign.seed(), fatal_posts(reign).map(post => reign.jaw.minister(post)))

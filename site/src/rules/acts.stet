@@ -17,6 +17,7 @@ pub table Approach | risk: Int | credit: Int | scandal: Int {
 // `found` is buried too, but the king has seen it on an X-ray, and can make it `confessed`.
 pub type Outcome = triumph | disaster | buried | found | exposed | confessed
 
+// There's one act a week, so an act is known by its `week`.
 pub data Act {
   week: Int,
   approach: Approach,
@@ -30,6 +31,9 @@ pub data Act {
   // Its handler was hiding bad news when the order was given, and it hasn't been X-rayed.
   is_unchecked: Bool = false,
 }
+
+// `acts` is all of a reign's, oldest first.
+pub fn act_of(acts: [Act], week: Int) -> edit Act { acts[week - 1] }
 
 pub fn Act.is_known_disaster(self) -> Bool { @outcome is :disaster | :exposed | :confessed }
 
@@ -60,39 +64,39 @@ pub table Exhibit | weight: Int {
   boast           | 1
 }
 
-// Returns the evidence about an act that an event let out. `index` is the act's position. Originals
-// never leave the palace, and a swallowed minister's copies go down with them.
-pub fn Act.exhibit(self, index: Int, event: Event) -> Exhibit? {
+// Returns the evidence about an act that an event let out. Originals never leave the palace, and a
+// swallowed minister's copies go down with them.
+pub fn Act.exhibit(self, event: Event) -> Exhibit? {
   claim if event.deed == :swallowed { result is none }
   claim if result == :signed_copy { @order_is_held_by(event.minister) }
 
-  if event.deed == :robbed and event.act == index and @outcome != :confessed { return :boast }
+  if event.deed == :robbed and event.act_week == @week and @outcome != :confessed { return :boast }
   if not event.lets_out() or not @copiers.has(event.minister) { return none }
   if @is_written { :signed_copy } else { :minutes }
 }
 
-pub fn Act.evidence(self, index: Int, events: [Event]) -> Int {
-  events.sum(event => @exhibit(index, event)?.weight else 0)
+pub fn Act.evidence(self, events: [Event]) -> Int {
+  events.sum(event => @exhibit(event)?.weight else 0)
 }
 
 // Says whether the evidence that's out would prove this act, if it were known to be a disaster.
-pub fn Act.has_proof_out(self, index: Int, events: [Event]) -> Bool {
-  claim result == rulebook.papers_suffice(self, index, events)
+pub fn Act.has_proof_out(self, events: [Event]) -> Bool {
+  claim result == rulebook.papers_suffice(self, events)
 
-  @evidence(index, events) >= evidence_for_proof
+  @evidence(events) >= evidence_for_proof
 }
 
-pub fn Act.is_proved(self, index: Int, events: [Event]) -> Bool {
-  claim result == rulebook.papers_prove(self, index, events)
+pub fn Act.is_proved(self, events: [Event]) -> Bool {
+  claim result == rulebook.papers_prove(self, events)
 
-  @is_known_disaster() and @has_proof_out(index, events)
+  @is_known_disaster() and @has_proof_out(events)
 }
 
-pub proof fn fewer_copies_prove_less(act: Act, rest: Act, index: Int, events: [Event]) {
-  require rest.is_written == act.is_written and rest.outcome == act.outcome
+pub proof fn fewer_copies_prove_less(act: Act, rest: Act, events: [Event]) {
+  require (rest.week, rest.is_written, rest.outcome) == (act.week, act.is_written, act.outcome)
   require every tooth in rest.copiers { act.copiers.has(tooth) }
 
-  claim if rulebook.papers_prove(rest, index, events) { rulebook.papers_prove(act, index, events) }
+  claim if rulebook.papers_prove(rest, events) { rulebook.papers_prove(act, events) }
 
   // Whoever got out with a copy of the rest got out with one of the whole act.
   prove every event in events {

@@ -10,7 +10,7 @@ fn act(is_written: Bool, outcome: Outcome = :disaster) -> Act {
 }
 
 fn event(deed: Deed, post: Post) -> Event {
-  Event { week: 1, act: 0, deed, minister: first(post), witnesses: [] }
+  Event { week: 1, act_week: 1, deed, minister: first(post), witnesses: [] }
 }
 
 test "a written order is held by its handler and by everyone who copied it" {
@@ -22,19 +22,19 @@ test "a written order is held by its handler and by everyone who copied it" {
 
 test "it takes two sets of minutes to prove a spoken order, but one copy of a signed one" {
   events = [event(each(Deed.framed, Deed.scapegoated), :treasury), event(:gilded, :defense)]
-  expect not act(false).is_proved(0, events[..1]) and act(false).is_proved(0, events)
-  expect not act(true).is_proved(0, []) and act(true).is_proved(0, events[..1])
+  expect not act(false).is_proved(events[..1]) and act(false).is_proved(events)
+  expect not act(true).is_proved([]) and act(true).is_proved(events[..1])
 }
 
 test "the swallowed, the serving and those with no copies prove nothing" {
   events = [event(:swallowed, :treasury), event(:shielded, :defense), event(:framed, :food)]
-  expect act(true).evidence(0, events) == 0
+  expect act(true).evidence(events) == 0
 }
 
 test "a boast counts only against the act that it was about, once that's exposed" {
   events = [event(:robbed, :food), event(:framed, :treasury)]
-  expect act(false, outcome: :exposed).is_proved(0, events)
-  expect not act(false, outcome: :exposed).is_proved(1, events)
-  expect not act(false, outcome: :buried).is_proved(0, events)
-  expect not act(false, outcome: :triumph).is_proved(0, events)
+  expect act(false, outcome: :exposed).is_proved(events)
+  expect not Act { ..act(false, outcome: :exposed), week: 2 }.is_proved(events)
+  expect not act(false, outcome: :buried).is_proved(events)
+  expect not act(false, outcome: :triumph).is_proved(events)
 }

@@ -45,8 +45,8 @@ pub fn temperament(seed: u32, tooth: Tooth) -> Temperament {
   }
 }
 
-// `act` is the position, among the reign's acts, of the one that was X-rayed or in the news.
-pub data Event { week: Int, act: Int, deed: Deed, minister: Tooth, witnesses: List<Tooth> }
+// `act_week` is the week of the act that was X-rayed or in the news.
+pub data Event { week: Int, act_week: Int, deed: Deed, minister: Tooth, witnesses: List<Tooth> }
 
 // Says whether this event let its minister out of the mouth, with whatever they were carrying.
 pub fn Event.lets_out(self) -> Bool { @deed.is_dismissal and @deed != :swallowed }

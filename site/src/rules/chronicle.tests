@@ -4,7 +4,7 @@ fn tooth(post: Post, number: Int) -> Tooth { Tooth { post, number } }
 
 fn done_to_treasurer(deed: Deed) -> Event {
   minister = tooth(:treasury, 0)
-  Event { week: 1, act: 0, deed, minister, witnesses: witnesses(Jaw(), minister, deed) }
+  Event { week: 1, act_week: 1, deed, minister, witnesses: witnesses(Jaw(), minister, deed) }
 }
 
 test "a quiet dismissal is seen by the three deputies behind it" {

@@ -30,6 +30,13 @@ pub data Forecast {
 // of an X-ray, since that would tell what it's paid to find.
 pub fn forecast(reign: Reign, move: Move) -> Forecast? {
   claim (result is none) == (rulebook.deed_done(reign, move) is none or move is :xray(_))
+  claim if result is some(expected) {
+    if reign.after(move).is_over() {
+      expected.warning is some(:fall(_))
+    } else {
+      expected.warning is none
+    }
+  }
 
   if not reign.allows(move) or move is :xray(_) { return none }
   after = reign.after(move)

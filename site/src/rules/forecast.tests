@@ -1,13 +1,9 @@
 import ./jaw { Post }
 import ./playing
 
-fn known_evidence(reign: Reign, index: Int) -> Int {
-  act = reign.acts[index]
-  if act.outcome is :triumph | :buried | :found {
-    0
-  } else {
-    act.evidence(index, reign.chronicle.events)
-  }
+fn known_evidence(reign: Reign, week: Int) -> Int {
+  act = reign.act(week)
+  if act.outcome is :triumph | :buried | :found { 0 } else { act.evidence(reign.chronicle.events) }
 }
 
 test "what the king is told to expect of a verdict is what really happens" (seed: u32) {
@@ -28,14 +24,13 @@ test "what the king is told to expect of a verdict is what really happens" (seed
         teeth.filter(it => after.chronicle.precautions(it) != reign.chronicle.precautions(it))
       expect Set.of(expected.converts) == Set.of(learners)
 
-      indexes = List.filled_by(reign.acts.size, index => index)
+      weeks = reign.acts.map(act => act.week)
       expect expected.leaks
-        == indexes.count(it => known_evidence(after, it) > known_evidence(reign, it))
+        == weeks.count(it => known_evidence(after, it) > known_evidence(reign, it))
 
       was_open = threats.threats(reign).filter(it => not it.has_proof_out).map(it => it.week)
-      expect expected.completes == was_open.filter(
-        week => after.acts[week - 1].evidence(week - 1, after.chronicle.events) >= 2
-      )
+      expect expected.completes
+        == was_open.filter(week => after.act(week).evidence(after.chronicle.events) >= 2)
     }
   }
 }

@@ -6,15 +6,9 @@ import ./rulebook
 
 // Returns how many known disasters an event let out evidence of.
 pub fn leaks(reign: Reign, event: Event) -> Int {
-  claim result == range_list(0, reign.acts.size)
-    .count(index => rulebook.is_leaked(reign.acts[index], index, event))
+  claim result == reign.acts.count(act => rulebook.is_leaked(act, event))
 
-  var count = 0
-  for index, act in reign.acts {
-    if act.is_known_disaster() and act.exhibit(index, event) is not none { count += 1 }
-  }
-
-  count
+  reign.acts.count(act => act.is_known_disaster() and act.exhibit(event) is not none)
 }
 
 // Returns the ministers whose copies would prove a known disaster, if they got out of the mouth.
@@ -23,11 +17,14 @@ pub fn liabilities(reign: Reign) -> List<Tooth> {
 }
 
 fn could_prove(reign: Reign, minister: Tooth) -> Bool {
-  exit = Event { week: reign.week, act: reign.matter, deed: :framed, minister, witnesses: [] }
-  events = reign.chronicle.events + [exit]
-  for index, act in reign.acts {
-    if act.is_proved(index, events) { return true }
+  exit = Event {
+    week: reign.week,
+    act_week: reign.matter_week,
+    deed: :framed,
+    minister,
+    witnesses: [],
   }
 
-  false
+  events = reign.chronicle.events + [exit]
+  reign.acts.any(act => act.is_proved(events))
 }

@@ -6,7 +6,7 @@ test "the liabilities are the ministers whose copies would complete a proof" (se
     dangerous = reign.jaw.cabinet().filter(minister => reign.acts.any(act => {
       act.outcome is :disaster | :exposed | :confessed
         and act.copiers.has(minister)
-        and (act.is_written or act.evidence(act.week - 1, reign.chronicle.events) == 1)
+        and (act.is_written or act.evidence(reign.chronicle.events) == 1)
     }))
 
     expect liabilities(reign) == dangerous and liabilities(reign.as_told()) == dangerous

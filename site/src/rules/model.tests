@@ -333,7 +333,7 @@ fn Model.rescue_ruled_out(self, treatment: Move) -> Rescue? {
 }
 
 fn expect_same(reign: Reign, model: Model) {
-  expect (reign.week, reign.stage, Int(reign.matter)) == (model.week, model.stage, model.matter)
+  expect (reign.week, reign.stage, reign.matter_week) == (model.week, model.stage, model.matter + 1)
   expect reign.majesty == model.majesty
   expect reign.crowns_left() == model.crowns and reign.weeks_until_hungry() == model.digesting
 
@@ -355,13 +355,13 @@ fn expect_same(reign: Reign, model: Model) {
   expect reign.acts.size == model.orders.size
   for index, act in reign.acts {
     order = model.orders[index]
-    expect act.week == index + 1 and act.evidence(index, reign.chronicle.events) == order.evidence
+    expect act.week == index + 1 and act.evidence(reign.chronicle.events) == order.evidence
     expect (act.approach, act.handler, act.outcome)
       == (order.approach, order.handler, order.outcome)
   }
 
   expect reign.is_over() == (not model.provable().is_empty() or model.majesty == 0)
-  expect reign.downfall() == model.provable().first()
+  expect reign.downfall() == model.provable().first().map(index => reign.acts[index])
   expect reign.ending() == model.ending()
   told = reign.as_told()
   expect threats(told) == model.threats()

@@ -15,7 +15,7 @@ pub fn Reign.allows(self, move: Move) -> Bool {
       :carry_on => @stage == :aftermath
       :xray(week) => rulebook.can_be_treated(self, 3)
         and 1 <= week <= @acts.size
-        and rulebook.is_doubtful(self, @acts[week - 1])
+        and rulebook.is_doubtful(self, @act(week))
       :cheap_floss(post) =>
         rulebook.can_be_treated(self, 1) and rulebook.has_copies(self, @jaw.minister(post))
       :old_floss(post) =>
@@ -24,7 +24,7 @@ pub fn Reign.allows(self, move: Move) -> Bool {
         and rulebook.crowns_spent(self) < gold_crowns
         and rulebook.has_papers_at_large(self, tooth)
       :confess(week) =>
-        @stage == :aftermath and 1 <= week <= @acts.size and @acts[week - 1].outcome == :found
+        @stage == :aftermath and 1 <= week <= @acts.size and @act(week).outcome == :found
     })
 
   is_open = match move {
@@ -34,12 +34,12 @@ pub fn Reign.allows(self, move: Move) -> Bool {
     :blame(_, disposal) => @stage == :blame and @can_afford(disposal)
     :carry_on => @stage == :aftermath
     :xray(week) =>
-      @can_be_treated(xray_fee) and 1 <= week <= @acts.size and @is_doubtful(@acts[week - 1])
+      @can_be_treated(xray_fee) and 1 <= week <= @acts.size and @is_doubtful(@act(week))
     :cheap_floss(post) => @can_be_treated(floss_fee) and @has_copies(@jaw.minister(post))
     :old_floss(post) => @can_be_treated(old_floss_fee) and @has_copies(@jaw.minister(post))
     :cap(tooth) => @can_be_treated(0) and @crowns_left() > 0 and @has_papers_at_large(tooth)
     :confess(week) =>
-      @stage == :aftermath and 1 <= week <= @acts.size and @acts[week - 1].outcome == :found
+      @stage == :aftermath and 1 <= week <= @acts.size and @act(week).outcome == :found
   }
 
   // This comes last, since it goes through all the evidence.
@@ -61,7 +61,7 @@ pub fn Reign.play(edit self, move: Move) -> Bool {
   // The calendar. A verdict settles the matter in the news, and a treatment leaves it settled. No
   // other move does.
   claim if rulebook.deed_done(before, move) is not none {
-    (@stage, @week, @matter) == (:aftermath, before.week, before.matter)
+    (@stage, @week, @matter_week) == (:aftermath, before.week, before.matter_week)
   } else {
     not result or @stage != :aftermath
   }
@@ -72,7 +72,7 @@ pub fn Reign.play(edit self, move: Move) -> Bool {
   claim if result and move == :carry_on and @acts == before.acts { @stage == :briefing }
   claim every index, act in before.acts {
     if @acts[index] != act and not rulebook.is_treatment(move) {
-      @stage == :blame and @matter == index
+      @stage == :blame and @matter_week == act.week
     }
   }
 
@@ -82,7 +82,7 @@ pub fn Reign.play(edit self, move: Move) -> Bool {
     event = @chronicle.events[before.chronicle.events.size]
     @chronicle.events == before.chronicle.events + [event]
       and event.week == before.week
-      and event.act == (if move is :xray(week) { week - 1 } else { Int(before.matter) })
+      and event.act_week == (if move is :xray(week) { week } else { before.matter_week })
       and (event.deed, event.minister) == (deed, minister)
       and event.witnesses == witnesses(before.jaw, minister, deed)
       and every tooth: Tooth {
@@ -142,8 +142,8 @@ pub fn Reign.play(edit self, move: Move) -> Bool {
   // ministers who keep copies.
   claim @acts.size == before.acts.size + Int(result and move is :order(_, _))
   claim if result and move is :order(approach, post) {
-    act = @acts[before.acts.size]
-    @matter == before.acts.size
+    act = @matter()
+    @matter_week == before.acts.size + 1
       and (act.week, act.approach, act.handler) == (@week, approach, before.jaw.minister(post))
       and act.is_written == before.chronicle.has_adopted(act.handler, :written_orders)
       and every tooth: Tooth {
@@ -158,7 +158,7 @@ pub fn Reign.play(edit self, move: Move) -> Bool {
   claim if result and move is :order(approach, post) {
     goes_wrong = fortune.gamble(@seed(), @week, approach).roll < before.risk(approach, post)
     hides = before.chronicle.has_adopted(before.jaw.minister(post), :hiding)
-    @acts[@matter].is_unchecked == hides and match @acts[@matter].outcome {
+    @matter().is_unchecked == hides and match @matter().outcome {
       :triumph => not goes_wrong and @stage == :credit
       :buried => goes_wrong and hides and @stage == :credit
       :disaster => goes_wrong and not hides and @stage == :blame
@@ -218,7 +218,7 @@ pub fn Reign.play(edit self, move: Move) -> Bool {
   }
 
   claim if result and @is_over() and move == :carry_on {
-    before.acts[@matter].outcome is :buried | :found and @acts[@matter].outcome == :exposed
+    before.act(@matter_week).outcome is :buried | :found and @matter().outcome == :exposed
   }
 
   if not @allows(move) { return false }
@@ -229,11 +229,11 @@ pub fn Reign.play(edit self, move: Move) -> Bool {
     :take_blame => @take_blame()
     :blame(post, disposal) => @blame(post, disposal)
     :carry_on => @carry_on()
-    :xray(week) => @xray(week - 1)
+    :xray(week) => @xray(week)
     :cheap_floss(post) => @take_papers(:flossed, @jaw.minister(post), floss_fee)
     :old_floss(post) => @take_papers(:flossed, @jaw.minister(post), old_floss_fee)
     :cap(tooth) => @take_papers(:capped, tooth, 0)
-    :confess(week) => @confess(week - 1)
+    :confess(week) => @confess(week)
   }
 
   // A new act has no evidence against it, since its copiers are all still in office.
@@ -243,17 +243,16 @@ pub fn Reign.play(edit self, move: Move) -> Bool {
 
   // Nobody who has been shed is among them.
   prove if move is :order(_, _) {
-    every tooth in @acts[@matter].copiers { not @jaw.shed.has(tooth) }
+    every tooth in @matter().copiers { not @jaw.shed.has(tooth) }
   }
 
   prove if move is :order(_, _) {
     every event in @chronicle.events {
-      not rulebook.lets_out_copies(event, @acts[@matter])
-        and not rulebook.is_boast(event, @acts[@matter], @matter)
+      not rulebook.lets_out_copies(event, @matter()) and not rulebook.is_boast(event, @matter())
     }
   }
 
-  prove if move is :order(_, _) { not rulebook.can_be_proved(self, @matter) }
+  prove if move is :order(_, _) { not rulebook.can_be_proved(self, @matter()) }
 
   true
 }

@@ -55,21 +55,21 @@ test "the second set of minutes to get out ends the reign" {
   again = Reign { ..leaking, stage: :blame }
   expect not played(again, [:blame(:defense, :swallow)]).is_over()
   fallen = played(again, [:blame(:defense, :gild)])
-  expect fallen.downfall() == 0 and not fallen.allows(:carry_on)
+  expect fallen.downfall()?.week == 1 and not fallen.allows(:carry_on)
 }
 
 test "an inquiry proves the disaster that takes the last of the king's Majesty" {
-  expect played(Reign { ..after_act(:disaster), majesty: 21 }, [:take_blame]).downfall() == 0
+  expect played(Reign { ..after_act(:disaster), majesty: 21 }, [:take_blame]).downfall()?.week == 1
   expect not played(Reign { ..after_act(:disaster), majesty: 22 }, [:take_blame]).is_over()
 }
 
 test "a buried disaster floats up three weeks later, ahead of that week's crisis" {
   start = played(after_act(:buried), [:take_credit])
-  quiet = Act { ..start.acts[0], outcome: :triumph }
-  second_week = Reign { ..start, week: 2, acts: [start.acts[0], quiet] }
+  quiet = [2, 3].map(week => Act { ..start.act(1), week, outcome: :triumph })
+  second_week = Reign { ..start, week: 2, acts: start.acts + quiet[..1] }
   expect played(second_week, [:carry_on]).stage == :briefing
 
-  exposed = played(Reign { ..start, week: 3, acts: [start.acts[0], quiet, quiet] }, [:carry_on])
+  exposed = played(Reign { ..start, week: 3, acts: start.acts + quiet }, [:carry_on])
   expect exposed.week == 4 and exposed.stage == :blame and exposed.scandal() == 30
   settled = played(exposed, [:take_blame, :carry_on])
   expect settled.week == 4 and settled.stage == :briefing
@@ -113,12 +113,12 @@ test "only a handler who has learned to hide bad news buries a disaster" {
   var reign = Reign(1406)
   reign.chronicle.record(Event {
     week: 1,
-    act: 0,
+    act_week: 1,
     deed: :swallowed,
     minister: first(:food),
     witnesses: [first(:tides)],
   })
 
-  expect played(reign, [:order(:bold, :tides)]).acts[0].outcome == :buried
-  expect played(reign, [:order(:bold, :defense)]).acts[0].outcome == :disaster
+  expect played(reign, [:order(:bold, :tides)]).act(1).outcome == :buried
+  expect played(reign, [:order(:bold, :defense)]).act(1).outcome == :disaster
 }

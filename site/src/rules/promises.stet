@@ -30,7 +30,7 @@ pub proof fn warnings_are_right(reign: Reign, move: Move) {
   spec is_false_alarm = move == :carry_on
     and omen(told)?.threat is some(threat)
     and not threat.is_found
-    and reign.acts[threat.week - 1].outcome == :triumph
+    and reign.act(threat.week).outcome == :triumph
   claim reign.after(move).is_over()
     == (warning_on(told, move) is some(:fall(_)) and not is_false_alarm)
 
@@ -63,15 +63,15 @@ pub proof fn reasons_are_right(reign: Reign, move: Move) {
 }
 
 // A verdict's button names the week of every threat whose proof it would complete, and no other.
-pub proof fn names_completed_proofs(reign: Reign, move: Move, index: Int) {
-  require not rulebook.is_treatment(move) and 0 <= index < reign.acts.size
+pub proof fn names_completed_proofs(reign: Reign, move: Move, week: Int) {
+  require not rulebook.is_treatment(move) and 1 <= week <= reign.acts.size
 
-  spec act = reign.acts[index]
+  spec act = reign.act(week)
   claim if forecast(reign, move) is some(expected) {
     expected.completes.has(act.week)
       == ((rulebook.is_doubtful(reign, act) or act.outcome == :found)
-        and not rulebook.papers_suffice(act, index, reign.chronicle.events)
-        and rulebook.papers_suffice(act, index, reign.after(move).chronicle.events))
+        and not rulebook.papers_suffice(act, reign.chronicle.events)
+        and rulebook.papers_suffice(act, reign.after(move).chronicle.events))
   }
 
   if forecast(reign, move) is some(expected) {
@@ -103,8 +103,8 @@ proof fn falls_by_carrying_on(reign: Reign) {
 
   after = reign.after(:carry_on)
   prove every index, act in reign.acts {
-    rulebook.papers_suffice(after.acts[index], index, after.chronicle.events)
-      == rulebook.papers_suffice(act, index, reign.chronicle.events)
+    rulebook.papers_suffice(after.acts[index], after.chronicle.events)
+      == rulebook.papers_suffice(act, reign.chronicle.events)
   }
 }
 
@@ -124,7 +124,7 @@ pub proof fn carrying_on_never_traps(reign: Reign) {
   }
 
   // If what he's warned of floats up, it ends the reign at once just when its proof is out.
-  claim if foretold?.threat is some(threat) and reign.acts[threat.week - 1].is_buried() {
+  claim if foretold?.threat is some(threat) and reign.act(threat.week).is_buried() {
     after.stage == :blame and after.is_over() == threat.has_proof_out
   }
 
@@ -134,12 +134,12 @@ pub proof fn carrying_on_never_traps(reign: Reign) {
   threats_alike(told, reign)
   prove next_threat(told) == next_threat(reign)
   if rulebook.floats_up(reign) {
-    index = reign.week - 3
+    act = reign.act(reign.week + 1 - 3)
     threat = Threat {
-      week: index + 1,
+      week: act.week,
       due: reign.week + 1,
-      is_found: reign.acts[index].outcome == :found,
-      has_proof_out: rulebook.papers_suffice(reign.acts[index], index, reign.chronicle.events),
+      is_found: act.outcome == :found,
+      has_proof_out: rulebook.papers_suffice(act, reign.chronicle.events),
     }
 
     // What he fears is then what happens, as far as any verdict can tell.
@@ -151,7 +151,7 @@ pub proof fn carrying_on_never_traps(reign: Reign) {
     prove after.is_over() == threat.has_proof_out
   } else {
     prove if omen(told)?.threat is some(threat) {
-      next_threat(reign) == threat and not reign.acts[threat.week - 1].is_buried()
+      next_threat(reign) == threat and not reign.act(threat.week).is_buried()
     }
   }
 }

@@ -1,6 +1,6 @@
 // A reign, week by week: give an order, and then say who gets the credit or the blame for it.
 import json { Json }
-import ./acts { Act, Approach, Exhibit, Outcome, fewer_copies_prove_less }
+import ./acts { Act, Approach, Exhibit, Outcome, act_of, fewer_copies_prove_less }
 import ./chronicle { Chronicle, Deed, Event, Precaution, witnesses }
 import ./fortune { Crisis }
 import ./jaw { Jaw, Post, Tooth }
@@ -61,9 +61,9 @@ pub type Reign {
   pub readonly majesty: Majesty = first_majesty,
   pub readonly jaw: Jaw = Jaw(),
   pub readonly chronicle: Chronicle,
-  // There's one act for each week, and `matter` is the position of the one that's in the news.
+  // There's one act for each week, and `matter_week` is the week of the one that's in the news.
   pub readonly acts: List<Act> = [],
-  pub readonly matter: Size = 0,
+  pub readonly matter_week: Int = 1,
   // A tooth is listed here once for each medal, in the order in which they were given.
   pub readonly honors: List<Tooth> = [],
 }
@@ -76,9 +76,9 @@ pub type Reign {
     == @chronicle.events.filter(it => rulebook.removes(it.deed)).map(it => it.minister)
   // Nobody has ever been dismissed over an act for which they hold the king's written order.
   claim every event in @chronicle.events {
-    0 <= event.act < @acts.size
+    1 <= event.act_week <= @acts.size
       and not (event.deed.is_dismissal
-        and rulebook.has_it_in_writing(event.minister, @acts[event.act]))
+        and rulebook.has_it_in_writing(event.minister, act_of(@acts, event.act_week)))
   }
   // Nobody's temperament changes, and no precaution is ever given up.
   claim every pub method {
@@ -121,11 +121,11 @@ pub type Reign {
     }
   }
   // Blame is only handed out for a disaster, and only a disaster can use up the king's Majesty.
-  claim @stage == :briefing or @matter < @acts.size
+  claim @matter_week >= 1 and (@stage == :briefing or @matter_week <= @acts.size)
   claim if @stage == :blame or @majesty == 0 {
-    @matter < @acts.size and @acts[@matter].is_known_disaster()
+    @matter_week <= @acts.size and act_of(@acts, @matter_week).is_known_disaster()
   }
-  claim if @stage == :credit { not @acts[@matter].is_known_disaster() }
+  claim if @stage == :credit { not act_of(@acts, @matter_week).is_known_disaster() }
   // A reign that's over stays as it was.
   claim every pub method { not (old self).is_over() or identical(self, old self) }
 
@@ -139,6 +139,21 @@ pub fn Reign.new(seed: u32) -> Reign {
 pub fn Reign.seed(self) -> u32 { @chronicle.seed }
 
 pub fn Reign.crisis(self, week: Int) -> Crisis { fortune.crisis(@seed(), week) }
+
+pub fn Reign.act(self, week: Int) -> read Act {
+  require 1 <= week <= @acts.size
+
+  claim result.week == week and @acts.has(result)
+
+  act_of(@acts, week)
+}
+
+// Returns the act that's in the news. There's none until the first order has been given.
+pub fn Reign.matter(self) -> read Act {
+  require @matter_week <= @acts.size
+
+  @act(@matter_week)
+}
 
 // A cover-up is settled before its week's crisis, so a verdict doesn't always end the week.
 pub fn Reign.has_faced_crisis(self) -> Bool { @acts.size >= @week }
@@ -248,12 +263,12 @@ pub fn Reign.copiers(self) -> List<Tooth> {
 
 // Returns what the disaster in the news would cost in full.
 pub fn Reign.scandal(self) -> Int {
-  act = @acts[@matter]
+  act = @matter()
   @stakes(act.approach) + if act.outcome == :exposed { embarrassment } else { 0 }
 }
 
 pub fn Reign.holds_order(self, post: Post) -> Bool {
   claim result == rulebook.is_protected(self, post)
 
-  @acts[@matter].order_is_held_by(@jaw.minister(post))
+  @matter().order_is_held_by(@jaw.minister(post))
 }

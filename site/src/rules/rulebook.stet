@@ -9,10 +9,13 @@ pub spec fn has_it_in_writing(tooth: Tooth, act: Act) -> Bool {
   act.is_written and (tooth == act.handler or act.copiers.has(tooth))
 }
 
+// Returns the act of a week, if the king has given that week's order.
+pub spec fn act_in(reign: Reign, week: Int) -> Act? { reign.acts.get(week - 1) }
+
 // This is about the act that's in the news.
 pub spec fn is_protected(reign: Reign, post: Post) -> Bool {
-  reign.matter < reign.acts.size
-    and has_it_in_writing(reign.jaw.minister(post), reign.acts[reign.matter])
+  act = act_in(reign, reign.matter_week) else return false
+  has_it_in_writing(reign.jaw.minister(post), act)
 }
 
 // All that can happen to an act, once it's done, is that it's X-rayed, that a copy of it is lost,
@@ -73,7 +76,7 @@ pub spec fn can_be_treated(reign: Reign, fee: Int) -> Bool {
 // anything.
 pub spec fn deed_done(reign: Reign, move: Move) -> (Deed, Tooth)? {
   if not reign.allows(move) { return none }
-  handler = (try reign.acts.get(reign.matter)).handler
+  handler = (try act_in(reign, reign.matter_week)).handler
   match move {
     :order(_, _) | :carry_on | :confess(_) => none
     :take_credit => (:robbed, handler)
@@ -85,7 +88,7 @@ pub spec fn deed_done(reign: Reign, move: Move) -> (Deed, Tooth)? {
     :blame(post, :gild) => (:gilded, reign.jaw.minister(post))
     :blame(post, :spit) if reign.jaw.minister(post) == handler => (:scapegoated, handler)
     :blame(post, :spit) => (:framed, reign.jaw.minister(post))
-    :xray(week) => (:xrayed, (try reign.acts.get(week - 1)).handler)
+    :xray(week) => (:xrayed, (try act_in(reign, week)).handler)
     :cheap_floss(post) | :old_floss(post) => (:flossed, reign.jaw.minister(post))
     :cap(tooth) => (:capped, tooth)
   }
@@ -122,25 +125,25 @@ pub spec fn lets_out_copies(event: Event, act: Act) -> Bool {
 }
 
 // A boast is no evidence against a king who has confessed.
-pub spec fn is_boast(event: Event, act: Act, index: Int) -> Bool {
-  event.deed == :robbed and event.act == index and act.outcome != :confessed
+pub spec fn is_boast(event: Event, act: Act) -> Bool {
+  event.deed == :robbed and event.act_week == act.week and act.outcome != :confessed
 }
 
-pub spec fn is_leaked(act: Act, index: Int, event: Event) -> Bool {
+pub spec fn is_leaked(act: Act, event: Event) -> Bool {
   act.outcome is :disaster | :exposed | :confessed
-    and (lets_out_copies(event, act) or is_boast(event, act, index))
+    and (lets_out_copies(event, act) or is_boast(event, act))
 }
 
 // One copy of a signed order is enough for a proof. So are two lesser exhibits, each of which is a
 // former minister's minutes or the king's having taken the credit.
-pub spec fn papers_suffice(act: Act, index: Int, events: [Event]) -> Bool {
+pub spec fn papers_suffice(act: Act, events: [Event]) -> Bool {
   copies = events.count(event => lets_out_copies(event, act))
-  boasts = events.count(event => is_boast(event, act, index))
+  boasts = events.count(event => is_boast(event, act))
   (act.is_written and copies >= 1) or copies + boasts >= 2
 }
 
-pub spec fn papers_prove(act: Act, index: Int, events: [Event]) -> Bool {
-  act.outcome is :disaster | :exposed | :confessed and papers_suffice(act, index, events)
+pub spec fn papers_prove(act: Act, events: [Event]) -> Bool {
+  act.outcome is :disaster | :exposed | :confessed and papers_suffice(act, events)
 }
 
 // A doubt lasts until the week comes in which the act would float up.
@@ -150,28 +153,25 @@ pub spec fn is_doubtful(reign: Reign, act: Act) -> Bool {
 
 // Says whether the order that's due to float up next week is doubtful or found, with its proof out.
 pub spec fn has_proof_due(reign: Reign) -> Bool {
-  index = reign.week - 3
-  act = reign.acts.get(index) else return false
-  (is_doubtful(reign, act) or act.outcome == :found)
-    and papers_suffice(act, index, reign.chronicle.events)
+  act = act_in(reign, reign.week + 1 - 3) else return false
+  (is_doubtful(reign, act) or act.outcome == :found) and papers_suffice(act, reign.chronicle.events)
 }
 
 // Says whether carrying on would bring a buried disaster to light.
 pub spec fn floats_up(reign: Reign) -> Bool {
-  reign.acts.size == reign.week
-    and reign.week >= 3
-    and reign.acts[reign.week - 3].outcome is :buried | :found
+  act = act_in(reign, reign.week + 1 - 3) else return false
+  reign.acts.size == reign.week and act.outcome is :buried | :found
 }
 
 // With no Majesty left, an inquiry proves the disaster that's in the news.
-pub spec fn can_be_proved(reign: Reign, index: Int) -> Bool {
-  act = reign.acts.get(index) else return false
-  papers_prove(act, index, reign.chronicle.events) or (reign.majesty == 0 and index == reign.matter)
+pub spec fn can_be_proved(reign: Reign, act: Act) -> Bool {
+  papers_prove(act, reign.chronicle.events)
+    or (reign.majesty == 0 and act.week == reign.matter_week)
 }
 
 // Returns what a move's deed does to the king's Majesty, before that's kept within its bounds.
 pub spec fn gain(reign: Reign, move: Move, deed: Deed, minister: Tooth) -> Int {
-  act = reign.acts.get(reign.matter) else return 0
+  act = act_in(reign, reign.matter_week) else return 0
   scandal = act.approach.scandal
     + reign.week
     + if act.outcome == :exposed { embarrassment } else { 0 }
@@ -192,8 +192,8 @@ pub spec fn gain(reign: Reign, move: Move, deed: Deed, minister: Tooth) -> Int {
 // Two reigns look alike if they differ only in which of their triumphs are really buried disasters
 // that the king hasn't found.
 pub spec fn looks_alike(one: Reign, other: Reign) -> Bool {
-  (one.week, one.stage, one.majesty, one.matter)
-      == (other.week, other.stage, other.majesty, other.matter)
+  (one.week, one.stage, one.majesty, one.matter_week)
+      == (other.week, other.stage, other.majesty, other.matter_week)
     and (one.jaw, one.chronicle, one.honors) == (other.jaw, other.chronicle, other.honors)
     and one.acts.size == other.acts.size
     and every index, act in one.acts {

@@ -43,15 +43,14 @@ fn saving_caps(reign: Reign, threat: Threat) -> List<Tooth> {
   }
 
   if not threat.has_proof_out { return [] }
-  index = threat.week - 1
+  act = reign.act(threat.week)
   var patients = List<Tooth>()
   for at, tooth in reign.jaw.shed {
     invariant every other: Tooth {
       patients.has(other) == (reign.jaw.shed[..at].has(other) and cap_would_save(reign, other))
     }
 
-    is_undone =
-      not reign.acts[index].without_copy(tooth).has_proof_out(index, reign.chronicle.events)
+    is_undone = not act.without_copy(tooth).has_proof_out(reign.chronicle.events)
     is_saving = is_undone and reign.allows(:cap(tooth))
     prove is_saving == cap_would_save(reign, tooth)
     if is_saving { patients.push(tooth) }

@@ -29,7 +29,7 @@ pub proof fn ends_alike(one: Reign, other: Reign) {
 
   claim one.ending() == other.ending()
 
-  prove every index in 0..one.acts.size { one.is_proved(index) == other.is_proved(index) }
+  prove every index, act in one.acts { one.is_proved(act) == other.is_proved(other.acts[index]) }
 }
 
 // Nor does the case file's list of threats.
@@ -38,7 +38,9 @@ pub proof fn threats_alike(one: Reign, other: Reign) {
 
   claim threats(one) == threats(other)
 
-  prove every index in 0..one.acts.size { threat_from(one, index) == threat_from(other, index) }
+  prove every index, act in one.acts {
+    threat_from(one, act) == threat_from(other, other.acts[index])
+  }
 }
 
 // Nor do the moves that are open to him.
@@ -58,7 +60,7 @@ pub proof fn allowed_alike(one: Reign, other: Reign, move: Move) {
 pub proof fn stay_alike(one: Reign, other: Reign, move: Move) {
   require rulebook.looks_alike(one, other) and one.allows(move)
   require move is not :order(_, _) | :carry_on
-  require if move is :xray(week) { one.acts[week - 1] == other.acts[week - 1] }
+  require if move is :xray(week) { one.act(week) == other.act(week) }
 
   claim other.allows(move) and rulebook.looks_alike(one.after(move), other.after(move))
 
@@ -71,8 +73,8 @@ pub proof fn stay_alike(one: Reign, other: Reign, move: Move) {
 
   prove first.chronicle == second.chronicle
   prove first.jaw == second.jaw and first.honors == second.honors
-  prove (first.week, first.stage, first.majesty, first.matter)
-    == (second.week, second.stage, second.majesty, second.matter)
+  prove (first.week, first.stage, first.majesty, first.matter_week)
+    == (second.week, second.stage, second.majesty, second.matter_week)
   prove every index, act in first.acts {
     second.acts[index] == Act { ..act, outcome: second.acts[index].outcome }
   }

@@ -1,4 +1,5 @@
 // What may yet float up, as far as the king can tell.
+import ./acts { Act }
 import ./jaw { Tooth }
 import ./reign { Reign, weeks_buried }
 import ./rulebook
@@ -10,28 +11,27 @@ pub data Threat { week: Int, due: Int, is_found: Bool, has_proof_out: Bool }
 pub fn threats(reign: Reign) -> List<Threat> {
   claim every threat: Threat { result.has(threat) == is_true_of(reign, threat) }
 
-  List.filled_by(reign.acts.size, index => threat_from(reign, index)).filter_map(it => it)
+  // With the map as a step of its own, `threats_alike` can compare two reigns act by act.
+  reign.acts.map(act => threat_from(reign, act)).filter_map(it => it)
 }
 
-internal fn threat_from(reign: Reign, index: Int) -> Threat? {
-  act = reign.acts[index]
+internal fn threat_from(reign: Reign, act: Act) -> Threat? {
   is_found = act.outcome == :found
   if not is_found and not reign.is_doubtful(act) { return none }
   Threat {
     week: act.week,
     due: act.week + weeks_buried,
     is_found,
-    has_proof_out: act.has_proof_out(index, reign.chronicle.events),
+    has_proof_out: act.has_proof_out(reign.chronicle.events),
   }
 }
 
 spec fn is_true_of(reign: Reign, threat: Threat) -> Bool {
-  act = reign.acts.get(threat.week - 1) else return false
+  act = rulebook.act_in(reign, threat.week) else return false
   (rulebook.is_doubtful(reign, act) or act.outcome == :found)
     and threat.due == threat.week + 3
     and threat.is_found == (act.outcome == :found)
-    and threat.has_proof_out
-      == rulebook.papers_suffice(act, threat.week - 1, reign.chronicle.events)
+    and threat.has_proof_out == rulebook.papers_suffice(act, reign.chronicle.events)
 }
 
 // Returns the threat that's due next week, whether or not this week's crisis has been faced.

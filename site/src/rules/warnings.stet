@@ -12,7 +12,7 @@ pub data Confession { scandal: Int, warning: Warning? }
 pub fn confession(reign: Reign, week: Int) -> Confession? {
   claim (result is none) == not reign.allows(:confess(week))
   claim if result is some(expected) {
-    expected.scandal == reign.acts[week - 1].approach.scandal + reign.week
+    expected.scandal == reign.act(week).approach.scandal + reign.week
   }
 
   // A dead end is warned of just when he would still reign, with no move that he could survive.

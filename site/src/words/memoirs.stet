@@ -118,7 +118,7 @@ fn fall(reign: Reign, author: Tooth) -> Text {
     else => "spat out"
   }
 
-  text = "In week {event.week} I was {fate} over {crises.affair(reign, reign.acts[event.act])}."
+  text = "In week {event.week} I was {fate} over {crises.affair(reign, reign.act(event.act_week))}."
   files = leaks(reign, event)
   if files == 0 {
     text
@@ -145,7 +145,7 @@ fn dental_history(reign: Reign, author: Tooth) -> Text {
 
 // Returns the disaster that's on the last front page.
 fn fatal_act(reign: Reign) -> Act {
-  reign.acts[reign.downfall() else panic("memoirs are only written once a reign is over")]
+  reign.downfall() else panic("memoirs are only written once a reign is over")
 }
 
 fn accusation(reign: Reign) -> Text {

@@ -107,7 +107,7 @@ test "each book reveals just the disasters that its author has buried, oldest fi
 test "just those who left with papers on the fatal disaster name it, and say which" (seed: u32) {
   set_time_limit(120s)
   reign = Save { seed, moves: playing.careful_moves(seed, sees_dentist: each(false, true)) }.reign()
-  fatal = reign.acts[reign.downfall() else panic("the king hasn't fallen")]
+  fatal = reign.downfall() else panic("the king hasn't fallen")
   paper = if fatal.is_written { "a copy of the signed order" } else { "minutes of it" }
   charge = "the {crises.title(reign, fatal)}, in week {fatal.week}, and I have {paper}."
 

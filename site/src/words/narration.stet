@@ -36,7 +36,7 @@ pub fn heading(reign: Reign, event: Event) -> Text {
 // Returns what the king did, to follow "You" or "The King".
 pub fn account(reign: Reign, event: Event) -> Text {
   name = cast.surname(reign.seed(), event.minister)
-  affair = crises.affair(reign, reign.acts[event.act])
+  affair = crises.affair(reign, reign.act(event.act_week))
   match event.deed {
     :decorated => "decorated {name} for handling {affair}"
     :robbed => "took the credit for {name}’s work on {affair}"
