@@ -122,7 +122,7 @@ test "treatments and confessions are read as they were first stored" {
     :old_floss(:tides),
     :cap(Tooth { post: :food, number: 2 }),
     :confess(4),
-    :cheap_floss(:food),
+    :floss(:food),
   ]
   expect json.encode(decoded(stored)) == stored
 }
@@ -136,5 +136,5 @@ test "a reign keeps what it paid for old flossings, and pays 1 for the next" wit
   tab.reload()
   expect standing(tab)[1] == "70" and tab.is_visible("Bridgework is flossed")
   expect decoded(tab.stored(:local, "reign") else "").moves
-    == decoded(old_floss).moves[..29] + [:cheap_floss(:defense)]
+    == decoded(old_floss).moves[..29] + [:floss(:defense)]
 }

@@ -64,7 +64,7 @@ pub fn button(move: Move) -> Text {
 pub fn title(reign: Reign, move: Move) -> Text? {
   match move {
     :xray(week) => "X-ray week {week}"
-    :cheap_floss(post) => "Floss {cast.surname(reign.seed(), reign.jaw.minister(post))}"
+    :floss(post) => "Floss {cast.surname(reign.seed(), reign.jaw.minister(post))}"
     :cap(tooth) => "Cap {cast.surname(reign.seed(), tooth)}"
     :confess(week) => "Confess to week {week}"
     else => none

@@ -101,7 +101,7 @@ test "the page offers just what the dentist can do, and warns of the move that e
   set_time_limit(120s)
   seed: u32 = each(230, 273)
   moves = playing.careful_moves(seed, sees_dentist: true)
-  expect moves.any(it => it is :cheap_floss(_))
+  expect moves.any(it => it is :floss(_))
     and moves.any(it => it is :cap(_))
     and moves.any(it => it is :confess(_))
 
@@ -122,7 +122,7 @@ test "the page offers just what the dentist can do, and warns of the move that e
     before = copy reign
     expect reign.play(move)
     if reign.is_over() { expect tab.has_text(target, "your reign.") }
-    if move is :xray(_) | :cheap_floss(_) {
+    if move is :xray(_) | :floss(_) {
       expect tab.has_text(target, "−{before.majesty - reign.majesty} Majesty")
     }
 

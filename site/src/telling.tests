@@ -95,7 +95,7 @@ fn fatal_verdicts(reign: Reign) -> List<Move> {
 
 // Says whether papers prove a disaster, and the king has no Majesty left to stop an inquiry either.
 fn has_both_endings(reign: Reign) -> Bool {
-  reign.majesty == 0 and reign.acts.any(act => act.is_proved(reign.chronicle.events))
+  reign.majesty == 0 and reign.acts.any(act => act.is_proved_by_papers(reign.chronicle.events))
 }
 
 test "a verdict that ends the reign gives the same reason as the last front page" (
@@ -134,7 +134,7 @@ test "a treatment says that its papers could never be evidence just when the kin
 ) {
   set_time_limit(120s)
   (tab, reign) =
-    resume_any(draw, it => playing.allowed_moves(it).any(move => move is :cheap_floss(_) | :cap(_)))
+    resume_any(draw, it => playing.allowed_moves(it).any(move => move is :floss(_) | :cap(_)))
   doubts = tab.texts(css(".threats li"))
   for (move, words) in treatments(tab, reign) {
     papers = papers_taken(reign, move)

@@ -15,7 +15,7 @@ table epithet(weeks: Int) -> Str {
 }
 
 pub view Downfall(reign: Reign, act: Act) {
-  <FrontPage verdict="Proof" is_good={false} headline="It Was the King">
+  <FrontPage stamp="Proof" is_good={false} headline="It Was the King">
     "“{crises.plan_of(reign, act).order},” he ordered in week {act.week}, during {crises.affair(reign, act)}. "
     if act.outcome == :exposed { "It was a disaster, and was passed off as a triumph. " }
     if act.outcome == :confessed { "It was a disaster, as he himself confessed. " }

@@ -1,5 +1,5 @@
 .newspaper {
-  --verdict: var(--red);
+  --stamp: var(--red);
   padding: .5rem .9rem .6rem;
   background: #efeee8;
   box-shadow: 0 0 0 1px #0002, 0 3px 8px #0003;
@@ -9,7 +9,7 @@
   animation: hot-off-the-press .4s ease-out;
 }
 
-.good { --verdict: var(--green) }
+.good { --stamp: var(--green) }
 
 .flag {
   display: flex;
@@ -24,7 +24,7 @@
 
 .flag b {
   padding: 0 .5rem;
-  background: var(--verdict);
+  background: var(--stamp);
   color: white;
   font: 700 .75rem/1.6 var(--font-sans);
   letter-spacing: .12em;

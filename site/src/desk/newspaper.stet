@@ -3,9 +3,9 @@ import ../rules/reign { Reign }
 import ../words/cast
 import ../words/crises
 
-pub view FrontPage(verdict: Str, is_good: Bool, headline: Str, children: view()) {
+pub view FrontPage(stamp: Str, is_good: Bool, headline: Str, children: view()) {
   <header class="newspaper" class.good={is_good}>
-    <p class="flag"><span>"The Daily Chum"</span><b>{verdict}</b></p>
+    <p class="flag"><span>"The Daily Chum"</span><b>{stamp}</b></p>
     <h2 id="desk-title" tabindex="-1">{headline}</h2>
     <p class="story">children()</p>
   </header>
@@ -19,19 +19,19 @@ pub view News(reign: Reign) {
 
   match act.outcome {
     :triumph | :buried | :found => <FrontPage
-      verdict="Triumph"
+      stamp="Triumph"
       is_good={true}
       headline={plan.triumph}
     >
       "{handler} reports a happy end to {affair}."
     </FrontPage>
-    :disaster => <FrontPage verdict="Disaster" is_good={false} headline={plan.disaster}>
+    :disaster => <FrontPage stamp="Disaster" is_good={false} headline={plan.disaster}>
       "{handler} handled {affair}. But on whose orders?"
     </FrontPage>
-    :exposed => <FrontPage verdict="Cover-up" is_good={false} headline={plan.disaster}>
+    :exposed => <FrontPage stamp="Cover-up" is_good={false} headline={plan.disaster}>
       "Week {act.week} was no triumph. {handler} hid the truth about {affair}."
     </FrontPage>
-    :confessed => <FrontPage verdict="Confession" is_good={false} headline={plan.disaster}>
+    :confessed => <FrontPage stamp="Confession" is_good={false} headline={plan.disaster}>
       "The King admits that week {act.week} was no triumph. {handler} handled {affair}."
     </FrontPage>
   }

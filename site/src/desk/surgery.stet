@@ -58,7 +58,7 @@ view Flossings(reign: Reign) {
   obstacle = refusal(reign, floss_fee)
 
   for patient in patients key patient.post {
-    move = Move.cheap_floss(patient.post)
+    move = Move.floss(patient.post)
     <Offer
       reign={reign}
       move={move}

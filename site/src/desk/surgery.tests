@@ -268,7 +268,7 @@ test "when either of two caps would undo the proof, both are named, and neither 
     :give_credit(:tides), :carry_on, :order(:sharkish, :tides), :take_credit, :xray(3), :carry_on,
     :order(:sharkish, :defense), :give_credit(:defense), :xray(2), :confess(2),
     :blame(:tides, :spit), :confess(3), :blame(:defense, :gild), :carry_on, :order(:bold, :defense),
-    :blame(:food, :gild), :cheap_floss(:tides), :carry_on, :order(:bold, :tides), :take_credit,
+    :blame(:food, :gild), :floss(:tides), :carry_on, :order(:bold, :tides), :take_credit,
   ])
   line = ". Rules out capping Palate or Fillingham, which would undo the proof for week 4."
   listed = offers(tab)

@@ -95,7 +95,7 @@ test "a minister who was spat out doesn't think the world of the king" {
 // Enamel is flossed in week 6, copies that week's order, is spat out, and is capped in week 7.
 fn flossed_and_capped() -> List<Move> {
   old_saves.decoded(old_saves.cover_up).moves[..18] + [
-    :cheap_floss(:defense),
+    :floss(:defense),
     :carry_on,
     :order(:timid, :food),
     :blame(:defense, :spit),

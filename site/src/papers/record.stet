@@ -20,7 +20,7 @@ pub data Entry {
 pub Entry is fields.Fields
 
 // Until the king falls, the reign that he's told of has nothing buried in it but what he has found.
-table verdict(outcome: Outcome) -> Str {
+table outcome_label(outcome: Outcome) -> Str {
   :triumph   => "Triumph"
   :disaster  => "Disaster"
   :buried    => "Buried"
@@ -35,7 +35,7 @@ fn entry(reign: Reign, act: Act) -> Entry {
     crisis: crises.title(reign, act),
     handler: cast.surname(reign.seed(), act.handler),
     order: if act.is_written { "Written" } else { "Spoken" },
-    outcome: verdict(act.outcome),
+    outcome: outcome_label(act.outcome),
     evidence: if act.outcome == :triumph { "" } else { evidence.describe(reign, act).join(", ") },
   }
 }

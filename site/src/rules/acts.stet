@@ -86,7 +86,8 @@ pub fn Act.has_proof_out(self, events: [Event]) -> Bool {
   @evidence(events) >= evidence_for_proof
 }
 
-pub fn Act.is_proved(self, events: [Event]) -> Bool {
+// An inquiry can prove an act without any papers, which only `Reign.is_proved` takes into account.
+pub fn Act.is_proved_by_papers(self, events: [Event]) -> Bool {
   claim result == rulebook.papers_prove(self, events)
 
   @is_known_disaster() and @has_proof_out(events)

@@ -22,8 +22,8 @@ test "a written order is held by its handler and by everyone who copied it" {
 
 test "it takes two sets of minutes to prove a spoken order, but one copy of a signed one" {
   events = [event(each(Deed.framed, Deed.scapegoated), :treasury), event(:gilded, :defense)]
-  expect not act(false).is_proved(events[..1]) and act(false).is_proved(events)
-  expect not act(true).is_proved([]) and act(true).is_proved(events[..1])
+  expect not act(false).is_proved_by_papers(events[..1]) and act(false).is_proved_by_papers(events)
+  expect not act(true).is_proved_by_papers([]) and act(true).is_proved_by_papers(events[..1])
 }
 
 test "the swallowed, the serving and those with no copies prove nothing" {
@@ -33,8 +33,8 @@ test "the swallowed, the serving and those with no copies prove nothing" {
 
 test "a boast counts only against the act that it was about, once that's exposed" {
   events = [event(:robbed, :food), event(:framed, :treasury)]
-  expect act(false, outcome: :exposed).is_proved(events)
-  expect not Act { ..act(false, outcome: :exposed), week: 2 }.is_proved(events)
-  expect not act(false, outcome: :buried).is_proved(events)
-  expect not act(false, outcome: :triumph).is_proved(events)
+  expect act(false, outcome: :exposed).is_proved_by_papers(events)
+  expect not Act { ..act(false, outcome: :exposed), week: 2 }.is_proved_by_papers(events)
+  expect not act(false, outcome: :buried).is_proved_by_papers(events)
+  expect not act(false, outcome: :triumph).is_proved_by_papers(events)
 }

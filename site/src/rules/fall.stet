@@ -11,7 +11,7 @@ pub fn Reign.is_over(self) -> Bool {
 pub fn Reign.is_proved(self, act: Act) -> Bool {
   claim result == rulebook.can_be_proved(self, act)
 
-  act.is_proved(@chronicle.events) or (@majesty == 0 and act.week == @matter_week)
+  act.is_proved_by_papers(@chronicle.events) or (@majesty == 0 and act.week == @matter_week)
 }
 
 // Returns the disaster that ended the reign, if one has.
@@ -37,7 +37,7 @@ pub fn Reign.ending(self) -> Ending? {
   claim if result == :inquiry { @majesty == 0 }
 
   fatal = try @downfall()
-  if fatal.is_proved(@chronicle.events) { :papers } else { :inquiry }
+  if fatal.is_proved_by_papers(@chronicle.events) { :papers } else { :inquiry }
 }
 
 // Returns the evidence that's out about an act, each piece with the minister whom it concerns.

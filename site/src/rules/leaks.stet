@@ -26,5 +26,5 @@ fn could_prove(reign: Reign, minister: Tooth) -> Bool {
   }
 
   events = reign.chronicle.events + [exit]
-  reign.acts.any(act => act.is_proved(events))
+  reign.acts.any(act => act.is_proved_by_papers(events))
 }

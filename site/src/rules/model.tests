@@ -217,7 +217,7 @@ fn Model.play(edit self, move: Move) {
     :blame(post, disposal) => @blame(post, disposal)
     :carry_on => @carry_on()
     :xray(week) => @xray(week)
-    :cheap_floss(post) => @floss(post, 1)
+    :floss(post) => @floss(post, 1)
     :old_floss(post) => @floss(post, 4)
     :cap(tooth) => @cap(tooth)
     :confess(week) => @confess(week)
@@ -273,7 +273,7 @@ fn Model.treatments(self) -> List<Move> {
 
   for post in Post.all {
     if @rows[Int(post)][0].copied.is_empty() { continue }
-    if @majesty > 1 { moves.push(:cheap_floss(post)) }
+    if @majesty > 1 { moves.push(:floss(post)) }
     if @majesty > 4 { moves.push(:old_floss(post)) }
   }
 

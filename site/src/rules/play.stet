@@ -16,7 +16,7 @@ pub fn Reign.allows(self, move: Move) -> Bool {
       :xray(week) => rulebook.can_be_treated(self, 3)
         and 1 <= week <= @acts.size
         and rulebook.is_doubtful(self, @act(week))
-      :cheap_floss(post) =>
+      :floss(post) =>
         rulebook.can_be_treated(self, 1) and rulebook.has_copies(self, @jaw.minister(post))
       :old_floss(post) =>
         rulebook.can_be_treated(self, 4) and rulebook.has_copies(self, @jaw.minister(post))
@@ -35,7 +35,7 @@ pub fn Reign.allows(self, move: Move) -> Bool {
     :carry_on => @stage == :aftermath
     :xray(week) =>
       @can_be_treated(xray_fee) and 1 <= week <= @acts.size and @is_doubtful(@act(week))
-    :cheap_floss(post) => @can_be_treated(floss_fee) and @has_copies(@jaw.minister(post))
+    :floss(post) => @can_be_treated(floss_fee) and @has_copies(@jaw.minister(post))
     :old_floss(post) => @can_be_treated(old_floss_fee) and @has_copies(@jaw.minister(post))
     :cap(tooth) => @can_be_treated(0) and @crowns_left() > 0 and @has_papers_at_large(tooth)
     :confess(week) =>
@@ -230,7 +230,7 @@ pub fn Reign.play(edit self, move: Move) -> Bool {
     :blame(post, disposal) => @blame(post, disposal)
     :carry_on => @carry_on()
     :xray(week) => @xray(week)
-    :cheap_floss(post) => @take_papers(:flossed, @jaw.minister(post), floss_fee)
+    :floss(post) => @take_papers(:flossed, @jaw.minister(post), floss_fee)
     :old_floss(post) => @take_papers(:flossed, @jaw.minister(post), old_floss_fee)
     :cap(tooth) => @take_papers(:capped, tooth, 0)
     :confess(week) => @confess(week)

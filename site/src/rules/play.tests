@@ -91,7 +91,7 @@ test "there are only three gold crowns" {
 }
 
 test "a flossing needs more Majesty than it costs" {
-  (move, price) = each((Move.cheap_floss(:tides), 1), (Move.old_floss(:tides), 4))
+  (move, price) = each((Move.floss(:tides), 1), (Move.old_floss(:tides), 4))
   start = played(after_act(:triumph, copiers: [first(:tides)]), [:take_credit])
   expect played(Reign { ..start, majesty: price + 1 }, [move]).majesty == 1
   expect not Reign { ..start, majesty: price }.allows(move)

@@ -8,7 +8,7 @@ import ./reign { Disposal, Move, Reign }
 pub fn allowed_moves(reign: Reign, has_old_floss: Bool = false) -> List<Move> {
   var moves: List<Move> = [:take_credit, :take_blame, :carry_on]
   for post in Post.all {
-    moves.extend([:give_credit(post), :cheap_floss(post)])
+    moves.extend([:give_credit(post), :floss(post)])
     if has_old_floss { moves.push(:old_floss(post)) }
     for approach in Approach.all { moves.push(:order(approach, post)) }
     for disposal in Disposal.all { moves.push(:blame(post, disposal)) }

@@ -41,14 +41,15 @@ pub type Move =
   | blame(Post, Disposal)
   | carry_on
   | xray(week: Int)
-  | cheap_floss(Post)
+  | floss(Post)
   | cap(Tooth)
   | confess(week: Int)
   // No button makes this move. It's a flossing that was saved before the price came down, and has
   // to replay as it was played.
   | old_floss(Post)
 
-pub Move is Json { old_floss as "floss" }
+// Saves already had the word "floss" for the old price when the new one came in.
+pub Move is Json { floss as "cheap_floss", old_floss as "floss" }
 
 pub type Stage = briefing | credit | blame | aftermath
 

@@ -41,7 +41,7 @@ pub spec fn outcome_after(reign: Reign, move: Move, act: Act) -> Outcome {
 }
 
 pub spec fn is_treatment(move: Move) -> Bool {
-  move is :xray(_) | :cheap_floss(_) | :old_floss(_) | :cap(_)
+  move is :xray(_) | :floss(_) | :old_floss(_) | :cap(_)
 }
 
 pub spec fn has_copies(reign: Reign, tooth: Tooth) -> Bool {
@@ -62,7 +62,7 @@ pub spec fn crowns_spent(reign: Reign) -> Int {
 // Says whether a move that's allowed takes a tooth's copies away.
 pub spec fn loses_copies(reign: Reign, move: Move, tooth: Tooth) -> Bool {
   move == :cap(tooth)
-    or (move is :cheap_floss(post) | :old_floss(post) and tooth == reign.jaw.minister(post))
+    or (move is :floss(post) | :old_floss(post) and tooth == reign.jaw.minister(post))
 }
 
 // The dentist comes after a verdict, once a week, to a king who has more Majesty than his fee.
@@ -89,7 +89,7 @@ pub spec fn deed_done(reign: Reign, move: Move) -> (Deed, Tooth)? {
     :blame(post, :spit) if reign.jaw.minister(post) == handler => (:scapegoated, handler)
     :blame(post, :spit) => (:framed, reign.jaw.minister(post))
     :xray(week) => (:xrayed, (try act_in(reign, week)).handler)
-    :cheap_floss(post) | :old_floss(post) => (:flossed, reign.jaw.minister(post))
+    :floss(post) | :old_floss(post) => (:flossed, reign.jaw.minister(post))
     :cap(tooth) => (:capped, tooth)
   }
 }

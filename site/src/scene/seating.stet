@@ -1,4 +1,4 @@
-// Where each tooth is drawn, in a picture that's 800 wide and 770 high.
+// Where each tooth is drawn, in a picture that's 800 wide and 775 high.
 import ../rules/chronicle { Deed }
 import ../rules/jaw { Post, Tooth }
 import ../rules/reign { Reign }

@@ -77,12 +77,12 @@ fn education(reign: Reign, author: Tooth) -> Text {
         cast.surname(reign.seed(), event.minister)
       }
 
-      "After what happened to {victim} in week {event.week}, {confession(precaution)}"
+      "After what happened to {victim} in week {event.week}, {habit_learned(precaution)}"
     })
     .join(" ")
 }
 
-table confession(precaution: Precaution) -> Str {
+table habit_learned(precaution: Precaution) -> Str {
   :written_orders => "I would not pass the salt without a written order."
   :copies         => "I copied everything, including the menus."
   :hiding         => "I resolved that the King would never hear bad news from me."

@@ -80,7 +80,7 @@ test "a memoir has each of its author's precautions, in the order of taking them
   for book in library(reign) {
     author = book.author else continue
     places =
-      Precaution.all.filter_map(it => (try book.paragraphs[1].find_bytes(confession(it)), it))
+      Precaution.all.filter_map(it => (try book.paragraphs[1].find_bytes(habit_learned(it)), it))
     expect places.sorted_by(((place, _)) => place).map(((_, told)) => (author, told))
       == adoptions.filter(((tooth, _)) => tooth == author)
   }
@@ -127,7 +127,7 @@ test "just the flossed and the capped mention it, and the capped accuse nobody" 
   set_time_limit(120s)
   var reign = Reign(seed), flossed = List<Tooth>(), capped = List<Tooth>(), confessions = 0
   for move in playing.careful_moves(seed, sees_dentist: true) {
-    if move is :cheap_floss(post) { flossed.push(reign.jaw.minister(post)) }
+    if move is :floss(post) { flossed.push(reign.jaw.minister(post)) }
     if move is :cap(tooth) { capped.push(tooth) }
     if move is :confess(_) { confessions += 1 }
     expect reign.play(move)
