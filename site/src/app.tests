@@ -1,9 +1,9 @@
 import json
 import test_tabs { css, open_blank_tab, open_tab, role, wait }
-import ./old_saves
-import ./player { choose, make, resume, resume_where, standing }
+import ./player { choose, make, resume, resume_after, resume_where, standing, stored }
 import ./rules/playing
 import ./rules/save { Save }
+import ./samples
 
 with test_tabs
 
@@ -35,7 +35,7 @@ test "a king who always takes the first choice falls, and his record outlasts hi
   weeks = standing(tab)[0]
   tab.click("Crown a new king")
   tab.click("Long live the king")
-  expect (tab.stored(:local, "reign") else "").contains(`"longest":` + weeks)
+  expect stored(tab).contains(`"longest":` + weeks)
 }
 
 test "abdicating asks first" {
@@ -76,9 +76,9 @@ test "an abdication that's left unanswered in one tab can't erase the next reign
   other.click("Give up the crown")
   wait(500ms)
   make(other, :order(:bold, :food))
-  next_reign = other.stored(:local, "reign")
+  next_reign = stored(other)
 
-  expect not one.is_visible("Give up the crown") and one.stored(:local, "reign") == next_reign
+  expect not one.is_visible("Give up the crown") and stored(one) == next_reign
 
   // The question can be put again, about the reign that's now on the screen.
   one.click("Abdicate")
@@ -113,7 +113,7 @@ test "a decision about one reign never changes what another tab has saved since"
     :coronation => tab.click("Long live the king")
   }
 
-  expect tab.stored(:local, "reign") == json.encode(newer)
+  expect stored(tab) == json.encode(newer)
   expect standing(tab)[..2] == ["{newer.reign().week}", "{newer.reign().majesty}"]
 }
 
@@ -148,14 +148,14 @@ test "random clicking breaks nothing" {
 }
 
 test "two tabs get one treatment between them" {
-  one = old_saves.resume_after(old_saves.cover_up, 21)
+  one = resume_after(samples.cover_up, 21)
   one.click("See the dentist")
   xrayed = Save {
     seed: 4000000001,
-    moves: old_saves.decoded(old_saves.cover_up).moves[..21] + [:xray(4)],
+    moves: samples.decoded(samples.cover_up).moves[..21] + [:xray(4)],
   }
 
   one.store(:local, "reign", json.encode(xrayed), is_heard: false)
   choose(one, "Cap Enamel")
-  expect one.stored(:local, "reign") == json.encode(xrayed) and standing(one)[1..3] == ["59", "3"]
+  expect stored(one) == json.encode(xrayed) and standing(one)[1..3] == ["59", "3"]
 }

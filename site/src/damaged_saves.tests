@@ -1,12 +1,12 @@
 // What the page shows and says when a save isn't as it was written.
 import json
 import test_tabs { BrowserTab, css, open_tab, wait }
-import ./old_saves { decoded }
-import ./player { choose, make, open_stored, resume, standing }
+import ./player { choose, make, open_stored, resume, saved, standing, stored }
 import ./rules/jaw { Tooth }
 import ./rules/playing
 import ./rules/reign { Move, Reign }
 import ./rules/save { Save }
+import ./samples { decoded }
 
 with test_tabs
 
@@ -19,16 +19,14 @@ fn back_in(week: Int) -> Text {
 
 fn notices(tab: BrowserTab) -> List<Text> { tab.texts(css(".save-notice p")) }
 
-fn stored(tab: BrowserTab) -> Text { tab.stored(:local, "reign") else panic("nothing is saved") }
-
 // The move that's missing is the retirement of the Minister for Tides, in week 5.
 fn missing_a_move() -> Text {
-  var save = decoded(old_saves.inquiry)
+  var save = decoded(samples.inquiry)
   save.moves.remove(13)
   json.encode(save)
 }
 
-fn cut_short() -> Text { old_saves.signed_copy[..200] }
+fn cut_short() -> Text { samples.signed_copy[..200] }
 
 test "a save opens just before its first refused move, says so, and goes on from there" {
   tab = open_stored(missing_a_move())
@@ -39,8 +37,7 @@ test "a save opens just before its first refused move, says so, and goes on from
   expect notices(tab) == []
   tab.reload()
   expect standing(tab)[..2] == ["5", "81"] and notices(tab) == []
-  expect decoded(stored(tab))
-    == Save { seed: 1453, moves: decoded(old_saves.inquiry).moves[..14], longest: 17 }
+  expect saved(tab) == Save { seed: 1453, moves: decoded(samples.inquiry).moves[..14], longest: 17 }
 }
 
 test "a save that's cut short starts the first reign, and says so until the first move" {
@@ -69,7 +66,7 @@ test "a save with no text, or whose first move is refused, opens on the welcome"
 }
 
 test "a save that has lost its moves isn't passed off as a reign that has just begun" {
-  tab = open_stored(old_saves.inquiry.replace("moves", "mopes"))
+  tab = open_stored(samples.inquiry.replace("moves", "mopes"))
   expect notices(tab) == [unreadable] and tab.is_visible("The Surfer Misunderstanding")
 }
 
@@ -79,9 +76,7 @@ test "a save that has lost its seed isn't replayed with the first reign's luck" 
 }
 
 test "a sound save gets no notice" {
-  tab = open_stored(
-    each(old_saves.minutes, old_saves.signed_copy, old_saves.inquiry, old_saves.cover_up)
-  )
+  tab = open_stored(each(samples.minutes, samples.signed_copy, samples.inquiry, samples.cover_up))
   expect tab.is_visible("The Memoirs") and notices(tab) == []
 }
 
@@ -121,7 +116,7 @@ test "a new reign takes the notice away, and keeps the record" {
   expect notices(tab) == [back_in(5)]
   tab.click("Abdicate")
   tab.click("Give up the crown")
-  expect notices(tab) == [] and standing(tab)[0] == "1" and decoded(stored(tab)).longest == 17
+  expect notices(tab) == [] and standing(tab)[0] == "1" and saved(tab).longest == 17
 }
 
 test "a move takes the notice away in every tab" {
@@ -155,7 +150,7 @@ test "a reign that's open outlasts a save that can't be read, and isn't said to 
   tab.store(:local, "reign", cut_short(), is_heard: each(false, true))
   expect tab.is_visible("Who gets the blame?") and notices(tab) == []
   make(tab, :take_blame)
-  expect decoded(stored(tab)).moves == [:order(:bold, :surface), :take_blame] and notices(tab) == []
+  expect saved(tab).moves == [:order(:bold, :surface), :take_blame] and notices(tab) == []
 }
 
 type Damage = dropped | doubled | swapped | replaced(Move)
@@ -197,7 +192,7 @@ test "whatever befalls a move, the page is as far as the moves go, and says if a
 
 test "wherever a save is cut short, the page says that it couldn't be read" (place: u16) {
   set_time_limit(120s)
-  whole = old_saves.minutes.trim()
+  whole = samples.minutes.trim()
   tab = open_stored(whole[..Int(place) % whole.size])
   expect notices(tab) == [unreadable] and standing(tab) == ["1", "60", "3", "Empty"]
 }
@@ -222,12 +217,12 @@ test "a treatment or a confession that names no real week or tooth is refused li
   number = each(Int.min_value(), -1, 0, 7, Int.max_value())
   stranger = Tooth { post: :defense, number: if number == 0 { 1 } else { number } }
   move = each(Move.xray(number), Move.confess(number), Move.cap(stranger))
-  tab = resume(4000000001, decoded(old_saves.cover_up).moves[..21] + [move])
+  tab = resume(4000000001, decoded(samples.cover_up).moves[..21] + [move])
   expect notices(tab) == [back_in(6)] and standing(tab)[..3] == ["6", "62", "3"]
 }
 
 test "an old flossing that the king couldn't afford is still refused" {
-  poor = decoded(old_saves.inquiry).moves[..60] + [:order(:bold, :food), :blame(:food, :spit)]
+  poor = decoded(samples.inquiry).moves[..60] + [:order(:bold, :food), :blame(:food, :spit)]
   tab = resume(1453, poor + [:old_floss(:defense)])
   expect notices(tab) == [back_in(17)] and standing(tab)[1] == "4"
 }

@@ -1,41 +1,15 @@
-// Whole reigns as browsers have stored them, one for each way of falling and one with the dentist.
 // A save is only a seed and its moves, so if a test here fails, a change has rewritten the reigns
-// that players have saved. Don't regenerate these files to make it pass.
+// that players have saved.
 import json
-import test_tabs { BrowserTab, css, open_tab }
-import ./player { make, open_stored, resume, standing, treat }
+import test_tabs { css, open_tab }
+import ./player { choose, make, open_stored, resume_after, saved, standing, stored }
 import ./rules/jaw { Tooth }
 import ./rules/reign { Reign }
-import ./rules/save { Save }
-
-pub const minutes: Str = embed "old_saves/minutes.json"
-pub const signed_copy: Str = embed "old_saves/signed_copy.json"
-pub const inquiry: Str = embed "old_saves/inquiry.json"
-pub const cover_up: Str = embed "old_saves/cover_up.json"
-
-// This one has five flossings from when they cost 4. It ends at no Majesty, so the king would be
-// back on his throne if they were ever refunded.
-pub const old_floss: Str = embed "old_saves/old_floss.json"
-
-pub fn decoded(stored: Str) -> Save {
-  json.try_decode<Save>(stored) else panic("a save can't be read")
-}
-
-// Opens the page after a save's first moves.
-pub fn resume_after(stored: Str, turn: Int) -> BrowserTab {
-  save = decoded(stored)
-  resume(save.seed, save.moves[..turn])
-}
-
-// Opens the page in week 19, with four signed cover-ups known and one move left to make.
-pub fn resume_before_inquiry() -> BrowserTab {
-  save = decoded(inquiry)
-  resume(save.seed, save.moves[..save.moves.size - 1])
-}
+import ./samples { cover_up, decoded, inquiry, minutes, old_floss, signed_copy }
 
 // Returns the initial of each week's outcome, and the Majesty after each verdict or treatment.
-fn course(stored: Str) -> List<Text> {
-  save = decoded(stored)
+fn course(text: Str) -> List<Text> {
+  save = decoded(text)
   var reign = Reign(save.seed), majesties = List<Text>()
   for move in save.moves {
     expect reign.play(move)
@@ -67,8 +41,8 @@ test "every move of an old save is still allowed, and turns out as it did" {
 }
 
 // Returns the standing, the epitaph, the last Cabinet and the front page.
-fn ending(stored: Str) -> List<Text> {
-  tab = open_stored(stored)
+fn ending(text: Str) -> List<Text> {
+  tab = open_stored(text)
   expect tab.is_visible("The Memoirs")
   [".standing dd", ".epitaph dd", ".holder", ".story"].map(it => tab.texts(css(it)).join(", "))
 }
@@ -112,29 +86,28 @@ test "a first reign that's played with the buttons is stored just as it was" wit
   tab = open_tab("/")
   for move in decoded(minutes).moves { make(tab, move) }
 
-  expect tab.stored(:local, "reign") == minutes.trim()
+  expect stored(tab) == minutes.trim()
 }
 
 test "treatments and confessions are read as they were first stored" {
-  stored = `{"seed":7,"moves":[{"xray":4},{"floss":"tides"},{"cap":{"post":"food","number":2}},{"confess":4},{"cheap_floss":"food"}],"longest":0}`
-  expect decoded(stored).moves == [
+  text = `{"seed":7,"moves":[{"xray":4},{"floss":"tides"},{"cap":{"post":"food","number":2}},{"confess":4},{"cheap_floss":"food"}],"longest":0}`
+  expect decoded(text).moves == [
     :xray(4),
     :old_floss(:tides),
     :cap(Tooth { post: :food, number: 2 }),
     :confess(4),
     :floss(:food),
   ]
-  expect json.encode(decoded(stored)) == stored
+  expect json.encode(decoded(text)) == text
 }
 
 test "a reign keeps what it paid for old flossings, and pays 1 for the next" with test_tabs {
   // He flossed in week 3, and has just given the credit for week 7.
   tab = resume_after(old_floss, 29)
   expect standing(tab)[..2] == ["7", "71"]
-  treat(tab, "Floss Bridgework")
+  choose(tab, "Floss Bridgework")
   expect standing(tab)[1] == "70"
   tab.reload()
   expect standing(tab)[1] == "70" and tab.is_visible("Bridgework is flossed")
-  expect decoded(tab.stored(:local, "reign") else "").moves
-    == decoded(old_floss).moves[..29] + [:floss(:defense)]
+  expect saved(tab).moves == decoded(old_floss).moves[..29] + [:floss(:defense)]
 }

@@ -1,13 +1,13 @@
 // Plays whole reigns with the buttons, and reads the page back at every move. The rules are proved,
 // so what's checked here is that the page tells the player what they say.
-import test_tabs { BrowserTab, css, wait }
-import ./old_saves
-import ./player { aim, button, make, resume, standing, title }
+import test_tabs { BrowserTab, css }
+import ./player { button, make, resume, saved, standing, title }
 import ./rules/acts { Approach }
 import ./rules/chronicle { Precaution }
 import ./rules/jaw { Post, Tooth }
 import ./rules/playing
 import ./rules/reign { Move, Reign }
+import ./samples
 import ./words/cast
 import ./words/crises
 
@@ -62,14 +62,13 @@ fn expect_desk(tab: BrowserTab, reign: Reign) {
 
 // Returns the change in Majesty that a move's button promises.
 fn promise(tab: BrowserTab, move: Move) -> Int? {
-  aim(tab, move)
-  figure = tab.texts(css("{button(move)} .stakes"))[0]
+  figure = tab.texts(css("{button(tab, move)} .stakes"))[0]
   (try figure.strip_suffix(" Majesty")).replace("−", "-").replace("±", "").to_int()
 }
 
 test "the page follows the reign, and each verdict costs what its button says" {
   set_time_limit(120s)
-  save = old_saves.decoded(each(old_saves.minutes, old_saves.inquiry))
+  save = samples.decoded(each(samples.minutes, samples.inquiry))
   tab = resume(save.seed, [])
   var reign = Reign(save.seed)
   for move in save.moves {
@@ -78,7 +77,7 @@ test "the page follows the reign, and each verdict costs what its button says" {
     expect reign.play(move)
     if before.stage is :credit | :blame {
       expect promise(tab, move) == reign.majesty - before.majesty
-      expect tab.count(css("{button(move)} .fatal")) == Int(reign.is_over())
+      expect tab.count(css("{button(tab, move)} .fatal")) == Int(reign.is_over())
     }
 
     make(tab, move)
@@ -116,9 +115,7 @@ test "the page offers just what the dentist can do, and warns of the move that e
         == playing.allowed_moves(reign).filter_map(it => title(reign, it)).sorted()
     }
 
-    name = title(reign, move)
-    aim(tab, move)
-    target = if name is some(words) { css(".choice", showing: words) } else { css(button(move)) }
+    target = css(button(tab, move))
     before = copy reign
     expect reign.play(move)
     if reign.is_over() { expect tab.has_text(target, "your reign.") }
@@ -126,11 +123,10 @@ test "the page offers just what the dentist can do, and warns of the move that e
       expect tab.has_text(target, "−{before.majesty - reign.majesty} Majesty")
     }
 
-    tab.click(target)
-    wait(500ms)
+    make(tab, move)
     expect_mouth(tab, reign)
   }
 
   expect tab.count(css(".scene .cap")) == moves.count(it => it is :cap(_))
-  expect old_saves.decoded(tab.stored(:local, "reign") else "").moves == moves
+  expect saved(tab).moves == moves
 }

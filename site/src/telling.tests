@@ -1,48 +1,23 @@
 // Opens the page at drawn positions, and compares what it tells the king with what really follows
 // when the moves are played.
-import random
 import sim
 import test_tabs { BrowserTab, css }
-import ./player { aim, button, make, resume, title }
+import ./player { button, make, offers, resume_where, title }
 import ./rules/acts { Act }
 import ./rules/jaw { Tooth }
-import ./rules/playing
+import ./rules/playing { played }
 import ./rules/reign { Move, Reign }
 import ./words/cast
 
 with test_tabs
 
-// Plays reigns with the dentist until one has wanted positions, and opens the page at one of them.
-fn resume_any(draw: u32, is_wanted: fn(Reign) -> Bool) -> (BrowserTab, Reign) {
-  var rng = random.new(draw)
-  loop {
-    seed = u32(rng.below(Int(u32.max_value())))
-    moves = playing.careful_moves(seed, sees_dentist: true)
-    var reign = Reign(seed), found = List<(Int, Reign)>()
-    for turn, move in moves {
-      expect reign.play(move)
-      if is_wanted(reign) { found.push((turn, reign)) }
-    }
-
-    if rng.choice(found) is some((turn, position)) {
-      return (resume(seed, moves[..=turn]), position)
-    }
-  }
-}
-
-fn after(reign: Reign, move: Move) -> Reign {
-  var next = copy reign
-  expect next.play(move)
-  next
-}
-
-// Calls the dentist, and returns each treatment that can be had with all that its button says.
-fn treatments(tab: BrowserTab, reign: Reign) -> List<(Move, Text)> {
-  tab.click("See the dentist")
-  titles = tab.texts(css(".surgery .choice strong"))
-  words = tab.texts(css(".surgery .choice small"))
-  playing.allowed_moves(reign)
-    .filter_map(move => (move, words[try titles.find(try title(reign, move))]))
+// Returns each treatment that can be had, with all that its button says.
+fn open_offers(tab: BrowserTab, reign: Reign) -> List<(Move, Text)> {
+  listed = offers(tab)
+  playing.allowed_moves(reign).filter_map(move => {
+    start = "{try title(reign, move)}, "
+    (move, try listed.first_where(it => it.starts_with(start)))
+  })
 }
 
 // Returns the weeks that the king has reason to fear, and whose proof is out.
@@ -57,20 +32,20 @@ test "no treatment gives up a cap that would undo next week's proof, without say
   draw: u32,
 ) {
   set_time_limit(120s)
-  (tab, reign) = resume_any(
-    draw,
+  (tab, reign) = resume_where(
     it => it.allows(:carry_on) and not it.has_seen_dentist() and not proofs_out(it).is_empty(),
+    draw: draw,
   )
   week = reign.week - 2
   saviors: List<Tooth> = reign.jaw.shed.filter(
     tooth => reign.allows(:cap(tooth))
       and proofs_out(reign).has(week)
-      and not proofs_out(after(reign, :cap(tooth))).has(week)
+      and not proofs_out(played(reign, [:cap(tooth)])).has(week)
   )
   names = saviors.map(tooth => cast.surname(reign.seed(), tooth)).join(" or ")
 
   var warned = 0
-  for (move, words) in treatments(tab, reign) {
+  for (move, words) in open_offers(tab, reign) {
     if saviors.is_empty() or saviors.any(tooth => move == :cap(tooth)) {
       expect not words.contains("Rules out")
     } else {
@@ -89,7 +64,7 @@ fn fatal_verdicts(reign: Reign) -> List<Move> {
   if reign.stage != :blame { return [] }
   playing.allowed_moves(reign).filter(
     move => not (move is :blame(post, :gild | :swallow) and reign.holds_order(post))
-      and after(reign, move).is_over()
+      and played(reign, [move]).is_over()
   )
 }
 
@@ -103,14 +78,14 @@ test "a verdict that ends the reign gives the same reason as the last front page
   has_both: Bool,
 ) {
   set_time_limit(120s)
-  (tab, reign) = resume_any(
-    draw,
-    it => fatal_verdicts(it).any(move => has_both_endings(after(it, move)) == has_both),
+  (tab, reign) = resume_where(
+    it => fatal_verdicts(it).any(move => has_both_endings(played(it, [move])) == has_both),
+    draw: draw,
   )
-  move =
-    sim.one_of(fatal_verdicts(reign).filter(it => has_both_endings(after(reign, it)) == has_both))
-  aim(tab, move)
-  warning = tab.texts(css("{button(move)} .fatal"))
+  move = sim.one_of(
+    fatal_verdicts(reign).filter(it => has_both_endings(played(reign, [it])) == has_both)
+  )
+  warning = tab.texts(css("{button(tab, move)} .fatal"))
 
   make(tab, move)
   is_inquiry = tab.has_text(css(".story"), "an inquiry pried his jaws open")
@@ -125,7 +100,7 @@ test "a verdict that ends the reign gives the same reason as the last front page
 
 // Returns the orders whose papers a treatment would take.
 fn papers_taken(reign: Reign, treatment: Move) -> List<Act> {
-  treated = after(reign, treatment)
+  treated = played(reign, [treatment])
   reign.acts.filter(act => treated.act(act.week).copiers != act.copiers)
 }
 
@@ -133,10 +108,12 @@ test "a treatment says that its papers could never be evidence just when the kin
   draw: u32,
 ) {
   set_time_limit(120s)
-  (tab, reign) =
-    resume_any(draw, it => playing.allowed_moves(it).any(move => move is :floss(_) | :cap(_)))
+  (tab, reign) = resume_where(
+    it => playing.allowed_moves(it).any(move => move is :floss(_) | :cap(_)),
+    draw: draw,
+  )
   doubts = tab.texts(css(".threats li"))
-  for (move, words) in treatments(tab, reign) {
+  for (move, words) in open_offers(tab, reign) {
     papers = papers_taken(reign, move)
     is_harmless = not papers.is_empty()
       and papers.all(

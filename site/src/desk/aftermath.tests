@@ -1,9 +1,9 @@
 import test_tabs { css }
-import ../old_saves { resume_after }
-import ../player { choose, make, open_stored, resume, resume_where, standing, treat }
+import ../player { choose, make, open_stored, resume, resume_after, resume_where, standing }
 import ../rules/jaw { Post }
 import ../rules/playing
 import ../rules/save { Save }
+import ../samples
 import ../words/crises
 
 with test_tabs
@@ -99,7 +99,7 @@ test "whatever the verdict, only those who were in the mouth for it speak about 
 }
 
 test "a king who lets out a doubtful triumph's proof is warned twice, and falls as he always did" {
-  tab = resume_after(old_saves.cover_up, 20)
+  tab = resume_after(samples.cover_up, 20)
   tab.click("Enamel, Defense")
   expect tab.texts(css(".choice:first-child .ominous"))
     == ["Completes the proof for week 4, if it floats up."]
@@ -117,7 +117,7 @@ test "a king who lets out a doubtful triumph's proof is warned twice, and falls 
 
 test "carrying on warns only of a proof that's due in the week that it leads to" {
   // The proofs for weeks 13 and 14 get out in week 15, before its crisis.
-  tab = resume_after(old_saves.inquiry, 48)
+  tab = resume_after(samples.inquiry, 48)
   tab.click("Bracewell, Surface")
   expect tab.texts(css(".choice:first-child .ominous"))
     == ["Completes the proof for weeks 13 and 14, if they float up."]
@@ -127,11 +127,11 @@ test "carrying on warns only of a proof that's due in the week that it leads to"
 }
 
 test "carrying on warns of a dead end that the king has found, where confessing gets him through" {
-  tab = resume_after(old_saves.minutes, 73)
+  tab = resume_after(samples.minutes, 73)
   expect standing(tab)[..2] == ["20", "32"]
   expect tab.texts(css(".desk .primary")) == ["On to week 21"] and tab.count(css(".warned")) == 0
 
-  treat(tab, "X-ray week 18")
+  choose(tab, "X-ray week 18")
   expect standing(tab)[1] == "29"
   expect tab.texts(css(".desk .primary.warned"))
     == ["On to week 21 Week 18’s disaster floats up. No verdict could then save you."]
@@ -144,7 +144,7 @@ test "carrying on warns of a dead end that the king has found, where confessing 
 }
 
 test "carrying on doesn't warn if one verdict would save the king" {
-  tab = resume_after(old_saves.minutes, 73)
+  tab = resume_after(samples.minutes, 73)
   make(tab, :carry_on)
   tab.click("Incisor, Tides")
   choose(tab, "Spit Incisor out")
@@ -152,7 +152,7 @@ test "carrying on doesn't warn if one verdict would save the king" {
 }
 
 test "carrying on warns of a doubtful triumph's dead end, though the triumph is real" {
-  tab = resume_after(old_saves.signed_copy, 80)
+  tab = resume_after(samples.signed_copy, 80)
   expect standing(tab)[..2] == ["23", "28"]
   expect tab.texts(css(".desk .primary.warned")) == [
     "On to week 24 If week 21 was no triumph, it floats up, and no verdict could then save you.",
@@ -163,7 +163,7 @@ test "carrying on warns of a doubtful triumph's dead end, though the triumph is 
 }
 
 test "it says the same of one that does float up" {
-  tab = resume_after(old_saves.inquiry, 67)
+  tab = resume_after(samples.inquiry, 67)
   expect tab.texts(css(".desk .primary.warned")) == [
     "On to week 19 If week 16 was no triumph, it floats up, and no verdict could then save you.",
   ]
@@ -183,7 +183,7 @@ test "a cap that undoes a proof can leave a dead end, which carrying on then war
     "On to week 14 May end your reign. If week 11 was no triumph, it floats up with its proof out.",
   ]
 
-  treat(tab, "Cap Retainer")
+  choose(tab, "Cap Retainer")
   expect tab.texts(css(".desk .primary.warned")) == [
     "On to week 14 If week 11 was no triumph, it floats up, and no verdict could then save you.",
   ]

@@ -1,14 +1,14 @@
 import test_tabs { css }
-import ../old_saves { resume_after }
+import ../player { aim, choose, make, read_book, record, recorded, resume, resume_after, standing }
 import ../rules/jaw { Post }
-import ../player { aim, choose, make, read_book, recorded, resume, standing, treat }
+import ../samples
 
 with test_tabs
 
 test "a confession takes back the boast and the 6 for a cover-up, and never floats up" {
-  tab = resume_after(old_saves.cover_up, 21)
+  tab = resume_after(samples.cover_up, 21)
   expect tab.count(css(".choice")) == 0
-  treat(tab, "X-ray week 4")
+  choose(tab, "X-ray week 4")
   expect tab.texts(css(".choice small")) == [
     "The Octopus Audit makes the front page now, and never floats up. You then hand out the blame, and owning up costs 20 Majesty.",
   ]
@@ -16,9 +16,8 @@ test "a confession takes back the boast and the 6 for a cover-up, and never floa
   choose(tab, "Confess to week 4")
   expect tab.is_visible("Confession") and tab.is_visible("Auditor Returns With Squid")
   expect standing(tab)[..2] == ["6", "59"] and tab.count(css(".threats li")) == 0
-  tab.click("Cabinet record")
-  expect tab.texts(css("tbody tr:nth-child(3) > *"))[4..] == ["Confessed", "Enamel’s minutes"]
-  tab.press("escape")
+  row = record(tab)[2]
+  expect (row.outcome, row.evidence) == ("Confessed", "Enamel’s minutes")
 
   expect tab.texts(css(".stakes")).last() == "−20 Majesty"
   make(tab, :take_blame)
@@ -30,9 +29,9 @@ test "a confession takes back the boast and the 6 for a cover-up, and never floa
 }
 
 test "a confession that the evidence proves is marked, and ends the reign" {
-  tab = resume_after(old_saves.inquiry, 48)
+  tab = resume_after(samples.inquiry, 48)
   make(tab, :blame(:surface, :spit))
-  treat(tab, "X-ray week 14")
+  choose(tab, "X-ray week 14")
   expect standing(tab)[..2] == ["15", "54"]
   expect tab.texts(css(".choice small"))
     == ["Ends your reign. The evidence that’s out would prove it was yours."]
@@ -54,8 +53,8 @@ test "a confession that the evidence proves is marked, and ends the reign" {
 }
 
 test "a confession warns of a dead end, and still leads there" {
-  tab = resume_after(old_saves.inquiry, 59)
-  treat(tab, "X-ray week 15")
+  tab = resume_after(samples.inquiry, 59)
+  choose(tab, "X-ray week 15")
   expect standing(tab)[1] == "20"
   expect tab.texts(css(".choice small")) == [
     "The Free Worm Craze makes the front page now, and never floats up. You then hand out the blame, and owning up costs 37 Majesty. No verdict could then save you.",
@@ -72,8 +71,8 @@ test "a confession warns of a dead end, and still leads there" {
 }
 
 test "a confession has no warning if one verdict would save the king, though owning up wouldn't" {
-  tab = resume_after(old_saves.inquiry, 62)
-  treat(tab, "X-ray week 15")
+  tab = resume_after(samples.inquiry, 62)
+  choose(tab, "X-ray week 15")
   expect standing(tab)[1] == "30" and tab.count(css(".choice .fatal")) == 0
   expect tab.texts(css(".choice small")) == [
     "The Free Worm Craze makes the front page now, and never floats up. You then hand out the blame, and owning up costs 37 Majesty.",

@@ -1,10 +1,13 @@
 import json
 import test_tabs { css, open_tab }
-import ../old_saves
-import ../player { choose, open_stored, read_book, resume, resume_where, standing }
+import ../player {
+  choose, open_stored, read_book, recorded, resume, resume_after, resume_where, saved, standing,
+  stored,
+}
 import ../rules/forecast { forecast }
 import ../rules/playing
 import ../rules/save { Save }
+import ../samples
 import ../words/cast
 
 with test_tabs
@@ -52,23 +55,23 @@ test "a new king starts with a clean mouth" {
 }
 
 test "crowning a new king asks first, and declining changes nothing" {
-  tab = open_stored(old_saves.signed_copy)
+  tab = open_stored(samples.signed_copy)
   tab.click("Let Down by My Teeth, by The Former King")
   before = tab.screen()
   tab.click("Crown a new king")
   expect tab.is_visible("Crown a new king?")
   expect tab.has_text(css("dialog"), "The memoirs will be lost")
   if each(false, true) { tab.click("Keep the memoirs") } else { tab.press("escape") }
-  expect tab.screen() == before and tab.stored(:local, "reign") == old_saves.signed_copy
+  expect tab.screen() == before and stored(tab) == samples.signed_copy
 
   tab.click("Crown a new king")
   tab.click("Long live the king")
-  save = old_saves.decoded(tab.stored(:local, "reign") else panic("nothing is saved"))
+  save = saved(tab)
   expect standing(tab)[0] == "1" and save.moves == [] and save.longest == 31
 }
 
 test "the question is withdrawn when another tab crowns a king" {
-  (one, other) = (open_stored(old_saves.signed_copy), open_tab("/"))
+  (one, other) = (open_stored(samples.signed_copy), open_tab("/"))
   one.click("Crown a new king")
   other.click("Crown a new king")
   other.click("Long live the king")
@@ -122,8 +125,7 @@ test "a handler with two disasters still buried reveals both, and the king owns 
 test "the record says which disasters are buried once the king has fallen, and not before" {
   has_fallen = each(false, true)
   tab = resume(twice_buried.seed, twice_buried.moves[..if has_fallen { 20 } else { 19 }])
-  tab.click("Cabinet record")
-  from_week_3 = tab.texts(css("[data-outcome]")).reversed()[2..].join(", ")
+  from_week_3 = recorded(tab)[2..].join(", ")
   expect from_week_3
     == if has_fallen {
       "Triumph, Cover-up, Buried, Buried"
@@ -135,17 +137,17 @@ test "the record says which disasters are buried once the king has fallen, and n
 test "an accuser's book names the disaster on the last front page, its week and their paper" {
   (stored, author, charge) = each(
     (
-      old_saves.signed_copy,
+      samples.signed_copy,
       "Enamel",
       "the Pufferfish Overrun, in week 20, and I have a copy of the signed order.",
     ),
-    (old_saves.minutes, "Socket", "the Free Worm Craze, in week 5, and I have minutes of it."),
+    (samples.minutes, "Socket", "the Free Worm Craze, in week 5, and I have minutes of it."),
   )
   expect read_book(open_stored(stored), author).contains(charge)
 }
 
 test "a hasty second click can't throw the memoirs away" {
-  tab = old_saves.resume_before_inquiry()
+  tab = resume_after(samples.inquiry, 68)
   tab.click(css(".choice:last-of-type"))
   tab.click("Crown a new king")
   expect tab.is_visible("The Memoirs") and not tab.is_visible("Crown a new king?")

@@ -1,27 +1,21 @@
 import test_tabs { BrowserTab, css, wait }
-import ../old_saves { resume_after }
+import ../player {
+  button, choose, make, offers, open_stored, record, recorded, resume, resume_after, saved,
+  standing,
+}
 import ../rules/jaw { Post }
-import ../player { choose, make, open_stored, recorded, resume, standing, treat }
+import ../samples
 
 with test_tabs
 
-// Calls the dentist, and returns all that his buttons say.
-fn offers(tab: BrowserTab) -> List<Text> {
-  tab.click("See the dentist")
-  titles = tab.texts(css(".surgery strong"))
-  prices = tab.texts(css(".surgery .stakes"))
-  effects = tab.texts(css(".surgery .choice small"))
-  List.filled_by(titles.size, i => "{titles[i]}, {prices[i]}: {effects[i]}")
-}
-
 test "the dentist is on call after a verdict, and at no other time" {
   (turn, is_on_call) = each((0, false), (1, false), (2, true), (4, false), (5, true))
-  tab = resume_after(old_saves.minutes, turn)
+  tab = resume_after(samples.minutes, turn)
   expect tab.is_visible("See the dentist") == is_on_call and tab.count(css(".scene .dentist")) == 1
 }
 
 test "an X-ray finds a buried disaster, which stays buried" {
-  tab = resume_after(old_saves.cover_up, 21)
+  tab = resume_after(samples.cover_up, 21)
   expect offers(tab)[0]
     == "X-ray week 4, −3 Majesty: You alone learn the truth about the Octopus Audit. Rules out capping Enamel, which would undo the proof for week 4."
   expect recorded(tab)[3] == "Triumph" and not tab.screen().contains("Auditor Returns With Squid")
@@ -46,9 +40,9 @@ test "an X-ray finds a buried disaster, which stays buried" {
 }
 
 test "an X-ray clears a real triumph" {
-  tab = resume_after(old_saves.minutes, 5)
+  tab = resume_after(samples.minutes, 5)
   expect standing(tab)[1] == "62" and tab.has_text(css(".threats"), "Week 2’s")
-  treat(tab, "X-ray week 2")
+  choose(tab, "X-ray week 2")
   expect standing(tab)[1] == "59" and tab.count(css(".threats li")) == 0
   expect tab.texts(css(".xray p")) == ["Week 2 was a real triumph"]
     and recorded(tab)[1] == "Triumph"
@@ -61,13 +55,9 @@ fn hiding_lessons(reign: Reign) -> List<Int> {
   Post.all.flat_map(post => reign.jaw.row(post)).map(it => reign.chronicle.sightings(it, :hiding))
 }
 
-fn saved_reign(tab: BrowserTab) -> Reign {
-  old_saves.decoded(tab.stored(:local, "reign") else panic("nothing is saved")).reign()
-}
-
 test "a flossing destroys the copies so far, and teaches one row to hide bad news" {
-  tab = resume_after(old_saves.cover_up, 18)
-  before = saved_reign(tab)
+  tab = resume_after(samples.cover_up, 18)
+  before = saved(tab).reign()
   expect standing(tab)[..2] == ["6", "70"]
   expect offers(tab).has(
     "Floss Enamel, −1 Majesty: Destroys their copies from weeks 3 to 5. Tempts 3 witnesses to hide bad news."
@@ -78,7 +68,7 @@ test "a flossing destroys the copies so far, and teaches one row to hide bad new
   expect standing(tab)[1] == "69" and tab.is_visible("Enamel is flossed")
   expect tab.is_visible("Before 4 witnesses") and tab.count(css(".member.lit")) == 4
   expect tab.count(css(".converts")) == 0 and tab.count(css(".patter")) == 1
-  for seat, lessons in hiding_lessons(saved_reign(tab)) {
+  for seat, lessons in hiding_lessons(saved(tab).reign()) {
     expect lessons == hiding_lessons(before)[seat] + Int(4 <= seat < 8)
   }
 
@@ -86,10 +76,8 @@ test "a flossing destroys the copies so far, and teaches one row to hide bad new
   make(tab, :order(:timid, :food))
   make(tab, :blame(:defense, :spit))
   expect standing(tab)[..2] == ["6", "61"]
-  tab.click("Cabinet record")
-  expect tab.count(css("td", showing: "Enamel’s minutes")) == 1
-  expect tab.has_text(css("tbody tr:first-child"), "Enamel’s minutes")
-  tab.press("escape")
+  has_minutes = record(tab).map(row => row.evidence.contains("Enamel’s minutes"))
+  expect has_minutes[0] and not has_minutes[1..].has(true)
   expect offers(tab).all(it => it.ends_with("You’ve had this week’s treatment."))
   expect tab.count(css(".choice:enabled")) == 0
 
@@ -102,9 +90,9 @@ fn has_seal(tab: BrowserTab, name: Str) -> Bool {
 }
 
 test "a signed copy that's been flossed neither protects its keeper nor gets out" {
-  tab = resume_after(old_saves.inquiry, 62)
+  tab = resume_after(samples.inquiry, 62)
   expect standing(tab)[..2] == ["17", "33"]
-  treat(tab, "Floss Tartar")
+  choose(tab, "Floss Tartar")
   expect standing(tab)[1] == "32"
   make(tab, :carry_on)
   expect tab.has_text(css(".story"), "Week 15 was no triumph.")
@@ -114,12 +102,11 @@ test "a signed copy that's been flossed neither protects its keeper nor gets out
   expect tab.count(css(".choice:first-child b")) == 0
   choose(tab, "Spit Tartar out")
   expect tab.is_visible("Tartar is spat out") and standing(tab)[1] == "32"
-  tab.click("Cabinet record")
-  expect tab.count(css("td", showing: "Tartar’s")) == 0
+  expect not record(tab).any(row => row.evidence.contains("Tartar’s"))
 }
 
 test "an original order survives a flossing, and still protects its handler" {
-  tab = resume_after(old_saves.inquiry, 62)
+  tab = resume_after(samples.inquiry, 62)
   expect offers(tab)
     .any(it => it.starts_with("Floss Snaggle") and it.contains("An original still protects them"))
   choose(tab, "Floss Snaggle")
@@ -130,7 +117,7 @@ test "an original order survives a flossing, and still protects its handler" {
 }
 
 test "a flossing's button names those who'll start to hide bad news, and they do" {
-  tab = resume_after(old_saves.minutes, 11)
+  tab = resume_after(samples.minutes, 11)
   expect offers(tab)[2]
     == "Floss Socket, −1 Majesty: Destroys their copies from weeks 3 and 4. Wisdom will start to hide bad news."
   choose(tab, "Floss Socket")
@@ -139,7 +126,7 @@ test "a flossing's button names those who'll start to hide bad news, and they do
 }
 
 test "a cap costs a crown, and takes a former minister's papers out of the evidence" {
-  tab = resume_after(old_saves.cover_up, 21)
+  tab = resume_after(samples.cover_up, 21)
   expect tab.count(css(".cap")) == 0
   expect offers(tab).filter(it => it.starts_with("Cap")) == [
     "Cap Enamel, −1 gold crown: Their papers from weeks 3 to 6 stop being evidence, for good. Nobody learns anything. Undoes the proof for week 4.",
@@ -154,9 +141,8 @@ test "a cap costs a crown, and takes a former minister's papers out of the evide
 
   tab.click("On to week 7")
   wait(500ms)
-  tab.click("Cabinet record")
-  expect tab.texts(css("tbody tr:nth-child(3) > *"))[4..] == ["Cover-up", "the King’s own boast"]
-  tab.press("escape")
+  row = record(tab)[2]
+  expect (row.outcome, row.evidence) == ("Cover-up", "the King’s own boast")
   expect tab.texts(css(".stakes")).last() == "−27 Majesty"
   make(tab, :take_blame)
   expect standing(tab)[..2] == ["7", "35"]
@@ -164,7 +150,7 @@ test "a cap costs a crown, and takes a former minister's papers out of the evide
 }
 
 test "a king who's too poor is told why, and no treatment takes his last Majesty" {
-  tab = resume_after(old_saves.inquiry, 60)
+  tab = resume_after(samples.inquiry, 60)
   make(tab, :order(:bold, :food))
   choose(tab, "Spit Lockjaw out")
   expect standing(tab)[1..3] == ["4", "0"]
@@ -180,11 +166,11 @@ test "a king who's too poor is told why, and no treatment takes his last Majesty
 }
 
 test "a king with 4 Majesty can floss, and so get rid of a minister who had it in writing" {
-  tab = resume_after(old_saves.inquiry, 60)
+  tab = resume_after(samples.inquiry, 60)
   make(tab, :order(:bold, :food))
   choose(tab, "Spit Lockjaw out")
   expect standing(tab)[1] == "4"
-  treat(tab, "Floss Tartar")
+  choose(tab, "Floss Tartar")
   expect standing(tab)[1] == "3"
 
   make(tab, :carry_on)
@@ -194,7 +180,7 @@ test "a king with 4 Majesty can floss, and so get rid of a minister who had it i
 }
 
 test "a king with 1 Majesty can't floss anyone, and is told why" {
-  tab = resume_after(old_saves.inquiry, 61)
+  tab = resume_after(samples.inquiry, 61)
   make(tab, :give_credit(:defense))
   make(tab, :carry_on)
   make(tab, :blame(:food, :spit))
@@ -209,9 +195,9 @@ test "a king with 1 Majesty can't floss anyone, and is told why" {
 test "the dentist, his buttons and what follows from them fit a phone" {
   set_time_limit(120s)
   (stored, turn, title) = each(
-    (old_saves.cover_up, 21, "X-ray week 4"),
-    (old_saves.cover_up, 21, "Cap Enamel"),
-    (old_saves.inquiry, 62, "Floss Bracewell"),
+    (samples.cover_up, 21, "X-ray week 4"),
+    (samples.cover_up, 21, "Cap Enamel"),
+    (samples.inquiry, 62, "Floss Bracewell"),
   )
   tab = resume_after(stored, turn)
   tab.resize(360, 740)
@@ -252,7 +238,7 @@ test "a treatment says that it rules out the cap that would save the king, and c
 }
 
 test "treatments rule out a cap before the week's crisis too, and name only next week's proof" {
-  tab = resume_after(old_saves.old_floss, 58)
+  tab = resume_after(samples.old_floss, 58)
   expect standing(tab)[..3] == ["13", "18", "1"]
   expect tab.texts(css(".desk .primary")) == ["On to this week’s crisis"]
   others = offers(tab).filter(it => it.starts_with("X-ray week 12") or it.starts_with("Floss"))
@@ -279,7 +265,7 @@ test "when either of two caps would undo the proof, both are named, and neither 
 }
 
 test "no treatment rules out a cap when there's none to have" {
-  tab = resume_after(old_saves.minutes, 73)
+  tab = resume_after(samples.minutes, 73)
   expect not offers(tab).any(it => it.contains("Rules out"))
   expect tab.count(css(".surgery .choice:enabled")) > 0
 }
@@ -301,7 +287,7 @@ test "a cap says when the papers could never be evidence, and can still be had" 
 }
 
 test "so does a flossing, but not of papers about a real triumph that's still doubtful" {
-  listed = offers(resume_after(old_saves.signed_copy, 42))
+  listed = offers(resume_after(samples.signed_copy, 42))
   (title, is_harmless) =
     each(("Floss Twinge", true), ("Floss Fang", false), ("Floss Fillingham", false))
   expect listed.filter(it => it.starts_with(title)).map(it => it.contains(harmless))
@@ -315,11 +301,10 @@ test "a remark comes before a warning, and only the warning is marked as fatal" 
   tab = open_stored(tonsil_at_large)
   expect standing(tab)[..2] == ["5", "68"]
   warning = "Rules out capping Tonsil, which would undo the proof for week 3."
-  listed = offers(tab)
-  place = listed.find_where(it => it.starts_with("Floss Gingiva")) else panic("it isn't offered")
-  expect listed[place]
-    == "Floss Gingiva, −1 Majesty: Destroys their copies from week 4. Tempts 3 witnesses to hide bad news. {harmless} {warning}"
-  expect tab.texts(css(".surgery .choice:nth-of-type({place + 1}) .fatal")) == [warning]
+  expect offers(tab).has(
+    "Floss Gingiva, −1 Majesty: Destroys their copies from week 4. Tempts 3 witnesses to hide bad news. {harmless} {warning}"
+  )
+  expect tab.texts(css("{button(tab, :floss(:food))} .fatal")) == [warning]
 }
 
 // The king has 3 Majesty and a doubtful triumph, and nobody has any papers.
@@ -338,8 +323,8 @@ test "each treatment that can't be had gives its own reason" {
 }
 
 test "a cap with two obstacles gives the lack of a crown" {
-  tab = resume_after(old_saves.minutes, 73)
-  treat(tab, "X-ray week 18")
+  tab = resume_after(samples.minutes, 73)
+  choose(tab, "X-ray week 18")
   listed = offers(tab)
   treated = listed.filter(it => it.ends_with(": You’ve had this week’s treatment."))
   expect treated.map(it => "{it.cut(' ').0}").join(" ")

@@ -1,7 +1,7 @@
-import test_tabs { BrowserTab, css, open_tab }
-import ../old_saves
-import ../player { aim, choose, make, resume, resume_where, standing }
+import test_tabs { css, open_tab }
+import ../player { aim, choose, make, resume, resume_after, resume_where, standing }
 import ../rules/jaw { Post }
+import ../samples
 
 with test_tabs
 
@@ -106,13 +106,8 @@ test "witnesses who have learned a lesson already aren't counted as tempted" {
   expect tab.texts(css(".choice:last-child small")) == ["Tempts 1 witness to keep copies."]
 }
 
-fn resume_inquiry_after(turn: Int) -> BrowserTab {
-  save = old_saves.decoded(old_saves.inquiry)
-  resume(save.seed, save.moves[..turn])
-}
-
 test "when every choice on the screen is fatal, the minister who could save the king is named" {
-  tab = resume_inquiry_after(63)
+  tab = resume_after(samples.inquiry, 63)
   tab.click("Snaggle, Tides")
   expect standing(tab)[..2] == ["18", "33"]
   expect tab.count(css(".choice")) == 2 and tab.count(css(".fatal")) == 2
@@ -124,7 +119,7 @@ test "when every choice on the screen is fatal, the minister who could save the 
 }
 
 test "no way out is offered to a king whom nothing can save" {
-  tab = resume_inquiry_after(68)
+  tab = resume_after(samples.inquiry, 68)
   aim(tab, :blame(each(Post.all), :spit))
   expect standing(tab)[..2] == ["19", "14"] and tab.texts(css(".way-out")) == []
 }
@@ -158,7 +153,7 @@ test "the way out names each minister whose own buttons have a choice that isn't
 }
 
 test "the seals keep clear of the ministers' faces, and of each other" {
-  tab = resume_inquiry_after(63)
+  tab = resume_after(samples.inquiry, 63)
   tab.resize(each(360, 1280), 800)
   seals = tab.bounding_boxes(css(".seal"))
   faces = tab.bounding_boxes(css(".picker .eyes"))
@@ -170,7 +165,7 @@ test "the seals keep clear of the ministers' faces, and of each other" {
 }
 
 test "a verdict that takes the last Majesty blames the papers, if the last front page will" {
-  tab = old_saves.resume_after(old_saves.signed_copy, 62)
+  tab = resume_after(samples.signed_copy, 62)
   expect standing(tab)[..2] == ["19", "25"]
   tab.click(css(".picker label", showing: "Twinge"))
   expect tab.texts(css(".choice:first-child > *")) == [
@@ -187,7 +182,7 @@ test "a verdict that takes the last Majesty blames the papers, if the last front
 }
 
 test "it blames the inquiry, if that proves an older disaster than the papers do" {
-  tab = old_saves.resume_after(old_saves.old_floss, 56)
+  tab = resume_after(samples.old_floss, 56)
   choose(tab, "Confess to week 11")
   tab.click(css(".picker label", showing: "Molar"))
   choose(tab, "Spit Molar out")

@@ -1,7 +1,7 @@
 import test_tabs { css }
-import ../old_saves
-import ../player { make, resume, resume_where }
+import ../player { make, resume, resume_after, resume_where }
 import ../rules/reign { Move }
+import ../samples
 
 with test_tabs
 
@@ -48,7 +48,7 @@ fn copied(reign: Reign, outcome: acts.Outcome) -> List<Act> {
 }
 
 test "a veteran's dossier has every order that he holds, whether he handled it or copied it" {
-  tab = old_saves.resume_before_inquiry()
+  tab = resume_after(samples.inquiry, 68)
   tab.click("Lord Tartar")
   expect tab.has_text(css(".subject"), "Has 4 medals.")
   expect tab.texts(css(".schooling .adopted b"))
@@ -94,7 +94,7 @@ test "a minister who was spat out doesn't think the world of the king" {
 
 // Enamel is flossed in week 6, copies that week's order, is spat out, and is capped in week 7.
 fn flossed_and_capped() -> List<Move> {
-  old_saves.decoded(old_saves.cover_up).moves[..18] + [
+  samples.decoded(samples.cover_up).moves[..18] + [
     :floss(:defense),
     :carry_on,
     :order(:timid, :food),

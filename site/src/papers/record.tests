@@ -1,7 +1,7 @@
 import test_tabs { css }
-import ../old_saves
-import ../player { open_stored }
+import ../player { open_stored, rows }
 import ../rules/playing
+import ../samples
 
 test "the record calls a buried disaster a triumph until it's found or the king falls" (seed: u32) {
   set_time_limit(120s)
@@ -53,12 +53,13 @@ fn weeks_down(latest: Int, earliest: Int) -> List<Text> {
 }
 
 test "a long record has pages, and can be turned to start with the oldest" with test_tabs {
-  tab = open_stored(old_saves.signed_copy)
+  tab = open_stored(samples.signed_copy)
   tab.click("Cabinet record")
-  weeks = css("tbody tr > :nth-child(2)")
-  expect tab.has_text(css("dialog"), "1–25 of 30") and tab.texts(weeks) == weeks_down(30, 6)
+  expect tab.has_text(css("dialog"), "1–25 of 30")
+    and rows(tab).map(row => row.week) == weeks_down(30, 6)
   tab.click("Next page")
-  expect tab.texts(weeks) == weeks_down(5, 1)
+  expect rows(tab).map(row => row.week) == weeks_down(5, 1)
   tab.click(css("th button", text: "Week"))
-  expect tab.texts(css("tbody tr > *"))[..2] == ["Cuttlefish Spy Ring", "1"]
+  first = rows(tab)[0]
+  expect (first.week, first.crisis) == ("1", "Cuttlefish Spy Ring")
 }

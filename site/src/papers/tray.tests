@@ -1,8 +1,8 @@
-import test_tabs { BrowserTab, css, open_tab }
-import ../old_saves
-import ../player { open_stored, resume, resume_where, treat }
+import test_tabs { css, open_tab }
+import ../player { Row, choose, open_stored, record, recorded, resume, resume_after, resume_where }
 import ../rules/forecast { forecast }
 import ../rules/jaw { Post }
+import ../samples
 import ../words/cast
 
 with test_tabs
@@ -12,11 +12,11 @@ test "the record lists each order, newest first" {
     :order(:bold, :surface), :blame(:surface, :spit), :carry_on, :order(:timid, :tides),
   ])
   expect tab.has_text(css(".office"), "No evidence of a disaster has got out.")
-  tab.click("Cabinet record")
-  expect tab.texts(css("tbody tr > *")) == [
-    "School Dinner Mix-Up", "2", "Bicuspid", "Written", "Triumph", "",
-    "Surfer Misunderstanding", "1", "Fluoride", "Spoken", "Disaster", "",
-  ]
+  expect record(tab).map(it => (it.crisis, it.week, it.handler, it.order, it.outcome, it.evidence))
+    == [
+      ("School Dinner Mix-Up", "2", "Bicuspid", "Written", "Triumph", ""),
+      ("Surfer Misunderstanding", "1", "Fluoride", "Spoken", "Disaster", ""),
+    ]
 }
 
 test "an empty record says so" {
@@ -28,28 +28,22 @@ test "an empty record says so" {
 test "the record doesn't give away a buried disaster" {
   (tab, _) =
     resume_where(it => it.matter().outcome == :buried and it.exhibits(it.matter()).size > 0)
-  tab.click("Cabinet record")
-  expect tab.texts(css("tbody tr > *"))[4..6] == ["Triumph", ""]
+  newest = record(tab)[0]
+  expect (newest.outcome, newest.evidence) == ("Triumph", "")
 }
 
-// Returns the week, the outcome and the evidence in a row of the record, counting from 1.
-fn recorded_row(tab: BrowserTab, row: Int) -> List<Text> {
-  tab.click("Cabinet record")
-  cells = tab.texts(css("tbody tr:nth-child({row}) > *"))
-  tab.press("escape")
-  [cells[1], cells[4], cells[5]]
-}
+fn finding(row: Row) -> List<Text> { [row.week, row.outcome, row.evidence] }
 
 test "the record lists the evidence of a buried disaster once the king has found it" {
-  tab = old_saves.resume_after(old_saves.cover_up, 21)
-  expect recorded_row(tab, 3) == ["4", "Triumph", ""]
-  treat(tab, "X-ray week 4")
-  expect recorded_row(tab, 3) == ["4", "Buried", "the King’s own boast, Enamel’s minutes"]
+  tab = resume_after(samples.cover_up, 21)
+  expect finding(record(tab)[2]) == ["4", "Triumph", ""]
+  choose(tab, "X-ray week 4")
+  expect finding(record(tab)[2]) == ["4", "Buried", "the King’s own boast, Enamel’s minutes"]
 }
 
 test "it lists that of any buried disaster once he has fallen, though it proves nothing" {
-  tab = open_stored(old_saves.signed_copy)
-  expect recorded_row(tab, 2)
+  tab = open_stored(samples.signed_copy)
+  expect finding(record(tab)[1])
     == ["29", "Buried", "the King’s own boast, Enamel’s copy of the signed order"]
   expect tab.has_text(css(".story"), "he ordered in week 20")
 }
@@ -64,8 +58,8 @@ test "the first minister to leave with minutes half proves each disaster that th
   leaver = reign.jaw.shed[reign.jaw.shed.size - 1]
   count = reign.acts.count(act => act.is_known_disaster() and act.copiers.has(leaver))
   expect tab.has_text(css(".office"), "against you. {count} disaster")
-  tab.click("Cabinet record")
-  expect tab.count(css("td", text: "{cast.surname(reign.seed(), leaver)}’s minutes")) == count
+  minutes = "{cast.surname(reign.seed(), leaver)}’s minutes"
+  expect record(tab).count(row => row.evidence == minutes) == count
 }
 
 fn fatal_posts(reign: Reign) -> List<Post> {
@@ -83,7 +77,7 @@ test "the case file names just the ministers whom it would be fatal to spit out"
 }
 
 test "late in a reign, the case file and the record have every cover-up that has come out" {
-  tab = old_saves.resume_before_inquiry()
+  tab = resume_after(samples.inquiry, 68)
 
   // He boasted of weeks 9, 10 and 13, and Plaque left with the minutes of week 12.
   expect tab.texts(css(".alarming p")) == [
@@ -91,8 +85,7 @@ test "late in a reign, the case file and the record have every cover-up that has
   ]
 
   // Weeks 17 and 18 are still buried.
-  tab.click("Cabinet record")
-  initials = tab.texts(css("[data-outcome]")).reversed().map(outcome => "{outcome[..1]}")
+  initials = recorded(tab).map(outcome => "{outcome[..1]}")
   expect initials.join("") == "TTDTDTCDCCTCCCCCTT"
 }
 

@@ -14,8 +14,7 @@ test "what the king is told to expect of a verdict is what really happens" (seed
       expected = forecast(reign.as_told(), move) else panic("a verdict has no forecast")
       expect forecast(reign, move) == expected
 
-      var after = copy reign
-      expect after.play(move)
+      after = playing.played(reign, [move])
       expect reign.majesty + expected.gain == after.majesty
         and (expected.warning is not none) == after.is_over()
       expect expected.warning == after.ending().map(it => Warning.fall(it))

@@ -1,3 +1,5 @@
+import ./playing { played }
+
 fn first(post: Post) -> Tooth { Tooth { post, number: 0 } }
 
 // A reign in its first week, in which Food has just carried out a bold order.
@@ -5,13 +7,6 @@ fn after_act(outcome: Outcome, is_written: Bool = false, copiers: List<Tooth> = 
   act = Act { week: 1, approach: :bold, handler: first(:food), is_written, copiers, outcome }
   stage: Stage = if outcome == :disaster { :blame } else { :credit }
   Reign { chronicle: Chronicle(0), acts: [act], stage }
-}
-
-fn played(take start: Reign, moves: [Move]) -> Reign {
-  var reign = start
-  for move in moves { expect reign.play(move) }
-
-  reign
 }
 
 test "the king gets all of the credit that he takes, and half of what he gives" {

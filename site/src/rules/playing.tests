@@ -3,6 +3,15 @@ import random
 import ./acts { Approach }
 import ./jaw { Post }
 import ./reign { Disposal, Move, Reign }
+import ./save { Save }
+
+// Returns where some moves lead, and fails the test if one of them is refused.
+pub fn played(reign: Reign, moves: [Move]) -> Reign {
+  var next = copy reign
+  for move in moves { expect next.play(move) }
+
+  next
+}
 
 // Only a save can have a flossing at the old price, so those are left out unless they're asked for.
 pub fn allowed_moves(reign: Reign, has_old_floss: Bool = false) -> List<Move> {
@@ -63,8 +72,7 @@ pub fn careful_moves(
 }
 
 fn prospects(reign: Reign, move: Move) -> Int {
-  var after = copy reign
-  _ = after.play(move)
+  after = played(reign, [move])
   if after.is_over() { return -100 }
   if after.stage == :blame { after.majesty - after.scandal() } else { after.majesty }
 }
@@ -78,4 +86,35 @@ pub fn careful_positions(seed: u32) -> List<Reign> {
   }
 
   all
+}
+
+// Returns the first wanted position that a king reaches by playing at random.
+pub fn first_where(is_wanted: fn(Reign) -> Bool) -> Save {
+  for seed in 0..500 {
+    whole = Save { seed: u32(seed), moves: random_moves(u32(seed)) }
+    if stops(whole, is_wanted).first() is some(save) { return save }
+  }
+
+  panic("no reign reached that position")
+}
+
+// Returns any wanted position that a careful king reaches, who sees his dentist.
+pub fn drawn_where(draw: u32, is_wanted: fn(Reign) -> Bool) -> Save {
+  var rng = random.new(draw)
+  loop {
+    seed = u32(rng.below(Int(u32.max_value())))
+    whole = Save { seed, moves: careful_moves(seed, sees_dentist: true) }
+    if rng.choice(stops(whole, is_wanted)) is some(save) { return save }
+  }
+}
+
+// Returns the save as it was after each move that led to a wanted position.
+fn stops(whole: Save, is_wanted: fn(Reign) -> Bool) -> List<Save> {
+  var reign = Reign(whole.seed), found = List<Save>()
+  for turn, move in whole.moves {
+    expect reign.play(move)
+    if is_wanted(reign) { found.push(Save { ..whole, moves: whole.moves[..=turn] }) }
+  }
+
+  found
 }

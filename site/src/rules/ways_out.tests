@@ -3,10 +3,8 @@ import ./playing
 test "the ways out that the king is told of are the ones that he really has" (seed: u32) {
   set_time_limit(120s)
   for reign in playing.careful_positions(seed).filter(it => it.stage == :blame) {
-    survived = playing.allowed_moves(reign).filter(move => {
-      var after = copy reign
-      after.play(move) and not after.is_over()
-    })
+    survived =
+      playing.allowed_moves(reign).filter(move => not playing.played(reign, [move]).is_over())
 
     posts =
       Post.all.filter(post => survived.any(move => move is :blame(blamed, _) and blamed == post))

@@ -1,7 +1,7 @@
-import ../old_saves
 import ../rules/jaw { Post }
 import ../rules/playing
 import ../rules/save { Save }
+import ../samples
 
 test "everyone who held office writes one book, and no two share a title" (seed: u32) {
   set_time_limit(120s)
@@ -25,10 +25,10 @@ test "a memoir tells what happened to its author" {
   expect education(reign, Tooth { post: :tides, number: 1 }).starts_with("I took no precautions.")
 }
 
-fn ended(stored: Str) -> Reign { old_saves.decoded(stored).reign() }
+fn ended(stored: Str) -> Reign { samples.decoded(stored).reign() }
 
 test "each former minister says how they went, and over what" {
-  reign = ended(old_saves.inquiry)
+  reign = ended(samples.inquiry)
   expect reign.jaw.shed[3..6].map(author => fall(reign, author)) == [
     "In week 10 I was swallowed over the Surfer Misunderstanding.",
     "In week 12 I was dipped in gold over the School Dinner Mix-Up.",
@@ -38,12 +38,12 @@ test "each former minister says how they went, and over what" {
 
 test "the king owns up to the cover-ups that came out, and to no others" {
   // Three disasters were reported, eight came out later, and two are still buried.
-  expect royal_memoir(ended(old_saves.inquiry)).paragraphs[0]
+  expect royal_memoir(ended(samples.inquiry)).paragraphs[0]
     == "I reigned for 19 weeks. In that time I achieved 7 triumphs, while 11 disasters occurred."
 }
 
 test "the king forgets the disaster that was proved, which needn't be the one in the news" {
-  expect royal_memoir(ended(old_saves.signed_copy)).paragraphs[2]
+  expect royal_memoir(ended(samples.signed_copy)).paragraphs[2]
     .starts_with("I have no recollection of the Pufferfish Overrun.")
 }
 
