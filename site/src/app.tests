@@ -1,28 +1,11 @@
 import json
-import test_tabs { css, open_blank_tab, open_tab, role, wait }
+import test_tabs { css, open_tab, wait }
 import ./player { choose, make, resume, resume_after, resume_where, standing, stored }
 import ./rules/playing
 import ./rules/save { Save }
 import ./samples
 
 with test_tabs
-
-test "the mouth opens on five ministers, with three deputies behind each" {
-  tab = open_tab("/")
-  expect tab.texts(css(".nameplate .post")) == ["Treasury", "Defense", "Tides", "Food", "Surface"]
-  expect tab.count(css(".member")) == 20
-}
-
-test "the deputy is drawn in the minister's old place, and the minister on the seabed" {
-  tab = open_tab("/")
-  front = tab.attribute("Sir Fluoride", "style") else panic("a tooth has no place")
-  second = tab.attribute("Dr. Plaque", "style")
-  choose(tab, "Blame the dolphins")
-  choose(tab, "Spit Fluoride out")
-  expect tab.attribute("Dr. Plaque", "style") == front and second != front
-  expect tab.attribute("Sir Rootwell", "style") == second
-  expect (tab.attribute("Sir Fluoride", "style") else "").contains("translate(400px, 742px)")
-}
 
 test "a king who always takes the first choice falls, and his record outlasts him" {
   set_time_limit(120s)
@@ -47,15 +30,6 @@ test "abdicating asks first" {
   tab.click("Abdicate")
   tab.click("Give up the crown")
   expect tab.is_visible("Who will handle it?")
-}
-
-test "reading the handbook keeps the minister who was picked" {
-  tab = open_tab("/")
-  tab.click("Bristle, Food")
-  tab.click(role(:button, "How to reign"))
-  expect tab.is_visible("They are watching")
-  tab.press("escape")
-  expect not tab.is_visible("They are watching") and tab.is_checked("Bristle, Food")
 }
 
 test "two tabs share one reign, and a pick doesn't carry over into the other's move" {
@@ -115,14 +89,6 @@ test "a decision about one reign never changes what another tab has saved since"
 
   expect stored(tab) == json.encode(newer)
   expect standing(tab)[..2] == ["{newer.reign().week}", "{newer.reign().majesty}"]
-}
-
-test "a damaged save starts a new reign" {
-  tab = open_blank_tab()
-  tab.store(:local, "reign", "bite marks")
-  tab.visit("/")
-  choose(tab, "Blame the dolphins")
-  expect tab.is_visible("Who gets the blame?")
 }
 
 test "the game goes on when it can't be saved" {

@@ -51,6 +51,12 @@ test "a save that's cut short starts the first reign, and says so until the firs
   expect tab.is_visible("Dolphins Have Better Lawyers") and notices(tab) == []
 }
 
+test "a damaged save starts a new reign" {
+  tab = open_stored("bite marks")
+  choose(tab, "Blame the dolphins")
+  expect tab.is_visible("Who gets the blame?")
+}
+
 test "an unreadable save is put by when the first move replaces it, and not before" {
   tab = open_stored("bite marks")
   expect tab.stored(:local, "reign.unread") is none

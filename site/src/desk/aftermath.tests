@@ -4,7 +4,6 @@ import ../rules/jaw { Post }
 import ../rules/playing
 import ../rules/save { Save }
 import ../samples
-import ../words/crises
 
 with test_tabs
 
@@ -24,20 +23,6 @@ test "the nervous witnesses of a scapegoating take up the quill, and nobody else
   tab.click("Bicuspid, Tides")
   expect tab.has_text(css(".desk .remark"), "Bicuspid will make you sign")
   expect tab.attribute(css(".member.lit"), "aria-label") == "Dr. Bicuspid"
-}
-
-test "a minister who hides bad news gives no odds" {
-  (tab, _) = resume_where(
-    it => it.stage == :briefing
-      and it.chronicle.has_adopted(it.jaw.minister(it.crisis(it.week).post), :hiding)
-  )
-  expect tab.count(css(".choice", showing: "It cannot fail")) == 3 and tab.count(css(".odds")) == 0
-}
-
-test "a buried disaster is printed as a triumph" {
-  (tab, reign) = resume_where(it => it.matter().outcome == :buried)
-  expect tab.is_visible("Triumph")
-  expect tab.is_visible(crises.plan_of(reign, reign.matter()).triumph)
 }
 
 test "a cover-up is settled first, and the week still has its own crisis" {

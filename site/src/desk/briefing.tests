@@ -51,6 +51,14 @@ test "a briefing names those who will copy the order" {
     == ["Tartar will act on your word alone. Copies go to Bicuspid."]
 }
 
+test "a minister who hides bad news gives no odds" {
+  (tab, _) = resume_where(
+    it => it.stage == :briefing
+      and it.chronicle.has_adopted(it.jaw.minister(it.crisis(it.week).post), :hiding)
+  )
+  expect tab.count(css(".choice", showing: "It cannot fail")) == 3 and tab.count(css(".odds")) == 0
+}
+
 // Returns each of the eight sets of precautions in turn.
 fn each_set_of_precautions() -> List<Precaution> { Precaution.all.filter(_ => each(false, true)) }
 
