@@ -10,7 +10,10 @@ test "the accuser's book lies open, and any other can be taken down" {
   expect tab.texts(css(".byline")) == [cast.full_name(reign.seed(), reign.accusers()[0])]
   tab.click("Read the memoirs")
   tab.click("Let Down by My Teeth, by The Former King")
-  expect tab.has_text(css(".leaf"), "I reigned for {reign.week} weeks.")
+
+  // Chromium drops the space after the floating capital, so that's read apart from the rest.
+  opening = tab.texts(css(".leaf p"))[0]
+  expect opening[..1] == "I" and opening[1..].trim().starts_with("reigned for {reign.week} weeks.")
 }
 
 test "an accuser's book names the disaster on the last front page, its week and their paper" {
