@@ -8,7 +8,8 @@ import ../words/crises
 import ../words/lessons
 import ../words/narration { one_of }
 import ./controls { Choice, Fatal, Speech }
-import ./surgery { Surgery, Treatment }
+import ./surgery { Surgery }
+import ./treatment_result { TreatmentResult }
 
 const most_speakers = 3
 
@@ -40,7 +41,7 @@ pub view Aftermath(reign: Reign) {
     if event.deed.is_dismissal { " {cast.full_name(reign.seed(), heir)} moves forward." }
   </p>
   if event.deed.is_treatment() {
-    <Treatment reign={reign} event={event} precedents={precedents}/>
+    <TreatmentResult reign={reign} event={event} precedents={precedents}/>
   }
   if was_present and not responses.is_empty() {
     <Speech

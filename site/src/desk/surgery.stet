@@ -1,5 +1,5 @@
-// The dentist's treatments, each with its price, and what he says about them.
-import ../rules/chronicle { Event }
+// The dentist's treatments, each with its price.
+import ../rules/acts { Act }
 import ../rules/forecast { forecast }
 import ../rules/jaw { Tooth }
 import ../rules/reign { Move, Reign, floss_fee, xray_fee }
@@ -13,6 +13,18 @@ import ../words/narration { one_of }
 import ../words/patter
 import ./controls { Choice, Fatal, Patter }
 
+type Price = majesty(Int) | crown
+
+// A treatment with nothing to work on still has a button, with a `label` and an `excuse`.
+table Treatment | price: Price        | label: Str              | excuse: Str {
+  xray          | :majesty(xray_fee)  | "X-ray a triumph"       | "No triumph is doubtful."
+  floss         | :majesty(floss_fee) | "Floss a minister"      | "No minister has any copies."
+  cap           | :crown              | "Cap a former minister" | "Nobody has papers at large."
+}
+
+// A treatment of one triumph or one tooth. It takes the papers of its `keeper`, if it has one.
+data Offer { key move: Move, title: Text, effect: Text, keeper: Tooth? = none }
+
 pub view Surgery(reign: Reign) {
   var is_open = false
 
@@ -22,148 +34,95 @@ pub view Surgery(reign: Reign) {
   if @is_open {
     <div class="surgery">
       <Patter treatment={none} words={one_of(patter.greetings, reign.week)}/>
-      <Xrays reign={reign}/>
-      <Flossings reign={reign}/>
-      <Caps reign={reign}/>
+      for treatment in Treatment.all { <Offers reign={reign} treatment={treatment}/> }
     </div>
   }
 }
 
-view Xrays(reign: Reign) {
-  doubts = reign.acts.filter(act => reign.is_doubtful(act))
-  price = "−{xray_fee} Majesty"
-  obstacle = refusal(reign, xray_fee)
+view Offers(reign: Reign, treatment: Treatment) {
+  listed = offers_of(reign, treatment)
+  figure = price_tag(treatment.price)
+  refusal = obstacle(reign, treatment.price)
 
-  for act in doubts key act.week {
-    <Offer
-      reign={reign}
-      move={:xray(act.week)}
-      title="X-ray week {act.week}"
-      price={price}
-      obstacle={obstacle}
-    >
-      "You alone learn the truth about {crises.affair(reign, act)}."
-    </Offer>
+  for offer in listed {
+    <Choice move={offer.move} title={offer.title} figure={figure}>
+      if refusal is some(reason) { {reason} } else { <Consequences reign={reign} offer={offer}/> }
+    </Choice>
   }
-  if doubts.is_empty() {
-    <Choice move={none} title="X-ray a triumph" figure={price}>
-      {obstacle else "No triumph is doubtful."}
+  if listed.is_empty() {
+    <Choice move={none} title={treatment.label} figure={figure}>
+      {refusal else treatment.excuse}
     </Choice>
   }
 }
 
-view Flossings(reign: Reign) {
-  patients = reign.jaw.cabinet().filter(minister => reign.has_copies(minister))
-  price = "−{floss_fee} Majesty"
-  obstacle = refusal(reign, floss_fee)
-
-  for patient in patients key patient.post {
-    move = Move.floss(patient.post)
-    <Offer
-      reign={reign}
-      move={move}
-      title="Floss {cast.surname(reign.seed(), patient)}"
-      price={price}
-      obstacle={obstacle}
-    >
-      "Destroys their copies from {span(reign, patient)}. "
-      if reign.acts.any(act => act.is_written and act.handler == patient) {
-        "An original still protects them for an order that they handled. "
-      }
-      if forecast(reign, move) is some(expected) { {lessons.prospect(reign, expected)} }
-      <Harmless reign={reign} keeper={patient}/>
-    </Offer>
+view Consequences(reign: Reign, offer: Offer) {
+  {offer.effect}
+  if forecast(reign, offer.move) is some(expected) {
+    " {lessons.prospect(reign, expected)}"
+    if not expected.undoes.is_empty() {
+      <b class="relief">" Undoes the proof for {evidence.weeks(expected.undoes)}."</b>
+    }
   }
-  if patients.is_empty() {
-    <Choice move={none} title="Floss a minister" figure={price}>
-      {obstacle else "No minister has any copies."}
-    </Choice>
+  if offer.keeper is some(keeper) and has_harmless_papers(reign, keeper) {
+    " None of them could ever be evidence."
+  }
+  if rescue_ruled_out(reign, offer.move) is some(rescue) {
+    names = cast.roll_call(reign.seed(), rescue.patients, last_link: "or")
+    <Fatal>" Rules out capping {names}, which would undo the proof for week {rescue.week}."</Fatal>
   }
 }
 
-view Caps(reign: Reign) {
-  patients = reign.jaw.shed.reversed().filter(tooth => reign.has_papers_at_large(tooth))
-  price = "−1 gold crown"
-  obstacle: Text? = if reign.crowns_left() == 0 {
-    "You have no gold crowns left."
-  } else {
-    refusal(reign, 0)
-  }
-
-  for patient in patients key (patient.post, patient.number) {
-    move = Move.cap(patient)
-    <Offer
-      reign={reign}
-      move={move}
-      title="Cap {cast.surname(reign.seed(), patient)}"
-      price={price}
-      obstacle={obstacle}
-    >
-      "Their papers from {span(reign, patient)} stop being evidence, for good. "
-      if forecast(reign, move) is some(expected) {
-        {lessons.prospect(reign, expected)}
-        if not expected.undoes.is_empty() {
-          <b class="relief">" Undoes the proof for {evidence.weeks(expected.undoes)}."</b>
-        }
-      }
-      <Harmless reign={reign} keeper={patient}/>
-    </Offer>
-  }
-  if patients.is_empty() {
-    <Choice move={none} title="Cap a former minister" figure={price}>
-      {obstacle else "Nobody has papers at large."}
-    </Choice>
+fn price_tag(price: Price) -> Text {
+  match price {
+    :majesty(fee) => "−{fee} Majesty"
+    :crown => "−1 gold crown"
   }
 }
 
-view Harmless(reign: Reign, keeper: Tooth) {
-  if has_harmless_papers(reign, keeper) { " None of them could ever be evidence." }
+// Returns what stops the king from having any treatment at this price. Having no crowns comes
+// first, since that won't be any better next week.
+fn obstacle(reign: Reign, price: Price) -> Text? {
+  match price {
+    :crown if reign.crowns_left() == 0 => "You have no gold crowns left."
+    _ if reign.has_seen_dentist() => "You’ve had this week’s treatment."
+    :majesty(fee) if reign.majesty <= fee => "You need more than {fee} Majesty."
+    else => none
+  }
+}
+
+fn offers_of(reign: Reign, treatment: Treatment) -> List<Offer> {
+  match treatment {
+    :xray => reign.acts.filter(act => reign.is_doubtful(act)).map(act => xray_of(reign, act))
+    :floss => reign.jaw.cabinet().filter(it => reign.has_copies(it)).map(it => floss_of(reign, it))
+    :cap => reign.jaw.shed.reversed()
+      .filter(it => reign.has_papers_at_large(it))
+      .map(it => cap_of(reign, it))
+  }
+}
+
+fn xray_of(reign: Reign, act: Act) -> Offer {
+  effect = "You alone learn the truth about {crises.affair(reign, act)}."
+  Offer { move: :xray(act.week), title: "X-ray week {act.week}", effect }
+}
+
+fn floss_of(reign: Reign, keeper: Tooth) -> Offer {
+  var effect = "Destroys their copies from {span(reign, keeper)}."
+  if reign.acts.any(act => act.is_written and act.handler == keeper) {
+    effect += " An original still protects them for an order that they handled."
+  }
+
+  title = "Floss {cast.surname(reign.seed(), keeper)}"
+  Offer { move: :floss(keeper.post), title, effect, keeper }
+}
+
+fn cap_of(reign: Reign, keeper: Tooth) -> Offer {
+  effect = "Their papers from {span(reign, keeper)} stop being evidence, for good."
+  Offer { move: :cap(keeper), title: "Cap {cast.surname(reign.seed(), keeper)}", effect, keeper }
 }
 
 // A minister copies every order once they've begun, so their papers have no gaps.
 fn span(reign: Reign, keeper: Tooth) -> Text {
   weeks = reign.acts.filter(act => act.copiers.has(keeper)).map(act => act.week)
   if weeks.size > 2 { "weeks {weeks[0]} to {weeks[weeks.size - 1]}" } else { evidence.weeks(weeks) }
-}
-
-// Returns what stops the king from having any treatment at this fee.
-fn refusal(reign: Reign, fee: Int) -> Text? {
-  if reign.has_seen_dentist() { return "You’ve had this week’s treatment." }
-  if reign.majesty <= fee { return "You need more than {fee} Majesty." }
-  none
-}
-
-view Offer(reign: Reign, move: Move, title: Str, price: Str, obstacle: Text?, children: view()) {
-  <Choice move={move} title={title} figure={price}>
-    if obstacle is some(reason) {
-      {reason}
-    } else {
-      children()
-      if rescue_ruled_out(reign, move) is some(rescue) {
-        names = cast.roll_call(reign.seed(), rescue.patients, last_link: "or")
-        <Fatal>
-          " Rules out capping {names}, which would undo the proof for week {rescue.week}."
-        </Fatal>
-      }
-    }
-  </Choice>
-}
-
-// What the dentist has to show for a treatment that he has just given.
-pub view Treatment(reign: Reign, event: Event, precedents: Int) {
-  act = reign.act(event.act_week)
-  plan = crises.plan_of(reign, act)
-
-  if event.deed == :xrayed {
-    <div class="xray" class.decayed={act.outcome == :found}>
-      if act.outcome == :found {
-        <p>"Week {act.week} was a disaster"</p>
-        <h3>{plan.disaster}</h3>
-      } else {
-        <p>"Week {act.week} was a real triumph"</p>
-        <h3>{plan.triumph}</h3>
-      }
-    </div>
-  }
-  <Patter treatment={event.deed} words={one_of(patter.lines(event.deed), precedents)}/>
 }
