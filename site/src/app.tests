@@ -7,6 +7,24 @@ import ./samples
 
 with test_tabs
 
+test "the first week goes as README.md shows it" {
+  tab = open_tab("/")
+  expect tab.is_visible("The Surfer Misunderstanding") and tab.is_checked("Fluoride, Surface")
+  choose(tab, "Blame the dolphins")
+  expect tab.is_visible("Dolphins Have Better Lawyers") and standing(tab)[1] == "60"
+  expect tab.texts(css(".stakes")).last() == "−21 Majesty"
+
+  choose(tab, "Spit Fluoride out")
+  expect standing(tab)[1] == "57" and tab.has_text(css(".account"), "Plaque moves forward.")
+  expect tab.texts(css(".converts small")) == [
+    "Sir Rootwell, who will now demand written orders",
+    "Dr. Bicuspid, who will now demand written orders",
+  ]
+
+  tab.click("On to week 2")
+  expect standing(tab)[0] == "2" and tab.is_visible("Who will handle it?")
+}
+
 test "a king who always takes the first choice falls, and his record outlasts him" {
   set_time_limit(120s)
   tab = open_tab("/")
